@@ -1,0 +1,34 @@
+# Notes
+
+## Open questions for the owner
+- **Which number does a missed game use up?** The brief doesn't say. Here it keeps the number that it had at kickoff, and earns nothing. A new sheet is numbered from the earliest game up, so a latecomer loses the lowest numbers. Some pools take the highest.
+- **What does a tie earn?** Here, nothing for anybody, and the same goes for a game that's called off.
+- **Who wins a week that ends level?** Here the leaders share it. There's no tiebreaker.
+- **May anyone join?** Here anyone who can reach the site and confirm an email address may. To go by invitation only, change share/joining.stet.
+
+## Rules that must always hold
+Who may do what:
+- A visitor sees nothing of the pool. They can only join, sign in or reset a password.
+- A player sees the games, the tables and their own sheet, and changes only their own sheet.
+- An organizer is a player who also enters weeks, games and winners, and invites or disables players.
+- An admin is an organizer who also gives out roles.
+
+The pool:
+1. Nobody uses a number twice in a week. A sheet's numbers run from one up to the number of games.
+2. Once a game has kicked off, nobody's pick for it changes, and nor does that pick's number.
+3. A swap that involves a game that has kicked off is refused whole, even from a screen that was opened earlier. The server's clock decides, and the moment of kickoff is already too late.
+4. Nobody else sees a pick or its number before its kickoff, not even an organizer or an admin.
+5. A correct pick earns its number, and any other earns nothing.
+6. The most that a player could still reach is what they'd have if every undecided pick came in, counting the games that they can still pick.
+7. A game that has kicked off is never reopened, edited or removed. Only its result can be corrected.
+8. No game has a result before its kickoff.
+
+## Other rules that people will notice
+- Each pick and swap is saved as it's made. There's nothing to hand in, and an unfinished sheet counts for the picks that it has.
+- A swap is also refused if the numbers aren't where the player saw them, as after a change on another device.
+- A game that's added later takes the new highest number on each sheet, so no other number moves.
+- When a game is removed, the numbers above it move down by one. That would change locked numbers, so no game can be removed once any game of its week has kicked off. The organizer gives it the result "No winner" instead.
+- A kickoff can't be set in the past. For a game that has started early, the organizer has "Lock now".
+- Correcting a team's name keeps the picks for that team. A team can't be moved between home and away, since its picks would go to its opponent.
+- The same two teams can't be entered twice in a week, and only a week with no games can be deleted.
+- A player is in a week's table from their first pick or swap, so others can tell that they've begun.

@@ -12,7 +12,7 @@ fn sample_state() -> State {
 // Returns the name of the rule that refuses this edit, if any does. Olga is the organizer.
 fn refusal(user_id: Str, make_edit: fn(edit State)) -> Text? {
   before = sample_state()
-  role: Role = if user_id == "olga" { :staff } else { :member }
+  role: Role = if user_id == "olga" { :organizer } else { :player }
   var after = copy before, tx = saved_state.fake_tx(user_id, Moment.epoch(), role.rank())
   make_edit(edit after)
   saved_state.run_rules(before, after, edit tx)

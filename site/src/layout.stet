@@ -25,7 +25,7 @@ pub view Lobby(children: view()) in Layout {
 // Goes around the screens that need an account.
 pub view Shell(children: view()) in Layout {
   live name = await Server.account.my_name()
-  live is_staff = await Server.account.is_staff()
+  live is_organizer = await Server.account.is_organizer()
   live area = Text(router.segments().first() else "")
 
   task live { await Server.follow_changes() }
@@ -37,7 +37,7 @@ pub view Shell(children: view()) in Layout {
         <a href="/" aria-current={if @area == "" { "page" }}>
           <Icon name={icons.calendar_days}/>"Weeks"
         </a>
-        if @is_staff {
+        if @is_organizer {
           <a href="/people" aria-current={if @area == "people" { "page" }}>
             <Icon name={icons.users}/>"People"
           </a>

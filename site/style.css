@@ -5,6 +5,10 @@
 
 .account-link { display: flex; align-items: center; gap: 0.5rem; color: inherit; text-decoration: none }
 
+.fields-in-a-row { display: flex; flex-flow: row wrap; align-items: start; gap: 0.75rem; max-width: none }
+.fields-in-a-row > div { flex: 1 1 10rem }
+.fields-in-a-row > button { margin-top: 1.65rem }
+
 .sign-in { width: 100%; max-width: 24rem; margin-inline: auto }
 .signed-out { visibility: hidden }
 .sign-in-again { width: 26rem; border: 0; background: none; box-shadow: none }

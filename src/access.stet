@@ -1,12 +1,18 @@
 // Who may see what. Queries and mutations get their rows from these functions, and don't test the
 // user themselves.
-import server/backend { User }
+import calls
 import ../share/schedule { Week }
 import ./state { State }
 
 // ## The schedule
 // Everyone who is signed in may see all of it.
 
-pub fn weeks(db: State, _user: User) -> List<Week> {
+pub fn weeks(db: State) -> List<Week> {
   db.weeks.all().map(row => Week { id: row.key(), name: row.value().name })
+}
+
+pub fn week(db: State, id: Str) -> Week {
+  saved =
+    db.weeks.get(id) else fail calls.not_found("There's no such week. It may have been deleted.")
+  Week { id, name: saved.name }
 }

@@ -3,7 +3,7 @@
 import server/members
 import server/saved_state
 import server/store
-import ../share/schedule { WeekName }
+import ../share/schedule { Game, Matchup, Outcome, Status, WeekName }
 import ./roles { Role }
 
 // A form shows the message that follows each `where`.
@@ -11,11 +11,13 @@ pub type UserName = Text
   where not it.is_blank() and it.char_count() <= 100, "Enter a name of up to 100 characters."
 
 pub data SavedWeek { name: WeekName }
+pub data SavedGame { matchup: Matchup, outcome: Outcome? = none }
 
 pub type State {
   // By user id. Show these to others, and not email addresses.
   pub names: store.Table<Text, UserName> = store.Table(),
-  pub weeks: store.Table<Text, SavedWeek> = store.Table(),  // by id
+  pub weeks: store.Table<Text, SavedWeek> = store.Table(),          // by id
+  pub games: store.Table<(Text, Text), SavedGame> = store.Table(),  // by week and id
 }
 
 pub State is store.Tables
@@ -41,13 +43,69 @@ pub State is saved_state.Stored {
   // This runs after every change, whichever mutation, job or sign-up made it. If a rule is broken,
   // nothing is saved. state.tests breaks each one on purpose.
   fn rules(before: State, after: State, edit tx: saved_state.Tx) {
-    State { names, weeks } = after
+    State { names, weeks, games } = after
     is_organizer = tx.role >= Role.organizer.rank()
 
     only_own_name = names.all_changes(before.names, (member_id, _, _) => member_id == tx.user_id)
     tx.guard_rule("only an organizer can set someone else's name", only_own_name or is_organizer)
 
     is_same_schedule = weeks.all_changes(before.weeks, (_, _, _) => false)
+      and games.all_changes(before.games, (_, _, _) => false)
     tx.guard_rule("only an organizer can change the schedule", is_same_schedule or is_organizer)
+
+    stays_locked = games.all_changes(before.games, (_, old_game, new_game) => {
+      previous = old_game else return true
+      tx.now < previous.matchup.kickoff or new_game?.matchup == previous.matchup
+    })
+
+    tx.guard_rule("a game that has kicked off is never reopened, edited or removed", stays_locked)
+
+    no_early_result = games.all_changes(before.games, (_, _, new_game) => {
+      game = new_game else return true
+      game.outcome is none or game.matchup.kickoff <= tx.now
+    })
+
+    tx.guard_rule("no game has a result before its kickoff", no_early_result)
+
+    // The numbers above a removed game's move down, and some of those might be locked.
+    removed_in_time = games.all_changes(before.games, (key, _, new_game) => {
+      new_game is not none or not before.has_begun(key.0, tx.now)
+    })
+
+    tx.guard_rule("no game is removed once its week has begun", removed_in_time)
   }
+
+  fn invariants(before: State, after: State, edit checks: saved_state.Checks) {
+    State { weeks, games, .. } = after
+    has_week = games.all_changes(before.games, (key, _, game) => game is none or weeks.has(key.0))
+      and weeks.all_changes(
+        before.weeks,
+        (id, _, week) => week is not none or games.count_under(id) == 0,
+      )
+    checks.guard_rule("every game belongs to a week", has_week)
+  }
+}
+
+// ## Reading the schedule
+
+pub fn SavedGame.status(self, now: Moment) -> Status {
+  // Every lock and every reveal goes by this. The moment of kickoff is already too late.
+  claim (result is :open) == (now < @matchup.kickoff)
+
+  if now < @matchup.kickoff { return :open }
+  if @outcome is some(outcome) { :final(outcome) } else { :playing }
+}
+
+pub fn SavedGame.as_of(self, week_id: Str, id: Str, now: Moment) -> Game {
+  Game { id, week_id, matchup: @matchup, status: @status(now) }
+}
+
+// A week's games, earliest first. Those that kick off together are in the order they were entered.
+pub fn State.schedule(self, week_id: Str, now: Moment) -> List<Game> {
+  entered = @games.all().under(week_id).map(row => row.value().as_of(week_id, row.key().1, now))
+  entered.sorted_by(game => game.matchup.kickoff)
+}
+
+pub fn State.has_begun(self, week_id: Str, now: Moment) -> Bool {
+  @schedule(week_id, now).any(game => not game.is_open())
 }

@@ -3,9 +3,21 @@
 
 const week_one = SavedWeek { name: WeekName { title: "Week 1", season: 2026 } }
 
+const noon = Moment.epoch() + 12h
+
+fn game_at(kickoff: Moment, outcome: Outcome? = none) -> SavedGame {
+  SavedGame { matchup: Matchup { away: "Away", home: "Home", kickoff }, outcome }
+}
+
+// It's noon, so the early game is kicking off at this very moment.
 fn sample_state() -> State {
   var sample = State {}
   sample.weeks.insert("w", week_one)
+  sample.games.insert(("w", "early"), game_at(noon))
+  sample.games.insert(("w", "late"), game_at(noon + 1ms))
+  sample.games.insert(("w", "night"), game_at(noon + 8h))
+  sample.weeks.insert("next", week_one)
+  sample.games.insert(("next", "game"), game_at(noon + 168h))
   sample
 }
 
@@ -13,7 +25,7 @@ fn sample_state() -> State {
 fn refusal(user_id: Str, make_edit: fn(edit State)) -> Text? {
   before = sample_state()
   role: Role = if user_id == "olga" { :organizer } else { :player }
-  var after = copy before, tx = saved_state.fake_tx(user_id, Moment.epoch(), role.rank())
+  var after = copy before, tx = saved_state.fake_tx(user_id, noon, role.rank())
   make_edit(edit after)
   saved_state.run_rules(before, after, edit tx)
   tx.broken_rule.map(rule => "{rule.text()}")
@@ -29,4 +41,34 @@ test "only an organizer can change the schedule" {
   rule = "only an organizer can change the schedule"
   expect refusal("olga", db => db.weeks.put("new", week_one)) is none
   expect refusal("ann", db => db.weeks.put("new", week_one)) == rule
+  expect refusal("ann", db => db.games.put(("w", "early"), game_at(noon, outcome: :won(:home))))
+    == rule
+}
+
+test "a game that has kicked off is never reopened, edited or removed" {
+  rule = "a game that has kicked off is never reopened, edited or removed"
+  expect refusal("olga", db => db.games.put(("w", "late"), game_at(noon + 1h))) is none
+  expect refusal("olga", db => db.games.put(("w", "early"), game_at(noon + 1h))) == rule
+  expect refusal("olga", db => db.games.remove(("w", "early"))) == rule
+}
+
+test "no game has a result before its kickoff" {
+  expect refusal("olga", db => db.games.put(("w", "early"), game_at(noon, outcome: :no_winner)))
+    is none
+  expect refusal(
+    "olga",
+    db => db.games.put(("w", "late"), game_at(noon + 1ms, outcome: :no_winner)),
+  ) == "no game has a result before its kickoff"
+}
+
+test "no game is removed once its week has begun" {
+  expect refusal("olga", db => db.games.remove(("next", "game"))) is none
+  expect refusal("olga", db => db.games.remove(("w", "night")))
+    == "no game is removed once its week has begun"
+}
+
+test "every game belongs to a week" {
+  rule = "every game belongs to a week"
+  expect refusal("olga", db => db.games.put(("none", "game"), game_at(noon + 1h))) == rule
+  expect refusal("olga", db => db.weeks.remove("next")) == rule
 }

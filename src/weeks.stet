@@ -1,12 +1,18 @@
 // The pool's weeks. An export that takes `Staff` is only for organizers.
 import calls { Edit, Seen }
 import unicode
-import server/backend { Staff, Tx, User }
-import ../share/schedule { Week, WeekName }
+import server/backend { Now, Staff, Tx, User }
+import ../share/schedule { Game, Week, WeekName }
 import ./access
 import ./state { SavedWeek, State }
 
 export query list(_: User, db: State) -> List<Week> { access.weeks(db) }
+
+pub data WeekGames { week: Week, games: List<Game>, as_of: Moment }
+
+export query one(_: User, db: State, now: Now, id: Text) -> WeekGames {
+  WeekGames { week: access.week(db, id), games: db.schedule(id, now), as_of: now }
+}
 
 export mutation add(_: Staff, edit db: State, edit tx: Tx, name: WeekName) -> Text {
   id = tx.new_id()
@@ -25,6 +31,10 @@ export mutation rename(_: Staff, edit db: State, id: Text, change: Edit<WeekName
 export mutation delete(_: Staff, edit db: State, seen: Seen<Week>) {
   id = seen.value.id
   seen.check_unchanged(access.week(db, id))
+  if db.games.count_under(id) > 0 {
+    fail calls.invalid("This week isn't empty. Remove its games first.")
+  }
+
   db.weeks.remove(id)
 }
 

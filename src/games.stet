@@ -1,0 +1,120 @@
+// What an organizer does to a week's games.
+import calls { Edit, Seen }
+import unicode
+import server/backend { Staff, Tx, User, Now }
+import ../share/schedule { Game, Matchup, Outcome }
+import ./access
+import ./state { SavedGame, State }
+
+export mutation add(
+  _: Staff,
+  edit db: State,
+  edit tx: Tx,
+  week_id: Text,
+  matchup: Matchup,
+) -> Text {
+  _ = access.week(db, week_id)
+  check_matchup(matchup, others: db.schedule(week_id, tx.now), tx.now)
+  id = tx.new_id()
+  db.games.insert((week_id, id), SavedGame { matchup })
+  id
+}
+
+export mutation change(
+  _: Staff,
+  edit db: State,
+  edit tx: Tx,
+  week_id: Text,
+  id: Text,
+  edited: Edit<Matchup>,
+) -> Matchup {
+  game = access.game(db, week_id, id, tx.now)
+  if not game.is_open() {
+    fail calls.invalid("{game.matchup.title()} has kicked off, so it can't be edited.")
+  }
+
+  matchup = edited.over(game.matchup)
+  check_matchup(matchup, others: db.schedule(week_id, tx.now).filter(it => it.id != id), tx.now)
+
+  // A pick is saved as "away" or "home", so moving a team would hand its picks to its opponent.
+  if is_same_team(matchup.away, game.matchup.home)
+      or is_same_team(matchup.home, game.matchup.away) {
+    fail calls.invalid(
+      "Switching home and away would flip people's picks. Remove the game and add it again."
+    )
+  }
+
+  db.games.put((week_id, id), SavedGame { matchup })
+  matchup
+}
+
+export mutation remove(_: Staff, edit db: State, edit tx: Tx, seen: Seen<Game>) {
+  game = as_seen(db, seen, tx.now)
+  if db.has_begun(game.week_id, tx.now) {
+    fail calls.invalid(
+      "This week has begun, so removing a game would change locked numbers. Lock the game and give it the result “No winner” instead."
+    )
+  }
+
+  db.games.remove((game.week_id, game.id))
+}
+
+// For a game that has started before the time that was entered.
+export mutation lock_now(_: Staff, edit db: State, edit tx: Tx, seen: Seen<Game>) {
+  game = as_seen(db, seen, tx.now)
+  if not game.is_open() { return }
+  db.games.put((game.week_id, game.id), SavedGame {
+    matchup: Matchup { ..game.matchup, kickoff: tx.now },
+  })
+}
+
+// Passing none takes back a result that was entered too soon.
+export mutation set_outcome(
+  _: Staff,
+  edit db: State,
+  edit tx: Tx,
+  seen: Seen<Game>,
+  outcome: Outcome?,
+) {
+  game = as_seen(db, seen, tx.now)
+  if game.is_open() {
+    fail calls.invalid("{game.matchup.title()} hasn't kicked off, so it can't have a result yet.")
+  }
+
+  db.games.put((game.week_id, game.id), SavedGame { matchup: game.matchup, outcome })
+}
+
+// Returns the saved game, provided that it's still what the organizer was looking at.
+fn as_seen(db: State, seen: Seen<Game>, now: Moment) -> Game {
+  game = access.game(db, seen.value.week_id, seen.value.id, now)
+  seen.check_unchanged(game)
+  game
+}
+
+fn check_matchup(matchup: Matchup, others: [Game], now: Moment) {
+  if is_same_team(matchup.away, matchup.home) {
+    fail calls.invalid("A team can't play itself.", field: "home")
+  }
+
+  // A slip in the date would otherwise lock the game for good, and show everyone's picks.
+  if matchup.kickoff <= now {
+    fail calls.invalid(
+      "That time has passed. Choose a kickoff that's still to come.",
+      field: "kickoff",
+    )
+  }
+
+  if others.any(
+    other => plays_in(matchup.away, other.matchup) and plays_in(matchup.home, other.matchup)
+  ) {
+    fail calls.invalid("Those two teams already play each other this week.")
+  }
+}
+
+fn plays_in(team: Str, matchup: Matchup) -> Bool {
+  is_same_team(team, matchup.away) or is_same_team(team, matchup.home)
+}
+
+fn is_same_team(first: Str, second: Str) -> Bool {
+  unicode.name_key(first) == unicode.name_key(second)
+}

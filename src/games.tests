@@ -1,0 +1,131 @@
+import server/scenarios { TestClient, wait }
+import ./account { joined, signed_in }
+import ./main { play }
+import ./weeks { add_week }
+
+with scenarios
+
+// Scenes begin just after this, on a Monday at 9:00 UTC.
+pub const monday = Moment.from_ms(1_803_891_600_000)
+
+pub fn add_game(organizer: TestClient, week: Str, away: Str, home: Str, after: Duration) -> Text {
+  organizer.send(Server.games.add(week, Matchup { away, home, kickoff: monday + after }))
+}
+
+// Adds a week of four games, which kick off an hour apart, from 10:00.
+pub fn four_game_week(organizer: TestClient) -> Text {
+  week = add_week(organizer, "Week 1")
+  _ = add_game(organizer, week, "Rams", "Saints", 3h)
+  _ = add_game(organizer, week, "Bears", "Lions", 1h)
+  _ = add_game(organizer, week, "Colts", "Texans", 4h)
+  _ = add_game(organizer, week, "Jets", "Bills", 2h)
+  week
+}
+
+// The game that this team plays in, as a page would show it now.
+pub fn game_of(client: TestClient, week: Str, team: Str) -> Game {
+  games = client.send(Server.weeks.one(week)).games
+  copy (games.first_where(game => plays_in(team, game.matchup)) else panic("no such team"))
+}
+
+pub fn declare_winner(organizer: TestClient, week: Str, team: Str) {
+  game = game_of(organizer, week, team)
+  outcome: Outcome = :won(if game.matchup.home == team { :home } else { :away })
+  organizer.send(Server.games.set_outcome(Seen.of(game), outcome))
+}
+
+test "games are listed by kickoff, and each locks at its own" {
+  play(() => {
+    admin = signed_in("admin")
+    week = four_game_week(admin)
+    wait(2h)
+    declare_winner(admin, week, "Bears")
+    games = admin.send(Server.weeks.one(week)).games
+    expect games.map(game => game.matchup.team(:away)) == ["Bears", "Jets", "Rams", "Colts"]
+    expect games.map(game => game.status) == [:final(:won(:away)), :playing, :open, :open]
+  })
+}
+
+test "a game that makes no sense is refused" {
+  play(() => {
+    admin = signed_in("admin")
+    week = four_game_week(admin)
+    expect add_game(admin, week, "Eagles", "eagles ", 1h) fails e
+      and e.message == "A team can't play itself."
+    expect add_game(admin, week, "Eagles", "Giants", 0s) fails e
+      and e.message.contains("has passed")
+    expect add_game(admin, week, "bills", "Jets", 9h) fails e and e.message.contains("already play")
+    expect add_game(admin, "nowhere", "Eagles", "Giants", 1h) fails e and e.kind is :not_found
+  })
+}
+
+test "a game can be corrected until its kickoff, and never reopened" {
+  play(() => {
+    admin = signed_in("admin")
+    week = four_game_week(admin)
+    edit_game(admin, game_of(admin, week, "Bears"), it => { it.home = "Detroit" })
+    expect edit_game(admin, game_of(admin, week, "Detroit"), it => { it.kickoff = monday }) fails e
+      and e.message.contains("has passed")
+    expect edit_game(admin, game_of(admin, week, "Jets"), it => {
+      it.away = "Bills"
+      it.home = "Jets"
+    }) fails e and e.message.contains("would flip people's picks")
+
+    opened_earlier = game_of(admin, week, "Bears")
+    wait(1h)
+    expect edit_game(admin, opened_earlier, it => { it.kickoff = monday + 48h }) fails e
+      and e.message == "Bears at Detroit has kicked off, so it can't be edited."
+  })
+}
+
+pub fn edit_game(organizer: TestClient, game: Game, make_edit: fn(edit Matchup)) {
+  var matchup = copy game.matchup
+  make_edit(edit matchup)
+  _ = organizer.send(Server.games.change(game.week_id, game.id, Edit.of(game.matchup, matchup)))
+}
+
+test "no game is removed once its week has begun, and no week while it has games" {
+  play(() => {
+    admin = signed_in("admin")
+    week = four_game_week(admin)
+    admin.send(Server.games.remove(Seen.of(game_of(admin, week, "Jets"))))
+    expect admin.send(Server.weeks.delete(Seen.of(admin.send(Server.weeks.one(week)).week))) fails e
+      and e.message.contains("Remove its games first")
+    wait(1h)
+    expect admin.send(Server.games.remove(Seen.of(game_of(admin, week, "Colts")))) fails e
+      and e.message.contains("This week has begun")
+    expect admin.send(Server.weeks.one(week)).games.size == 3
+  })
+}
+
+test "a result waits for the kickoff, and doesn't overwrite one that wasn't seen" {
+  play(() => {
+    admin = signed_in("admin")
+    week = four_game_week(admin)
+    upcoming = Seen.of(game_of(admin, week, "Rams"))
+    expect admin.send(Server.games.set_outcome(upcoming, some(:no_winner))) fails e
+      and e.message.contains("hasn't kicked off")
+
+    admin.send(Server.games.lock_now(upcoming))
+    undecided = Seen.of(game_of(admin, week, "Rams"))
+    declare_winner(admin, week, "Saints")
+    expect admin.send(Server.games.set_outcome(undecided, some(:no_winner))) fails e
+      and e.code == "changed_elsewhere"
+    admin.send(Server.games.set_outcome(Seen.of(game_of(admin, week, "Rams")), none))
+    expect game_of(admin, week, "Rams").status is :playing
+  })
+}
+
+test "a player can't touch the games" {
+  play(() => {
+    (ann, week) = (joined("ann"), four_game_week(signed_in("admin")))
+    game = game_of(ann, week, "Bears")
+    expect add_game(ann, week, "Eagles", "Giants", 1h) fails e and e.kind is :forbidden
+    expect edit_game(ann, game, it => { it.kickoff = monday + 48h }) fails e
+      and e.kind is :forbidden
+    expect ann.send(Server.games.remove(Seen.of(game))) fails e and e.kind is :forbidden
+    expect ann.send(Server.games.lock_now(Seen.of(game))) fails e and e.kind is :forbidden
+    wait(1h)
+    expect declare_winner(ann, week, "Bears") fails e and e.kind is :forbidden
+  })
+}

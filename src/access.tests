@@ -52,7 +52,7 @@ fn set_up_users(name: Str) -> Customer {
     staff_only: [
       "/_calls/people/*",
       "/_calls/games/*",
-      "/_calls/weeks/* except /_calls/weeks/list /_calls/weeks/one",
+      "/_calls/weeks/* except /_calls/weeks/list",
     ],
     refused: [(signed_out, "/_calls/account/my_name"), (clerk, only_for_admins)],
     leavers: [(leaver, admin.new_call(Server.people.set_disabled(leaver_id, true)))],

@@ -2,6 +2,7 @@ import server/scenarios { TestClient, wait }
 import ./account { joined, signed_in }
 import ./main { play }
 import ./weeks { add_week }
+import ./sheets
 
 with scenarios
 
@@ -24,7 +25,7 @@ pub fn four_game_week(organizer: TestClient) -> Text {
 
 // The game that this team plays in, as a page would show it now.
 pub fn game_of(client: TestClient, week: Str, team: Str) -> Game {
-  games = client.send(Server.weeks.one(week)).games
+  games = client.send(Server.sheets.mine(week)).games
   copy (games.first_where(game => plays_in(team, game.matchup)) else panic("no such team"))
 }
 
@@ -40,7 +41,7 @@ test "games are listed by kickoff, and each locks at its own" {
     week = four_game_week(admin)
     wait(2h)
     declare_winner(admin, week, "Bears")
-    games = admin.send(Server.weeks.one(week)).games
+    games = admin.send(Server.sheets.mine(week)).games
     expect games.map(game => game.matchup.team(:away)) == ["Bears", "Jets", "Rams", "Colts"]
     expect games.map(game => game.status) == [:final(:won(:away)), :playing, :open, :open]
   })
@@ -89,12 +90,13 @@ test "no game is removed once its week has begun, and no week while it has games
     admin = signed_in("admin")
     week = four_game_week(admin)
     admin.send(Server.games.remove(Seen.of(game_of(admin, week, "Jets"))))
-    expect admin.send(Server.weeks.delete(Seen.of(admin.send(Server.weeks.one(week)).week))) fails e
-      and e.message.contains("Remove its games first")
+    expect admin.send(
+      Server.weeks.delete(Seen.of(admin.send(Server.sheets.mine(week)).week))
+    ) fails e and e.message.contains("Remove its games first")
     wait(1h)
     expect admin.send(Server.games.remove(Seen.of(game_of(admin, week, "Colts")))) fails e
       and e.message.contains("This week has begun")
-    expect admin.send(Server.weeks.one(week)).games.size == 3
+    expect admin.send(Server.sheets.mine(week)).games.size == 3
   })
 }
 

@@ -1,9 +1,11 @@
 // What the server saves, and the rules that it follows. Rows are held in memory, and each change is
 // synced to a log on disk before the reply is sent.
 import server/members
+import server/private_rows { Private }
 import server/saved_state
 import server/store
 import ../share/schedule { Game, Matchup, Outcome, Status, WeekName }
+import ../share/sheet { Line }
 import ./roles { Role }
 
 // A form shows the message that follows each `where`.
@@ -13,11 +15,16 @@ pub type UserName = Text
 pub data SavedWeek { name: WeekName }
 pub data SavedGame { matchup: Matchup, outcome: Outcome? = none }
 
+// This is the sheet as its player last left it. Games may have come or gone since, so it's always
+// read through `sheet.fitted`.
+pub data SavedSheet { lines: List<Line> }
+
 pub type State {
   // By user id. Show these to others, and not email addresses.
   pub names: store.Table<Text, UserName> = store.Table(),
-  pub weeks: store.Table<Text, SavedWeek> = store.Table(),          // by id
-  pub games: store.Table<(Text, Text), SavedGame> = store.Table(),  // by week and id
+  pub weeks: store.Table<Text, SavedWeek> = store.Table(),                     // by id
+  pub games: store.Table<(Text, Text), SavedGame> = store.Table(),             // by week and id
+  pub sheets: store.Table<(Text, Text), Private<SavedSheet>> = store.Table(),  // by week and player
 }
 
 pub State is store.Tables
@@ -43,7 +50,7 @@ pub State is saved_state.Stored {
   // This runs after every change, whichever mutation, job or sign-up made it. If a rule is broken,
   // nothing is saved. state.tests breaks each one on purpose.
   fn rules(before: State, after: State, edit tx: saved_state.Tx) {
-    State { names, weeks, games } = after
+    State { names, weeks, games, sheets } = after
     is_organizer = tx.role >= Role.organizer.rank()
 
     only_own_name = names.all_changes(before.names, (member_id, _, _) => member_id == tx.user_id)
@@ -73,17 +80,55 @@ pub State is saved_state.Stored {
     })
 
     tx.guard_rule("no game is removed once its week has begun", removed_in_time)
+
+    // A deleted week takes its sheets with it.
+    only_own_sheet = sheets.all_changes(before.sheets, (key, _, stored) => match stored {
+      some(row) => key.1 == tx.user_id and row.owner == tx.user_id
+      none => not weeks.has(key.0)
+    })
+
+    tx.guard_rule("only its player can change a sheet", only_own_sheet)
+
+    numbers_each_game = sheets.all_changes(before.sheets, (key, _, stored) => {
+      stored is none or sheet.fits(lines_in(stored), after.schedule(key.0, tx.now))
+    })
+
+    tx.guard_rule("a sheet gives each game exactly one number", numbers_each_game)
+
+    keeps_locked_picks = sheets.all_changes(before.sheets, (key, previous, stored) => {
+      week = after.schedule(key.0, tx.now)
+      stored is none
+        or sheet.keeps_locked_lines(sheet.fitted(lines_in(previous), week), lines_in(stored), week)
+    })
+
+    tx.guard_rule("a pick and its number never change after kickoff", keeps_locked_picks)
   }
 
   fn invariants(before: State, after: State, edit checks: saved_state.Checks) {
-    State { weeks, games, .. } = after
+    State { weeks, games, sheets, .. } = after
     has_week = games.all_changes(before.games, (key, _, game) => game is none or weeks.has(key.0))
       and weeks.all_changes(
         before.weeks,
         (id, _, week) => week is not none or games.count_under(id) == 0,
       )
     checks.guard_rule("every game belongs to a week", has_week)
+
+    sheet_has_week = sheets.all_changes(
+      before.sheets,
+      (key, _, stored) => stored is none or weeks.has(key.0),
+    )
+      and weeks.all_changes(
+        before.weeks,
+        (id, _, week) => week is not none or sheets.count_under(id) == 0,
+      )
+    checks.guard_rule("every sheet belongs to a week", sheet_has_week)
   }
+}
+
+// This reads anyone's sheet, so it's only for the rules. A claim in main.stet holds it to that.
+fn lines_in(stored: Private<SavedSheet>?) -> List<Line> {
+  row = stored else return []
+  row.read(private_rows.read_as(row.owner))?.lines else []
 }
 
 // ## Reading the schedule

@@ -9,6 +9,13 @@ fn game_at(kickoff: Moment, outcome: Outcome? = none) -> SavedGame {
   SavedGame { matchup: Matchup { away: "Away", home: "Home", kickoff }, outcome }
 }
 
+// A sheet that numbers these games from one up, and picks the same side in each.
+fn sheet_of(owner: Str, game_ids: Str, side: schedule.Side = :home) -> Private<SavedSheet> {
+  Private(owner, SavedSheet {
+    lines: game_ids.words().list().map(game_id => Line { game_id, side }),
+  })
+}
+
 // It's noon, so the early game is kicking off at this very moment.
 fn sample_state() -> State {
   var sample = State {}
@@ -18,6 +25,7 @@ fn sample_state() -> State {
   sample.games.insert(("w", "night"), game_at(noon + 8h))
   sample.weeks.insert("next", week_one)
   sample.games.insert(("next", "game"), game_at(noon + 168h))
+  sample.sheets.insert(("w", "ann"), sheet_of("ann", "late early night"))
   sample
 }
 
@@ -71,4 +79,35 @@ test "every game belongs to a week" {
   rule = "every game belongs to a week"
   expect refusal("olga", db => db.games.put(("none", "game"), game_at(noon + 1h))) == rule
   expect refusal("olga", db => db.weeks.remove("next")) == rule
+}
+
+test "only its player can change a sheet" {
+  (rule, swapped) = ("only its player can change a sheet", "night early late")
+  expect refusal("ann", db => db.sheets.put(("w", "ann"), sheet_of("ann", swapped))) is none
+  expect refusal("ann", db => db.sheets.put(("w", "ann"), sheet_of("olga", swapped))) == rule
+  expect refusal("olga", db => db.sheets.put(("w", "ann"), sheet_of(each("ann", "olga"), swapped)))
+    == rule
+  expect refusal(each("ann", "olga"), db => db.sheets.remove(("w", "ann"))) == rule
+}
+
+test "a sheet gives each game exactly one number" {
+  misfit = sheet_of(
+    "ann",
+    each("late early", "late early late", "late early night night", "late early night game"),
+  )
+  expect refusal("ann", db => db.sheets.put(("w", "ann"), misfit))
+    == "a sheet gives each game exactly one number"
+}
+
+test "a pick and its number never change after kickoff" {
+  rule = "a pick and its number never change after kickoff"
+  changed =
+    each(sheet_of("ann", "late night early"), sheet_of("ann", "late early night", side: :away))
+  expect refusal("ann", db => db.sheets.put(("w", "ann"), changed)) == rule
+  expect refusal("bo", db => db.sheets.put(("w", "bo"), sheet_of("bo", "early late night"))) == rule
+}
+
+test "every sheet belongs to a week" {
+  expect refusal("ann", db => db.sheets.put(("none", "ann"), sheet_of("ann", "")))
+    == "every sheet belongs to a week"
 }

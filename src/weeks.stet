@@ -8,12 +8,6 @@ import ./state { SavedWeek, State }
 
 export query list(_: User, db: State) -> List<Week> { access.weeks(db) }
 
-pub data WeekGames { week: Week, games: List<Game>, as_of: Moment }
-
-export query one(_: User, db: State, now: Now, id: Text) -> WeekGames {
-  WeekGames { week: access.week(db, id), games: db.schedule(id, now), as_of: now }
-}
-
 export mutation add(_: Staff, edit db: State, edit tx: Tx, name: WeekName) -> Text {
   id = tx.new_id()
   check_name_is_free(db, id, name)
@@ -35,6 +29,7 @@ export mutation delete(_: Staff, edit db: State, seen: Seen<Week>) {
     fail calls.invalid("This week isn't empty. Remove its games first.")
   }
 
+  for key in db.sheets.keys_in(:under(id)) { db.sheets.remove(key) }
   db.weeks.remove(id)
 }
 

@@ -1,0 +1,57 @@
+// A player's own sheet.
+import calls { CallError }
+import server/backend { Now, Tx, User }
+import server/private_rows { Private }
+import ../share/schedule { Game, Week }
+import ../share/sheet { Line, Refusal, Swap }
+import ./access
+import ./state { SavedSheet, State }
+
+// `lines` fits `games`, whose statuses are those at `as_of` by the server's clock.
+pub data OwnSheet { week: Week, games: List<Game>, lines: List<Line>, as_of: Moment }
+
+export query mine(user: User, db: State, now: Now, week_id: Text) -> OwnSheet {
+  week = access.week(db, week_id)
+  games = db.schedule(week_id, now)
+  OwnSheet { week, lines: access.own_lines(db, user, week_id, games), games, as_of: now }
+}
+
+export mutation pick(
+  user: User,
+  edit db: State,
+  edit tx: Tx,
+  week_id: Text,
+  game_id: Text,
+  team: Text,
+) {
+  _ = access.week(db, week_id)
+  games = db.schedule(week_id, tx.now)
+  lines = sheet.with_pick(
+    access.own_lines(db, user, week_id, games),
+    games,
+    game_id,
+    team,
+  ) catch refusal {
+    fail explained(refusal, "that pick wasn't saved")
+  }
+
+  db.sheets.put((week_id, tx.user_id), Private(tx.user_id, SavedSheet { lines }))
+}
+
+export mutation swap(user: User, edit db: State, edit tx: Tx, week_id: Text, swaps: List<Swap>) {
+  _ = access.week(db, week_id)
+  if swaps.is_empty() { return }
+  games = db.schedule(week_id, tx.now)
+  lines = sheet.with_swaps(access.own_lines(db, user, week_id, games), games, swaps) catch refusal {
+    fail explained(refusal, "none of your numbers were changed")
+  }
+
+  db.sheets.put((week_id, tx.user_id), Private(tx.user_id, SavedSheet { lines }))
+}
+
+fn explained(refusal: Refusal, effect: Str) -> CallError {
+  calls.invalid(match refusal {
+    :kicked_off(matchup) => "{matchup.title()} has kicked off, so {effect}."
+    :out_of_date => "Your sheet has changed since you saw it, so {effect}. Check it and try again."
+  })
+}

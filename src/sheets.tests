@@ -1,0 +1,142 @@
+// These scenes call the server directly, as anyone could.
+import tasks
+import server/scenarios { TestClient, kill, start, wait }
+import ../share/sheet { Slot }
+import ./account { joined, signed_in }
+import ./games { add_game, edit_game, four_game_week, game_of, monday }
+import ./main { play }
+import ./weeks
+
+with scenarios
+
+pub fn picking(player: TestClient, week: Str, team: Str) -> calls.ExportCall<()> {
+  Server.sheets.pick(week, game_of(player, week, team).id, team)
+}
+
+// The swap that the player's page would send now, for the games that these teams play in.
+pub fn swap_of(player: TestClient, week: Str, first: Str, second: Str) -> Swap {
+  Swap { first: slot_of(player, week, first), second: slot_of(player, week, second) }
+}
+
+fn slot_of(player: TestClient, week: Str, team: Str) -> Slot {
+  game_id = game_of(player, week, team).id
+  place = player.send(Server.sheets.mine(week)).lines.find_where(line => line.game_id == game_id)
+  Slot { game_id, number: (place else panic("each game has a line")) + 1 }
+}
+
+// Picks these teams, and numbers them from one up.
+pub fn fill_in(player: TestClient, week: Str, teams: [Str]) {
+  for place, team in teams {
+    player.send(picking(player, week, team))
+    holder = copy player.send(Server.sheets.mine(week)).lines[place].game_id
+    wanted = Slot { game_id: holder, number: place + 1 }
+    player.send(Server.sheets.swap(week, [
+      Swap { first: slot_of(player, week, team), second: wanted },
+    ]))
+  }
+}
+
+// The team that has each number, from one up. A game with no pick is its away team and a "?".
+pub fn saved_picks(player: TestClient, week: Str) -> List<Text> {
+  own = player.send(Server.sheets.mine(week))
+  own.lines.map(line => {
+    matchup = (own.games.first_where(game => game.id == line.game_id) else panic("it fits")).matchup
+    if line.side is some(side) { matchup.team(side) } else { "{matchup.away}?" }
+  })
+}
+
+// Plays a scene in which Ann has filled in a week. Her 3, the Lions, kick off first.
+pub fn with_anns_sheet(scene: fn(TestClient, Str)) {
+  play(() => {
+    (ann, week) = (joined("ann"), four_game_week(signed_in("admin")))
+    fill_in(ann, week, ["Jets", "Texans", "Lions", "Rams"])
+    scene(ann, week)
+  })
+}
+
+test "the later games can still be picked and swapped after an early one has locked" {
+  with_anns_sheet((ann, week) => {
+    wait(1h)
+    ann.send(Server.sheets.swap(week, [swap_of(ann, week, "Jets", "Rams")]))
+    ann.send(picking(ann, week, "Bills"))
+    expect ann.send(picking(ann, week, "Bears")) fails e
+      and e.message == "Bears at Lions has kicked off, so that pick wasn't saved."
+    expect saved_picks(ann, week) == ["Rams", "Texans", "Lions", "Bills"]
+  })
+}
+
+test "swaps that were made up before a kickoff are refused whole after it" {
+  with_anns_sheet((ann, week) => {
+    swaps: List<Swap> = [swap_of(ann, week, "Jets", "Texans"), swap_of(ann, week, "Rams", "Lions")]
+    wait(1h)
+    expect ann.send(Server.sheets.swap(week, swaps)) fails e
+      and e.message == "Bears at Lions has kicked off, so none of your numbers were changed."
+    expect saved_picks(ann, week) == ["Jets", "Texans", "Lions", "Rams"]
+  })
+}
+
+test "of three devices that reach for the same number at once, exactly one gets it" {
+  with_anns_sheet((ann, week) => {
+    teams = ["Jets", "Texans", "Lions"]
+    swaps = teams.map(team => swap_of(ann, week, team, "Rams"))
+    replies = simulate(
+      only: [],
+      () => tasks.map_index(3, i => ann.post_call(Server.sheets.swap(week, [swaps[i]]))),
+    )
+    expect replies.count(reply => reply.status() == 200) == 1
+
+    winner = replies.find_where(reply => reply.status() == 200) else never
+    var expected: List<Text> = ["Jets", "Texans", "Lions", "Rams"]
+    expected.swap(winner, 3)
+    expect saved_picks(ann, week) == expected
+  })
+}
+
+test "a swap is made once, even if the server crashes and it's sent again" {
+  with_anns_sheet((ann, week) => {
+    same_call = ann.with_header("idempotency-key", "first-swap")
+    swapping = Server.sheets.swap(week, [swap_of(ann, week, "Jets", "Rams")])
+    _ = simulate(() => same_call.post_call(swapping))
+    same_call.send(swapping)
+    kill()
+    start([])
+    expect saved_picks(ann, week) == ["Rams", "Texans", "Lions", "Jets"]
+  })
+}
+
+test "a latecomer's missed games use up the lowest numbers" {
+  with_anns_sheet((_, week) => {
+    wait(2h)
+    bo = joined("bo")
+    bo.send(picking(bo, week, "Saints"))
+    expect saved_picks(bo, week) == ["Bears?", "Jets?", "Saints", "Colts?"]
+  })
+}
+
+test "a sheet follows the organizer's changes to the games" {
+  with_anns_sheet((ann, week) => {
+    admin = signed_in("admin")
+    admin.send(Server.games.remove(calls.Seen.of(game_of(admin, week, "Texans"))))
+    expect saved_picks(ann, week) == ["Jets", "Lions", "Rams"]
+
+    wait(1h)
+    from_old_screen = picking(ann, week, "Rams")
+    _ = add_game(admin, week, "Eagles", "Giants", 90m)
+    edit_game(admin, game_of(admin, week, "Rams"), it => {
+      it.away = "LA Rams"
+      it.kickoff = monday + 80m
+    })
+
+    expect ann.send(from_old_screen) fails e and e.message.contains("has changed since you saw it")
+    expect saved_picks(ann, week) == ["Jets", "Lions", "LA Rams", "Eagles?"]
+  })
+}
+
+test "a week that's emptied can be deleted, and its sheets go with it" {
+  with_anns_sheet((ann, week) => {
+    (admin, own) = (signed_in("admin"), ann.send(Server.sheets.mine(week)))
+    for game in own.games { admin.send(Server.games.remove(calls.Seen.of(game))) }
+    admin.send(Server.weeks.delete(calls.Seen.of(own.week)))
+    expect ann.send(Server.sheets.mine(week)) fails e and e.kind is :not_found
+  })
+}

@@ -32,3 +32,4 @@ The pool:
 - Correcting a team's name keeps the picks for that team. A team can't be moved between home and away, since its picks would go to its opponent.
 - The same two teams can't be entered twice in a week, and only a week with no games can be deleted.
 - A player is in a week's table from their first pick or swap, so others can tell that they've begun.
+- Players who are level share a rank. One is shown as "Out" once they can't reach what the leader has already earned. Nobody wins a week in which nobody scored.

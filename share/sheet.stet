@@ -49,6 +49,11 @@ fn add_once(edit lines: List<Line>, new: Line) {
   if lines.count(line => line.game_id == new.game_id) == 0 { lines.push(new) }
 }
 
+// The sheet as others may see it. They can't tell which open game has which number, or its pick.
+pub fn revealed(lines: [Line], games: [Game]) -> List<Line?> {
+  lines.map(line => if is_open(games, line.game_id) { none } else { some(copy line) })
+}
+
 // The team is given by name, so a screen from before the game was edited can't pick another one.
 pub fn with_pick(lines: [Line], games: [Game], game_id: Str, team: Str) -> List<Line> {
   matchup = open_game(games, game_id).matchup

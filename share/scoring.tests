@@ -1,0 +1,96 @@
+import ./sheet { game }
+
+// A line of a sheet, and how its game stands. Its number is its place in a list of these.
+type Bet { side: Side?, status: Status }
+
+fn games_of(bets: [Bet]) -> List<Game> {
+  List.filled_by(bets.size, i => game("{i}", status: bets[i].status))
+}
+
+fn shown_of(bets: [Bet]) -> List<Line?> {
+  sheet.revealed(
+    List.filled_by(bets.size, i => Line { game_id: "{i}", side: bets[i].side }),
+    games_of(bets),
+  )
+}
+
+// Plays out every way that the week could end, with every pick that the player could still make,
+// and gives the totals that they might finish on. It doesn't know that any pick is sealed.
+fn possible_totals(bets: [Bet]) -> List<Int> {
+  var totals = Set.of([0])
+  anything: List<Side?> = [some(:away), some(:home), none]
+  for place, bet in bets {
+    picks: List<Side?> = if bet.status is :open { anything } else { [bet.side] }
+    winners: List<Side?> = match bet.status {
+      :final(:won(side)) => [some(side)]
+      :final(:no_winner) => [none]
+      else => anything
+    }
+
+    var next = Set<Int>()
+    for total in totals {
+      for pick in picks {
+        for winner in winners {
+          next.add(if pick is not none and pick == winner { total + place + 1 } else { total })
+        }
+      }
+    }
+
+    totals = next
+  }
+
+  var found = List<Int>()
+  for total in totals { found.push(total) }
+  found
+}
+
+test "points are the least that a player could finish on, and reachable is the most" (
+  bets: List<Bet>,
+) {
+  week = bets[..min(bets.size, 16)]
+  (found, totals) = (score(shown_of(week), games_of(week)), possible_totals(week))
+  expect totals.min() == found.earned and totals.max() == found.reachable
+}
+
+// The home team has won the first two of three games.
+fn table_when(last: Status) -> List<Text> {
+  games = [
+    game("a", status: :final(:won(:home))),
+    game("b", status: :final(:won(:home))),
+    game("c", status: last),
+  ]
+  entries = [
+    entry("di", [("a", :away), ("c", :home), ("b", :away)]),
+    entry("bo", [("a", :home), ("b", :home), ("c", :away)]),
+    entry("ann", [("c", :away), ("a", :away), ("b", :home)]),
+    entry("cy", [("a", :away), ("b", :away), ("c", :home)]),
+  ]
+
+  standings(entries, games).map(row => {
+    "{row.rank}. {row.entry.name} {row.score.earned}/{row.score.reachable} {row.outlook.name}"
+  })
+}
+
+fn entry(name: Str, picks: [(Str, Side)]) -> Entry {
+  Entry {
+    player_id: name,
+    name,
+    shown: picks.map(((game_id, side)) => some(Line { game_id, side })),
+  }
+}
+
+test "level players share a rank, and one who could still draw level isn't out" {
+  expect table_when(:playing)
+    == ["1. bo 3/6 alive", "1. ann 3/4 alive", "3. cy 0/3 alive", "3. di 0/2 out"]
+}
+
+test "everyone who finishes level at the top wins the week" {
+  expect table_when(:final(:won(:home)))
+    == ["1. ann 3/3 winner", "1. bo 3/3 winner", "1. cy 3/3 winner", "4. di 2/2 out"]
+}
+
+test "nobody wins a week in which nobody scored" {
+  called_off = [game("a", status: :final(:no_winner))]
+  expect standings([entry("ann", [("a", :home)])], called_off)[0].outlook is :alive
+  expect standings([], called_off).is_empty()
+}

@@ -4,7 +4,9 @@ import calls
 import server/backend { User }
 import server/private_rows
 import ../share/schedule { Game, Week }
+import ../share/scoring { Entry }
 import ../share/sheet { Line }
+import ./account
 import ./state { State }
 
 // ## The schedule
@@ -31,4 +33,17 @@ pub fn game(db: State, week_id: Str, id: Str, now: Moment) -> Game {
 pub fn own_lines(db: State, user: User, week_id: Str, games: [Game]) -> List<Line> {
   stored = db.sheets.get((week_id, user.id)) else return sheet.fitted([], games)
   sheet.fitted(stored.read(private_rows.read_as(user.id))?.lines else [], games)
+}
+
+// Everyone sees each sheet's lines for the games that have kicked off. No role sees more.
+pub fn entries(db: State, week_id: Str, now: Moment) -> List<Entry> {
+  games = db.schedule(week_id, now)
+  db.sheets.all().under(week_id).values().map(stored => {
+    saved = stored.read(private_rows.read_as(stored.owner))?.lines else []
+    Entry {
+      player_id: stored.owner,
+      name: account.name_of(db, stored.owner),
+      shown: sheet.revealed(sheet.fitted(saved, games), games),
+    }
+  })
 }

@@ -1,25 +1,52 @@
 import server/access_test { Customer }
-import server/scenarios { anonymous }
+import server/scenarios { Reply, TestClient, anonymous, wait }
 import server/two_worlds
 import ./account { joined, signed_in }
+import ./games { add_game, declare_winner, four_game_week }
 import ./main { play }
 import ./people { invited }
+import ./sheets { fill_in, picking, swap_of }
+import ./weeks { add_week }
 
-// This fails if a user can see or change what's another's, or use what's only for staff. It finds
-// each export by itself, so keep it when you replace the example. If the app is meant to share
-// something, list that here.
+// This fails if a user can see or change what's another's, or use what's only for organizers. It
+// finds each export by itself. The schedule and the tables are everyone's, and a sheet isn't.
 test "each route keeps users apart" with scenarios {
   set_time_limit(5m)
   access_test.run(play, set_up_users, [
     :shared("/_calls/account/join"),
     :shared("/_calls/reset/*"),
-    :shared("/_calls/weeks/*"), :shared("/_calls/games/*"),
+    :shared("/_calls/weeks/* /_calls/games/* /_calls/tables/*"),
+    :shared_input("/_calls/sheets/*", "week_id"),
+    :shared_input("/_calls/sheets/*", "game_id"),
   ])
 }
 
-// The test above lets a `:shared` route send anything. This one plays a scene twice, changing only
-// a secret, and fails if any route then sends an outsider something different. Copy it for each
-// thing that your app hides, such as a private title or a bid.
+// The test above lets a `:shared` route send anything. The next two play a scene twice, changing
+// only a secret, and fail if any route then sends an outsider something different.
+test "nobody else can tell a pick or its number before kickoff, even the admin" with scenarios {
+  set_time_limit(5m)
+  two_worlds.run(play, worlds => {
+    (admin, ann, bo) = (signed_in("admin"), joined("ann"), joined("bo"))
+    week = four_game_week(admin)
+    fill_in(ann, week, ["Jets", "Texans", "Lions"])
+    wait(1h)
+    _ = worlds.secretly_either(
+      owner: ann,
+      outsiders: [bo, admin, anonymous()],
+      () => swap_and_pick(ann, week, "Jets", "Rams"),
+      () => swap_and_pick(ann, week, "Texans", "Bills"),
+    )
+
+    declare_winner(admin, week, "Lions")
+    for outsider in [bo, admin] { _ = swap_and_pick(outsider, week, "Jets", "Rams") }
+  })
+}
+
+fn swap_and_pick(player: TestClient, week: Str, first: Str, second: Str) -> Reply {
+  player.send(Server.sheets.swap(week, [swap_of(player, week, first, second)]))
+  player.post_call(picking(player, week, second))
+}
+
 test "only an organizer can tell what a player's email address is" with scenarios {
   set_time_limit(5m)
   two_worlds.run(play, worlds => {
@@ -46,6 +73,12 @@ fn set_up_users(name: Str) -> Customer {
   expect signed_out.post("/_calls/sign_out", "").status() == 204
   ((clerk, _), (leaver, leaver_id)) =
     (invited("clerk-{name}", :organizer), invited("left-{name}", :organizer))
+
+  week = add_week(admin, "Week {admin.send(Server.weeks.list()).size + 1}")
+  _ = add_game(admin, week, "Bears", "Lions", 999h)
+  _ = add_game(admin, week, "Jets", "Bills", 999h)
+  for player in [copy user, copy leaver] { fill_in(player, week, ["Jets", "Lions"]) }
+
   Customer {
     people: [user],
     staff: [copy admin, copy clerk],  // They may see every user's data.

@@ -7,6 +7,7 @@
 
 .fields-in-a-row { display: flex; flex-flow: row wrap; align-items: start; gap: 0.75rem; max-width: none }
 .fields-in-a-row > div { flex: 1 1 10rem }
+.fields-in-a-row > p { flex-basis: 100% }
 .fields-in-a-row > button { margin-top: 1.65rem }
 
 .sign-in { width: 100%; max-width: 24rem; margin-inline: auto }

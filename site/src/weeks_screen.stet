@@ -13,6 +13,6 @@ view WeeksScreen() at "/" in Shell {
   if @is_organizer { <NewWeekForm earlier={@all_weeks}/> }
   if @all_weeks.is_empty() { <p class="empty">"No weeks yet"</p> }
   <ul class="list">
-    for week in @all_weeks { <li>{week.name.title}</li> }
+    for week in @all_weeks { <li><a href="/weeks/{week.id}">{week.name.title}</a></li> }
   </ul>
 }

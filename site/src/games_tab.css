@@ -1,0 +1,5 @@
+.games > li { flex-wrap: wrap }
+.games > li > div { min-width: 11rem }
+.marks { display: flex; gap: 0.25rem }
+.segmented > button { min-width: 6.5rem }
+.segmented > [aria-pressed=true] { background: var(--primary); color: var(--primary-foreground) }

@@ -1,0 +1,114 @@
+// Where the organizer enters a week's games and their winners.
+import calls
+import icons { Icon }
+import widgets/dialog
+import widgets/menus
+import ../../share/schedule { Game, Outcome, Side, Week }
+import ../../src/games
+import ./game_forms { GameEditor, NewGameForm }
+import ./kickoffs { kickoff_text }
+import ./teams { TeamMark }
+import ./week_forms { WeekSettings }
+
+pub view GamesTab(week: Week, slate: List<Game>) {
+  live has_begun = slate.any(game => not game.is_open())
+
+  <NewGameForm week_id={week.id} has_begun={@has_begun}/>
+  if slate.is_empty() {
+    <p class="empty">"Add this week's games, and everyone can start picking."</p>
+  } else {
+    <ul class="list games" aria-label="Schedule">
+      for game in slate {
+        <li tabindex="-1">
+          <span class="marks wide-only">
+            <TeamMark team={game.matchup.away}/><TeamMark team={game.matchup.home}/>
+          </span>
+          <div>
+            <b>{game.matchup.title()}</b><small>{kickoff_text(game.matchup.kickoff)}</small>
+          </div>
+          if game.is_open() {
+            <GameMenu game={game} may_remove={not @has_begun}/>
+          } else {
+            <ResultButtons game={game}/>
+          }
+        </li>
+      }
+    </ul>
+  }
+  <WeekSettings week={week} may_delete={slate.is_empty()}/>
+}
+
+view GameMenu(game: Game, may_remove: Bool) {
+  live title = game.matchup.title()
+  live decision = calls.deciding_on(game)
+  var is_editing = false
+
+  action lock() {
+    skip if running
+
+    detail = "Everyone's picks for it will be shown, and it can't be reopened."
+    if await dialog.confirm(
+      "Lock {@title} now?",
+      detail: detail,
+      accept: "Lock it",
+      is_destructive: true,
+    ) {
+      await Server.games.lock_now(@decision.seen)
+    }
+  }
+
+  action remove() {
+    skip if running
+
+    detail = "Its picks go too, and the numbers above it move down by one."
+    if await dialog.confirm(
+      "Remove {@title}?",
+      detail: detail,
+      accept: "Remove it",
+      is_destructive: true,
+    ) {
+      await Server.games.remove(@decision.seen)
+    }
+  }
+
+  <menus.Menu class="ghost icon" aria-label="Change {@title}">
+    view label() { <Icon name={icons.ellipsis}/> }
+    <menus.MenuItem on.click={@is_editing = true}>"Edit"</menus.MenuItem>
+    <menus.MenuItem on.click={lock()}>"Lock now"</menus.MenuItem>
+    if may_remove {
+      <menus.MenuItem on.click={remove()}>"Remove"</menus.MenuItem>
+    }
+  </menus.Menu>
+  if @is_editing { <GameEditor game={game} on.close={@is_editing = false}/> }
+}
+
+// Pressing the result that's already entered takes it back.
+view ResultButtons(game: Game) {
+  live decision = calls.deciding_on(game)
+  live choices: List<(Text, Outcome)> = [
+    (game.matchup.away, :won(:away)),
+    (game.matchup.home, :won(:home)),
+    ("No winner", :no_winner),
+  ]
+
+  if game.status is :playing { <span class="badge warning">"Who won?"</span> }
+  <span class="segmented" role="group" aria-label="Result of {game.matchup.title()}">
+    for i, (name, outcome) in @choices key i {
+      is_entered = game.status == :final(outcome)
+      <button
+        aria-label={
+          if outcome is :no_winner { "No winner in {game.matchup.title()}" } else { "{name} won" }
+        }
+        aria-pressed={is_entered}
+        on.click={
+          await Server.games.set_outcome(
+            @decision.seen,
+            if is_entered { none } else { some(outcome) },
+          )
+        }
+      >
+        {name}
+      </button>
+    }
+  </span>
+}

@@ -1,0 +1,90 @@
+// The organizer's Games tab.
+import test_tabs { BrowserTab, css }
+import server/scenarios { wait }
+import ./account { joined, sign_in_by_form, signed_in }
+import ./games { four_game_week, game_of, monday }
+import ./main { play }
+import ./weeks { add_week }
+
+with scenarios, test_tabs
+
+fn games_tab(week: Str) -> BrowserTab { signed_in("admin").open_tab("/weeks/{week}?tab=games") }
+
+test "the organizer adds games in their own time zone, and a lost reply doesn't add one twice" {
+  play(() => {
+    admin = signed_in("admin")
+    week = add_week(admin, "Week 1")
+    tab = test_tabs.open_blank_tab()
+    tab.set_time_zone("America/New_York")
+    tab.visit("/weeks/{week}?tab=games")
+    sign_in_by_form(tab, "admin", "a-password")
+    tab.type("Away team", "green")
+    tab.click(test_tabs.role(:option, name: "Packers"))
+    tab.type("Home team", "Hamilton")
+    tab.type("Kickoff, your time", "2027-03-01T03:00")
+    tab.click("Add game")
+    expect tab.is_visible("That time has passed. Choose a kickoff that's still to come.")
+
+    tab.type("Kickoff, your time", "2027-03-01T13:00")
+    tab.set_network(:lost_reply(1))
+    tab.click("Add game")
+    wait(30s)
+    expect tab.texts(css(".games b")) == ["Packers at Hamilton"]
+    expect tab.texts(css(".games small")) == ["Mon, Mar 1, 1:00 PM"]
+    expect game_of(admin, week, "Packers").matchup.kickoff == monday + 9h
+    expect tab.value("Away team") == "" and tab.value("Kickoff, your time") == "2027-03-01T13:00"
+  })
+}
+
+test "the organizer edits a game, removes one, and locks one early" {
+  play(() => {
+    tab = games_tab(four_game_week(signed_in("admin")))
+    tab.click("Change Bears at Lions")
+    tab.click("Edit")
+    tab.type("Kickoff", "2027-03-01T20:00")
+    tab.click("Save")
+    for label in [
+      "Change Jets at Bills",
+      "Remove",
+      "Remove it",
+      "Change Colts at Texans",
+      "Lock now",
+      "Lock it",
+    ] {
+      tab.click(label)
+    }
+
+    expect tab.texts(css(".games b")) == ["Colts at Texans", "Rams at Saints", "Bears at Lions"]
+    tab.click("Change Rams at Saints")
+    expect tab.is_visible("Lock now") and not tab.is_visible("Remove")
+  })
+}
+
+test "a game asks for its winner at kickoff, which can be corrected or taken back" {
+  play(() => {
+    admin = signed_in("admin")
+    week = four_game_week(admin)
+    tab = games_tab(week)
+    expect not tab.is_visible("Who won?")
+    wait(1h)
+    tab.click("Bears won")
+    expect game_of(admin, week, "Bears").status == :final(:won(:away))
+    tab.click("Lions won")
+    expect tab.texts(css(".games [aria-pressed=true]")) == ["Lions"]
+    tab.click("Lions won")
+    expect tab.is_visible("Who won?")
+  })
+}
+
+test "the organizer renames an empty week and deletes it, and a player is offered neither" {
+  play(() => {
+    week = add_week(signed_in("admin"), "Week 1")
+    expect not joined("ann").open_tab("/weeks/{week}?tab=games").is_visible("Rename")
+    tab = games_tab(week)
+    tab.type("Week's name", "Openers")
+    tab.click("Rename")
+    expect tab.texts(css("h1")) == ["Openers"]
+    tab.click("Delete week")
+    expect tab.is_visible("No weeks yet")
+  })
+}

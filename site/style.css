@@ -3,6 +3,30 @@
 /* The build works out the page's colors from this one. `stet doc PAGE-PARTS.look` has the other settings, and the classes. */
 @palette { color: #17703f }
 
+.week-panel { --gap: 1.5rem }
+.week-panel > * { --gap: initial }
+
+/* A pick's number, wherever it's shown large. */
+.confidence {
+  display: inline-grid;
+  flex: none;
+  place-items: center;
+  width: 2.6rem;
+  min-width: 0;
+  height: 2.4rem;
+  padding: 0;
+  border: 0;
+  border-radius: var(--radius);
+  background: var(--primary);
+  color: var(--primary-foreground);
+  font-size: 1.15rem;
+  font-weight: 800;
+}
+
+.is-right { --verdict: light-dark(#13692f, #6ddb8f) }
+.is-wrong { --verdict: light-dark(#b0271d, #ff9a90) }
+.is-undecided { --verdict: light-dark(#3f5566, #b4c7d6) }
+
 .account-link { display: flex; align-items: center; gap: 0.5rem; color: inherit; text-decoration: none }
 
 .fields-in-a-row { display: flex; flex-flow: row wrap; align-items: start; gap: 0.75rem; max-width: none }

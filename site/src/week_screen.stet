@@ -1,12 +1,21 @@
 // One week of the pool.
+import widgets/tabs
 import ../../src/account
 import ../../src/sheets
 import ./games_tab { GamesTab }
 import ./layout { Shell }
+import ./sheet_tab { SheetTab }
 
-view WeekScreen(id: Text) at "/weeks/{id}" in Shell {
+table Tab | label: Str {
+  sheet   | "My sheet"
+  games   | "Games and winners"
+}
+
+view WeekScreen(id: Text, edit tab: Tab = :sheet) at "/weeks/{id}" in Shell {
   live own = await Server.sheets.mine(id)
   live is_organizer = await Server.account.is_organizer()
+  live offered = Tab.all.filter(it => it is not :games or @is_organizer)
+  live selected: Tab = if @offered.has(@tab) { @tab } else { :sheet }
 
   // A kickoff saves nothing, so the server doesn't announce it. The wait is measured on the
   // server's clock, since the device's may be wrong.
@@ -25,5 +34,22 @@ view WeekScreen(id: Text) at "/weeks/{id}" in Shell {
       <p>"{@own.week.name.season} season · {@own.games.size.with_noun("game", "games")}"</p>
     </hgroup>
   </header>
-  if @is_organizer { <GamesTab week={@own.week} slate={@own.games}/> }
+  <tabs.Tabs
+    id="week"
+    aria-label="This week"
+    items={@offered}
+    selected={@selected}
+    on.select={@tab = value}
+  >
+    view label(item) { {item.label} }
+  </tabs.Tabs>
+  <tabs.Panel id="week" class="stack week-panel">
+    match @selected {
+      :games => <GamesTab week={@own.week} slate={@own.games}/>
+      _ if @own.games.is_empty() => <p class="empty">
+        "This week's games haven't been entered yet."
+      </p>
+      :sheet => <SheetTab own={@own}/>
+    }
+  </tabs.Panel>
 }

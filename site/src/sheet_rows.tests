@@ -1,0 +1,23 @@
+import ../../share/sheet { game }
+
+test "a dragged row lands where it's dropped, and the locked games stay put" {
+  games = [
+    game("a"),
+    game("b", status: :playing),
+    game("c"),
+    game("d"),
+    game("e", status: :playing),
+    game("f"),
+  ]
+  lines = sheet.fitted([], games)
+  open_rows = rows_of(lines, games).filter(row => row.game.is_open())
+  (from, to) = (each(0..4), each(0..4))
+  moved = rows_of(sheet.with_swaps(lines, games, swaps_for_move(open_rows, from, to)), games)
+
+  var expected: List<Text> = ["f", "d", "c", "a"]
+  dragged = expected.remove(from)
+  expected.insert(to, dragged)
+  expected.insert(1, "e")
+  expected.insert(4, "b")
+  expect moved.map(row => row.id) == expected
+}

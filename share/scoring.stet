@@ -22,17 +22,14 @@ fn verdict_on(shown: Line?, games: [Game]) -> Verdict {
   verdict(line.side, game.status)
 }
 
-pub data Score { earned: Int = 0, reachable: Int = 0, right_picks: Int = 0 }
+pub data Score { earned: Int = 0, reachable: Int = 0 }
 
 pub fn score(shown: [Line?], games: [Game]) -> Score {
   var total = Score {}
   for place, line in shown {
     (number, found) = (place + 1, verdict_on(line, games))
     if found is not :wrong { total.reachable += number }
-    if found is :right {
-      total.earned += number
-      total.right_picks += 1
-    }
+    if found is :right { total.earned += number }
   }
 
   total

@@ -23,6 +23,10 @@
   font-weight: 800;
 }
 
+.pool-table :is(td, th) { padding-inline: 0.5rem }
+.pool-table .points { font-size: 1.1rem }
+.pool-table tr:has(.is-viewer) { --row-background: color-mix(in srgb, var(--primary) 7%, var(--card)) }
+
 .is-right { --verdict: light-dark(#13692f, #6ddb8f) }
 .is-wrong { --verdict: light-dark(#b0271d, #ff9a90) }
 .is-undecided { --verdict: light-dark(#3f5566, #b4c7d6) }

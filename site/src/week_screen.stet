@@ -5,10 +5,12 @@ import ../../src/sheets
 import ./games_tab { GamesTab }
 import ./layout { Shell }
 import ./sheet_tab { SheetTab }
+import ./table_tab { TableTab }
 
-table Tab | label: Str {
-  sheet   | "My sheet"
-  games   | "Games and winners"
+table Tab   | label: Str {
+  sheet     | "My sheet"
+  standings | "Table"
+  games     | "Games and winners"
 }
 
 view WeekScreen(id: Text, edit tab: Tab = :sheet) at "/weeks/{id}" in Shell {
@@ -50,6 +52,7 @@ view WeekScreen(id: Text, edit tab: Tab = :sheet) at "/weeks/{id}" in Shell {
         "This week's games haven't been entered yet."
       </p>
       :sheet => <SheetTab own={@own}/>
+      :standings => <TableTab week_id={id}/>
     }
   </tabs.Panel>
 }

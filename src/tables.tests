@@ -1,0 +1,76 @@
+// Every figure here was worked out by hand from the three sheets in `three_sheets`.
+import test_tabs { BrowserTab, css }
+import server/scenarios { TestClient, kill, start, wait }
+import ./account { joined, signed_in }
+import ./games { declare_winner, four_game_week }
+import ./main { play }
+import ./sheets { fill_in }
+
+with scenarios, test_tabs
+
+// Each sheet is numbered from one up, and Cy leaves the Jets' game unpicked on 4. The scene is
+// given the admin, Bo and the week.
+fn three_sheets(scene: fn(TestClient, TestClient, Str)) {
+  play(() => {
+    (admin, bo) = (signed_in("admin"), joined("bo"))
+    week = four_game_week(admin)
+    fill_in(joined("ann"), week, ["Jets", "Texans", "Lions", "Rams"])
+    fill_in(bo, week, ["Saints", "Bears", "Colts", "Bills"])
+    fill_in(joined("cy"), week, ["Lions", "Rams", "Colts"])
+    scene(admin, bo, week)
+  })
+}
+
+fn column(tab: BrowserTab, selector: Str) -> Text { tab.texts(css("tbody {selector}")).join(", ") }
+
+test "before any kickoff, the table shows who's in and nothing more" {
+  three_sheets((admin, _, week) => {
+    tab = admin.open_tab("/weeks/{week}?tab=standings")
+    expect column(tab, ".player-name") == "ann, bo, cy"
+      and column(tab, ".reachable") == "10, 10, 10"
+    expect tab.is_visible("Picks for 4 games are sealed until kickoff.")
+    expect admin.send(Server.tables.week(week)).entries
+      .all(it => it.shown == [none, none, none, none])
+  })
+}
+
+test "an open table shows each game's picks at its kickoff, and points as winners come in" {
+  three_sheets((admin, bo, week) => {
+    tab = bo.open_tab("/weeks/{week}?tab=standings")
+    wait(1h)
+    expect column(tab, ".pick") == "DET 3, CHI 2, DET 1"
+
+    declare_winner(admin, week, "Lions")
+    wait(1h)
+    expect tab.texts(css("thead th"))
+      == ["Player", "Points", "Can reach", "NYJ at BUF", "CHI at DET"]
+    expect column(tab, ".player-name") == "ann, cy, bo" and column(tab, ".rank") == "1, 2, 3"
+    expect column(tab, ".points") == "3, 1, 0" and column(tab, ".reachable") == "10, 6, 8"
+    expect column(tab, ".pick") == "NYJ 1, DET +3, None 4 lost, DET +1, BUF 4, CHI 2 lost"
+    expect column(tab, ".is-viewer .player-name") == "bo"
+    expect tab.attribute(test_tabs.in_row("cy", css(".banked")), "style") == "width: 10%;"
+    expect tab.attribute(test_tabs.in_row("cy", css(".hoped")), "style") == "width: 60%;"
+  })
+}
+
+test "a finished week names its winner, even after a restart" {
+  three_sheets((admin, bo, week) => {
+    wait(4h)
+    for team in ["Lions", "Bills", "Saints", "Colts"] { declare_winner(admin, week, team) }
+    kill()
+    start([])
+    tab = bo.open_tab("/weeks/{week}?tab=standings")
+    expect column(tab, ".player-name") == "bo, cy, ann"
+      and column(tab, ".outlook") == "Winner, Out, Out"
+    expect column(tab, ".points") == "8, 4, 3" and column(tab, ".reachable") == "8, 4, 3"
+  })
+}
+
+test "a table with no sheets says so" {
+  play(() => {
+    admin = signed_in("admin")
+    tab = admin.open_tab("/weeks/{four_game_week(admin)}")
+    tab.click("Table")
+    expect tab.is_visible("Nobody has made a pick yet.")
+  })
+}

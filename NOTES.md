@@ -33,3 +33,4 @@ The pool:
 - The same two teams can't be entered twice in a week, and only a week with no games can be deleted.
 - A player is in a week's table from their first pick or swap, so others can tell that they've begun.
 - Players who are level share a rank. One is shown as "Out" once they can't reach what the leader has already earned. Nobody wins a week in which nobody scored.
+- The app opens on the week of the next game, but stays on a week for 12 hours after each of its kickoffs. Times are in each reader's own zone.

@@ -29,7 +29,7 @@ pub fn keeps_locked_lines(before: [Line], after: [Line], games: [Game]) -> Bool 
   true
 }
 
-fn is_open(games: [Game], game_id: Str) -> Bool {
+pub fn is_open(games: [Game], game_id: Str) -> Bool {
   games.any(game => game.id == game_id and game.is_open())
 }
 

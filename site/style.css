@@ -3,6 +3,27 @@
 /* The build works out the page's colors from this one. `stet doc PAGE-PARTS.look` has the other settings, and the classes. */
 @palette { color: #17703f }
 
+/* A screen's heading stands on a field, with mown stripes and yard lines. */
+.turf {
+  flex-wrap: nowrap;
+  align-items: center;
+  padding: clamp(0.9rem, 2.5vw, 1.4rem) clamp(1rem, 3vw, 1.75rem);
+  border-radius: calc(var(--radius) * 2);
+  background:
+    repeating-linear-gradient(90deg, transparent 0 calc(1rem - 1px), #ffffff40 0 1rem) top / 100% 0.4rem no-repeat,
+    repeating-linear-gradient(90deg, transparent 0 calc(1rem - 1px), #ffffff40 0 1rem) bottom / 100% 0.4rem no-repeat,
+    repeating-linear-gradient(90deg, transparent 0 calc(5rem - 1px), #ffffff1c 0 5rem),
+    repeating-linear-gradient(90deg, #11532f 0 5rem, #145e36 0 10rem);
+  color: white;
+  print-color-adjust: exact;
+}
+
+.turf :is(h1, p) { color: inherit }
+.turf h1 { font-weight: 800 }
+.turf nav { flex: none; flex-wrap: nowrap }
+.turf .button { background: #0b3a20; color: white }
+
+.turf + [role=tablist] { margin-top: 0.5rem }
 .week-panel { --gap: 1.5rem }
 .week-panel > * { --gap: initial }
 
@@ -10,7 +31,7 @@
 .confidence {
   display: inline-grid;
   flex: none;
-  place-items: center;
+  place-content: center;
   width: 2.6rem;
   min-width: 0;
   height: 2.4rem;
@@ -31,12 +52,15 @@
 .is-wrong { --verdict: light-dark(#b0271d, #ff9a90) }
 .is-undecided { --verdict: light-dark(#3f5566, #b4c7d6) }
 
+.tiles { display: grid; grid-template-columns: repeat(auto-fill, minmax(min(16rem, 100%), 1fr)); gap: 0.75rem; padding: 0; list-style: none }
+.tiles > li { margin: 0 }
+
 .account-link { display: flex; align-items: center; gap: 0.5rem; color: inherit; text-decoration: none }
 
 .fields-in-a-row { display: flex; flex-flow: row wrap; align-items: start; gap: 0.75rem; max-width: none }
 .fields-in-a-row > div { flex: 1 1 10rem }
 .fields-in-a-row > p { flex-basis: 100% }
-.fields-in-a-row > button { margin-top: 1.65rem }
+.fields-in-a-row > button { margin-top: 1.6rem }
 
 .sign-in { width: 100%; max-width: 24rem; margin-inline: auto }
 .signed-out { visibility: hidden }

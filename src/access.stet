@@ -12,8 +12,13 @@ import ./state { State }
 // ## The schedule
 // Everyone who is signed in may see all of it.
 
+// Each season's weeks go by their first kickoffs, and those with no games yet come last.
 pub fn weeks(db: State) -> List<Week> {
-  db.weeks.all().map(row => Week { id: row.key(), name: row.value().name })
+  added = db.weeks.all().map(row => Week { id: row.key(), name: row.value().name })
+  added.sorted_by(it => {
+    begins = db.games.all().under(it.id).map(row => row.value().matchup.kickoff).min()
+    (it.name.season, begins is none, begins else Moment.epoch())
+  })
 }
 
 pub fn week(db: State, id: Str) -> Week {

@@ -12,7 +12,7 @@ import ./weeks { add_week }
 // finds each export by itself. The schedule and the tables are everyone's, and a sheet isn't.
 test "each route keeps users apart" with scenarios {
   set_time_limit(5m)
-  access_test.run(play, set_up_users, [
+  access_test.run(play_with_a_week, set_up_users, [
     :shared("/_calls/account/join"),
     :shared("/_calls/reset/*"),
     :shared("/_calls/weeks/* /_calls/games/* /_calls/tables/*"),
@@ -74,9 +74,7 @@ fn set_up_users(name: Str) -> Customer {
   ((clerk, _), (leaver, leaver_id)) =
     (invited("clerk-{name}", :organizer), invited("left-{name}", :organizer))
 
-  week = add_week(admin, "Week {admin.send(Server.weeks.list()).size + 1}")
-  _ = add_game(admin, week, "Bears", "Lions", 999h)
-  _ = add_game(admin, week, "Jets", "Bills", 999h)
+  week = admin.send(Server.weeks.current()) else panic("play_with_a_week adds one")
   for player in [copy user, copy leaver] { fill_in(player, week, ["Jets", "Lions"]) }
 
   Customer {
@@ -85,9 +83,20 @@ fn set_up_users(name: Str) -> Customer {
     staff_only: [
       "/_calls/people/*",
       "/_calls/games/*",
-      "/_calls/weeks/* except /_calls/weeks/list",
+      "/_calls/weeks/* except /_calls/weeks/list /_calls/weeks/current",
     ],
     refused: [(signed_out, "/_calls/account/my_name"), (clerk, only_for_admins)],
     leavers: [(leaver, admin.new_call(Server.people.set_disabled(leaver_id, true)))],
   }
+}
+
+// The games are still open however long the test waits.
+fn play_with_a_week(scene: fn()) {
+  play(() => {
+    admin = signed_in("admin")
+    week = add_week(admin, "Week 1")
+    _ = add_game(admin, week, "Bears", "Lions", 999h)
+    _ = add_game(admin, week, "Jets", "Bills", 999h)
+    scene()
+  })
 }

@@ -44,6 +44,7 @@ test "an open screen locks a game at its kickoff, and stops offering its number"
     expect tab.is_visible("Pick Bears")
     wait(1m)
     expect not tab.is_visible("Pick Bears") and open_numbers(tab) == "4 2 1"
+    expect tab.is_visible("Next lock: Mon, Mar 1, 11:00 AM")
     tab.click("Number for Jets at Bills")
     expect tab.texts(css(".option-number")) == ["4", "2", "1"]
   })

@@ -3,6 +3,7 @@ import calls { CallError }
 import server/backend { Now, Tx, User }
 import server/private_rows { Private }
 import ../share/schedule { Game, Week }
+import ../share/scoring
 import ../share/sheet { Line, Refusal, Swap }
 import ./access
 import ./state { SavedSheet, State }
@@ -14,6 +15,30 @@ export query mine(user: User, db: State, now: Now, week_id: Text) -> OwnSheet {
   week = access.week(db, week_id)
   games = db.schedule(week_id, now)
   OwnSheet { week, lines: access.own_lines(db, user, week_id, games), games, as_of: now }
+}
+
+pub type Stage = no_games | to_pick(Int) | all_picked | playing | final
+pub data WeekSummary { week: Week, begins: Moment?, stage: Stage, points: Int }
+
+export query summaries(user: User, db: State, now: Now) -> List<WeekSummary> {
+  access.weeks(db).map(week => {
+    games = db.schedule(week.id, now)
+    lines = access.own_lines(db, user, week.id, games)
+    WeekSummary {
+      week,
+      begins: games.first()?.matchup.kickoff,
+      stage: stage_of(lines, games),
+      points: scoring.score(sheet.revealed(lines, games), games).earned,
+    }
+  })
+}
+
+fn stage_of(lines: [Line], games: [Game]) -> Stage {
+  if games.is_empty() { return :no_games }
+  unpicked = lines.count(line => line.side is none and sheet.is_open(games, line.game_id))
+  if unpicked > 0 { return :to_pick(unpicked) }
+  if games.any(game => game.is_open()) { return :all_picked }
+  if games.any(game => game.status is :playing) { :playing } else { :final }
 }
 
 export mutation pick(

@@ -8,6 +8,18 @@ import ./state { SavedWeek, State }
 
 export query list(_: User, db: State) -> List<Week> { access.weeks(db) }
 
+// A week stays current for this long after a kickoff, so that people can see how it ended.
+const time_to_linger = 12h
+
+// The week with a game that has just been played, or else the next game, or else the latest week.
+export query current(_: User, db: State, now: Now) -> Text? {
+  kickoffs = db.games.all().map(row => (row.value().matchup.kickoff, row.key().0))
+  next = kickoffs.filter(((kickoff, _)) => kickoff + time_to_linger > now).min()
+  if next is some((_, week_id)) { return week_id }
+  if kickoffs.max() is some((_, week_id)) { return week_id }
+  access.weeks(db).last()?.id
+}
+
 export mutation add(_: Staff, edit db: State, edit tx: Tx, name: WeekName) -> Text {
   id = tx.new_id()
   check_name_is_free(db, id, name)

@@ -1,7 +1,9 @@
-import test_tabs { open_tab }
-import server/scenarios { TestClient, anonymous }
+import test_tabs { css, open_tab }
+import server/scenarios { TestClient, anonymous, wait }
 import ./account { join_by_form, joined, signed_in }
+import ./games { add_game, declare_winner }
 import ./main { play }
+import ./sheets { with_anns_sheet }
 
 with scenarios
 
@@ -23,7 +25,7 @@ test "the form suggests the next week of the latest season" with test_tabs {
     admin = signed_in("admin")
     _ = add_week(admin, "Week 1")
     _ = add_week(admin, "Week 1", season: 2025)
-    tab = admin.open_tab("/")
+    tab = admin.open_tab("/weeks")
     expect tab.value("New week") == "Week 2" and tab.value("Season") == "2026"
 
     tab.type("New week", "week 1 ")
@@ -41,7 +43,7 @@ test "a player can't add, rename or delete a week" with test_tabs {
     week = Week { id: add_week(admin, "Week 1"), name: WeekName { title: "Week 1", season: 2026 } }
     other_name = WeekName { title: "Openers", season: 2026 }
     renaming = Server.weeks.rename(week.id, Edit.of(week.name, other_name))
-    expect not ann.open_tab("/").is_visible("Add week")
+    expect not ann.open_tab("/weeks").is_visible("Add week")
     expect ann.send(Server.weeks.add(other_name)) fails e and e.kind is :forbidden
     expect ann.send(renaming) fails e and e.kind is :forbidden
     expect ann.send(Server.weeks.delete(Seen.of(week))) fails e and e.kind is :forbidden
@@ -50,5 +52,56 @@ test "a player can't add, rename or delete a week" with test_tabs {
     expect admin.send(Server.weeks.delete(Seen.of(week))) fails e and e.code == "changed_elsewhere"
     admin.send(Server.weeks.delete(Seen.of(Week { ..week, name: other_name })))
     expect ann.send(Server.weeks.list()).is_empty()
+  })
+}
+
+test "the first week leads the organizer to its games, and a waiting player to its sheet"
+    with test_tabs {
+  play(() => {
+    (organizer, player) = (signed_in("admin").open_tab("/"), joined("ann").open_tab("/"))
+    organizer.click("Add week")
+    wait(5s)
+    expect organizer.is_visible("Add game")
+    expect player.is_visible("This week's games haven't been entered yet.")
+  })
+}
+
+test "the first screen is the week that's being played" with test_tabs {
+  with_anns_sheet((ann, _) => {
+    admin = signed_in("admin")
+    _ = add_week(admin, "Week 3")
+    _ = add_game(admin, add_week(admin, "Week 2"), "Eagles", "Giants", 48h)
+    for (time, title) in [(0h, "Week 1"), (15h, "Week 1"), (2h, "Week 2"), (99h, "Week 2")] {
+      wait(time)
+      tab = ann.open_tab("/")
+      expect tab.texts(css("h1")) == [title]
+      tab.close()
+    }
+
+    tab = ann.open_tab("/")
+    tab.click("Previous week")
+    expect tab.texts(css("h1")) == ["Week 1"] and not tab.is_visible("Previous week")
+  })
+}
+
+test "the list of weeks says what's left to do, and what was earned" with test_tabs {
+  with_anns_sheet((ann, week) => {
+    admin = signed_in("admin")
+    _ = add_week(admin, "Week 3")
+    second = add_week(admin, "Week 2")
+    _ = add_game(admin, second, "Eagles", "Giants", 3h)
+    _ = add_game(admin, second, "Browns", "Bengals", 48h)
+    tab = ann.open_tab("/weeks")
+    expect tab.texts(css(".week-card b")) == ["Week 3", "Week 2", "Week 1"]
+    expect tab.texts(css(".week-card .badge")) == ["No games yet", "2 left to pick", "Picks are in"]
+
+    wait(4h)
+    for team in ["Lions", "Jets", "Saints"] { declare_winner(admin, week, team) }
+    tab.reload()
+    expect tab.texts(css(".week-card .badge")) == ["No games yet", "1 left to pick", "In play"]
+    expect tab.texts(css(".earned")) == ["0 points", "0 points", "4 points"]
+    declare_winner(admin, week, "Colts")
+    tab.reload()
+    expect tab.is_visible("Final")
   })
 }

@@ -28,7 +28,7 @@ pub view Lobby(children: view()) in Layout {
 pub view Shell(children: view()) in Layout {
   live name = await Server.account.my_name()
   live is_organizer = await Server.account.is_organizer()
-  live area = Text(router.segments().first() else "")
+  live path = router.segments()
 
   task live { await Server.follow_changes() }
 
@@ -36,13 +36,16 @@ pub view Shell(children: view()) in Layout {
     <header>
       <a class="brand" href="/"><Icon name={icons.list_ordered}/>"Pick Sheet"</a>
       <nav>
-        <a href="/" aria-current={if @area == "" { "page" }}>
+        <NavLink href="/" is_current={@path is [] | ["weeks", _]}>
+          <Icon name={icons.clipboard_check}/>"Picks"
+        </NavLink>
+        <NavLink href="/weeks" is_current={@path is ["weeks"]}>
           <Icon name={icons.calendar_days}/>"Weeks"
-        </a>
+        </NavLink>
         if @is_organizer {
-          <a href="/people" aria-current={if @area == "people" { "page" }}>
+          <NavLink href="/people" is_current={@path is ["people"]}>
             <Icon name={icons.users}/>"People"
-          </a>
+          </NavLink>
         }
       </nav>
       <div class="row">
@@ -57,6 +60,12 @@ pub view Shell(children: view()) in Layout {
   </div>
   <dialog.ConfirmDialog/>
   <toasts.ToastList/>
+}
+
+view NavLink(is_current: Bool, children: view(), ...a) {
+  <a aria-current={if is_current { "page" }} ...>
+    children()
+  </a>
 }
 
 // An input and its label. If what's typed is refused, Stet puts the reason after the label, inside

@@ -1,8 +1,12 @@
 // One week of the pool.
+import icons { Icon }
 import widgets/tabs
+import ../../share/schedule { Week }
 import ../../src/account
 import ../../src/sheets
+import ../../src/weeks
 import ./games_tab { GamesTab }
+import ./kickoffs { kickoff_text }
 import ./layout { Shell }
 import ./sheet_tab { SheetTab }
 import ./table_tab { TableTab }
@@ -15,7 +19,9 @@ table Tab   | label: Str {
 
 view WeekScreen(id: Text, edit tab: Tab = :sheet) at "/weeks/{id}" in Shell {
   live own = await Server.sheets.mine(id)
+  live all_weeks = await Server.weeks.list()
   live is_organizer = await Server.account.is_organizer()
+  live next_kickoff = @own.games.first_where(game => game.is_open())?.matchup.kickoff
   live offered = Tab.all.filter(it => it is not :games or @is_organizer)
   live selected: Tab = if @offered.has(@tab) { @tab } else { :sheet }
 
@@ -24,17 +30,24 @@ view WeekScreen(id: Text, edit tab: Tab = :sheet) at "/weeks/{id}" in Shell {
   task refresh_at_kickoff {
     restart on @own.as_of
 
-    next_kickoff = @own.games.first_where(game => game.is_open())?.matchup.kickoff else return
-    await sleep(next_kickoff - @own.as_of)
+    kickoff = @next_kickoff else return
+    await sleep(kickoff - @own.as_of)
     Server.refresh()
   }
 
   <title>{@own.week.name.title}</title>
-  <header>
+  <header class="turf">
     <hgroup>
       <h1>{@own.week.name.title}</h1>
-      <p>"{@own.week.name.season} season · {@own.games.size.with_noun("game", "games")}"</p>
+      <p>
+        if @next_kickoff is some(kickoff) {
+          "Next lock: {kickoff_text(kickoff)}"
+        } else {
+          "{@own.week.name.season} season"
+        }
+      </p>
     </hgroup>
+    <Neighbors all_weeks={@all_weeks} id={id} tab={@selected}/>
   </header>
   <tabs.Tabs
     id="week"
@@ -55,4 +68,22 @@ view WeekScreen(id: Text, edit tab: Tab = :sheet) at "/weeks/{id}" in Shell {
       :standings => <TableTab week_id={id}/>
     }
   </tabs.Panel>
+}
+
+// Links to the same tab of the weeks before and after this one.
+view Neighbors(all_weeks: List<Week>, id: Text, tab: Tab) {
+  place = all_weeks.find_where(week => week.id == id) else return
+
+  <nav class="row" aria-label="Other weeks">
+    if all_weeks.get(place - 1) is some(week) {
+      <a class="button icon" href="/weeks/{week.id}?tab={tab.name}" aria-label="Previous week">
+        <Icon name={icons.chevron_left}/>
+      </a>
+    }
+    if all_weeks.get(place + 1) is some(week) {
+      <a class="button icon" href="/weeks/{week.id}?tab={tab.name}" aria-label="Next week">
+        <Icon name={icons.chevron_right}/>
+      </a>
+    }
+  </nav>
 }

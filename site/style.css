@@ -2,6 +2,7 @@
 
 /* The build works out the page's colors from this one. `stet doc PAGE-PARTS.look` has the other settings, and the classes. */
 @palette { color: #17703f }
+:root { --gold: light-dark(#fdf0c8, #4a3b0c) }
 
 /* A screen's heading stands on a field, with mown stripes and yard lines. */
 .turf {

@@ -74,3 +74,22 @@ test "a table with no sheets says so" {
     expect tab.is_visible("Nobody has made a pick yet.")
   })
 }
+
+test "a what-if changes only the reader's table, and gives way to the real result" {
+  three_sheets((admin, bo, week) => {
+    wait(1h)
+    tab = bo.open_tab("/weeks/{week}?tab=standings")
+    expect tab.texts(css(".stake")) == ["1 pick · 2 pts", "2 picks · 4 pts"]
+    tab.click("What if Bears win?")
+    expect column(tab, ".player-name") == "bo, cy, ann" and column(tab, ".reachable") == "10, 9, 7"
+    expect column(admin.open_tab("/weeks/{week}?tab=standings"), ".points") == "0, 0, 0"
+    tab.click(each("Show the real table", "What if Bears win?"))
+    expect column(tab, ".points") == "0, 0, 0"
+
+    tab.click("What if Bears win?")
+    declare_winner(admin, week, "Lions")
+    wait(5s)
+    expect column(tab, ".points") == "3, 1, 0" and not tab.is_visible("Show the real table")
+    expect tab.texts(css(".game-status")) == ["Lions won"]
+  })
+}

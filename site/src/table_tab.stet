@@ -1,6 +1,8 @@
 // How everyone is doing this week.
+import ../../share/schedule { Game, Side }
 import ../../share/scoring
 import ../../src/tables { WeekTable }
+import ./game_card { GameCard }
 import ./week_table { StandingsTable }
 
 pub view TableTab(week_id: Text) {
@@ -16,14 +18,56 @@ pub view TableTab(week_id: Text) {
 }
 
 view Pool(pool: WeekTable) {
-  live sealed = pool.games.count(game => game.is_open())
+  var supposed = Map<Text, Side>()  // the winners that the reader is trying out, by game
+  live games = pool.games.map(game => supposing(game, @supposed.get(game.id)))
+  live locked = pool.games.filter(game => not game.is_open()).reversed()
+  live sealed = pool.games.size - @locked.size
+
+  fn toggle(game_id: Text, side: Side) {
+    if @supposed.swap_remove(game_id) != side { @supposed[game_id] = side }
+  }
 
   <StandingsTable
-    standings={scoring.standings(pool.entries, pool.games)}
-    games={pool.games}
+    standings={scoring.standings(pool.entries, @games)}
+    games={@games}
     viewer_id={pool.viewer_id}
   />
+  if @games != pool.games {
+    <div class="alert warning row what-if" role="status">
+      "This table is a what-if, and only you can see it."
+      <button class="small end" on.click={@supposed = Map()}>"Show the real table"</button>
+    </div>
+  }
   if @sealed > 0 {
     <p class="muted">"Picks for {@sealed.with_noun("game", "games")} are sealed until kickoff."</p>
+  }
+  if not @locked.is_empty() {
+    <div class="stack">
+      <hgroup>
+        <h2>"How the pool picked"</h2>
+        if @locked.any(game => game.status is :playing) {
+          <p>"Press a team that's in play to see the table if they win."</p>
+        }
+      </hgroup>
+      <ul class="tiles">
+        for game in @locked {
+          <GameCard
+            game={game}
+            entries={pool.entries}
+            supposed={@supposed.get(game.id)}
+            on.suppose={toggle(game.id, value)}
+          />
+        }
+      </ul>
+    </div>
+  }
+}
+
+// A real result always takes the place of a supposed one.
+fn supposing(game: Game, winner: Side?) -> Game {
+  if game.status is :playing and winner is some(side) {
+    Game { ..game, status: :final(:won(side)) }
+  } else {
+    game
   }
 }

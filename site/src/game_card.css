@@ -1,0 +1,18 @@
+.game-card { display: grid; gap: 0.3rem; padding: 0.6rem }
+.game-status { padding-inline: 0.4rem }
+
+.backing {
+  display: flex;
+  align-items: center;
+  gap: 0.5rem;
+  width: 100%;
+  min-width: 0;
+  height: 2.25rem;
+  padding-inline: 0.4rem;
+  border-radius: var(--radius);
+}
+
+.backing > b { flex: 1; overflow: hidden; text-align: start; text-overflow: ellipsis; white-space: nowrap }
+.backing.is-right { background: color-mix(in srgb, var(--verdict) 12%, var(--card)) }
+.backing[aria-pressed=true] { background: var(--gold); box-shadow: 0 0 0 1px #b98900 }
+.stake { flex: none }

@@ -34,3 +34,4 @@ The pool:
 - A player is in a week's table from their first pick or swap, so others can tell that they've begun.
 - Players who are level share a rank. One is shown as "Out" once they can't reach what the leader has already earned. Nobody wins a week in which nobody scored.
 - The app opens on the week of the next game, but stays on a week for 12 hours after each of its kickoffs. Times are in each reader's own zone.
+- Each week belongs to a season, whose table adds up its weeks' points. A week counts as won once all of its games have results.

@@ -1,6 +1,6 @@
 // What everyone's sheets have come to. Everyone is shown the same figures.
 import server/backend { Now, User }
-import ../share/schedule { Game }
+import ../share/schedule { Game, Week }
 import ../share/scoring { Entry }
 import ./access
 import ./state { State }
@@ -15,4 +15,34 @@ export query week(user: User, db: State, now: Now, week_id: Text) -> WeekTable {
     entries: access.entries(db, week_id, now),
     viewer_id: user.id,
   }
+}
+
+pub data WeekResult { week_id: Text, points: Int, is_win: Bool }
+
+// `results` has only the weeks that the player has a sheet for.
+pub data SeasonEntry { player_id: Text, name: Text, results: List<WeekResult> = [] }
+
+pub data SeasonTable { weeks: List<Week>, entries: List<SeasonEntry>, viewer_id: Text }
+
+// With no year, this gives the latest season.
+export query season(user: User, db: State, now: Now, year: Int?) -> SeasonTable {
+  all_weeks = access.weeks(db)
+  chosen: Int? = if year is none { all_weeks.map(it => Int(it.name.season)).max() } else { year }
+  weeks = all_weeks.filter(it => chosen == it.name.season)
+
+  var players = Map<Text, SeasonEntry>()
+  for played in weeks {
+    entries = access.entries(db, played.id, now)
+    for standing in scoring.standings(entries, db.schedule(played.id, now)) {
+      Entry { player_id, name, .. } = standing.entry
+      edit player = players.get_or_insert(player_id, SeasonEntry { player_id, name })
+      player.results.push(WeekResult {
+        week_id: played.id,
+        points: standing.score.earned,
+        is_win: standing.outlook is :winner,
+      })
+    }
+  }
+
+  SeasonTable { weeks, entries: players.values(), viewer_id: user.id }
 }

@@ -2,9 +2,10 @@
 import test_tabs { BrowserTab, css }
 import server/scenarios { TestClient, kill, start, wait }
 import ./account { joined, signed_in }
-import ./games { declare_winner, four_game_week }
+import ./games { add_game, declare_winner, four_game_week }
 import ./main { play }
 import ./sheets { fill_in }
+import ./weeks { add_week }
 
 with scenarios, test_tabs
 
@@ -91,5 +92,33 @@ test "a what-if changes only the reader's table, and gives way to the real resul
     wait(5s)
     expect column(tab, ".points") == "3, 1, 0" and not tab.is_visible("Show the real table")
     expect tab.texts(css(".game-status")) == ["Lions won"]
+  })
+}
+
+// Adds a week of two games in which only this player picks, and is right about their 2.
+fn half_played_week(admin: TestClient, player: TestClient, year: Int, after: Duration) {
+  week = add_week(admin, "Week 2", season: year)
+  _ = add_game(admin, week, "Eagles", "Giants", after)
+  _ = add_game(admin, week, "Browns", "Bengals", 99h)
+  fill_in(player, week, ["Browns", "Giants"])
+  wait(after)
+  declare_winner(admin, week, "Giants")
+}
+
+test "a season adds up its own weeks, and counts only a finished one as a win" {
+  three_sheets((admin, bo, week) => {
+    half_played_week(admin, signed_in("ann"), 2026, 5h)
+    half_played_week(admin, bo, 2025, 6h)
+    for team in ["Lions", "Bills", "Saints", "Colts"] { declare_winner(admin, week, team) }
+
+    tab = bo.open_tab("/season")
+    expect tab.texts(css("thead th")) == ["Player", "Points", "Wins", "Week 2", "Week 1"]
+    expect column(tab, ".player-name") == "bo, ann, cy" and column(tab, ".rank") == "1, 2, 3"
+    expect column(tab, ".points") == "8, 5, 4" and column(tab, ".wins") == "1, 0, 0"
+    expect column(tab, ".week-points") == "–, won with 8, 2, 3, –, 4"
+
+    tab.click("2025")
+    expect tab.texts(css("h1")) == ["2025 season"]
+    expect column(tab, ".player-name") == "bo" and column(tab, ".points") == "2"
   })
 }

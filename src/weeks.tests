@@ -26,7 +26,7 @@ test "the form suggests the next week of the latest season" with test_tabs {
     _ = add_week(admin, "Week 1")
     _ = add_week(admin, "Week 1", season: 2025)
     tab = admin.open_tab("/weeks")
-    expect tab.value("New week") == "Week 2" and tab.value("Season") == "2026"
+    expect tab.value("New week") == "Week 2" and tab.value("Season's year") == "2026"
 
     tab.type("New week", "week 1 ")
     tab.click("Add week")

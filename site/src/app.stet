@@ -6,6 +6,7 @@ import ./layout { Lobby }
 import ./account_screen
 import ./people_screen
 import ./reset_screens
+import ./season_screen
 import ./sign_in { SignInForm }
 import ./week_screen
 import ./weeks_screen

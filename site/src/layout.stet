@@ -42,6 +42,9 @@ pub view Shell(children: view()) in Layout {
         <NavLink href="/weeks" is_current={@path is ["weeks"]}>
           <Icon name={icons.calendar_days}/>"Weeks"
         </NavLink>
+        <NavLink href="/season" is_current={@path is ["season"]}>
+          <Icon name={icons.trophy}/>"Season"
+        </NavLink>
         if @is_organizer {
           <NavLink href="/people" is_current={@path is ["people"]}>
             <Icon name={icons.users}/>"People"

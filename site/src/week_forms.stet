@@ -21,7 +21,7 @@ pub view NewWeekForm(earlier: List<Week>) {
     }
   >
     <Field label="New week" name="title" value="Week {@next_number}" required/>
-    <Field label="Season" name="season" value="{@season}" inputmode="numeric" required/>
+    <Field label="Season's year" name="season" value="{@season}" inputmode="numeric" required/>
     <button class="primary">"Add week"</button>
   </form>
 }
@@ -37,7 +37,7 @@ pub view WeekSettings(week: Week, may_delete: Bool) {
     on.submit={await Server.weeks.rename(week.id, form)}
   >
     <Field label="Week's name" value={edit @draft.title} required/>
-    <Field label="Season" value={edit @draft.season} inputmode="numeric" required/>
+    <Field label="Season's year" value={edit @draft.season} inputmode="numeric" required/>
     <button>"Rename"</button>
     if may_delete {
       <button

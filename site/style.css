@@ -63,7 +63,7 @@
 .fields-in-a-row > p { flex-basis: 100% }
 .fields-in-a-row > button { margin-top: 1.6rem }
 
-.sign-in { width: 100%; max-width: 24rem; margin-inline: auto }
+.sign-in { width: 100%; margin-inline: auto }
 .signed-out { visibility: hidden }
 .sign-in-again { width: 26rem; border: 0; background: none; box-shadow: none }
 .sign-in-again[open] { display: grid; gap: 1rem }

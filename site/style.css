@@ -24,7 +24,7 @@
 .turf nav { flex: none; flex-wrap: nowrap }
 .turf .button { background: #0b3a20; color: white }
 
-.turf + [role=tablist] { margin-top: 0.5rem }
+.turf + [role=tablist] { margin-top: 0 }
 .week-panel { --gap: 1.5rem }
 .week-panel > * { --gap: initial }
 

@@ -67,7 +67,9 @@ pub view GameEditor(game: Game, on.close) {
       }
     >
       <h2>"Edit game"</h2>
-      <p class="muted">"People's picks and numbers stay as they are."</p>
+      <p class="muted">
+        "Picks follow a corrected name. For a different game, remove this one and add another."
+      </p>
       <Field label="Away" value={edit @draft.away} required/>
       <Field label="Home" value={edit @draft.home} required/>
       <Field label="Kickoff" type="datetime-local" value={edit @draft.kickoff} required/>

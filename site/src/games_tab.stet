@@ -13,14 +13,15 @@ import ./week_forms { WeekSettings }
 pub view GamesTab(week: Week, slate: List<Game>) {
   live has_begun = slate.any(game => not game.is_open())
 
-  <NewGameForm week_id={week.id} has_begun={@has_begun}/>
+  // Once the week has begun, the organizer is here to enter winners, so those come first.
+  if not @has_begun { <NewGameForm week_id={week.id} has_begun={false}/> }
   if slate.is_empty() {
     <p class="empty">"Add this week's games, and everyone can start picking."</p>
   } else {
     <ul class="list games" aria-label="Schedule">
       for game in slate {
         <li tabindex="-1">
-          <span class="marks wide-only">
+          <span class="marks">
             <TeamMark team={game.matchup.away}/><TeamMark team={game.matchup.home}/>
           </span>
           <div>
@@ -35,6 +36,7 @@ pub view GamesTab(week: Week, slate: List<Game>) {
       }
     </ul>
   }
+  if @has_begun { <NewGameForm week_id={week.id} has_begun={true}/> }
   <WeekSettings week={week} may_delete={slate.is_empty()}/>
 }
 

@@ -38,7 +38,8 @@ view SeasonScreen(year: Int? = none) at "/season" in Shell {
 
 view Totals(season: SeasonTable) {
   live rows = rows_of(season.entries)
-  live columns = columns_for(season.weeks)
+  live begun = Set.of(season.entries.flat_map(entry => entry.results.map(it => it.week_id)))
+  live columns = columns_for(season.weeks.filter(week => @begun.has(week.id)))
   live table = data_table.table(@rows, row => row.id, @columns, default_sort: "-points")
 
   <data_table.Table

@@ -34,7 +34,7 @@ view Pool(pool: WeekTable) {
   />
   if @games != pool.games {
     <div class="alert warning row what-if" role="status">
-      "This table is a what-if, and only you can see it."
+      "This is just a what-if."
       <button class="small end" on.click={@supposed = Map()}>"Show the real table"</button>
     </div>
   }

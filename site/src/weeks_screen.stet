@@ -39,7 +39,11 @@ view WeeksScreen() at "/weeks" in Shell {
   live is_organizer = await Server.account.is_organizer()
 
   <title>"All weeks"</title>
-  <header class="turf"><hgroup><h1>"All weeks"</h1><p>"The latest is first."</p></hgroup></header>
+  <header class="turf">
+    <hgroup>
+      <h1>"All weeks"</h1><p>"What you've earned in each, and what's left to pick."</p>
+    </hgroup>
+  </header>
   if @is_organizer {
     <NewWeekForm earlier={@summaries.map(summary => summary.week)}/>
   }

@@ -7,6 +7,11 @@ pub type Verdict = right | wrong | undecided
 
 // A game that kicked off with no pick is lost at once, whoever goes on to win it.
 pub fn verdict(side: Side?, status: Status) -> Verdict {
+  claim (result is :right) == (side is some(picked) and status == :final(:won(picked)))
+
+  // Nobody is written off on a game that they could still win.
+  claim if status is :open or (status is :playing and side is not none) { result is not :wrong }
+
   match status {
     :open => :undecided
     :playing if side is not none => :undecided
@@ -25,6 +30,13 @@ fn verdict_on(shown: Line?, games: [Game]) -> Verdict {
 pub data Score { earned: Int = 0, reachable: Int = 0 }
 
 pub fn score(shown: [Line?], games: [Game]) -> Score {
+  claim result.earned == numbers_that_are(:right, shown, games, shown.size)
+  claim result.reachable == result.earned + numbers_that_are(:undecided, shown, games, shown.size)
+
+  // Nobody is told that they can reach less than they have, or more than a perfect week.
+  claim 0 <= result.earned <= result.reachable
+    and 2 * result.reachable <= shown.size * (shown.size + 1)
+
   var total = Score {}
   for place, line in shown {
     (number, found) = (place + 1, verdict_on(line, games))
@@ -33,6 +45,12 @@ pub fn score(shown: [Line?], games: [Game]) -> Score {
   }
 
   total
+}
+
+// The sum of the numbers from one to `last` whose picks have this verdict.
+spec fn numbers_that_are(wanted: Verdict, shown: [Line?], games: [Game], last: Int) -> Int {
+  range_list(0, last)
+    .sum(place => if verdict_on(shown[place], games) == wanted { place + 1 } else { 0 })
 }
 
 // A player's sheet as everyone sees it, from `sheet.revealed`.

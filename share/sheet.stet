@@ -16,12 +16,18 @@ pub type Refusal = kicked_off(Matchup) | out_of_date
 
 // Whether each game has exactly one line, and there are no others.
 pub fn fits(lines: [Line], games: [Game]) -> Bool {
-  games.all(game => lines.count(line => line.game_id == game.id) == 1)
-    and lines.all(line => games.any(game => game.id == line.game_id))
+  games.all(game => count_for(lines, game.id) == 1)
+    and lines.all(line => has_game(games, line.game_id))
 }
+
+fn count_for(lines: [Line], game_id: Str) -> Int { lines.count(line => line.game_id == game_id) }
+fn has_game(games: [Game], game_id: Str) -> Bool { games.any(game => game.id == game_id) }
 
 // Whether each game that has kicked off has the same pick and the same number in both.
 pub fn keeps_locked_lines(before: [Line], after: [Line], games: [Game]) -> Bool {
+  claim result
+    == every place, line in before { is_open(games, line.game_id) or after.get(place) == line }
+
   for place, line in before {
     if not is_open(games, line.game_id) and after.get(place) != line { return false }
   }
@@ -30,32 +36,77 @@ pub fn keeps_locked_lines(before: [Line], after: [Line], games: [Game]) -> Bool 
 }
 
 pub fn is_open(games: [Game], game_id: Str) -> Bool {
+  claim result == any game in games { game.id == game_id and game.status is :open }
+
   games.any(game => game.id == game_id and game.is_open())
 }
 
 // Brings a saved sheet up to date with the week's games. A removed game loses its line, and each
 // new one takes the next number. So a blank sheet is numbered in the order of `games`.
 pub fn fitted(saved: [Line], games: [Game]) -> List<Line> {
+  claim fits(result, games)
+
+  // A sheet reads back as it was saved, and nobody is given a pick that they didn't make.
+  claim if fits(saved, games) { result == saved }
+  claim every line in result { line.side is none or saved.has(line) }
+
   var lines = List<Line>()
-  for line in saved {
-    if games.any(game => game.id == line.game_id) { add_once(edit lines, line) }
+  for done, line in saved {
+    invariant has_no_strays(lines, games)
+    invariant if fits(saved, games) { lines == saved[..done] }
+
+    prove count_for(saved[..done], line.game_id) < count_for(saved, line.game_id)
+
+    if has_game(games, line.game_id) { add_once(edit lines, line) }
   }
 
-  for game in games { add_once(edit lines, Line { game_id: game.id }) }
+  for done, game in games {
+    invariant has_no_strays(lines, games)
+    invariant every earlier in games[..done] { count_for(lines, earlier.id) == 1 }
+    invariant if fits(saved, games) { lines == saved }
+
+    add_once(edit lines, Line { game_id: game.id })
+  }
+
   lines
 }
 
+// Every line is for one of the games, and no two are for the same one.
+spec fn has_no_strays(lines: [Line], games: [Game]) -> Bool {
+  (every game in games { count_for(lines, game.id) <= 1 })
+    and every line in lines { has_game(games, line.game_id) }
+}
+
 fn add_once(edit lines: List<Line>, new: Line) {
-  if lines.count(line => line.game_id == new.game_id) == 0 { lines.push(new) }
+  if count_for(lines, new.game_id) == 0 { lines.push(new) }
 }
 
 // The sheet as others may see it. They can't tell which open game has which number, or its pick.
 pub fn revealed(lines: [Line], games: [Game]) -> List<Line?> {
+  claim result.size == lines.size
+  claim every place, line in lines {
+    if is_open(games, line.game_id) { result[place] is none } else { result[place] == line }
+  }
+
   lines.map(line => if is_open(games, line.game_id) { none } else { some(copy line) })
 }
 
 // The team is given by name, so a screen from before the game was edited can't pick another one.
 pub fn with_pick(lines: [Line], games: [Game], game_id: Str, team: Str) -> List<Line> {
+  claim if not is_open(games, game_id) { fails }
+  claim if succeeds { keeps_locked_lines(lines, result, games) }
+  claim if succeeds and fits(lines, games) { fits(result, games) }
+
+  // The others can't tell that anything has changed.
+  claim if succeeds { revealed(result, games) == revealed(lines, games) }
+
+  // No number moves, and no other game's pick changes.
+  claim if succeeds {
+    every place, line in lines {
+      result[place].game_id == line.game_id and (line.game_id == game_id or result[place] == line)
+    }
+  }
+
   matchup = open_game(games, game_id).matchup
   side = Side.all.first_where(it => matchup.team(it) == team) else fail Refusal.out_of_date
   lines.map(line => if line.game_id == game_id { Line { game_id, side } } else { line })
@@ -63,8 +114,39 @@ pub fn with_pick(lines: [Line], games: [Game], game_id: Str, team: Str) -> List<
 
 // Makes all of the swaps in turn, or none of them. A drag past several games is a run of swaps.
 pub fn with_swaps(lines: [Line], games: [Game], swaps: [Swap]) -> List<Line> {
+  claim every swap in swaps {
+    if not (is_open(games, swap.first.game_id) and is_open(games, swap.second.game_id)) { fails }
+  }
+
+  claim if succeeds { keeps_locked_lines(lines, result, games) }
+  claim if succeeds and fits(lines, games) { fits(result, games) }
+
+  // No pick is lost, doubled or changed on the way.
+  claim if succeeds { is_permutation(result, lines) }
+
+  // The others can't tell that anything has changed.
+  claim if succeeds { revealed(result, games) == revealed(lines, games) }
+
+  // Refusing everything would satisfy all of those, so this says that a fair swap is made.
+  claim if swaps is [only]
+      and is_movable(only.first, lines, games)
+      and is_movable(only.second, lines, games) {
+    succeeds
+      and result[only.first.number - 1] == lines[only.second.number - 1]
+      and result[only.second.number - 1] == lines[only.first.number - 1]
+  }
+
   var swapped: List<Line> = lines
   for swap in swaps {
+    invariant swapped.size == lines.size
+    invariant every place, line in lines {
+      if is_open(games, line.game_id) {
+        is_open(games, swapped[place].game_id)
+      } else {
+        swapped[place] == line
+      }
+    }
+
     _ = open_game(games, swap.first.game_id)
     _ = open_game(games, swap.second.game_id)
     (first, second) = (place_of(swap.first, swapped), place_of(swap.second, swapped))
@@ -74,10 +156,16 @@ pub fn with_swaps(lines: [Line], games: [Game], swaps: [Swap]) -> List<Line> {
   swapped
 }
 
+spec fn is_movable(slot: Slot, lines: [Line], games: [Game]) -> Bool {
+  is_open(games, slot.game_id)
+    and 1 <= slot.number <= lines.size
+    and lines[slot.number - 1].game_id == slot.game_id
+}
+
 fn open_game(games: [Game], game_id: Str) -> Game {
-  game = games.first_where(it => it.id == game_id) else fail Refusal.out_of_date
-  if not game.is_open() { fail Refusal.kicked_off(game.matchup) }
-  game
+  if games.first_where(it => it.id == game_id and it.is_open()) is some(game) { return game }
+  locked = games.first_where(it => it.id == game_id) else fail Refusal.out_of_date
+  fail Refusal.kicked_off(locked.matchup)
 }
 
 fn place_of(slot: Slot, lines: [Line]) -> Int {

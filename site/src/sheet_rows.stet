@@ -23,7 +23,7 @@ pub fn SheetRow.slot(self) -> Slot { Slot { game_id: @id, number: @number } }
 // so their numbers are stepped over.
 pub fn swaps_for_move(open_rows: [SheetRow], from: Size, to: Size) -> List<Swap> {
   path: List<SheetRow> = if from < to {
-    open_rows[from..to + 1]
+    copy open_rows[from..to + 1]
   } else {
     open_rows[to..from + 1].reversed()
   }

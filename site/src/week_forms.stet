@@ -13,6 +13,7 @@ pub view NewWeekForm(earlier: List<Week>) {
   live season: Int = earlier.map(week => Int(week.name.season)).max() else @this_year
   live next_number = earlier.count(week => week.name.season == @season) + 1
 
+  // allow(unchecked-edit): The values are only suggestions for a new week.
   <form
     class="card fields-in-a-row"
     on.submit={

@@ -60,7 +60,7 @@ export mutation pick(
     fail explained(refusal, "that pick wasn't saved")
   }
 
-  db.sheets.put((week_id, tx.user_id), Private(tx.user_id, SavedSheet { lines }))
+  save(user, edit db, tx, week_id, lines)
 }
 
 export mutation swap(user: User, edit db: State, edit tx: Tx, week_id: Text, swaps: List<Swap>) {
@@ -71,7 +71,13 @@ export mutation swap(user: User, edit db: State, edit tx: Tx, week_id: Text, swa
     fail explained(refusal, "none of your numbers were changed")
   }
 
-  db.sheets.put((week_id, tx.user_id), Private(tx.user_id, SavedSheet { lines }))
+  save(user, edit db, tx, week_id, lines)
+}
+
+fn save(user: User, edit db: State, tx: Tx, week_id: Str, take lines: List<Line>) {
+  require user.id == tx.user_id  // That's always so, but the rules' proofs have to be told.
+
+  db.sheets.put((week_id, user.id), Private(user.id, SavedSheet { lines }))
 }
 
 fn explained(refusal: Refusal, effect: Str) -> CallError {

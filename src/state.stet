@@ -48,7 +48,8 @@ pub State is saved_state.Stored {
   staff_role = Role.organizer.rank()  // The lowest rank for an export that takes `Staff`.
 
   // This runs after every change, whichever mutation, job or sign-up made it. If a rule is broken,
-  // nothing is saved. state.tests breaks each one on purpose.
+  // nothing is saved. Each `proved require` says that no mutation ever gets that far, and
+  // state.tests breaks each rule on purpose.
   fn rules(before: State, after: State, edit tx: saved_state.Tx) {
     State { names, weeks, games, sheets } = after
     is_organizer = tx.role >= Role.organizer.rank()
@@ -58,28 +59,35 @@ pub State is saved_state.Stored {
 
     is_same_schedule = weeks.all_changes(before.weeks, (_, _, _) => false)
       and games.all_changes(before.games, (_, _, _) => false)
-    tx.guard_rule("only an organizer can change the schedule", is_same_schedule or is_organizer)
+    kept_schedule =
+      tx.keeps_rule("only an organizer can change the schedule", is_same_schedule or is_organizer)
+    proved require kept_schedule
 
     stays_locked = games.all_changes(before.games, (_, old_game, new_game) => {
       previous = old_game else return true
       tx.now < previous.matchup.kickoff or new_game?.matchup == previous.matchup
     })
 
-    tx.guard_rule("a game that has kicked off is never reopened, edited or removed", stays_locked)
+    kept_stays_locked =
+      tx.keeps_rule("a game that has kicked off is never reopened, edited or removed", stays_locked)
+    proved require kept_stays_locked
 
     no_early_result = games.all_changes(before.games, (_, _, new_game) => {
       game = new_game else return true
       game.outcome is none or game.matchup.kickoff <= tx.now
     })
 
-    tx.guard_rule("no game has a result before its kickoff", no_early_result)
+    kept_no_early_result = tx.keeps_rule("no game has a result before its kickoff", no_early_result)
+    proved require kept_no_early_result
 
     // The numbers above a removed game's move down, and some of those might be locked.
     removed_in_time = games.all_changes(before.games, (key, _, new_game) => {
       new_game is not none or not before.has_begun(key.0, tx.now)
     })
 
-    tx.guard_rule("no game is removed once its week has begun", removed_in_time)
+    kept_removed_in_time =
+      tx.keeps_rule("no game is removed once its week has begun", removed_in_time)
+    proved require kept_removed_in_time
 
     // A deleted week takes its sheets with it.
     only_own_sheet = sheets.all_changes(before.sheets, (key, _, stored) => match stored {
@@ -87,31 +95,44 @@ pub State is saved_state.Stored {
       none => not weeks.has(key.0)
     })
 
-    tx.guard_rule("only its player can change a sheet", only_own_sheet)
+    kept_only_own_sheet = tx.keeps_rule("only its player can change a sheet", only_own_sheet)
+    proved require kept_only_own_sheet
 
     numbers_each_game = sheets.all_changes(before.sheets, (key, _, stored) => {
-      stored is none or sheet.fits(lines_in(stored), after.schedule(key.0, tx.now))
+      stored is none or sheet.fits(lines_in(stored, key.1), before.schedule(key.0, tx.now))
     })
 
-    tx.guard_rule("a sheet gives each game exactly one number", numbers_each_game)
+    kept_numbers_each_game =
+      tx.keeps_rule("a sheet gives each game exactly one number", numbers_each_game)
+    proved require kept_numbers_each_game
 
     keeps_locked_picks = sheets.all_changes(before.sheets, (key, previous, stored) => {
-      week = after.schedule(key.0, tx.now)
+      week = before.schedule(key.0, tx.now)
       stored is none
-        or sheet.keeps_locked_lines(sheet.fitted(lines_in(previous), week), lines_in(stored), week)
+        or sheet.keeps_locked_lines(
+          sheet.fitted(lines_in(previous, key.1), week),
+          lines_in(stored, key.1),
+          week,
+        )
     })
 
-    tx.guard_rule("a pick and its number never change after kickoff", keeps_locked_picks)
+    kept_locked_picks =
+      tx.keeps_rule("a pick and its number never change after kickoff", keeps_locked_picks)
+    proved require kept_locked_picks
   }
 
   fn invariants(before: State, after: State, edit checks: saved_state.Checks) {
     State { weeks, games, sheets, .. } = after
-    has_week = games.all_changes(before.games, (key, _, game) => game is none or weeks.has(key.0))
+    has_week = games.all_changes(
+      before.games,
+      (key, previous, _) => previous is not none or weeks.has(key.0),
+    )
       and weeks.all_changes(
         before.weeks,
         (id, _, week) => week is not none or games.count_under(id) == 0,
       )
-    checks.guard_rule("every game belongs to a week", has_week)
+    kept_has_week = checks.keeps_rule("every game belongs to a week", has_week)
+    proved require kept_has_week
 
     sheet_has_week = sheets.all_changes(
       before.sheets,
@@ -121,14 +142,15 @@ pub State is saved_state.Stored {
         before.weeks,
         (id, _, week) => week is not none or sheets.count_under(id) == 0,
       )
-    checks.guard_rule("every sheet belongs to a week", sheet_has_week)
+    kept_sheet_has_week = checks.keeps_rule("every sheet belongs to a week", sheet_has_week)
+    proved require kept_sheet_has_week
   }
 }
 
 // This reads anyone's sheet, so it's only for the rules. A claim in main.stet holds it to that.
-fn lines_in(stored: Private<SavedSheet>?) -> List<Line> {
+fn lines_in(stored: Private<SavedSheet>?, player_id: Str) -> List<Line> {
   row = stored else return []
-  row.read(private_rows.read_as(row.owner))?.lines else []
+  row.read(private_rows.read_as(player_id))?.lines else []
 }
 
 // ## Reading the schedule
@@ -147,10 +169,24 @@ pub fn SavedGame.as_of(self, week_id: Str, id: Str, now: Moment) -> Game {
 
 // A week's games, earliest first. Those that kick off together are in the order they were entered.
 pub fn State.schedule(self, week_id: Str, now: Moment) -> List<Game> {
-  entered = @games.all().under(week_id).map(row => row.value().as_of(week_id, row.key().1, now))
-  entered.sorted_by(game => game.matchup.kickoff)
+  // It has each of the week's games and no others, and one is open only until its kickoff.
+  claim every game in result {
+    @games.row((week_id, game.id)) is some(saved)
+      and game.is_open() == (now < saved.matchup.kickoff)
+  }
+
+  claim every id: Text {
+    if @games.row((week_id, id)) is not none {
+      any game in result { game.id == id }
+    }
+  }
+
+  rows = @games.all().under(week_id).to_list()
+  rows
+    .map(((key, saved)) => saved.as_of(week_id, key.1, now))
+    .sorted_by(game => game.matchup.kickoff)
 }
 
 pub fn State.has_begun(self, week_id: Str, now: Moment) -> Bool {
-  @schedule(week_id, now).any(game => not game.is_open())
+  @games.all().under(week_id).values().any(game => game.matchup.kickoff <= now)
 }

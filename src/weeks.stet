@@ -41,7 +41,7 @@ export mutation delete(_: Staff, edit db: State, seen: Seen<Week>) {
     fail calls.invalid("This week isn't empty. Remove its games first.")
   }
 
-  for key in db.sheets.keys_in(:under(id)) { db.sheets.remove(key) }
+  _ = db.sheets.remove_range(:under(id))
   db.weeks.remove(id)
 }
 

@@ -2,7 +2,7 @@ import server/access_test { Customer }
 import server/scenarios { Reply, TestClient, anonymous, wait }
 import server/two_worlds
 import ./account { joined, signed_in }
-import ./games { add_game, declare_winner, four_game_week }
+import ./games { add_game, declare_winner, edit_game, four_game_week, game_of }
 import ./main { play }
 import ./people { invited }
 import ./sheets { fill_in, picking, swap_of }
@@ -38,6 +38,7 @@ test "nobody else can tell a pick or its number before kickoff, even the admin" 
     )
 
     declare_winner(admin, week, "Lions")
+    edit_game(admin, game_of(admin, week, "Texans"), it => { it.away = "Indianapolis" })
     for outsider in [bo, admin] { _ = swap_and_pick(outsider, week, "Jets", "Rams") }
   })
 }

@@ -107,3 +107,12 @@ test "each locked pick shows what it has come to, and the totals follow" {
     expect figures(latecomer) == ["0 of 4", "0", "0"]
   })
 }
+
+test "a drag steps over a number that has locked" {
+  with_anns_sheet((ann, week) => {
+    wait(1h)
+    tab = ann.open_tab("/weeks/{week}")
+    tab.drag("Move Jets at Bills", "Move Rams at Saints")
+    expect saved_picks(ann, week) == ["Texans", "Rams", "Lions", "Jets"]
+  })
+}

@@ -1,10 +1,12 @@
 // These scenes call the server directly, as anyone could.
 import tasks
-import server/scenarios { TestClient, kill, start, wait }
+import server/scenarios { TestClient, anonymous, kill, start, wait }
 import ../share/sheet { Slot }
 import ./account { joined, signed_in }
 import ./games { add_game, edit_game, four_game_week, game_of, monday }
 import ./main { play }
+import ./people { invited }
+import ./tables
 import ./weeks
 
 with scenarios
@@ -138,5 +140,17 @@ test "a week that's emptied can be deleted, and its sheets go with it" {
     for game in own.games { admin.send(Server.games.remove(calls.Seen.of(game))) }
     admin.send(Server.weeks.delete(calls.Seen.of(own.week)))
     expect ann.send(Server.sheets.mine(week)) fails e and e.kind is :not_found
+  })
+}
+
+test "a visitor, or a player who has been disabled, can't look or pick" {
+  with_anns_sheet((ann, week) => {
+    (bo, bo_id) = invited("bo")
+    signed_in("admin").send(Server.people.set_disabled(bo_id, true))
+    for stranger in [anonymous(), bo] {
+      expect stranger.send(Server.sheets.mine(week)) fails e and e.kind is :signed_out
+      expect stranger.send(Server.tables.week(week)) fails e and e.kind is :signed_out
+      expect stranger.send(picking(ann, week, "Bears")) fails e and e.kind is :signed_out
+    }
   })
 }

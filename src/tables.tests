@@ -122,3 +122,20 @@ test "a season adds up its own weeks, and counts only a finished one as a win" {
     expect column(tab, ".player-name") == "bo" and column(tab, ".points") == "2"
   })
 }
+
+test "a large pool's tables go on to a second page" {
+  play(() => {
+    admin = signed_in("admin")
+    week = four_game_week(admin)
+    for number in 1..=26 {
+      fill_in(joined("p{number.zero_pad(2)}"), week, ["Lions"])
+      wait(1m)
+    }
+
+    for address in ["/weeks/{week}?tab=standings", "/season"] {
+      tab = admin.open_tab(address)
+      tab.click("Next page")
+      expect column(tab, ".player-name") == "p26"
+    }
+  })
+}

@@ -1,0 +1,55 @@
+// A sheet's numbers are worked out from the week's games each time that it's read, so the organizer
+// could move one without saving the sheet. The proofs don't cover that, and this test does.
+import calls { Seen }
+import random
+import server/scenarios { TestClient, wait }
+import ../share/sheet { Line }
+import ./account { joined, signed_in }
+import ./games { add_game, edit_game, four_game_week, monday }
+import ./main { play }
+import ./sheets { picking, swap_of }
+
+type Step = pick | swap | add | reschedule | remove | lock | let_time_pass
+
+test "whatever anyone does, a pick that has locked keeps its team and its number" with scenarios {
+  set_time_limit(3m)
+  var dice = random.new(each(0..8))
+  play(() => {
+    (admin, ann) = (signed_in("admin"), joined("ann"))
+    week = four_game_week(admin)
+    var locked = List<Line?>()
+    for _ in 0..60 {
+      take_a_step(edit dice, admin, ann, week) catch refusal { expect refusal.kind is :invalid }
+
+      own = ann.send(Server.sheets.mine(week))
+      expect own.lines.map(it => it.game_id).sorted() == own.games.map(it => it.id).sorted()
+      shown = sheet.revealed(own.lines, own.games)
+      for place, line in locked { expect line is none or shown[place] == line }
+      locked = shown
+    }
+
+    expect locked.any(line => line is not none)
+  })
+}
+
+fn take_a_step(edit dice: random.Rng, admin: TestClient, player: TestClient, week: Str) {
+  slate = player.send(Server.sheets.mine(week)).games
+  step: Step = if slate.is_empty() { :add } else { Step.all[dice.below(Step.all.size)] }
+  after = 30m * dice.below(16)  // These are few enough that kickoffs often coincide.
+  if step is :add {
+    _ = add_game(admin, week, "Away {dice.below(1_000_000)}", "Home", after)
+    return
+  }
+
+  (game, other) = (slate[dice.below(slate.size)], slate[dice.below(slate.size)])
+  match step {
+    :pick => player.send(picking(player, week, game.matchup.away))
+    :swap => player.send(Server.sheets.swap(week, [
+      swap_of(player, week, game.matchup.away, other.matchup.away),
+    ]))
+    :reschedule => edit_game(admin, game, it => { it.kickoff = monday + after })
+    :remove => admin.send(Server.games.remove(Seen.of(game)))
+    :lock => admin.send(Server.games.lock_now(Seen.of(game)))
+    else => wait(20m)
+  }
+}

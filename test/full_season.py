@@ -1,0 +1,101 @@
+#!/usr/bin/env python3
+"""Plays a whole season through the built server, and compares its table with a plain sum."""
+import http.client, json, os, random, re, subprocess, time
+from concurrent.futures import ThreadPoolExecutor
+
+PLAYERS, WEEKS, GAMES = 40, 18, 16
+PASSWORD = "a-password"
+
+
+class Client:
+    def __init__(self, number):
+        self.number = number
+        self.headers = {"content-type": "application/json"}
+
+    def call(self, export, **arguments):
+        port = int(os.environ["PORT"])
+        connection = http.client.HTTPConnection("127.0.0.1", port, timeout=30)
+        connection.request("POST", f"/_calls/{export}", json.dumps(arguments), self.headers)
+        reply = connection.getresponse()
+        body = reply.read()
+        connection.close()
+        assert reply.status == 200, (export, reply.status, body)
+        if cookies := reply.headers.get_all("set-cookie"):
+            self.headers["cookie"] = "; ".join(cookie.split(";")[0] for cookie in cookies)
+        return json.loads(body)
+
+
+def mailed_code(email):
+    for _ in range(600):
+        with open("server.log") as log:
+            if found := re.search(re.escape(email) + r".*?mail: +(\w+-\w+-\w+)\n", log.read(), re.S):
+                return found[1]
+        time.sleep(0.05)
+    raise TimeoutError(f"no code was mailed to {email}")
+
+
+def join(number):
+    client = Client(number)
+    details = dict(name=f"p{number}", email=f"p{number}@example.com", password=PASSWORD)
+    client.call("account/join", code=None, **details)
+    client.call("account/join", code=mailed_code(details["email"]), **details)
+    return client
+
+
+def fill_in(player, week, number):
+    """Picks at random and reverses the numbers. Returns the points if every home team wins."""
+    games = player.call("sheets/mine", week_id=week)["games"]
+    sides = random.Random(f"{player.number} {number}").choices(["away", "home"], k=GAMES)
+    for game, side in zip(games, sides):
+        player.call("sheets/pick", week_id=week, game_id=game["id"], team=game["matchup"][side])
+    slots = [dict(game_id=game["id"], number=place + 1) for place, game in enumerate(games)]
+    swaps = [dict(first=slots[i], second=slots[-1 - i]) for i in range(GAMES // 2)]
+    player.call("sheets/swap", week_id=week, swaps=swaps)
+    return sum(GAMES - place for place, side in enumerate(sides) if side == "home")
+
+
+def play_week(admin, players, number, pool):
+    week = admin.call("weeks/add", name=dict(title=f"Week {number}", season=2026))
+    for i in range(GAMES):
+        matchup = dict(away=f"Away {i}", home=f"Home {i}", kickoff="2999-01-01T00:00:00Z")
+        admin.call("games/add", week_id=week, matchup=matchup)
+    points = list(pool.map(lambda player: fill_in(player, week, number), players))
+    for game in admin.call("sheets/mine", week_id=week)["games"]:
+        admin.call("games/lock_now", seen=game)
+    for game in admin.call("sheets/mine", week_id=week)["games"]:
+        admin.call("games/set_outcome", seen=game, outcome={"won": "home"})
+    return points
+
+
+def play_season():
+    admin = Client(0)
+    admin.call("account/sign_in", email="admin@example.com", password=PASSWORD)
+    with ThreadPoolExecutor(8) as pool:
+        players = [join(number) for number in range(1, PLAYERS + 1)]
+        weeks = [play_week(admin, players, number, pool) for number in range(1, WEEKS + 1)]
+
+    began = time.monotonic()
+    entries = admin.call("tables/season", year=None)["entries"]
+    print(f"The season's table took {(time.monotonic() - began) * 1000:.0f} ms.")
+    found = {entry["name"]: [result["points"] for result in entry["results"]] for entry in entries}
+    assert found == {f"p{i + 1}": list(points) for i, points in enumerate(zip(*weeks))}
+
+
+def wait_until_ready():
+    for _ in range(600):
+        with open("server.log") as log:
+            if "listening on" in log.read():
+                return
+        time.sleep(0.05)
+    raise TimeoutError("the server didn't start")
+
+
+settings = dict(os.environ, SMTP="log", ADMIN_EMAIL="admin@example.com", ADMIN_PASSWORD=PASSWORD)
+with open("server.log", "w") as output:
+    server = subprocess.Popen([os.environ["PROGRAM"]], env=settings, stdout=output, stderr=output)
+    try:
+        wait_until_ready()
+        play_season()
+    finally:
+        server.terminate()
+        server.wait()

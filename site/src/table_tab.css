@@ -10,4 +10,4 @@
   box-shadow: 0 4px 16px #0003;
 }
 
-.tiles { margin-top: 0 }
+.tiles { margin-top: 0.75rem }

@@ -38,9 +38,12 @@ view Pool(pool: WeekTable) {
       <button class="small end" on.click={@supposed = Map()}>"Show the real table"</button>
     </div>
   }
-  if @sealed > 0 {
-    <p class="muted">"Picks for {@sealed.with_noun("game", "games")} are sealed until kickoff."</p>
-  }
+  <div class="row muted">
+    if @sealed > 0 {
+      <p>"Picks for {@sealed.with_noun("game", "games")} are sealed until kickoff."</p>
+    }
+    if @locked.size > 1 { <p class="end">"Earlier games are further along →"</p> }
+  </div>
   if not @locked.is_empty() {
     <div class="stack">
       <hgroup>

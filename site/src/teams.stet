@@ -44,10 +44,11 @@ fn club_named(team: Str) -> Club? {
   })
 }
 
+// Gives the clubs with a word that begins with what was typed.
 pub fn suggestions(typed: Str) -> List<Text> {
   wanted = unicode.name_key(typed)
   Club.all
-    .filter(club => "{club.city} {club.nickname} {club.code}".lower_ascii().contains(wanted))
+    .filter(club => " {club.city} {club.nickname} {club.code}".lower_ascii().contains(" {wanted}"))
     .map(club => Text(club.nickname))
 }
 
@@ -72,3 +73,4 @@ pub view TeamMark(team: Str) {
 
 expect short_name("kansas city chiefs ") == "KC" and short_name("St Étienne") == "STÉ"
 expect suggestions("new y") == ["Giants", "Jets"]
+expect suggestions("ne") == ["Patriots", "Saints", "Giants", "Jets"]

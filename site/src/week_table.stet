@@ -63,7 +63,7 @@ fn columns_for(games: [Game]) -> List<data_table.Column> {
 view Contender(standing: Standing, is_viewer: Bool) {
   <PlayerName rank={standing.rank} name={standing.entry.name} is_viewer={is_viewer}>
     if standing.outlook is :winner { <span class="badge warning outlook">"Winner"</span> }
-    if standing.outlook is :out { <small class="muted outlook">"Out"</small> }
+    if standing.outlook is :out { <span class="badge muted outlook">"Out"</span> }
   </PlayerName>
 }
 

@@ -188,9 +188,9 @@ pub fn State.schedule(self, week_id: Str, now: Moment) -> List<Game> {
 }
 
 pub fn State.has_begun(self, week_id: Str, now: Moment) -> Bool {
-  claim result == any id: Text {
-    @games.row((week_id, id)) is some(saved) and saved.matchup.kickoff <= now
+  claim result == any key: (Text, Text) {
+    key.0 == week_id and @games.row(key) is some(saved) and saved.matchup.kickoff <= now
   }
 
-  @games.all().under(week_id).values().any(game => game.matchup.kickoff <= now)
+  @games.all().under(week_id).to_list().any(((_, game)) => game.matchup.kickoff <= now)
 }

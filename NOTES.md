@@ -26,7 +26,8 @@ The pool:
 ## Other rules that people will notice
 - Each pick and swap is saved as it's made. There's nothing to hand in, and an unfinished sheet counts for the picks that it has.
 - A swap is also refused if the numbers aren't where the player saw them, as after a change on another device.
-- A game that's added later takes the new highest number on each sheet, so no other number moves.
+- A sheet is begun by its player's first pick or swap. Until then its numbers follow the kickoffs, from the earliest up.
+- On a sheet that's begun, each game that's added takes the new highest number, so no other number moves. Rescheduling a game or locking it early moves none either.
 - When a game is removed, the numbers above it move down by one. That would change locked numbers, so no game can be removed once any game of its week has kicked off. The organizer gives it the result "No winner" instead.
 - A kickoff can't be set in the past. For a game that has started early, the organizer has "Lock now".
 - Correcting a team's name keeps the picks for that team. A team can't be moved between home and away, since its picks would go to its opponent.

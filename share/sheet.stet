@@ -42,7 +42,7 @@ pub fn is_open(games: [Game], game_id: Str) -> Bool {
 }
 
 // Brings a saved sheet up to date with the week's games. A removed game loses its line, and each
-// new one takes the next number. So a blank sheet is numbered in the order of `games`.
+// new one takes the next number. A sheet that was never saved is numbered in the order of `games`.
 pub fn fitted(saved: [Line], games: [Game]) -> List<Line> {
   claim fits(result, games)
 
@@ -60,12 +60,15 @@ pub fn fitted(saved: [Line], games: [Game]) -> List<Line> {
     if has_game(games, line.game_id) { add_once(edit lines, line) }
   }
 
-  for done, game in games {
+  // Ids sort in the order that their games were added, which no change to a kickoff can alter.
+  var added = games.filter(game => count_for(lines, game.id) == 0).map(game => game.id)
+  if not saved.is_empty() { added.sort() }
+  for done, game_id in added {
     invariant has_no_strays(lines, games)
-    invariant every earlier in games[..done] { count_for(lines, earlier.id) == 1 }
+    invariant every game in games { count_for(lines, game.id) == 1 or added[done..].has(game.id) }
     invariant if fits(saved, games) { lines == saved }
 
-    add_once(edit lines, Line { game_id: game.id })
+    add_once(edit lines, Line { game_id })
   }
 
   lines

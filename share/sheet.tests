@@ -32,6 +32,13 @@ test "a new game takes the highest number, and the numbers close up over a remov
   expect lines.map(line => line.side) == [some(:home), some(:away), none]
 }
 
+test "new games go by their ids on a saved sheet, and by kickoff on a blank one" {
+  by_kickoff = [game("d"), game("b"), game("a"), game("c")]
+  expect order(fitted([Line { game_id: "b" }, Line { game_id: "a" }], by_kickoff)) == "bacd"
+  expect order(fitted([Line { game_id: "gone" }], by_kickoff)) == "abcd"
+  expect order(fitted([], by_kickoff)) == "dbac"
+}
+
 test "a swap trades two numbers, and leaves a locked one between them alone" {
   expect order(with_swaps(blank(), week(), [swap("a", 1, "d", 4)])) == "dbca"
   expect order(with_swaps(blank(), week(), [swap("a", 1, "c", 3), swap("a", 3, "d", 4)])) == "cbda"

@@ -134,6 +134,42 @@ test "a sheet follows the organizer's changes to the games" {
   })
 }
 
+// Ann picks in a week of one game, and then two are added, the later one first.
+fn with_two_added_games(scene: fn(TestClient, TestClient, Str)) {
+  play(() => {
+    (admin, ann) = (signed_in("admin"), joined("ann"))
+    week = weeks.add_week(admin, "Week 1")
+    _ = add_game(admin, week, "Bears", "Lions", 4h)
+    ann.send(picking(ann, week, "Lions"))
+    _ = add_game(admin, week, "Jets", "Bills", 6h)
+    expect saved_picks(ann, week) == ["Lions", "Jets?"]
+    _ = add_game(admin, week, "Rams", "Saints", 5h)
+    scene(admin, ann, week)
+  })
+}
+
+test "each added game takes the highest number, but a sheet that isn't begun goes by kickoff" {
+  with_two_added_games((admin, ann, week) => {
+    expect saved_picks(ann, week) == ["Lions", "Jets?", "Rams?"]
+    expect saved_picks(admin, week) == ["Bears?", "Rams?", "Jets?"]
+  })
+}
+
+test "an added game locks on the number that was last seen, however its kickoff is moved" {
+  with_two_added_games((admin, ann, week) => {
+    last_seen = ann.send(Server.sheets.mine(week)).lines
+    team = each("Jets", "Rams")
+    edit_game(admin, game_of(admin, week, team), it => { it.kickoff = monday + 9h })
+    expect ann.send(Server.sheets.mine(week)).lines == last_seen
+
+    game = game_of(admin, week, team)
+    admin.send(Server.games.lock_now(calls.Seen.of(game)))
+    expect ann.send(Server.sheets.mine(week)).lines == last_seen
+    expect admin.send(Server.tables.week(week)).entries[0].shown
+      == last_seen.map(line => if line.game_id == game.id { some(copy line) } else { none })
+  })
+}
+
 test "a week that's emptied can be deleted, and its sheets go with it" {
   with_anns_sheet((ann, week) => {
     (admin, own) = (signed_in("admin"), ann.send(Server.sheets.mine(week)))

@@ -22,6 +22,7 @@ The pool:
 6. The most that a player could still reach is what they'd have if every undecided pick came in, counting the games that they can still pick.
 7. A game that has kicked off is never reopened, edited or removed. Only its result can be corrected.
 8. No game has a result before its kickoff.
+9. A team is never moved between home and away, in one edit or in several, since its picks would go to its opponent.
 
 ## Other rules that people will notice
 - Each pick and swap is saved as it's made. There's nothing to hand in, and an unfinished sheet counts for the picks that it has.
@@ -30,7 +31,7 @@ The pool:
 - On a sheet that's begun, each game that's added takes the new highest number, so no other number moves. Rescheduling a game or locking it early moves none either.
 - When a game is removed, the numbers above it move down by one. That would change locked numbers, so no game can be removed once any game of its week has kicked off. The organizer gives it the result "No winner" instead.
 - A kickoff can't be set in the past. For a game that has started early, the organizer has "Lock now".
-- Correcting a team's name keeps the picks for that team. A team can't be moved between home and away, since its picks would go to its opponent.
+- Correcting a team's name keeps the picks for that team. A game remembers every name that each side has had, and refuses it for the other side. Case and outer spaces don't count, but "NY Jets" and "Jets" are taken for different teams.
 - The same two teams can't be entered twice in a week, and only a week with no games can be deleted.
 - A player is in a week's table from their first pick or swap, so others can tell that they've begun.
 - Players who are level share a rank. One is shown as "Out" once they can't reach what the leader has already earned. Nobody wins a week in which nobody scored.

@@ -7,7 +7,7 @@ import ../share/schedule { Game, Week }
 import ../share/scoring { Entry }
 import ../share/sheet { Line }
 import ./account
-import ./state { State }
+import ./state { SavedGame, State }
 
 // ## The schedule
 // Everyone who is signed in may see all of it.
@@ -27,9 +27,8 @@ pub fn week(db: State, id: Str) -> Week {
   Week { id, name: saved.name }
 }
 
-pub fn game(db: State, week_id: Str, id: Str, now: Moment) -> Game {
-  saved = db.games.get((week_id, id)) else fail calls.not_found("That game has been removed.")
-  saved.as_of(week_id, id, now)
+pub fn game(db: State, week_id: Str, id: Str) -> SavedGame {
+  db.games.get((week_id, id)) else fail calls.not_found("That game has been removed.")
 }
 
 // ## Sheets

@@ -28,23 +28,22 @@ export mutation change(
   id: Text,
   edited: Edit<Matchup>,
 ) -> Matchup {
-  game = access.game(db, week_id, id, tx.now)
-  if not game.is_open() {
+  game = access.game(db, week_id, id)
+  if game.status(tx.now) is not :open {
     fail calls.invalid("{game.matchup.title()} has kicked off, so it can't be edited.")
   }
 
   matchup = edited.over(game.matchup)
   check_matchup(matchup, others: db.schedule(week_id, tx.now).filter(it => it.id != id), tx.now)
 
-  // A pick is saved as "away" or "home", so moving a team would hand its picks to its opponent.
-  if is_same_team(matchup.away, game.matchup.home)
-      or is_same_team(matchup.home, game.matchup.away) {
+  corrected = game.corrected(matchup)
+  if not corrected.keeps_teams_apart() {
     fail calls.invalid(
       "Switching home and away would flip people's picks. Remove the game and add it again."
     )
   }
 
-  db.games.put((week_id, id), SavedGame { matchup })
+  db.games.put((week_id, id), corrected)
   matchup
 }
 
@@ -63,9 +62,7 @@ export mutation remove(_: Staff, edit db: State, edit tx: Tx, seen: Seen<Game>) 
 export mutation lock_now(_: Staff, edit db: State, edit tx: Tx, seen: Seen<Game>) {
   game = as_seen(db, seen, tx.now)
   if not game.is_open() { return }
-  db.games.put((game.week_id, game.id), SavedGame {
-    matchup: Matchup { ..game.matchup, kickoff: tx.now },
-  })
+  _ = db.games.update((game.week_id, game.id), saved => { saved.matchup.kickoff = tx.now })
 }
 
 // Passing none takes back a result that was entered too soon.
@@ -81,12 +78,13 @@ export mutation set_outcome(
     fail calls.invalid("{game.matchup.title()} hasn't kicked off, so it can't have a result yet.")
   }
 
-  db.games.put((game.week_id, game.id), SavedGame { matchup: game.matchup, outcome })
+  _ = db.games.update((game.week_id, game.id), saved => { saved.outcome = outcome })
 }
 
 // Returns the saved game, provided that it's still what the organizer was looking at.
 fn as_seen(db: State, seen: Seen<Game>, now: Moment) -> Game {
-  game = access.game(db, seen.value.week_id, seen.value.id, now)
+  Game { week_id, id, .. } = seen.value
+  game = access.game(db, week_id, id).as_of(week_id, id, now)
   seen.check_unchanged(game)
   game
 }

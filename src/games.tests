@@ -1,4 +1,4 @@
-import server/scenarios { TestClient, wait }
+import server/scenarios { TestClient, kill, start, wait }
 import ./account { joined, signed_in }
 import ./main { play }
 import ./weeks { add_week }
@@ -77,6 +77,28 @@ test "a game can be corrected until its kickoff, and never reopened" {
     expect edit_game(admin, opened_earlier, it => { it.kickoff = monday + 48h }) fails e
       and e.message == "Bears at Detroit has kicked off, so it can't be edited."
   })
+}
+
+test "a team can't be moved to the other side in several edits, but can get its name back" {
+  sheets.with_anns_sheet((ann, week) => {
+    admin = signed_in("admin")
+    rename(admin, game_of(admin, week, "Jets"), "x", "y")
+    rename(admin, game_of(admin, week, "x"), "p", "q")
+    kill()
+    start([])
+    renamed = game_of(admin, week, "p")
+    for (away, home) in [("Bills", "Jets"), (" BILLS", "q"), ("p", "jets"), ("y", "q")] {
+      expect rename(admin, renamed, away, home) fails e
+        and e.message.contains("would flip people's picks")
+    }
+
+    rename(admin, renamed, "Jets", "Bills")
+    expect sheets.saved_picks(ann, week) == ["Jets", "Texans", "Lions", "Rams"]
+  })
+}
+
+fn rename(organizer: TestClient, game: Game, away: Str, home: Str) {
+  edit_game(organizer, game, it => { it = Matchup { ..it, away, home } })
 }
 
 pub fn edit_game(organizer: TestClient, game: Game, make_edit: fn(edit Matchup)) {

@@ -1,10 +1,11 @@
 // What the server saves, and the rules that it follows. Rows are held in memory, and each change is
 // synced to a log on disk before the reply is sent.
+import unicode
 import server/members
 import server/private_rows { Private }
 import server/saved_state
 import server/store
-import ../share/schedule { Game, Matchup, Outcome, Status, WeekName }
+import ../share/schedule { Game, Matchup, Outcome, Side, Status, WeekName }
 import ../share/sheet { Line }
 import ./roles { Role }
 
@@ -13,7 +14,11 @@ pub type UserName = Text
   where not it.is_blank() and it.char_count() <= 100, "Enter a name of up to 100 characters."
 
 pub data SavedWeek { name: WeekName }
-pub data SavedGame { matchup: Matchup, outcome: Outcome? = none }
+
+// A name that a game's away or home team has had, as its `unicode.name_key`.
+pub data SideName { side: Side, name_key: Text }
+
+pub data SavedGame { matchup: Matchup, outcome: Outcome? = none, past_names: List<SideName> = [] }
 
 // This is the sheet as its player last left it. Games may have come or gone since, so it's always
 // read through `sheet.fitted`.
@@ -79,6 +84,18 @@ pub State is saved_state.Stored {
 
     kept_no_early_result = tx.keeps_rule("no game has a result before its kickoff", no_early_result)
     proved require kept_no_early_result
+
+    // A pick is saved as "away" or "home", so moving a team would hand its picks to its opponent.
+    // No name is ever forgotten, so that can't be done in several edits either.
+    keeps_sides = games.all_changes(before.games, (_, old_game, new_game) => {
+      game = new_game else return true
+      previous = old_game else return game.keeps_teams_apart()
+      (had, has) = (previous.names(), game.names())
+      had == has or (had.all(name => has.has(name)) and game.keeps_teams_apart())
+    })
+
+    kept_sides = tx.keeps_rule("no team moves between home and away", keeps_sides)
+    proved require kept_sides
 
     // The numbers above a removed game's move down, and some of those might be locked.
     removed_in_time = games.all_changes(before.games, (key, _, new_game) => {
@@ -151,6 +168,41 @@ pub State is saved_state.Stored {
 fn lines_in(stored: Private<SavedSheet>?, player_id: Str) -> List<Line> {
   row = stored else return []
   row.read(private_rows.read_as(player_id))?.lines else []
+}
+
+// ## Teams' names
+
+// Every name that its teams have had, including those that they have now.
+fn SavedGame.names(self) -> List<SideName> {
+  @past_names + [
+    SideName { side: :away, name_key: unicode.name_key(@matchup.away) },
+    SideName { side: :home, name_key: unicode.name_key(@matchup.home) },
+  ]
+}
+
+// Whether no team has ever been on both sides of this game.
+pub fn SavedGame.keeps_teams_apart(self) -> Bool {
+  names = @names()
+  names.all(one => names.all(other => one.side == other.side or one.name_key != other.name_key))
+}
+
+// Only a game that hasn't kicked off is corrected, so it has no result.
+pub fn SavedGame.corrected(self, matchup: Matchup) -> SavedGame {
+  SavedGame {
+    matchup,
+    outcome: none,
+    past_names: @past_names + @names().filter(name => not @past_names.has(name)),
+  }
+}
+
+// The rules let a game gain names but never lose one. So however many edits there were between
+// these two, neither of the teams that it had then has changed sides.
+pub proof fn no_edits_move_a_team(earlier: SavedGame, later: SavedGame) {
+  require every name in earlier.names() { later.names().has(name) }
+  require later.keeps_teams_apart()
+
+  claim unicode.name_key(later.matchup.home) != unicode.name_key(earlier.matchup.away)
+  claim unicode.name_key(later.matchup.away) != unicode.name_key(earlier.matchup.home)
 }
 
 // ## Reading the schedule

@@ -69,6 +69,20 @@ test "no game has a result before its kickoff" {
   ) == "no game has a result before its kickoff"
 }
 
+test "no team moves between home and away, and no name is forgotten" {
+  rule = "no team moves between home and away"
+  key: (Text, Text) = ("w", "night")
+  night = game_at(noon + 8h)
+  renamed = Matchup { ..night.matchup, away: "Visitors" }
+  moved = Matchup { ..renamed, home: "away" }
+  expect refusal("olga", db => db.games.put(key, night.corrected(renamed))) is none
+  expect refusal("olga", db => db.games.put(key, night.corrected(moved))) == rule
+  expect refusal("olga", db => db.games.put(key, SavedGame { matchup: renamed })) == rule
+
+  plays_itself = SavedGame { matchup: Matchup { ..renamed, home: "Visitors" } }
+  expect refusal("olga", db => db.games.put(("w", "overtime"), plays_itself)) == rule
+}
+
 test "no game is removed once its week has begun" {
   expect refusal("olga", db => db.games.remove(("next", "game"))) is none
   expect refusal("olga", db => db.games.remove(("w", "night")))

@@ -9,8 +9,8 @@ pub type Verdict = right | wrong | undecided
 pub fn verdict(side: Side?, status: Status) -> Verdict {
   claim (result is :right) == (side is some(picked) and status == :final(:won(picked)))
 
-  // Nobody is written off on a game that they could still win.
-  claim if status is :open or (status is :playing and side is not none) { result is not :wrong }
+  // Nobody is written off on a game that they could still win, or kept hoping on one they can't.
+  claim (result is :undecided) == (status is :open or (status is :playing and side is not none))
 
   match status {
     :open => :undecided
@@ -22,6 +22,19 @@ pub fn verdict(side: Side?, status: Status) -> Verdict {
 
 // A line that's none is still sealed.
 fn verdict_on(shown: Line?, games: [Game]) -> Verdict {
+  claim if shown is none { result is :undecided }
+
+  // A pick is judged by its own game, and earns nothing if there's no such game.
+  claim if shown is some(own) {
+    if any game in games { game.id == own.game_id } {
+      any game in games {
+        game.id == own.game_id and result == verdict(own.side, game.status)
+      }
+    } else {
+      result is :wrong
+    }
+  }
+
   line = shown else return :undecided
   game = games.first_where(it => it.id == line.game_id) else return :wrong
   verdict(line.side, game.status)
@@ -36,6 +49,9 @@ pub fn score(shown: [Line?], games: [Game]) -> Score {
   // Nobody is told that they can reach less than they have, or more than a perfect week.
   claim 0 <= result.earned <= result.reachable
     and 2 * result.reachable <= shown.size * (shown.size + 1)
+
+  // Once every game has its result, there's nothing left to reach for.
+  claim if are_all_final(games) and not shown.has(none) { result.reachable == result.earned }
 
   var total = Score {}
   for place, line in shown {
@@ -53,6 +69,37 @@ spec fn numbers_that_are(wanted: Verdict, shown: [Line?], games: [Game], last: I
     .sum(place => if verdict_on(shown[place], games) == wanted { place + 1 } else { 0 })
 }
 
+spec fn are_all_final(games: [Game]) -> Bool {
+  every game in games { game.status is :final(_) }
+}
+
+// However the rest of the week is picked and played, nobody loses points, or gets past what they
+// were told they could reach. A corrected result or an added game can do either.
+pub proof fn reach_is_never_passed(shown: [Line?], games: [Game], later: [Line?], played: [Game]) {
+  require later.size == shown.size and played.size == games.size
+  require every place, line in shown { line is none or later[place] == line }
+  require every i, game in games {
+    played[i].id == game.id and match game.status {
+      :open => true
+      :playing => played[i].status is not :open
+      :final(_) => played[i].status == game.status
+    }
+  }
+
+  claim score(shown, games).earned <= score(later, played).earned <= score(shown, games).reachable
+
+  prove every place, line in shown {
+    verdict_on(line, games) is :undecided
+      or verdict_on(later[place], played) == verdict_on(line, games)
+  }
+
+  prove every n in 0..=shown.size {
+    numbers_that_are(:right, shown, games, n)
+      <= numbers_that_are(:right, later, played, n)
+      <= numbers_that_are(:right, shown, games, n) + numbers_that_are(:undecided, shown, games, n)
+  }
+}
+
 // A player's sheet as everyone sees it, from `sheet.revealed`.
 pub data Entry { player_id: Text, name: Text, shown: List<Line?> }
 
@@ -63,6 +110,25 @@ pub data Standing { entry: Entry, score: Score, rank: Int, outlook: Outlook }
 
 // Gives the leader first. Among those who are level, whoever can reach more comes first.
 pub fn standings(entries: [Entry], games: [Game]) -> List<Standing> {
+  claim is_permutation(result.map(row => row.entry), entries)
+  claim every row in result { row.score == score(row.entry.shown, games) }
+  claim every row in result {
+    row.rank == 1 + result.count(other => other.score.earned > row.score.earned)
+  }
+
+  claim every i in 1..result.size { result[i - 1].rank <= result[i].rank }
+  claim every row in result {
+    (row.outlook is :out) == any other in result { other.score.earned > row.score.reachable }
+  }
+
+  // Nobody wins a week before it's over.
+  claim every row in result {
+    (row.outlook is :winner)
+      == (row.outlook is not :out
+        and are_all_final(games)
+        and any other in result { other.score.earned > 0 })
+  }
+
   scores = entries.map(entry => score(entry.shown, games))
   all_points = scores.map(it => it.earned)
   is_over = games.all(game => game.status is :final(_))
@@ -73,7 +139,19 @@ pub fn standings(entries: [Entry], games: [Game]) -> List<Standing> {
     outlook: outlook(scores[i], best: all_points.max() else 0, is_over),
   })
 
+  prove all_points == rows.map(row => row.score.earned)
+  prove every row in rows {
+    row.rank == 1 + rows.count(other => other.score.earned > row.score.earned)
+  }
+
+  spec best = all_points.max() else 0
+  prove every row in rows { row.score.earned <= best }
+  prove rows.is_empty() or any row in rows { row.score.earned == best }
+  prove every row in rows { row.outlook == outlook(row.score, best, is_over) }
   rows.sort_by(row => (row.rank, -row.score.reachable, row.entry.name[..]))
+  prove every row in rows { row.score.earned <= best }
+  prove rows.is_empty() or any row in rows { row.score.earned == best }
+  prove every row in rows { row.outlook == outlook(row.score, best, is_over) }
   rows
 }
 

@@ -110,9 +110,29 @@ pub fn with_pick(lines: [Line], games: [Game], game_id: Str, team: Str) -> List<
     }
   }
 
+  // A fair pick is accepted, and what's saved is the side of the team that was named.
+  claim if is_open(games, game_id) and every game in games {
+    game.id != game_id or team == game.matchup.away or team == game.matchup.home
+  } {
+    succeeds
+  }
+
+  claim if succeeds {
+    result.size == lines.size and any game in games {
+      game.id == game_id and every line in result {
+        line.game_id != game_id or is_pick_of(line, game.matchup, team)
+      }
+    }
+  }
+
   matchup = open_game(games, game_id).matchup
   side = Side.all.first_where(it => matchup.team(it) == team) else fail Refusal.out_of_date
   lines.map(line => if line.game_id == game_id { Line { game_id, side } } else { line })
+}
+
+pub spec fn is_pick_of(line: Line, matchup: Matchup, team: Str) -> Bool {
+  (line.side is some(:away) and team == matchup.away)
+    or (line.side is some(:home) and team == matchup.home)
 }
 
 // Makes all of the swaps in turn, or none of them. A drag past several games is a run of swaps.
@@ -139,8 +159,16 @@ pub fn with_swaps(lines: [Line], games: [Game], swaps: [Swap]) -> List<Line> {
       and result[only.second.number - 1] == lines[only.first.number - 1]
   }
 
+  // So is a fair run of any length. One swap from numbers that have since moved refuses it all.
+  claim if after_fair_run(lines, games, swaps) is some(expected) {
+    succeeds and result == expected
+  } else {
+    fails
+  }
+
   var swapped: List<Line> = lines
-  for swap in swaps {
+  for done, swap in swaps {
+    invariant after_fair_run(swapped, games, swaps[done..]) == after_fair_run(lines, games, swaps)
     invariant swapped.size == lines.size
     invariant every place, line in lines {
       if is_open(games, line.game_id) {
@@ -157,6 +185,18 @@ pub fn with_swaps(lines: [Line], games: [Game], swaps: [Swap]) -> List<Line> {
   }
 
   swapped
+}
+
+// A run is fair if each swap finds both of its games open, and on the numbers that it names.
+pub spec fn after_fair_run(lines: [Line], games: [Game], swaps: [Swap]) -> [Line]? {
+  swap = swaps.first() else return some(lines)
+  if not (is_movable(swap.first, lines, games) and is_movable(swap.second, lines, games)) {
+    return none
+  }
+
+  (first, second) = (swap.first.number - 1, swap.second.number - 1)
+  traded = lines.with_item_at(first, lines[second]).with_item_at(second, lines[first])
+  after_fair_run(traded, games, swaps[1..])
 }
 
 spec fn is_movable(slot: Slot, lines: [Line], games: [Game]) -> Bool {

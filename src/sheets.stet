@@ -49,6 +49,27 @@ export mutation pick(
   game_id: Text,
   team: Text,
 ) {
+  // It's accepted exactly when that team plays in that game, and the kickoff is still to come.
+  spec saved = old db.games.row((week_id, game_id))
+  claim succeeds
+    == (old db.weeks.row(week_id) is not none
+      and saved is some(game)
+      and tx.now < game.matchup.kickoff
+      and (team == game.matchup.away or team == game.matchup.home))
+
+  // The player then reads it back as a pick of that team, and all else as it was.
+  claim if succeeds and saved is some(game) {
+    was = sheet_of(user, old db, week_id, tx.now)
+    now = sheet_of(user, db, week_id, tx.now)
+    now.size == was.size and every place, line in was {
+      if line.game_id == game_id {
+        now[place].game_id == game_id and sheet.is_pick_of(now[place], game.matchup, team)
+      } else {
+        now[place] == line
+      }
+    }
+  }
+
   _ = access.week(db, week_id)
   games = db.schedule(week_id, tx.now)
   lines = sheet.with_pick(
@@ -64,6 +85,19 @@ export mutation pick(
 }
 
 export mutation swap(user: User, edit db: State, edit tx: Tx, week_id: Text, swaps: List<Swap>) {
+  // It's accepted exactly when the run is fair, and the player then reads back all of its swaps.
+  spec expected = sheet.after_fair_run(
+    sheet_of(user, old db, week_id, old tx.now),
+    (old db).schedule(week_id, old tx.now),
+    swaps,
+  )
+  claim succeeds == (old db.weeks.row(week_id) is not none and expected is not none)
+  claim if succeeds {
+    expected == some(sheet_of(user, db, week_id, tx.now))
+  } else {
+    identical(db, old db)
+  }
+
   _ = access.week(db, week_id)
   if swaps.is_empty() { return }
   games = db.schedule(week_id, tx.now)
@@ -74,10 +108,19 @@ export mutation swap(user: User, edit db: State, edit tx: Tx, week_id: Text, swa
   save(user, edit db, tx, week_id, lines)
 }
 
+// The lines that `mine` would give.
+spec fn sheet_of(user: User, db: State, week_id: Str, now: Moment) -> [Line] {
+  access.own_lines(db, user, week_id, db.schedule(week_id, now))
+}
+
 fn save(user: User, edit db: State, tx: Tx, week_id: Str, take lines: List<Line>) {
   require user.id == tx.user_id  // That's always so, but the rules' proofs have to be told.
+  claim if sheet.fits(old lines, (old db).schedule(week_id, tx.now)) {
+    sheet_of(user, db, week_id, tx.now) == old lines
+  }
 
   db.sheets.put((week_id, user.id), Private(user.id, SavedSheet { lines }))
+  prove db.schedule(week_id, tx.now) == (old db).schedule(week_id, tx.now)
 }
 
 fn explained(refusal: Refusal, effect: Str) -> CallError {

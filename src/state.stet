@@ -210,6 +210,9 @@ pub proof fn no_edits_move_a_team(earlier: SavedGame, later: SavedGame) {
 pub fn SavedGame.status(self, now: Moment) -> Status {
   // Every lock and every reveal goes by this. The moment of kickoff is already too late.
   claim (result is :open) == (now < @matchup.kickoff)
+  claim every outcome: Outcome {
+    (result == :final(outcome)) == (@matchup.kickoff <= now and @outcome == outcome)
+  }
 
   if now < @matchup.kickoff { return :open }
   if @outcome is some(outcome) { :final(outcome) } else { :playing }
@@ -225,6 +228,8 @@ pub fn State.schedule(self, week_id: Str, now: Moment) -> List<Game> {
   claim every game in result {
     @games.row((week_id, game.id)) is some(saved)
       and game.is_open() == (now < saved.matchup.kickoff)
+      and game.matchup == saved.matchup
+      and game.status == saved.status(now)
   }
 
   claim every id: Text {

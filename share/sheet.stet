@@ -3,6 +3,8 @@
 //
 // A sheet is a list with a line for each game, and a line's number is its place in the list,
 // counting from one. So there's no way to write down a sheet that uses a number twice.
+part sheet_proofs
+
 import ./schedule { Game, Matchup, Side }
 
 // `side` is none until the player has picked a winner.
@@ -50,10 +52,19 @@ pub fn fitted(saved: [Line], games: [Game]) -> List<Line> {
   claim if fits(saved, games) { result == saved }
   claim every line in result { line.side is none or saved.has(line) }
 
+  // A saved sheet keeps its picks, and its order owes nothing to the kickoffs.
+  claim has_saved_picks(result, saved)
+  claim if not saved.is_empty() { is_in_order(result, saved) }
+
   var lines = List<Line>()
   for done, line in saved {
     invariant has_no_strays(lines, games)
     invariant if fits(saved, games) { lines == saved[..done] }
+    invariant has_saved_picks(lines, saved) and is_in_order(lines, saved)
+    invariant every kept in lines { saved_place(saved, kept.game_id) < done }
+    invariant every game in games {
+      saved_place(saved, game.id) >= done or count_for(lines, game.id) == 1
+    }
 
     prove count_for(saved[..done], line.game_id) < count_for(saved, line.game_id)
 
@@ -67,11 +78,41 @@ pub fn fitted(saved: [Line], games: [Game]) -> List<Line> {
     invariant has_no_strays(lines, games)
     invariant every game in games { count_for(lines, game.id) == 1 or added[done..].has(game.id) }
     invariant if fits(saved, games) { lines == saved }
+    invariant has_saved_picks(lines, saved)
+    invariant if not saved.is_empty() {
+      is_in_order(lines, saved) and every line in lines {
+        saved_place(saved, line.game_id) < saved.size
+          or (done > 0 and line.game_id <= added[done - 1])
+      }
+    }
 
     add_once(edit lines, Line { game_id })
   }
 
   lines
+}
+
+spec fn has_saved_picks(lines: [Line], saved: [Line]) -> Bool {
+  every line in lines {
+    line.side == saved.get(saved_place(saved, line.game_id))?.side
+  }
+}
+
+// The saved lines come first, in the order that they were saved, and the rest go by their ids.
+spec fn is_in_order(lines: [Line], saved: [Line]) -> Bool {
+  every high in 0..lines.size {
+    every low in 0..high { goes_below(saved, lines[low].game_id, lines[high].game_id) }
+  }
+}
+
+spec fn goes_below(saved: [Line], low_id: Str, high_id: Str) -> Bool {
+  (low, high) = (saved_place(saved, low_id), saved_place(saved, high_id))
+  low < high or (low == high and low_id < high_id)
+}
+
+// Where a game's line is, or else the end.
+spec fn saved_place(saved: [Line], game_id: Str) -> Int {
+  saved.find_where(line => line.game_id == game_id) else saved.size
 }
 
 // Every line is for one of the games, and no two are for the same one.

@@ -1,0 +1,55 @@
+// A sheet's numbers are worked out at each read. This proves that they come out the same when the
+// games have changed in between, so long as none was removed.
+part of sheet
+
+// The kickoffs, the statuses and the order of the games may all differ.
+pub proof fn numbers_stay(saved: [Line], before: [Game], after: [Game]) {
+  require not saved.is_empty()
+  require fitted(saved, before) returns _ and fitted(saved, after) returns _
+  require every game in before {
+    any later in after { later.id == game.id }
+  }
+
+  require every game in after {
+    (any earlier in before { earlier.id == game.id })
+      or ((every earlier in before { earlier.id < game.id })
+        and every line in saved { line.game_id < game.id })
+  }
+
+  claim every place, line in fitted(saved, before) { fitted(saved, after).get(place) == line }
+
+  (was, now) = (fitted(saved, before), fitted(saved, after))
+  prove every line in was {
+    any other in now { other.game_id == line.game_id }
+  }
+
+  prove every line in now {
+    (any other in was { other.game_id == line.game_id })
+      or every other in was { goes_below(saved, other.game_id, line.game_id) }
+  }
+
+  agree_up_to(saved, was, now, was.size)
+}
+
+// If two sheets are in order, and the second only has more lines at the top, they begin alike.
+proof fn agree_up_to(saved: [Line], was: [Line], now: [Line], end: Int) {
+  require 0 <= end <= was.size and is_in_order(was, saved) and is_in_order(now, saved)
+  require every line in was {
+    any other in now { other.game_id == line.game_id }
+  }
+
+  require every line in now {
+    (any other in was { other.game_id == line.game_id })
+      or every other in was { goes_below(saved, other.game_id, line.game_id) }
+  }
+
+  claim end <= now.size and every place in 0..end { now[place].game_id == was[place].game_id }
+
+  if end == 0 { return }
+  last = end - 1
+  agree_up_to(saved, was, now, last)
+  prove last <= saved_place(now, was[last].game_id) < now.size
+  prove last <= saved_place(was, now[last].game_id)
+  prove not goes_below(saved, was[last].game_id, now[last].game_id)
+  prove now[last].game_id == was[last].game_id
+}

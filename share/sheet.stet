@@ -93,6 +93,7 @@ pub fn fitted(saved: [Line], games: [Game]) -> List<Line> {
 }
 
 spec fn has_saved_picks(lines: [Line], saved: [Line]) -> Bool {
+  opaque
   every line in lines {
     line.side == saved.get(saved_place(saved, line.game_id))?.side
   }
@@ -100,6 +101,7 @@ spec fn has_saved_picks(lines: [Line], saved: [Line]) -> Bool {
 
 // The saved lines come first, in the order that they were saved, and the rest go by their ids.
 spec fn is_in_order(lines: [Line], saved: [Line]) -> Bool {
+  opaque
   every high in 0..lines.size {
     every low in 0..high { goes_below(saved, lines[low].game_id, lines[high].game_id) }
   }

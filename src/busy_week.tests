@@ -1,5 +1,5 @@
-// A sheet's numbers are worked out from the week's games each time that it's read, so the organizer
-// could move one without saving the sheet. The proofs don't cover that, and this test does.
+// The proofs are about one change at a time. This follows a sheet through a long run of them, as
+// its player and the table show it, with the server's real ids and from before the sheet is begun.
 import calls { Seen }
 import random
 import server/scenarios { TestClient, wait }
@@ -8,6 +8,7 @@ import ./account { joined, signed_in }
 import ./games { add_game, edit_game, four_game_week, monday }
 import ./main { play }
 import ./sheets { picking, swap_of }
+import ./tables
 
 type Step = pick | swap | add | reschedule | remove | lock | let_time_pass
 
@@ -17,26 +18,44 @@ test "whatever anyone does, a pick that has locked keeps its team and its number
   play(() => {
     (admin, ann) = (signed_in("admin"), joined("ann"))
     week = four_game_week(admin)
-    var locked = List<Line?>()
+    var locked = List<Line?>(), numbered = List<Text>()
     for _ in 0..60 {
-      take_a_step(edit dice, admin, ann, week) catch refusal { expect refusal.kind is :invalid }
+      step = Step.all[dice.below(Step.all.size)]
+      take_a_step(step, edit dice, admin, ann, week) catch refusal {
+        expect refusal.kind is :invalid
+      }
 
       own = ann.send(Server.sheets.mine(week))
       expect own.lines.map(it => it.game_id).sorted() == own.games.map(it => it.id).sorted()
       shown = sheet.revealed(own.lines, own.games)
       for place, line in locked { expect line is none or shown[place] == line }
       locked = shown
+
+      entries = admin.send(Server.tables.week(week)).entries
+      entry = entries.first() else continue
+      expect entry.shown == shown
+
+      // Only a swap reorders a sheet that's begun. Removed games drop out, and new ones go on top.
+      ids = own.lines.map(it => it.game_id)
+      kept = numbered.filter(id => ids.has(id))
+      expect step is :swap or ids[..kept.size] == kept
+      numbered = ids
     }
 
     expect locked.any(line => line is not none)
   })
 }
 
-fn take_a_step(edit dice: random.Rng, admin: TestClient, player: TestClient, week: Str) {
+fn take_a_step(
+  step: Step,
+  edit dice: random.Rng,
+  admin: TestClient,
+  player: TestClient,
+  week: Str,
+) {
   slate = player.send(Server.sheets.mine(week)).games
-  step: Step = if slate.is_empty() { :add } else { Step.all[dice.below(Step.all.size)] }
   after = 30m * dice.below(16)  // These are few enough that kickoffs often coincide.
-  if step is :add {
+  if step is :add or slate.is_empty() {
     _ = add_game(admin, week, "Away {dice.below(1_000_000)}", "Home", after)
     return
   }

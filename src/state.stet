@@ -1,5 +1,7 @@
 // What the server saves, and the rules that it follows. Rows are held in memory, and each change is
 // synced to a log on disk before the reply is sent.
+part numbering
+
 import unicode
 import server/members
 import server/private_rows { Private }
@@ -136,6 +138,18 @@ pub State is saved_state.Stored {
     kept_locked_picks =
       tx.keeps_rule("a pick and its number never change after kickoff", keeps_locked_picks)
     proved require kept_locked_picks
+
+    // `tx.new_id` promises this, but not in a way that a proof can use.
+    has_new_ids = games.all_changes(before.games, (_, previous, _) => previous is not none)
+      or adds_only_newest_ids(before, after)
+
+    tx.guard_rule("a new game's id sorts after all that its week has used", has_new_ids)
+
+    // The rules above are about what's saved, and this is about what a player is then shown.
+    if not tx.skips_proof {
+      proof sheets_read_alike(before, after, tx.now)
+      proved require if has_new_ids { moves_no_number(before, after, tx.now) }
+    }
   }
 
   fn invariants(before: State, after: State, edit checks: saved_state.Checks) {
@@ -168,6 +182,27 @@ pub State is saved_state.Stored {
 fn lines_in(stored: Private<SavedSheet>?, player_id: Str) -> List<Line> {
   row = stored else return []
   row.read(private_rows.read_as(player_id))?.lines else []
+}
+
+// This walks the games, since a proof learns nothing from a call in the closure of `all_changes`.
+fn adds_only_newest_ids(before: State, after: State) -> Bool {
+  claim if result { added_ids_sort_last(before, after) }
+
+  for key in after.games.keys_in(:all) {
+    if not (before.games.has(key) or is_newest_id(before, after, key.0, key.1)) { return false }
+  }
+
+  true
+}
+
+// A sheet may still have a line for a game that has been removed.
+fn is_newest_id(before: State, after: State, week_id: Str, id: Str) -> Bool {
+  claim if result { sorts_last(before, after, week_id, id) }
+
+  before.games.keys_in(:under(week_id)).all(key => key.1 < id)
+    and after.sheets.keys_in(:under(week_id)).all(key => {
+      lines_in(after.sheets.get(key), key.1).all(line => line.game_id < id)
+    })
 }
 
 // ## Teams' names

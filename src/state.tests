@@ -121,6 +121,17 @@ test "a pick and its number never change after kickoff" {
   expect refusal("bo", db => db.sheets.put(("w", "bo"), sheet_of("bo", "early late night"))) == rule
 }
 
+test "a new game's id sorts after its week's games, and after any that a sheet still names" {
+  rule = "a new game's id sorts after all that its week has used"
+  expect refusal("olga", db => db.games.put(("w", "overtime"), game_at(noon + 1h))) is none
+  expect refusal("olga", db => db.games.put(("next", "first"), game_at(noon + 1h))) == rule
+
+  var sample = sample_state()
+  sample.sheets.insert(("next", "ann"), sheet_of("ann", "removed game"))
+  expect not is_newest_id(sample, sample, "next", "removed")
+  expect is_newest_id(sample, sample, "next", "second")
+}
+
 test "every sheet belongs to a week" {
   expect refusal("ann", db => db.sheets.put(("none", "ann"), sheet_of("ann", "")))
     == "every sheet belongs to a week"

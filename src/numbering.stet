@@ -1,0 +1,110 @@
+// A sheet's numbers are worked out from the week's games at each read, so a change to the games
+// could move them with no sheet being saved. `State.rules` has every change prove that it doesn't.
+part of state
+
+// Once a week has begun, no change to its games moves a number on any saved sheet. Until then,
+// only a removal does. The sheet may be read again at any time, so nor does the passing of a
+// kickoff.
+spec fn moves_no_number(before: State, after: State, now: Moment) -> Bool {
+  opaque
+  every key: (Text, Text) {
+    every later: Moment {
+      if before.has_a_kickoff_by(key.0, now) or keeps_games(before, after, key.0) {
+        lines_stay(before, after, key, now, later)
+      }
+    }
+  }
+}
+
+// Each line has the same number and the same pick with the new games as it has with the old.
+spec fn lines_stay(
+  before: State,
+  after: State,
+  key: (Text, Text),
+  now: Moment,
+  later: Moment,
+) -> Bool {
+  if lines_in(after.sheets.row(key), key.1) returns saved
+      and not saved.is_empty()
+      and before.schedule(key.0, now) returns old_games
+      and after.schedule(key.0, later) returns new_games
+      and sheet.fitted(saved, old_games) returns was
+      and sheet.fitted(saved, new_games) returns lines {
+    every place, line in was { lines.get(place) == line }
+  }
+}
+
+spec fn State.has_a_kickoff_by(self, week_id: Str, now: Moment) -> Bool {
+  any id: Text {
+    @games.row((week_id, id)) is some(game) and game.matchup.kickoff <= now
+  }
+}
+
+spec fn keeps_games(before: State, after: State, week_id: Str) -> Bool {
+  every id: Text {
+    before.games.row((week_id, id)) is none or after.games.row((week_id, id)) is not none
+  }
+}
+
+// ## The proof
+
+spec fn sorts_last(before: State, after: State, week_id: Str, id: Str) -> Bool {
+  opaque
+  every key: (Text, Text) {
+    if key.0 == week_id {
+      (before.games.row(key) is none or key.1 < id)
+        and every line in lines_in(after.sheets.row(key), key.1) { line.game_id < id }
+    }
+  }
+}
+
+spec fn added_ids_sort_last(before: State, after: State) -> Bool {
+  opaque
+  every key: (Text, Text) {
+    if before.games.row(key) is none and after.games.row(key) is not none {
+      sorts_last(before, after, key.0, key.1)
+    }
+  }
+}
+
+spec fn removes_in_time(before: State, after: State, now: Moment) -> Bool {
+  every week_id: Text {
+    keeps_games(before, after, week_id) or not before.has_a_kickoff_by(week_id, now)
+  }
+}
+
+proof fn sheets_read_alike(before: State, after: State, now: Moment) {
+  claim if added_ids_sort_last(before, after) and removes_in_time(before, after, now) {
+    moves_no_number(before, after, now)
+  }
+
+  if not added_ids_sort_last(before, after) { return }
+  prove every key: (Text, Text) {
+    every later: Moment {
+      if keeps_games(before, after, key.0) { lines_stay(before, after, key, now, later) }
+    }
+  } by {
+    sheet_reads_alike(before, after, key, now, later)
+  }
+}
+
+proof fn sheet_reads_alike(
+  before: State,
+  after: State,
+  key: (Text, Text),
+  now: Moment,
+  later: Moment,
+) {
+  require added_ids_sort_last(before, after) and keeps_games(before, after, key.0)
+
+  claim lines_stay(before, after, key, now, later)
+
+  if lines_in(after.sheets.row(key), key.1) returns saved
+      and not saved.is_empty()
+      and before.schedule(key.0, now) returns old_games
+      and after.schedule(key.0, later) returns new_games
+      and sheet.fitted(saved, old_games) returns _
+      and sheet.fitted(saved, new_games) returns _ {
+    sheet.numbers_stay(saved, old_games, new_games)
+  }
+}

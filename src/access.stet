@@ -1,8 +1,9 @@
 // Who may see what. Queries and mutations get their rows from these functions, and don't test the
 // user themselves.
+part access_proofs
+
 import calls
 import server/backend { User }
-import server/private_rows
 import ../share/schedule { Game, Week }
 import ../share/scoring { Entry }
 import ../share/sheet { Line }
@@ -35,19 +36,55 @@ pub fn game(db: State, week_id: Str, id: Str) -> SavedGame {
 
 // A player sees all of their own sheet. If they haven't begun one, it's blank.
 pub fn own_lines(db: State, user: User, week_id: Str, games: [Game]) -> List<Line> {
-  stored = db.sheets.get((week_id, user.id)) else return sheet.fitted([], games)
-  sheet.fitted(stored.read(private_rows.read_as(user.id))?.lines else [], games)
+  sheet.fitted(state.lines_in(db.sheets.get((week_id, user.id)), user.id), games)
 }
 
 // Everyone sees each sheet's lines for the games that have kicked off. No role sees more.
 pub fn entries(db: State, week_id: Str, now: Moment) -> List<Entry> {
-  games = db.schedule(week_id, now)
-  db.sheets.all().under(week_id).values().map(stored => {
-    saved = stored.read(private_rows.read_as(stored.owner))?.lines else []
-    Entry {
-      player_id: stored.owner,
-      name: account.name_of(db, stored.owner),
-      shown: sheet.revealed(sheet.fitted(saved, games), games),
+  // A line is only ever shown once its game's saved kickoff has come.
+  claim every entry in result {
+    every shown in entry.shown {
+      if shown is some(line) {
+        db.games.row((week_id, line.game_id)) is some(game) and game.matchup.kickoff <= now
+      }
     }
-  })
+  }
+
+  // Nobody with a sheet is left out, and each entry is what's revealed of its player's own view.
+  claim every player_id: Text {
+    (db.sheets.row((week_id, player_id)) is not none)
+      == any entry in result { entry.player_id == player_id }
+  }
+
+  claim every entry in result {
+    every player: User {
+      if player.id == entry.player_id
+          and db.schedule(week_id, now) returns week
+          and own_lines(db, player, week_id, week) returns own {
+        entry.shown == sheet.revealed(own, week)
+      }
+    }
+  }
+
+  // There's nothing else in an entry, and their order gives nothing away.
+  claim db.schedule(week_id, now) returns _
+  claim every entry in result {
+    week = db.schedule(week_id, now)
+    entry_of(db, week_id, entry.player_id, week) returns _
+      and entry == entry_of(db, week_id, entry.player_id, week)
+  }
+
+  claim every i in 1..result.size { result[i - 1].player_id < result[i].player_id }
+
+  games = db.schedule(week_id, now)
+  db.sheets.keys_in(:under(week_id)).map(key => entry_of(db, week_id, key.1, games))
+}
+
+fn entry_of(db: State, week_id: Str, player_id: Str, games: [Game]) -> Entry {
+  saved = state.lines_in(db.sheets.get((week_id, player_id)), player_id)
+  Entry {
+    player_id,
+    name: account.name_of(db, player_id),
+    shown: sheet.revealed(sheet.fitted(saved, games), games),
+  }
 }

@@ -115,6 +115,10 @@ spec fn sheet_of(user: User, db: State, week_id: Str, now: Moment) -> [Line] {
 
 fn save(user: User, edit db: State, tx: Tx, week_id: Str, take lines: List<Line>) {
   require user.id == tx.user_id  // That's always so, but the rules' proofs have to be told.
+  claim if state.lines_in(db.sheets.row((week_id, user.id)), user.id) returns saved {
+    saved == old lines
+  }
+
   claim if sheet.fits(old lines, (old db).schedule(week_id, tx.now)) {
     sheet_of(user, db, week_id, tx.now) == old lines
   }

@@ -178,8 +178,8 @@ pub State is saved_state.Stored {
   }
 }
 
-// This reads anyone's sheet, so it's only for the rules. A claim in main.stet holds it to that.
-fn lines_in(stored: Private<SavedSheet>?, player_id: Str) -> List<Line> {
+// This reads anyone's sheet, so a claim in main.stet keeps it for the rules and access.stet.
+pub fn lines_in(stored: Private<SavedSheet>?, player_id: Str) -> List<Line> {
   row = stored else return []
   row.read(private_rows.read_as(player_id))?.lines else []
 }

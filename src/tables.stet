@@ -29,11 +29,21 @@ export query season(user: User, db: State, now: Now, year: Int?) -> SeasonTable 
   all_weeks = access.weeks(db)
   chosen: Int? = if year is none { all_weeks.map(it => Int(it.name.season)).max() } else { year }
   weeks = all_weeks.filter(it => chosen == it.name.season)
+  played = weeks.map(it => PlayedWeek {
+    id: it.id,
+    games: db.schedule(it.id, now),
+    entries: access.entries(db, it.id, now),
+  })
 
+  SeasonTable { weeks, entries: results_by_player(played), viewer_id: user.id }
+}
+
+data PlayedWeek { id: Text, games: List<Game>, entries: List<Entry> }
+
+fn results_by_player(weeks: [PlayedWeek]) -> List<SeasonEntry> {
   var players = Map<Text, SeasonEntry>()
   for played in weeks {
-    entries = access.entries(db, played.id, now)
-    for standing in scoring.standings(entries, db.schedule(played.id, now)) {
+    for standing in scoring.standings(played.entries, played.games) {
       Entry { player_id, name, .. } = standing.entry
       edit player = players.get_or_insert(player_id, SeasonEntry { player_id, name })
       player.results.push(WeekResult {
@@ -44,5 +54,5 @@ export query season(user: User, db: State, now: Now, year: Int?) -> SeasonTable 
     }
   }
 
-  SeasonTable { weeks, entries: players.values(), viewer_id: user.id }
+  players.values()
 }

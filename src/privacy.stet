@@ -1,0 +1,87 @@
+// Proves that no query about the pool tells anyone else about a pick, or its number, before its
+// kickoff. Nothing calls this code.
+import server/backend { Now, User }
+import server/private_rows { Private }
+import ../share/sheet { Line }
+import ./access
+import ./sheets
+import ./state { SavedSheet, State }
+import ./tables
+import ./weeks
+
+// Every query about weeks, sheets or tables, with its arguments. Add a case for each new one.
+pub type Query =
+  | week_table(Text)
+  | season_table(Int?)
+  | own_sheet(Text)
+  | summaries
+  | week_list
+  | current_week
+
+// Two sheets that a player might have saved for a week.
+pub data Secret { week_id: Text, player_id: Text, one: List<Line>, other: List<Line> }
+
+// If the sheets differ only in their open games, then whichever was saved, anyone else gets the
+// same answer or the same refusal. That holds whatever their role is.
+pub fn sealed_picks_change_no_reply(
+  db: State,
+  viewer: User,
+  now: Now,
+  secret: Secret,
+  query: Query,
+) -> ProofOnly<Bool> fails nothing {
+  claim result
+
+  (one, other) = two_worlds(db, viewer, now, secret) else return proof_only(true)
+  match query {
+    :week_table(id) => same_reply(one, other, world => tables.week(viewer, world, now, id))
+    :season_table(year) => same_reply(one, other, world => tables.season(viewer, world, now, year))
+    :own_sheet(id) => same_reply(one, other, world => sheets.mine(viewer, world, now, id))
+    :summaries => same_reply(one, other, world => sheets.summaries(viewer, world, now))
+    :week_list => same_reply(one, other, world => weeks.list(viewer, world))
+    :current_week => same_reply(one, other, world => weeks.current(viewer, world, now))
+  }
+}
+
+type Reply<T, E> = answered(T) | refused(E)
+
+fn same_reply<T, E>(one: State, other: State, ask: fn(State) -> T fails E) -> ProofOnly<Bool> {
+  (first, second) = (reply(one, ask), reply(other, ask))
+  proof_only(identical(first, second))
+}
+
+fn reply<T, E>(db: State, ask: fn(State) -> T fails E) -> Reply<T, E> {
+  :answered(ask(db) catch refusal { return :refused(refusal) })
+}
+
+// Gives a store with each of the sheets, or none if the viewer is allowed to tell them apart.
+fn two_worlds(db: State, viewer: User, now: Now, secret: Secret) -> (State, State)? {
+  claim if result is some((one, other)) { look_alike(one, other, viewer, now) }
+
+  Secret { week_id, player_id, .. } = secret
+  games = db.schedule(week_id, now)
+  shown = sheet.revealed(sheet.fitted(secret.one, games), games)
+  if viewer.id == player_id or sheet.revealed(sheet.fitted(secret.other, games), games) != shown {
+    return none
+  }
+
+  var one = copy db, other = copy db
+  one.sheets.put((week_id, player_id), Private(player_id, SavedSheet { lines: secret.one }))
+  other.sheets.put((week_id, player_id), Private(player_id, SavedSheet { lines: secret.other }))
+  prove access.reveal_alike(one, other, week_id, player_id, now)
+  prove every id: Text { access.have_same_entries(one, other, id, now) } by {
+    access.entries_agree(one, other, id, now)
+  }
+
+  (one, other)
+}
+
+spec fn look_alike(one: State, other: State, viewer: User, now: Now) -> Bool {
+  identical(one.names, other.names)
+    and identical(one.weeks, other.weeks)
+    and identical(one.games, other.games)
+    and every id: Text {
+      identical(one.sheets.row((id, viewer.id)), other.sheets.row((id, viewer.id)))
+        and access.have_same_entries(one, other, id, now)
+    }
+}

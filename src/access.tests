@@ -1,3 +1,4 @@
+import calls
 import server/access_test { Customer }
 import server/scenarios { Reply, TestClient, anonymous, wait }
 import server/two_worlds
@@ -40,6 +41,10 @@ test "nobody else can tell a pick or its number before kickoff, even the admin" 
     declare_winner(admin, week, "Lions")
     edit_game(admin, game_of(admin, week, "Texans"), it => { it.away = "Indianapolis" })
     for outsider in [bo, admin] { _ = swap_and_pick(outsider, week, "Jets", "Rams") }
+
+    next = add_week(admin, "Week 2")
+    for team in ["Eagles", "Browns"] { _ = add_game(admin, next, team, "Giants", 999h) }
+    admin.send(Server.games.remove(calls.Seen.of(game_of(admin, next, "Eagles"))))
   })
 }
 

@@ -94,6 +94,33 @@ test "of three devices that reach for the same number at once, exactly one gets 
   })
 }
 
+test "a drag that races with the organizer's lock is made whole or not at all" {
+  with_anns_sheet((ann, week) => {
+    admin = signed_in("admin")
+    (up_one, last) = (swap_of(ann, week, "Jets", "Texans"), slot_of(ann, week, "Lions"))
+    dragging = Server.sheets.swap(week, [
+      up_one,
+      Swap { first: Slot { ..up_one.first, number: 2 }, second: last },
+    ])
+    locking = Server.games.lock_now(calls.Seen.of(game_of(admin, week, "Lions")))
+    ann_is = each(0, 1)
+    replies = simulate(only: [], () => tasks.map_index(2, i => if i == ann_is {
+      ann.post_call(dragging)
+    } else {
+      admin.post_call(locking)
+    }))
+
+    expect replies[1 - ann_is].status() == 200
+
+    if replies[ann_is].status() == 200 {
+      expect saved_picks(ann, week) == ["Texans", "Lions", "Jets", "Rams"]
+    } else {
+      expect replies[ann_is].contains("Bears at Lions has kicked off")
+      expect saved_picks(ann, week) == ["Jets", "Texans", "Lions", "Rams"]
+    }
+  })
+}
+
 test "a swap is made once, even if the server crashes and it's sent again" {
   with_anns_sheet((ann, week) => {
     same_call = ann.with_header("idempotency-key", "first-swap")

@@ -72,8 +72,10 @@ pub fn fitted(saved: [Line], games: [Game]) -> List<Line> {
   }
 
   // Ids sort in the order that their games were added, which no change to a kickoff can alter.
-  var added = games.filter(game => count_for(lines, game.id) == 0).map(game => game.id)
+  var added = games.filter(game => lines.all(line => line.game_id != game.id)).map(game => game.id)
   if not saved.is_empty() { added.sort() }
+  prove every game_id in added { saved_place(saved, game_id) == saved.size }
+
   for done, game_id in added {
     invariant has_no_strays(lines, games)
     invariant every game in games { count_for(lines, game.id) == 1 or added[done..].has(game.id) }

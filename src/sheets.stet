@@ -12,6 +12,8 @@ import ./state { SavedSheet, State }
 pub data OwnSheet { week: Week, games: List<Game>, lines: List<Line>, as_of: Moment }
 
 export query mine(user: User, db: State, now: Now, week_id: Text) -> OwnSheet {
+  claim if succeeds { result.lines == sheet_of(user, db, week_id, now) }
+
   week = access.week(db, week_id)
   games = db.schedule(week_id, now)
   OwnSheet { week, lines: access.own_lines(db, user, week_id, games), games, as_of: now }
@@ -108,7 +110,7 @@ export mutation swap(user: User, edit db: State, edit tx: Tx, week_id: Text, swa
   save(user, edit db, tx, week_id, lines)
 }
 
-// The lines that `mine` would give.
+// A player's sheet as they'd be shown it.
 spec fn sheet_of(user: User, db: State, week_id: Str, now: Moment) -> [Line] {
   access.own_lines(db, user, week_id, db.schedule(week_id, now))
 }

@@ -18,20 +18,39 @@ For every mutation, including any that's added later (src/state.stet). The serve
 - Saving a sheet never changes the pick or the number of a game that has kicked off, by the server's clock.
 - Only its player can change a sheet, though it goes when an emptied week is deleted. Only an organizer can change weeks, games and results.
 - A game that has kicked off is never reopened or removed, and keeps its teams. No game has a result before its kickoff, and none is removed once its week has begun.
+- No run of edits gives a game's home team a name that its away team has had, or the other way round.
 
-For the functions that decide (share/sheet.stet and share/scoring.stet):
-- A run of swaps is refused if any of them involves a game that has kicked off. Swaps never lose, double or change a pick. A single swap of two open games, from the numbers that they're on, is always made.
-- The others' view of a sheet has just the lines whose games have kicked off, and no pick or swap makes any difference to it.
-- A pick counts as correct exactly when its team won. Points are the sum of the correct picks' numbers, and "Can reach" adds the undecided ones. It's never below the points, or above a perfect week.
+Also for every mutation (src/numbering.stet):
+- Adding, rescheduling or locking a game moves no number on a saved sheet, and nor does a kickoff. Only removing a game does, before its week has begun. This rests on the check of new ids, below.
 
-The compiler checks that only the rules and two functions in src/access.stet can look inside a saved sheet.
+For picks and swaps, from the call to what the player reads back (src/sheets.stet and share/sheet.stet):
+- A pick is accepted exactly when that team plays in that game and it hasn't kicked off. It's saved for that team, and the rest of the sheet stays as it was.
+- A run of swaps is made exactly when each finds both of its games open, and on the numbers that it names. Otherwise it's refused whole. Swaps never lose, double or change a pick.
+
+For what others see (src/access.stet and src/privacy.stet):
+- The week's table is sent everyone who has a sheet, with just the lines whose games have kicked off, as their player sees them.
+- Changing the picks or the numbers of a sheet's open games makes no difference to anyone else's answers or refusals from the six queries about weeks, sheets and tables, whatever their role. That doesn't hide who has begun a sheet, and a new query has to be added to the proof.
+
+For scores (share/scoring.stet):
+- A pick is judged by its own game. It's correct exactly when its team won, and undecided exactly when the game is open, or is in play and was picked.
+- Points are the sum of the correct picks' numbers, and "Can reach" adds the undecided ones. It's never below the points or above a perfect week, and it equals the points once the week is over. Nobody loses points or passes it, unless a result is corrected or the week gains or loses a game.
+- In a week, a rank is one more than the number of players with more points. A player is "Out" exactly when someone already has more than they can reach. The others win once every game has its result, if anyone scored.
+
+The compiler checks that only the rules and two functions in src/access.stet can look inside a saved sheet, and that no mutation skips the proofs.
+
+The proofs trust Stet's store, its sign-in and its comparison of names, and say nothing of a call that panics or of how long one takes. They go by the server's clock, so setting that back past a kickoff would reopen the game. They don't cover what an earlier release did, such as a name that a team had before names were remembered.
+
+## What's only checked on each write
+- A new game's id sorts after those of its week's games, and any that a sheet still names.
+- Only an organizer can set someone else's name.
 
 ## What's only tested
-- That the server sends others only that view. One test plays the same week with different secret picks, and compares what another player, the admin and a visitor are sent.
-- That adding or rescheduling a game moves no locked number.
-- That a pick is saved for the team that was pressed, and is scored against its own game.
-- That "Can reach" is the true maximum. It's compared with playing out every ending of generated weeks.
-- Ranks, winners, season totals, accounts, and everything on the page, including stale screens, lost replies and restarts.
+- That no mutation or other route gives a sealed pick away. One test plays the same week with different secret picks, and compares what another player, the admin and a visitor are sent. It doesn't reach the last step of a password reset.
+- That a sheet that isn't begun is numbered by kickoff, so a latecomer loses the lowest numbers.
+- That an organizer's fair changes are accepted, and that the result that's saved is the one they entered.
+- That "Can reach" can really be reached. It's compared with playing out every ending of generated weeks.
+- Season totals, accounts, keeping visitors out, and calls that race or are sent twice.
+- Everything on the page, including the team that a press names, the swaps that a drag sends, stale screens, lost replies and restarts.
 - A season of 40 players and 288 games on the built server (test/full_season.py).
 
 ## The code

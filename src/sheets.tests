@@ -1,9 +1,9 @@
 // These scenes call the server directly, as anyone could.
 import tasks
-import server/scenarios { TestClient, anonymous, kill, start, wait }
+import server/scenarios { TestClient, anonymous, kill, move_clock, start, wait }
 import ../share/sheet { Slot }
 import ./account { joined, signed_in }
-import ./games { add_game, edit_game, four_game_week, game_of, monday }
+import ./games { add_game, declare_winner, edit_game, four_game_week, game_of, monday }
 import ./main { play }
 import ./people { invited }
 import ./tables
@@ -75,6 +75,46 @@ test "swaps that were made up before a kickoff are refused whole after it" {
       and e.message == "Bears at Lions has kicked off, so none of your numbers were changed."
     expect saved_picks(ann, week) == ["Jets", "Texans", "Lions", "Rams"]
   })
+}
+
+test "a game that has had a result stays locked when the server's clock is set back" {
+  with_anns_sheet((ann, week) => {
+    admin = signed_in("admin")
+    wait(70m)
+    declare_winner(admin, week, "Bears")
+    move_clock(-20m)
+    expect_lions_locked(ann, week)
+    expect game_of(ann, week, "Bears").status == :final(:won(:away))
+
+    admin.send(Server.games.set_outcome(calls.Seen.of(game_of(admin, week, "Bears")), none))
+    expect_lions_locked(ann, week)
+    declare_winner(admin, week, "Lions")
+    expect ann.send(Server.sheets.summaries())[0].points == 3
+  })
+}
+
+test "a game that was locked early stays locked when the server restarts with a slower clock" {
+  with_anns_sheet((ann, week) => {
+    admin = signed_in("admin")
+    admin.send(Server.games.lock_now(calls.Seen.of(game_of(admin, week, "Bears"))))
+    kill()
+    move_clock(-30s)
+    start([])
+    expect_lions_locked(ann, week)
+    expect edit_game(admin, game_of(admin, week, "Bears"), it => { it.kickoff += 9h }) fails e
+      and e.message.contains("has kicked off")
+    expect admin.send(Server.games.remove(calls.Seen.of(game_of(admin, week, "Jets")))) fails e
+      and e.message.contains("This week has begun")
+
+    _ = add_game(admin, week, "Eagles", "Giants", 90m)
+    expect saved_picks(ann, week) == ["Jets", "Texans", "Lions", "Rams", "Eagles?"]
+  })
+}
+
+fn expect_lions_locked(ann: TestClient, week: Str) {
+  swapping = Server.sheets.swap(week, [swap_of(ann, week, "Lions", "Jets")])
+  expect ann.send(picking(ann, week, "Bears")) fails e and e.message.contains("has kicked off")
+  expect ann.send(swapping) fails e and e.message.contains("has kicked off")
 }
 
 test "of three devices that reach for the same number at once, exactly one gets it" {

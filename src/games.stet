@@ -60,6 +60,11 @@ export mutation remove(_: Staff, edit db: State, edit tx: Tx, seen: Seen<Game>) 
 
 // For a game that has started before the time that was entered.
 export mutation lock_now(_: Staff, edit db: State, edit tx: Tx, seen: Seen<Game>) {
+  claim if succeeds {
+    db.games.row((seen.value.week_id, seen.value.id)) is some(saved)
+      and every time: Moment { saved.status(time) is not :open }
+  }
+
   game = as_seen(db, seen, tx.now)
   if not game.is_open() { return }
   _ = db.games.update((game.week_id, game.id), saved => { saved.matchup.kickoff = tx.now })
@@ -73,6 +78,13 @@ export mutation set_outcome(
   seen: Seen<Game>,
   outcome: Outcome?,
 ) {
+  // The game then reads as the organizer entered it, whatever the clock says.
+  claim if succeeds {
+    db.games.row((seen.value.week_id, seen.value.id)) is some(saved) and every time: Moment {
+      saved.status(time) == if outcome is some(entered) { :final(entered) } else { :playing }
+    }
+  }
+
   game = as_seen(db, seen, tx.now)
   if game.is_open() {
     fail calls.invalid("{game.matchup.title()} hasn't kicked off, so it can't have a result yet.")

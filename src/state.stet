@@ -79,6 +79,16 @@ pub State is saved_state.Stored {
       tx.keeps_rule("a game that has kicked off is never reopened, edited or removed", stays_locked)
     proved require kept_stays_locked
 
+    // The clock may be set back, so a lock that an organizer has made or relied on is saved.
+    saves_lock = games.all_changes(before.games, (_, _, new_game) => {
+      game = new_game else return true
+      game.status(tx.now) is :open or game.status(Moment.epoch()) is not :open
+    })
+
+    kept_saves_lock =
+      tx.keeps_rule("a game that's saved as kicked off stays so, whatever the time", saves_lock)
+    proved require kept_saves_lock
+
     no_early_result = games.all_changes(before.games, (_, _, new_game) => {
       game = new_game else return true
       game.outcome is none or game.matchup.kickoff <= tx.now

@@ -4,6 +4,7 @@
 - **Which number does a missed game use up?** The brief doesn't say. Here it keeps the number that it had at kickoff, and earns nothing. A new sheet is numbered from the earliest game up, so a latecomer loses the lowest numbers. Some pools take the highest.
 - **What does a tie earn?** Here, nothing for anybody, and the same goes for a game that's called off.
 - **Who wins a week that ends level?** Here the leaders share it. There's no tiebreaker.
+- **Should a kickoff be final even if the server's clock is then set back past it?** Here it's final once an organizer has locked the game or entered a result. Until then the game would reopen, though its picks have been seen. The server could save each lock by itself, but then a clock that ran ahead would lock games for good.
 - **May anyone join?** Here anyone who can reach the site and confirm an email address may. To go by invitation only, change share/joining.stet.
 
 ## Rules that must always hold
@@ -20,7 +21,7 @@ The pool:
 4. Nobody else sees a pick or its number before its kickoff, not even an organizer or an admin.
 5. A correct pick earns its number, and any other earns nothing.
 6. The most that a player could still reach is what they'd have if every undecided pick came in, counting the games that they can still pick.
-7. A game that has kicked off is never reopened, edited or removed. Only its result can be corrected.
+7. A game that has kicked off is never reopened, edited or removed. Only its result can be corrected. For a clock that's set back, see the open question.
 8. No game has a result before its kickoff.
 9. A team is never moved between home and away, in one edit or in several, since its picks would go to its opponent.
 

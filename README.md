@@ -18,6 +18,7 @@ For every mutation, including any that's added later (src/state.stet). The serve
 - Saving a sheet never changes the pick or the number of a game that has kicked off, by the server's clock.
 - Only its player can change a sheet, though it goes when an emptied week is deleted. Only an organizer can change weeks, games and results.
 - A game that has kicked off is never reopened or removed, and keeps its teams. No game has a result before its kickoff, and none is removed once its week has begun.
+- A game that an organizer has locked, or given a result, stays locked even if the server's clock is set back. Its result reads as it was entered (src/games.stet).
 - No run of edits gives a game's home team a name that its away team has had, or the other way round.
 
 Also for every mutation (src/numbering.stet):
@@ -38,7 +39,7 @@ For scores (share/scoring.stet):
 
 The compiler checks that only the rules and two functions in src/access.stet can look inside a saved sheet, and that no mutation skips the proofs.
 
-The proofs trust Stet's store, its sign-in and its comparison of names, and say nothing of a call that panics or of how long one takes. They go by the server's clock, so setting that back past a kickoff would reopen the game. They don't cover what an earlier release did, such as a name that a team had before names were remembered.
+The proofs trust Stet's store, its sign-in and its comparison of names, and say nothing of a call that panics or of how long one takes. They go by the server's clock, so setting that back past a kickoff would reopen a game that no organizer has locked or given a result. They don't cover what an earlier release did, such as a name that a team had before names were remembered.
 
 ## What's only checked on each write
 - A new game's id sorts after those of its week's games, and any that a sheet still names.

@@ -41,11 +41,11 @@ pub fn own_lines(db: State, user: User, week_id: Str, games: [Game]) -> List<Lin
 
 // Everyone sees each sheet's lines for the games that have kicked off. No role sees more.
 pub fn entries(db: State, week_id: Str, now: Moment) -> List<Entry> {
-  // A line is only ever shown once its game's saved kickoff has come.
+  // A line is only ever shown once its saved game has kicked off.
   claim every entry in result {
     every shown in entry.shown {
       if shown is some(line) {
-        db.games.row((week_id, line.game_id)) is some(game) and game.matchup.kickoff <= now
+        db.games.row((week_id, line.game_id)) is some(game) and game.has_kicked_off(now)
       }
     }
   }

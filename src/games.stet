@@ -66,8 +66,10 @@ export mutation lock_now(_: Staff, edit db: State, edit tx: Tx, seen: Seen<Game>
   }
 
   game = as_seen(db, seen, tx.now)
-  if not game.is_open() { return }
-  _ = db.games.update((game.week_id, game.id), saved => { saved.matchup.kickoff = tx.now })
+  _ = db.games.update((game.week_id, game.id), saved => {
+    if game.is_open() { saved.matchup.kickoff = tx.now }
+    saved.is_locked = true
+  })
 }
 
 // Passing none takes back a result that was entered too soon.
@@ -90,7 +92,10 @@ export mutation set_outcome(
     fail calls.invalid("{game.matchup.title()} hasn't kicked off, so it can't have a result yet.")
   }
 
-  _ = db.games.update((game.week_id, game.id), saved => { saved.outcome = outcome })
+  _ = db.games.update((game.week_id, game.id), saved => {
+    saved.outcome = outcome
+    saved.is_locked = true
+  })
 }
 
 // Returns the saved game, provided that it's still what the organizer was looking at.

@@ -36,7 +36,7 @@ spec fn lines_stay(
 
 spec fn State.has_a_kickoff_by(self, week_id: Str, now: Moment) -> Bool {
   any id: Text {
-    @games.row((week_id, id)) is some(game) and game.matchup.kickoff <= now
+    @games.row((week_id, id)) is some(game) and game.has_kicked_off(now)
   }
 }
 

@@ -51,12 +51,12 @@ export mutation pick(
   game_id: Text,
   team: Text,
 ) {
-  // It's accepted exactly when that team plays in that game, and the kickoff is still to come.
+  // It's accepted exactly when that team plays in that game, and it hasn't kicked off.
   spec saved = old db.games.row((week_id, game_id))
   claim succeeds
     == (old db.weeks.row(week_id) is not none
       and saved is some(game)
-      and tx.now < game.matchup.kickoff
+      and not game.has_kicked_off(tx.now)
       and (team == game.matchup.away or team == game.matchup.home))
 
   // The player then reads it back as a pick of that team, and all else as it was.

@@ -20,7 +20,13 @@ pub data SavedWeek { name: WeekName }
 // A name that a game's away or home team has had, as its `unicode.name_key`.
 pub data SideName { side: Side, name_key: Text }
 
-pub data SavedGame { matchup: Matchup, outcome: Outcome? = none, past_names: List<SideName> = [] }
+// `is_locked` is set once an organizer has locked the game, or entered or taken back a result.
+pub data SavedGame {
+  matchup: Matchup,
+  outcome: Outcome? = none,
+  past_names: List<SideName> = [],
+  is_locked: Bool = false,
+}
 
 // This is the sheet as its player last left it. Games may have come or gone since, so it's always
 // read through `sheet.fitted`.
@@ -72,7 +78,8 @@ pub State is saved_state.Stored {
 
     stays_locked = games.all_changes(before.games, (_, old_game, new_game) => {
       previous = old_game else return true
-      tx.now < previous.matchup.kickoff or new_game?.matchup == previous.matchup
+      if not previous.has_kicked_off(tx.now) { return true }
+      new_game is some(game) and game.has_kicked_off(tx.now) and game.matchup == previous.matchup
     })
 
     kept_stays_locked =
@@ -82,16 +89,16 @@ pub State is saved_state.Stored {
     // The clock may be set back, so a lock that an organizer has made or relied on is saved.
     saves_lock = games.all_changes(before.games, (_, _, new_game) => {
       game = new_game else return true
-      game.status(tx.now) is :open or game.status(Moment.epoch()) is not :open
+      game.is_locked_for_good() or not game.has_kicked_off(tx.now)
     })
 
     kept_saves_lock =
       tx.keeps_rule("a game that's saved as kicked off stays so, whatever the time", saves_lock)
     proved require kept_saves_lock
 
-    no_early_result = games.all_changes(before.games, (_, _, new_game) => {
+    no_early_result = games.all_changes(before.games, (_, old_game, new_game) => {
       game = new_game else return true
-      game.outcome is none or game.matchup.kickoff <= tx.now
+      game.outcome is none or (old_game is some(previous) and previous.has_kicked_off(tx.now))
     })
 
     kept_no_early_result = tx.keeps_rule("no game has a result before its kickoff", no_early_result)
@@ -231,12 +238,13 @@ pub fn SavedGame.keeps_teams_apart(self) -> Bool {
   names.all(one => names.all(other => one.side == other.side or one.name_key != other.name_key))
 }
 
-// Only a game that hasn't kicked off is corrected, so it has no result.
+// Only a game that hasn't kicked off is corrected, so it has no result and no lock.
 pub fn SavedGame.corrected(self, matchup: Matchup) -> SavedGame {
   SavedGame {
     matchup,
     outcome: none,
     past_names: @past_names + @names().filter(name => not @past_names.has(name)),
+    is_locked: false,
   }
 }
 
@@ -252,14 +260,21 @@ pub proof fn no_edits_move_a_team(earlier: SavedGame, later: SavedGame) {
 
 // ## Reading the schedule
 
-pub fn SavedGame.status(self, now: Moment) -> Status {
-  // Every lock and every reveal goes by this. The moment of kickoff is already too late.
-  claim (result is :open) == (now < @matchup.kickoff)
-  claim every outcome: Outcome {
-    (result == :final(outcome)) == (@matchup.kickoff <= now and @outcome == outcome)
-  }
+// Whether it stays locked even if the clock is set back. An earlier release saved results without
+// `is_locked`.
+fn SavedGame.is_locked_for_good(self) -> Bool { @is_locked or @outcome is not none }
 
-  if now < @matchup.kickoff { return :open }
+// Every lock and every reveal goes by this. The moment of kickoff is already too late.
+pub fn SavedGame.has_kicked_off(self, now: Moment) -> Bool {
+  @is_locked_for_good() or @matchup.kickoff <= now
+}
+
+pub fn SavedGame.status(self, now: Moment) -> Status {
+  // This is spelled out, so that a slip in `has_kicked_off` can't change the claims along with it.
+  claim (result is :open) == (now < @matchup.kickoff and not @is_locked and @outcome is none)
+  claim every outcome: Outcome { (result == :final(outcome)) == (@outcome == outcome) }
+
+  if not @has_kicked_off(now) { return :open }
   if @outcome is some(outcome) { :final(outcome) } else { :playing }
 }
 
@@ -272,7 +287,7 @@ pub fn State.schedule(self, week_id: Str, now: Moment) -> List<Game> {
   // It has each of the week's games and no others, and one is open only until its kickoff.
   claim every game in result {
     @games.row((week_id, game.id)) is some(saved)
-      and game.is_open() == (now < saved.matchup.kickoff)
+      and game.is_open() != saved.has_kicked_off(now)
       and game.matchup == saved.matchup
       and game.status == saved.status(now)
   }
@@ -291,8 +306,8 @@ pub fn State.schedule(self, week_id: Str, now: Moment) -> List<Game> {
 
 pub fn State.has_begun(self, week_id: Str, now: Moment) -> Bool {
   claim result == any key: (Text, Text) {
-    key.0 == week_id and @games.row(key) is some(saved) and saved.matchup.kickoff <= now
+    key.0 == week_id and @games.row(key) is some(saved) and saved.has_kicked_off(now)
   }
 
-  @games.all().under(week_id).to_list().any(((_, game)) => game.matchup.kickoff <= now)
+  @games.all().under(week_id).to_list().any(((_, game)) => game.has_kicked_off(now))
 }

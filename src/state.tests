@@ -25,6 +25,8 @@ fn sample_state() -> State {
   sample.games.insert(("w", "night"), game_at(noon + 8h))
   sample.weeks.insert("next", week_one)
   sample.games.insert(("next", "game"), game_at(noon + 168h))
+  sample.weeks.insert("locked", week_one)  // The clock has been set back since this was locked.
+  sample.games.insert(("locked", "game"), SavedGame { ..game_at(noon + 1h), is_locked: true })
   sample.sheets.insert(("w", "ann"), sheet_of("ann", "late early night"))
   sample
 }
@@ -58,6 +60,14 @@ test "a game that has kicked off is never reopened, edited or removed" {
   expect refusal("olga", db => db.games.put(("w", "late"), game_at(noon + 1h))) is none
   expect refusal("olga", db => db.games.put(("w", "early"), game_at(noon + 1h))) == rule
   expect refusal("olga", db => db.games.remove(("w", "early"))) == rule
+  expect refusal("olga", db => db.games.put(("locked", "game"), game_at(noon + 1h))) == rule
+}
+
+test "a game that's saved as kicked off stays so, whatever the time" {
+  locked = SavedGame { ..game_at(noon), is_locked: true }
+  expect refusal("olga", db => db.games.put(("w", "night"), locked)) is none
+  expect refusal("olga", db => db.games.put(("w", "night"), game_at(noon)))
+    == "a game that's saved as kicked off stays so, whatever the time"
 }
 
 test "no game has a result before its kickoff" {

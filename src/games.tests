@@ -97,6 +97,32 @@ test "a team can't be moved to the other side in several edits, but can get its 
   })
 }
 
+test "a team can't be moved to the other side under another of its names" {
+  sheets.with_anns_sheet((ann, week) => {
+    admin = signed_in("admin")
+    for (away, home) in [("Buffalo Bills", "New York Jets"), ("Hamilton", "NY Jets")] {
+      expect rename(admin, game_of(admin, week, "Jets"), away, home) fails e
+        and e.message.contains("would flip people's picks")
+    }
+
+    rename(admin, game_of(admin, week, "Jets"), "New York Jets", "Buffalo Bills")
+    expect sheets.saved_picks(ann, week) == ["New York Jets", "Texans", "Lions", "Rams"]
+  })
+}
+
+test "another of a team's names doesn't make it another team, but another city does" {
+  play(() => {
+    admin = signed_in("admin")
+    week = four_game_week(admin)
+    expect add_game(admin, week, "New York Jets", "BUF", 2h) fails e
+      and e.message.contains("already play")
+    expect add_game(admin, week, "Eagles", "Philadelphia Eagles", 2h) fails e
+      and e.message == "A team can't play itself."
+    _ = add_game(admin, week, "Baylor Bears", "California Bears", 2h)
+    _ = add_game(admin, week, "NY Jets", "NY Giants", 9h)
+  })
+}
+
 fn rename(organizer: TestClient, game: Game, away: Str, home: Str) {
   edit_game(organizer, game, it => { it = Matchup { ..it, away, home } })
 }

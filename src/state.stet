@@ -7,6 +7,7 @@ import server/members
 import server/private_rows { Private }
 import server/saved_state
 import server/store
+import ../share/clubs
 import ../share/schedule { Game, Matchup, Outcome, Side, Status, WeekName }
 import ../share/sheet { Line }
 import ./roles { Role }
@@ -254,8 +255,8 @@ pub proof fn no_edits_move_a_team(earlier: SavedGame, later: SavedGame) {
   require every name in earlier.names() { later.names().has(name) }
   require later.keeps_teams_apart()
 
-  claim unicode.name_key(later.matchup.home) != unicode.name_key(earlier.matchup.away)
-  claim unicode.name_key(later.matchup.away) != unicode.name_key(earlier.matchup.home)
+  claim clubs.team_named(later.matchup.home) != clubs.team_named(earlier.matchup.away)
+  claim clubs.team_named(later.matchup.away) != clubs.team_named(earlier.matchup.home)
 }
 
 // ## Reading the schedule

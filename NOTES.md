@@ -5,6 +5,7 @@
 - **What does a tie earn?** Here, nothing for anybody, and the same goes for a game that's called off.
 - **Who wins a week that ends level?** Here the leaders share it. There's no tiebreaker.
 - **Should a kickoff be final even if the server's clock is then set back past it?** Here it's final once an organizer has locked the game or entered a result. Until then the game would reopen, though its picks have been seen. The server could save each lock by itself, but then a clock that ran ahead would lock games for good.
+- **Should renaming a team clear its picks?** Here they follow the new name, since the app can't tell a correction from a different team. So editing "Jets at Bills" to "Buffalo at New York" gives the Jets' backers Buffalo. Clearing them would stop that, but a mended typo would then cost people their picks.
 - **May anyone join?** Here anyone who can reach the site and confirm an email address may. To go by invitation only, change share/joining.stet.
 
 ## Rules that must always hold
@@ -32,7 +33,8 @@ The pool:
 - On a sheet that's begun, each game that's added takes the new highest number, so no other number moves. Rescheduling a game or locking it early moves none either.
 - When a game is removed, the numbers above it move down by one. That would change locked numbers, so no game can be removed once any game of its week has kicked off. The organizer gives it the result "No winner" instead.
 - A kickoff can't be set in the past. For a game that has started early, the organizer has "Lock now".
-- Correcting a team's name keeps the picks for that team. A game remembers every name that each side has had, and refuses it for the other side. Case and outer spaces don't count, but "NY Jets" and "Jets" are taken for different teams.
+- Correcting a team's name keeps the picks for that team. A game remembers every name that each side has had, and refuses it for the other side.
+- "Jets", "NYJ", "New York Jets" and "NY Jets" are one team, and likewise for each NFL club. Any other name, even a city alone, is a team of its own. Case and outer spaces don't count.
 - The same two teams can't be entered twice in a week, and only a week with no games can be deleted.
 - A player is in a week's table from their first pick or swap, so others can tell that they've begun.
 - Players who are level share a rank. One is shown as "Out" once they can't reach what the leader has already earned. Nobody wins a week in which nobody scored.

@@ -19,7 +19,7 @@ For every mutation, including any that's added later (src/state.stet). The serve
 - Only its player can change a sheet, though it goes when an emptied week is deleted. Only an organizer can change weeks, games and results.
 - A game that has kicked off is never reopened or removed, and keeps its teams. No game has a result before its kickoff, and none is removed once its week has begun.
 - A game that an organizer has locked, or given a result, stays locked even if the server's clock is set back. Its result reads as it was entered (src/games.stet).
-- No run of edits gives a game's home team a name that its away team has had, or the other way round.
+- No run of edits gives a game's home team a name that its away team has had, or the other way round. An NFL club's usual names (share/clubs.stet) count as one, and other respellings don't.
 
 Also for every mutation (src/numbering.stet):
 - Adding, rescheduling or locking a game moves no number on a saved sheet, and nor does a kickoff. Only removing a game does, before its week has begun. This rests on the check of new ids, below.

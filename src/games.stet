@@ -1,7 +1,7 @@
 // What an organizer does to a week's games.
 import calls { Edit, Seen }
-import unicode
 import server/backend { Staff, Tx, User, Now }
+import ../share/clubs
 import ../share/schedule { Game, Matchup, Outcome }
 import ./access
 import ./state { SavedGame, State }
@@ -131,5 +131,5 @@ fn plays_in(team: Str, matchup: Matchup) -> Bool {
 }
 
 fn is_same_team(first: Str, second: Str) -> Bool {
-  unicode.name_key(first) == unicode.name_key(second)
+  clubs.team_named(first) == clubs.team_named(second)
 }

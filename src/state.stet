@@ -236,8 +236,10 @@ fn SavedGame.names(self) -> List<SideName> {
 // Whether no team has ever been on both sides of this game.
 pub fn SavedGame.keeps_teams_apart(self) -> Bool {
   names = @names()
-  names.all(one => names.all(other => one.side == other.side or one.name_key != other.name_key))
+  names.all(one => names.all(other => one.side == other.side or one.team() != other.team()))
 }
+
+fn SideName.team(self) -> clubs.Team { clubs.team_with_key(@name_key) }
 
 // Only a game that hasn't kicked off is corrected, so it has no result and no lock.
 pub fn SavedGame.corrected(self, matchup: Matchup) -> SavedGame {

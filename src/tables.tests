@@ -54,6 +54,20 @@ test "an open table shows each game's picks at its kickoff, and points as winner
   })
 }
 
+test "the table tells apart two teams whose names begin alike" {
+  play(() => {
+    (admin, ann) = (signed_in("admin"), joined("ann"))
+    week = add_week(admin, "Week 1")
+    _ = add_game(admin, week, "Michigan", "Michigan State", 1h)
+    fill_in(ann, week, ["Michigan"])
+    fill_in(joined("bo"), week, ["Michigan State"])
+    wait(1h)
+    tab = ann.open_tab("/weeks/{week}?tab=standings")
+    expect column(tab, ".pick") == "Michigan 1, Michigan State 1"
+    expect tab.texts(css("thead th")).last() == "Michigan at Michigan State"
+  })
+}
+
 test "a finished week names its winner, even after a restart" {
   three_sheets((admin, bo, week) => {
     wait(4h)

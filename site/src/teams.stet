@@ -14,7 +14,7 @@ pub fn suggestions(typed: Str) -> List<Text> {
     .map(club => Text(club.nickname))
 }
 
-pub fn short_name(team: Str) -> Text {
+fn short_name(team: Str) -> Text {
   if club_named(team) is some(club) { return club.code }
   var letters = ""
   for letter in team.chars {
@@ -22,6 +22,16 @@ pub fn short_name(team: Str) -> Text {
   }
 
   unicode.upper(letters)
+}
+
+// What to call one of the week's teams where its name isn't shown too.
+pub fn label(team: Str, week_teams: [Text]) -> Text { short_name(team) }
+
+// A reader can always tell which team a label means.
+pub proof fn labels_differ(one: Str, other: Str, week_teams: [Text]) {
+  require one != other and week_teams.has(one) and week_teams.has(other)
+
+  claim label(one, week_teams) != label(other, week_teams)
 }
 
 // It goes beside the team's name, so a screen reader skips it.

@@ -1,10 +1,10 @@
 // A week's table, with a column of picks for each game that has kicked off.
 import fields
 import extra/data_table
-import ../../share/schedule { Game }
+import ../../share/schedule { Game, Side }
 import ../../share/scoring { Entry, Standing }
 import ./player_name { PlayerName }
-import ./teams { short_name }
+import ./teams
 
 // What the table can sort by. `place` is the row's position in the standings.
 data TableRow { place: Int, name: Text, points: Int, reachable: Int }
@@ -19,7 +19,8 @@ pub view StandingsTable(standings: List<Standing>, games: List<Game>, viewer_id:
     reachable: standings[place].score.reachable,
   })
 
-  live columns = columns_for(games)
+  live week_teams = games.flat_map(game => Side.all.map(side => game.matchup.team(side)))
+  live columns = columns_for(games, @week_teams)
   live table = data_table.table(@rows, row => "{row.place}", @columns, default_sort: "-points")
 
   <data_table.Table
@@ -36,7 +37,7 @@ pub view StandingsTable(standings: List<Standing>, games: List<Game>, viewer_id:
         "points" => <b class="points">"{row.points}"</b>
         "reachable" => <Reach standing={standing} game_count={games.size}/>
         else => if games.first_where(it => it.id == field) is some(game) {
-          <PickCell entry={standing.entry} game={game}/>
+          <PickCell entry={standing.entry} game={game} week_teams={@week_teams}/>
         }
       }
     }
@@ -45,7 +46,7 @@ pub view StandingsTable(standings: List<Standing>, games: List<Game>, viewer_id:
 }
 
 // The latest game comes first, since that's the one that people are watching.
-fn columns_for(games: [Game]) -> List<data_table.Column> {
+fn columns_for(games: [Game], week_teams: [Text]) -> List<data_table.Column> {
   var columns: List<data_table.Column> = [
     data_table.column("name", "Player"),
     data_table.column("points", "Points"),
@@ -53,7 +54,7 @@ fn columns_for(games: [Game]) -> List<data_table.Column> {
   ]
 
   for game in games.filter(it => not it.is_open()).reversed() {
-    label = "{short_name(game.matchup.away)} at {short_name(game.matchup.home)}"
+    label = Side.all.map(side => teams.label(game.matchup.team(side), week_teams)).join(" at ")
     columns.push(data_table.column(game.id, label, has_data: false))
   }
 
@@ -80,15 +81,14 @@ view Reach(standing: Standing, game_count: Int) {
   </span>
 }
 
-view PickCell(entry: Entry, game: Game) {
+view PickCell(entry: Entry, game: Game, week_teams: List<Text>) {
   place = entry.shown.find_where(line => line?.game_id == game.id) else return
   side = entry.shown[place]?.side
+  label = side.map(picked => teams.label(game.matchup.team(picked), week_teams)) else "None"
   verdict = scoring.verdict(side, game.status)
 
   <span class="pick is-{verdict.name}">
-    <span>
-      if side is some(picked) { "{short_name(game.matchup.team(picked))} " } else { "None " }
-    </span>
+    <span>"{label} "</span>
     <b>
       if verdict is :right { "+" } "{place + 1}"
     </b>

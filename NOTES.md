@@ -37,6 +37,7 @@ The pool:
 - "Jets", "NYJ", "New York Jets" and "NY Jets" are one team, and likewise for each NFL club. Any other name, even a city alone, is a team of its own. Case and outer spaces don't count.
 - The same two teams can't be entered twice in a week, and only a week with no games can be deleted.
 - A player is in a week's table from their first pick or swap, so others can tell that they've begun.
+- A week's table shortens each team's name, unless another team of that week would look the same.
 - Players who are level share a rank. One is shown as "Out" once they can't reach what the leader has already earned. Nobody wins a week in which nobody scored.
 - The app opens on the week of the next game, but stays on a week for 12 hours after each of its kickoffs. Times are in each reader's own zone.
 - Each week belongs to a season, whose table adds up its weeks' points. A week counts as won once all of its games have results.

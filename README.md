@@ -37,6 +37,8 @@ For scores (share/scoring.stet):
 - Points are the sum of the correct picks' numbers, and "Can reach" adds the undecided ones. It's never below the points or above a perfect week, and it equals the points once the week is over. Nobody loses points or passes it, unless a result is corrected or the week gains or loses a game.
 - In a week, a rank is one more than the number of players with more points. A player is "Out" exactly when someone already has more than they can reach. The others win once every game has its result, if anyone scored.
 
+In a week's table, no two teams are given the same label (site/src/teams.stet).
+
 The compiler checks that only the rules and two functions in src/access.stet can look inside a saved sheet, and that no mutation skips the proofs.
 
 The proofs trust Stet's store, its sign-in and its comparison of names, and say nothing of a call that panics or of how long one takes. They go by the server's clock, so setting that back past a kickoff would reopen a game that no organizer has locked or given a result. They don't cover what an earlier release did, such as a name that a team had before names were remembered.

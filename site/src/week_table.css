@@ -9,7 +9,9 @@
   position: relative;
   display: flex;
   justify-content: space-between;
-  width: 4.6rem;
+  gap: 0.4rem;
+  width: max-content;
+  min-width: 4.6rem;
   padding: 0.2rem 0.45rem;
   border-radius: 0.35rem;
   background: color-mix(in srgb, var(--verdict) 12%, var(--card));

@@ -88,3 +88,18 @@ test "the organizer renames an empty week and deletes it, and a player is offere
     expect tab.is_visible("No weeks yet")
   })
 }
+
+test "a game that's being typed in as the week begins can still be added" {
+  play(() => {
+    tab = games_tab(four_game_week(signed_in("admin")))
+    wait(59m)
+    tab.type("Away team", "Hamilton")
+    tab.type("Home team", "Toronto")
+    tab.type("Kickoff, your time", "2027-03-01T20:00")
+    wait(2m)
+    expect tab.value("Away team") == "Hamilton"
+    expect tab.is_visible("This week has begun, so a game that you add can't be removed.")
+    tab.click("Add game")
+    expect tab.texts(css(".games b")).last() == "Hamilton at Toronto"
+  })
+}

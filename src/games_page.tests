@@ -1,8 +1,9 @@
 // The organizer's Games tab.
+import calls { Seen }
 import test_tabs { BrowserTab, css }
 import server/scenarios { wait }
 import ./account { joined, sign_in_by_form, signed_in }
-import ./games { four_game_week, game_of, monday }
+import ./games { add_game, declare_winner, edit_game, four_game_week, game_of, monday }
 import ./main { play }
 import ./weeks { add_week }
 
@@ -101,5 +102,37 @@ test "a game that's being typed in as the week begins can still be added" {
     expect tab.is_visible("This week has begun, so a game that you add can't be removed.")
     tab.click("Add game")
     expect tab.texts(css(".games b")).last() == "Hamilton at Toronto"
+  })
+}
+
+type Event = kickoff | lock | winner | addition | reschedule | removal
+
+test "each of the organizer's forms keeps its typing, whatever happens to another game" {
+  set_time_limit(3m)
+  play(() => {
+    admin = signed_in("admin")
+    week = four_game_week(admin)
+    (tab, other) = (games_tab(week), game_of(admin, week, "Bears"))
+    field = each("Away team", "Week's name", "Away")
+    if field == "Away" {
+      tab.click("Change Colts at Texans")
+      tab.click("Edit")
+    }
+
+    tab.type(field, "Hamilton")
+    match Event.all[each(0..Event.all.size)] {
+      :kickoff => wait(1h)
+      :lock => admin.send(Server.games.lock_now(Seen.of(other)))
+      :winner => {
+        wait(1h)
+        declare_winner(admin, week, "Bears")
+      }
+      :addition => _ = add_game(admin, week, "Eagles", "Giants", 30m)
+      :reschedule => edit_game(admin, other, it => { it.kickoff += 9h })
+      :removal => admin.send(Server.games.remove(Seen.of(other)))
+    }
+
+    wait(5s)
+    expect tab.value(field) == "Hamilton"
   })
 }

@@ -13,8 +13,11 @@ import ./week_forms { WeekSettings }
 pub view GamesTab(week: Week, slate: List<Game>) {
   live has_begun = slate.any(game => not game.is_open())
 
-  // Once the week has begun, the organizer is here to enter winners, so those come first.
-  if not @has_begun { <NewGameForm week_id={week.id} has_begun={false}/> }
+  // Once the week has begun, the organizer is here to enter winners, so those come first. That's
+  // settled as the tab opens, since moving the form would lose what's typed in it.
+  var is_form_first = not @has_begun
+
+  if @is_form_first { <NewGameForm week_id={week.id} has_begun={@has_begun}/> }
   if slate.is_empty() {
     <p class="empty">"Add this week's games, and everyone can start picking."</p>
   } else {
@@ -36,7 +39,7 @@ pub view GamesTab(week: Week, slate: List<Game>) {
       }
     </ul>
   }
-  if @has_begun { <NewGameForm week_id={week.id} has_begun={true}/> }
+  if not @is_form_first { <NewGameForm week_id={week.id} has_begun={@has_begun}/> }
   <WeekSettings week={week} may_delete={slate.is_empty()}/>
 }
 

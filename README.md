@@ -39,7 +39,7 @@ For scores (share/scoring.stet):
 
 In a week's table, no two teams are given the same label (site/src/teams.stet).
 
-The compiler checks that only the rules and two functions in src/access.stet can look inside a saved sheet, and that no mutation skips the proofs.
+The compiler checks that only the rules and two functions in src/access.stet can look inside a saved sheet, that no route outside src/tables.stet can read another player's, and that no mutation skips the proofs. Code could still compare a whole saved sheet with a guess.
 
 The proofs trust Stet's store, its sign-in and its comparison of names, and say nothing of a call that panics or of how long one takes. They go by the server's clock, so setting that back past a kickoff would reopen a game that no organizer has locked or given a result. They don't cover what an earlier release did, such as a name that a team had before names were remembered.
 

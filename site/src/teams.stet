@@ -27,7 +27,8 @@ fn short_name(team: Str) -> Text {
 // What to call one of the week's teams where its name isn't shown too.
 pub fn label(team: Str, week_teams: [Text]) -> Text {
   short = short_name(team)
-  is_taken = week_teams.any(other => other != team and (other == short or short_name(other) == short))
+  is_taken =
+    week_teams.any(other => other != team and (other == short or short_name(other) == short))
   if is_taken { team } else { short }
 }
 

@@ -27,6 +27,7 @@ Also for every mutation (src/numbering.stet):
 For picks and swaps, from the call to what the player reads back (src/sheets.stet and share/sheet.stet):
 - A pick is accepted exactly when that team plays in that game and it hasn't kicked off. It's saved for that team, and the rest of the sheet stays as it was.
 - A run of swaps is made exactly when each finds both of its games open, and on the numbers that it names. Otherwise it's refused whole. Swaps never lose, double or change a pick.
+- A player is sent their sheet for any week that exists, with its games as they stand at that moment.
 
 For what others see (src/access.stet and src/privacy.stet):
 - The week's table is sent everyone who has a sheet, with just the lines whose games have kicked off, as their player sees them.
@@ -34,7 +35,7 @@ For what others see (src/access.stet and src/privacy.stet):
 
 For scores (share/scoring.stet):
 - A pick is judged by its own game. It's correct exactly when its team won, and undecided exactly when the game is open, or is in play and was picked.
-- Points are the sum of the correct picks' numbers, and "Can reach" adds the undecided ones. It's never below the points or above a perfect week, and it equals the points once the week is over. Nobody loses points or passes it, unless a result is corrected or the week gains or loses a game.
+- Points are the sum of the correct picks' numbers, and "Can reach" adds the undecided ones. It's never below the points or above a perfect week, and it equals the points once the week is over. Nobody loses points or passes it, unless a result is corrected or the week gains or loses a game. That last proof takes it as given that locked lines stay as they are, which is proved above for one change at a time.
 - In a week, a rank is one more than the number of players with more points. A player is "Out" exactly when someone already has more than they can reach. The others win once every game has its result, if anyone scored.
 
 In a week's table, no two teams are given the same label (site/src/teams.stet).

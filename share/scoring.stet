@@ -76,13 +76,25 @@ spec fn are_all_final(games: [Game]) -> Bool {
 // However the rest of the week is picked and played, nobody loses points, or gets past what they
 // were told they could reach. A corrected result or an added game can do either.
 pub proof fn reach_is_never_passed(shown: [Line?], games: [Game], later: [Line?], played: [Game]) {
-  require later.size == shown.size and played.size == games.size
+  require later.size == shown.size
   require every place, line in shown { line is none or later[place] == line }
-  require every i, game in games {
-    played[i].id == game.id and match game.status {
-      :open => true
-      :playing => played[i].status is not :open
-      :final(_) => played[i].status == game.status
+
+  // They're the same games, in any order, since a reschedule or an early lock changes that.
+  require every game in games {
+    any twin in played { twin.id == game.id }
+  }
+
+  require every twin in played {
+    any game in games { game.id == twin.id }
+  }
+
+  require every game in games {
+    every twin in played {
+      twin.id != game.id or match game.status {
+        :open => true
+        :playing => twin.status is not :open
+        :final(_) => twin.status == game.status
+      }
     }
   }
 

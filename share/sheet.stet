@@ -18,6 +18,13 @@ pub type Refusal = kicked_off(Matchup) | out_of_date
 
 // Whether each game has exactly one line, and there are no others.
 pub fn fits(lines: [Line], games: [Game]) -> Bool {
+  // This is spelled out, since `fitted` uses the same two helpers.
+  claim result
+    == ((every game in games { lines.count(line => line.game_id == game.id) == 1 })
+      and every line in lines {
+        any game in games { game.id == line.game_id }
+      })
+
   games.all(game => count_for(lines, game.id) == 1)
     and lines.all(line => has_game(games, line.game_id))
 }

@@ -12,7 +12,11 @@ import ./state { SavedSheet, State }
 pub data OwnSheet { week: Week, games: List<Game>, lines: List<Line>, as_of: Moment }
 
 export query mine(user: User, db: State, now: Now, week_id: Text) -> OwnSheet {
+  claim succeeds == (db.weeks.row(week_id) is not none)
   claim if succeeds { result.lines == sheet_of(user, db, week_id, now) }
+  claim if succeeds {
+    result.games == db.schedule(week_id, now) and result.as_of == now
+  }
 
   week = access.week(db, week_id)
   games = db.schedule(week_id, now)

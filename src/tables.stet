@@ -9,6 +9,7 @@ import ./state { State }
 pub data WeekTable { games: List<Game>, entries: List<Entry>, viewer_id: Text }
 
 export query week(user: User, db: State, now: Now, week_id: Text) -> WeekTable {
+  claim succeeds == (db.weeks.row(week_id) is not none)
   claim if succeeds {
     result.entries == access.entries(db, week_id, now) and result.games == db.schedule(week_id, now)
   }

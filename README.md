@@ -49,7 +49,7 @@ The proofs trust Stet's store, its sign-in and its comparison of names, and say 
 - Only an organizer can set someone else's name.
 
 ## What's only tested
-- That no mutation or other route gives a sealed pick away. One test plays the same week with different secret picks, and compares what another player, the admin and a visitor are sent. It doesn't reach the last step of a password reset.
+- That no mutation or other route gives a sealed pick away, beyond what the compiler checks. One test plays the same week with different secret picks, and compares what another player, the admin and a visitor are sent.
 - That a sheet that isn't begun is numbered by kickoff, so a latecomer loses the lowest numbers.
 - That an organizer's fair changes are accepted, and that the result that's saved is the one they entered.
 - That "Can reach" can really be reached. It's compared with playing out every ending of generated weeks.

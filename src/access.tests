@@ -1,11 +1,13 @@
 import calls
 import server/access_test { Customer }
-import server/scenarios { Reply, TestClient, anonymous, wait }
+import server/scenarios { Reply, TestClient, anonymous, checkpoint, wait }
 import server/two_worlds
-import ./account { joined, signed_in }
+import ../share/schedule { WeekName }
+import ./account { joined, mailed_code, signed_in }
 import ./games { add_game, declare_winner, edit_game, four_game_week, game_of }
 import ./main { play }
 import ./people { invited }
+import ./reset
 import ./sheets { fill_in, picking, swap_of }
 import ./weeks { add_week }
 
@@ -45,6 +47,10 @@ test "nobody else can tell a pick or its number before kickoff, even the admin" 
     next = add_week(admin, "Week 2")
     for team in ["Eagles", "Browns"] { _ = add_game(admin, next, team, "Giants", 999h) }
     admin.send(Server.games.remove(calls.Seen.of(game_of(admin, next, "Eagles"))))
+
+    since = checkpoint()
+    admin.send(Server.people.invite("Cy", "cy@example.com", :player))
+    anonymous().send(Server.reset.set_password(mailed_code("cy", since), "a-password"))
   })
 }
 
@@ -63,6 +69,11 @@ test "only an organizer can tell what a player's email address is" with scenario
       () => admin.post_call(Server.people.invite("Ann", "ann@example.com", :player)),
       () => admin.post_call(Server.people.invite("Ann", "amy@example.com", :player)),
     )
+
+    var week = admin.send(Server.sheets.mine(add_week(admin, "Week 1"))).week
+    renaming = calls.Edit.of(week.name, WeekName { title: "Openers", season: 2026 })
+    week.name = admin.send(Server.weeks.rename(week.id, renaming))
+    admin.send(Server.weeks.delete(calls.Seen.of(week)))
   })
 }
 

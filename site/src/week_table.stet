@@ -20,7 +20,8 @@ pub view StandingsTable(standings: List<Standing>, games: List<Game>, viewer_id:
   })
 
   live week_teams = games.flat_map(game => Side.all.map(side => game.matchup.team(side)))
-  live columns = columns_for(games, @week_teams)
+  live labels = Map.of(@week_teams, team => (team, teams.label(team, @week_teams)))
+  live columns = columns_for(games, @labels)
   live table = data_table.table(@rows, row => "{row.place}", @columns, default_sort: "-points")
 
   <data_table.Table
@@ -37,7 +38,7 @@ pub view StandingsTable(standings: List<Standing>, games: List<Game>, viewer_id:
         "points" => <b class="points">"{row.points}"</b>
         "reachable" => <Reach standing={standing} game_count={games.size}/>
         else => if games.first_where(it => it.id == field) is some(game) {
-          <PickCell entry={standing.entry} game={game} week_teams={@week_teams}/>
+          <PickCell entry={standing.entry} game={game} labels={@labels}/>
         }
       }
     }
@@ -46,7 +47,7 @@ pub view StandingsTable(standings: List<Standing>, games: List<Game>, viewer_id:
 }
 
 // The latest game comes first, since that's the one that people are watching.
-fn columns_for(games: [Game], week_teams: [Text]) -> List<data_table.Column> {
+fn columns_for(games: [Game], labels: Map<Text, Text>) -> List<data_table.Column> {
   var columns: List<data_table.Column> = [
     data_table.column("name", "Player"),
     data_table.column("points", "Points"),
@@ -54,11 +55,15 @@ fn columns_for(games: [Game], week_teams: [Text]) -> List<data_table.Column> {
   ]
 
   for game in games.filter(it => not it.is_open()).reversed() {
-    label = Side.all.map(side => teams.label(game.matchup.team(side), week_teams)).join(" at ")
+    label = Side.all.map(side => label_of(game, side, labels)).join(" at ")
     columns.push(data_table.column(game.id, label, has_data: false))
   }
 
   columns
+}
+
+fn label_of(game: Game, side: Side, labels: Map<Text, Text>) -> Text {
+  labels.get(game.matchup.team(side)) else panic("each of the week's teams has a label")
 }
 
 view Contender(standing: Standing, is_viewer: Bool) {
@@ -81,10 +86,10 @@ view Reach(standing: Standing, game_count: Int) {
   </span>
 }
 
-view PickCell(entry: Entry, game: Game, week_teams: List<Text>) {
+view PickCell(entry: Entry, game: Game, labels: Map<Text, Text>) {
   place = entry.shown.find_where(line => line?.game_id == game.id) else return
   side = entry.shown[place]?.side
-  label = side.map(picked => teams.label(game.matchup.team(picked), week_teams)) else "None"
+  label = side.map(picked => label_of(game, picked, labels)) else "None"
   verdict = scoring.verdict(side, game.status)
 
   <span class="pick is-{verdict.name}">

@@ -1,11 +1,14 @@
 # Notes
 
 ## Open questions for the owner
-- **Which number does a missed game use up?** The brief doesn't say. Here it keeps the number that it had at kickoff, and earns nothing. A new sheet is numbered from the earliest game up, so a latecomer loses the lowest numbers. Some pools take the highest.
+- **Which number does a missed game use up?** The brief doesn't say. Here it keeps the number that it had at kickoff, and earns nothing. A new sheet is numbered from the earliest game up, so a latecomer loses the lowest numbers. Some pools take the highest. A game that's added later goes on top of a sheet that's begun, so missing it costs an early player their highest number, and a latecomer a low one.
 - **What does a tie earn?** Here, nothing for anybody, and the same goes for a game that's called off.
 - **Who wins a week that ends level?** Here the leaders share it. There's no tiebreaker.
 - **Should a kickoff be final even if the server's clock is then set back past it?** Here it's final once an organizer has locked the game or entered a result. Until then the game would reopen, though its picks have been seen. The server could save each lock by itself, but then a clock that ran ahead would lock games for good.
 - **Should renaming a team clear its picks?** Here they follow the new name, since the app can't tell a correction from a different team. So editing "Jets at Bills" to "Buffalo at New York" gives the Jets' backers Buffalo. Clearing them would stop that, but a mended typo would then cost people their picks.
+- **Can a game that has locked be played later in the week?** Here it can't be entered again, even after "No winner", so one that's postponed after its kickoff keeps its old picks. A team may be in two different games of a week.
+- **May two players have the same name?** Here they may, and the tables don't tell them apart. Names could be made unique.
+- **Does a disabled player still count?** Here their sheets stay in the tables, and can win a week.
 - **May anyone join?** Here anyone who can reach the site and confirm an email address may. To go by invitation only, change share/joining.stet.
 
 ## Rules that must always hold
@@ -19,7 +22,7 @@ The pool:
 1. Nobody uses a number twice in a week. A sheet's numbers run from one up to the number of games.
 2. Once a game has kicked off, nobody's pick for it changes, and nor does that pick's number.
 3. A swap that involves a game that has kicked off is refused whole, even from a screen that was opened earlier. The server's clock decides, and the moment of kickoff is already too late.
-4. Nobody else sees a pick or its number before its kickoff, not even an organizer or an admin.
+4. Nobody else sees a pick or its number before its kickoff, not even an organizer or an admin. They can work out which numbers are left, and so the number on a week's last game.
 5. A correct pick earns its number, and any other earns nothing.
 6. The most that a player could still reach is what they'd have if every undecided pick came in, counting the games that they can still pick.
 7. A game that has kicked off is never reopened, edited or removed. Only its result can be corrected. For a clock that's set back, see the open question.

@@ -18,8 +18,8 @@ For every mutation, including any that's added later (src/state.stet). The serve
 - Saving a sheet never changes the pick or the number of a game that has kicked off, by the server's clock.
 - Only its player can change a sheet, though it goes when an emptied week is deleted. Only an organizer can change weeks, games and results.
 - A game that has kicked off is never reopened or removed, and keeps its teams. No game has a result before its kickoff, and none is removed once its week has begun.
-- A game that an organizer has locked, or given a result, stays locked even if the server's clock is set back. Its result reads as it was entered (src/games.stet).
-- No run of edits gives a game's home team a name that its away team has had, or the other way round. An NFL club's usual names (share/clubs.stet) count as one, and other respellings don't.
+- A game that an organizer has locked, or given a result, stays locked even if the server's clock is set back.
+- No run of edits gives a game's home team a name that its away team has had, or the other way round. An NFL club's usual names (share/clubs.stet) count as one. Any other respelling is taken for a new team, so it could still cross sides.
 
 Also for every mutation (src/numbering.stet):
 - Adding, rescheduling or locking a game moves no number on a saved sheet, and nor does a kickoff. Only removing a game does, before its week has begun. This rests on the check of new ids, below.
@@ -38,7 +38,7 @@ For scores (share/scoring.stet):
 - Points are the sum of the correct picks' numbers, and "Can reach" adds the undecided ones. It's never below the points or above a perfect week, and it equals the points once the week is over. Nobody loses points or passes it, unless a result is corrected or the week gains or loses a game. That last proof takes it as given that locked lines stay as they are, which is proved above for one change at a time.
 - In a week, a rank is one more than the number of players with more points. A player is "Out" exactly when someone already has more than they can reach. The others win once every game has its result, if anyone scored.
 
-In a week's table, no two teams are given the same label (site/src/teams.stet).
+A result that's accepted reads back as the organizer entered it (src/games.stet). No two teams in a list are shortened to the same label (site/src/teams.stet). That the table lists all of its week's teams is only tested.
 
 The compiler checks that only the rules and two functions in src/access.stet can look inside a saved sheet, that no route outside src/tables.stet can read another player's, and that no mutation skips the proofs. Code could still compare a whole saved sheet with a guess.
 
@@ -49,9 +49,9 @@ The proofs trust Stet's store, its sign-in and its comparison of names, and say 
 - Only an organizer can set someone else's name.
 
 ## What's only tested
-- That no mutation or other route gives a sealed pick away, beyond what the compiler checks. One test plays the same week with different secret picks, and compares what another player, the admin and a visitor are sent.
+- That no mutation or other route gives a sealed pick away, beyond what the compiler checks. One test plays the same week with one pair of secret sheets, and compares what another player, the admin and a visitor are sent.
 - That a sheet that isn't begun is numbered by kickoff, so a latecomer loses the lowest numbers.
-- That an organizer's fair changes are accepted, and that the result that's saved is the one they entered.
+- That an organizer's fair changes are accepted, and that teams and kickoffs are saved as they were entered.
 - That "Can reach" can really be reached. It's compared with playing out every ending of generated weeks.
 - Season totals, accounts, keeping visitors out, and calls that race or are sent twice.
 - Everything on the page, including the team that a press names, the swaps that a drag sends, stale screens, lost replies and restarts.

@@ -123,7 +123,7 @@ test "another of a team's names doesn't make it another team, but another city d
   })
 }
 
-fn rename(organizer: TestClient, game: Game, away: Str, home: Str) {
+pub fn rename(organizer: TestClient, game: Game, away: Str, home: Str) {
   edit_game(organizer, game, it => { it = Matchup { ..it, away, home } })
 }
 

@@ -1,7 +1,6 @@
 # Notes
 
 ## Open questions for the owner
-- **Should renaming a team clear its picks?** Here they follow the new name, since the app can't tell a correction from a different team. So editing "Jets at Bills" to "Buffalo at New York" gives the Jets' backers Buffalo. Clearing them would stop that, but a mended typo would then cost people their picks.
 - **May two players have the same name?** Here they may, and the tables don't tell them apart. Names could be made unique.
 
 ## Rules that must always hold
@@ -20,7 +19,7 @@ The pool:
 6. The most that a player could still reach is what they'd have if every undecided pick came in, counting the games that they can still pick.
 7. A game that has kicked off is never reopened, edited or removed. Only its result can be corrected. But one that only the clock has locked goes by the clock, so it reopens if that's set back before an organizer has locked it or entered a result.
 8. No game has a result before its kickoff.
-9. A team is never moved between home and away, in one edit or in several, since its picks would go to its opponent.
+9. A pick names a team, and counts only while that team is in the game. Nobody is ever shown as picking, or scored for, a team that they didn't choose.
 
 ## Other rules that people will notice
 - Each pick and swap is saved as it's made. There's nothing to hand in, and an unfinished sheet counts for the picks that it has.
@@ -32,7 +31,9 @@ The pool:
 - A game that's postponed after its kickoff keeps its picks, and can't be entered again that week.
 - When a game is removed, the numbers above it move down by one. That would change locked numbers, so no game can be removed once any game of its week has kicked off. The organizer gives it the result "No winner" instead.
 - A kickoff can't be set in the past. For a game that has started early, the organizer has "Lock now".
-- Correcting a team's name keeps the picks for that team. A game remembers every name that each side has had, and refuses it for the other side.
+- An open game's teams can be edited, or switched between home and away. Picks stay with their teams, and no edit moves a number.
+- While its team is out of the game, a pick reads and scores everywhere as no pick. It counts again if the team is put back, unless its player has since picked in that game.
+- A pick that an earlier release saved is for the team that it showed at the upgrade.
 - "Jets", "NYJ", "New York Jets" and "NY Jets" are one team, and likewise for each NFL club. Any other name, even a city alone, is a team of its own. Case and outer spaces don't count.
 - The same two teams can't be entered twice in a week, though a team may be in two different games. Only a week with no games can be deleted.
 - A player is in a week's table from their first pick or swap, so others can tell that they've begun.

@@ -2,6 +2,8 @@
 
 A weekly football pool. Players pick a winner for every game and rank their picks, from one up to the number of games. A correct pick earns its number. Each game locks at its own kickoff, which is when the others see its picks, and the numbers on later games can still be swapped. The week's table shows points and the most that each player can still reach, and lets you try out the results of games in play. There's a table for the season too.
 
+A pick names a team, and counts only while that team is in the game. The app knows each NFL club's usual names, but can't tell a typo from another team. So **mending a typo drops that team's picks**, and its backers must pick again.
+
 NOTES.md has the pool's rules, and the questions that are open.
 
 ## Starting it
@@ -19,10 +21,10 @@ For every mutation, including any that's added later (src/state.stet). The serve
 - Only its player can change a sheet, though it goes when an emptied week is deleted. Only an organizer can change weeks, games and results.
 - A game that has kicked off is never reopened or removed, and keeps its teams. No game has a result before its kickoff, and none is removed once its week has begun.
 - A game that an organizer has locked, or given a result, stays locked even if the server's clock is set back.
-- No run of edits gives a game's home team a name that its away team has had, or the other way round. An NFL club's usual names (share/clubs.stet) count as one. Any other respelling is taken for a new team, so it could still cross sides.
+- A game never changes its record of which teams an earlier release's picks were for.
 
 Also for every mutation (src/numbering.stet):
-- Adding, rescheduling or locking a game moves no number on a saved sheet, and nor does a kickoff. Only removing a game does, before its week has begun. This rests on the check of new ids, below.
+- Adding, editing or locking a game moves no number on a saved sheet, and nor does a kickoff. Only removing a game does, before its week has begun. This rests on the check of new ids, below.
 
 For picks and swaps, from the call to what the player reads back (src/sheets.stet and share/sheet.stet):
 - A pick is accepted exactly when that team plays in that game and it hasn't kicked off. It's saved for that team, and the rest of the sheet stays as it was.
@@ -42,7 +44,7 @@ A result that's accepted reads back as the organizer entered it (src/games.stet)
 
 The compiler checks that only the rules and two functions in src/access.stet can look inside a saved sheet, that no route outside src/tables.stet can read another player's, and that no mutation skips the proofs. Code could still compare a whole saved sheet with a guess.
 
-The proofs trust Stet's store, its sign-in and its comparison of names, and say nothing of a call that panics or of how long one takes. They go by the server's clock, so setting that back past a kickoff would reopen a game that no organizer has locked or given a result. They don't cover what an earlier release did, such as a name that a team had before names were remembered.
+The proofs trust Stet's store, its sign-in and its comparison of names, and say nothing of a call that panics or of how long one takes. They go by the server's clock, so setting that back past a kickoff would reopen a game that no organizer has locked or given a result. They don't cover what an earlier release did.
 
 ## What's only checked on each write
 - A new game's id sorts after those of its week's games, and any that a sheet still names.
@@ -55,6 +57,7 @@ The proofs trust Stet's store, its sign-in and its comparison of names, and say 
 - That "Can reach" can really be reached. It's compared with playing out every ending of generated weeks.
 - Season totals, accounts, keeping visitors out, and calls that race or are sent twice.
 - Everything on the page, including the team that a press names, the swaps that a drag sends, stale screens, lost replies and restarts.
+- That picks saved by the earlier release keep the teams that they showed (test/earlier_release.py).
 - A season of 40 players and 288 games on the built server (test/full_season.py).
 
 ## The code
@@ -64,6 +67,8 @@ The page uses Stet's look, data_table, sortable, tabs, menus, dialog, toasts and
 
 ## Putting it online
 Stet's pages are experimental, and `stet doc KNOWN.pages` lists their known bugs.
+
+A release that saved picks as home or away can't read this one's data, so take a backup before you upgrade from one.
 
 For a hosting service, run `stet release --verify --target x86_64-linux-gnu` and then `stet deploy docker`, which adds a Dockerfile and out/backup. Ship everything in out/, and give it these settings. `stet doc DEPLOY BACKUPS` has the rest.
 - HOST=0.0.0.0 serves other machines, and PORT is 8080 by default. HOSTS lists the names that people call it by, separated by commas, such as notes.example.com or a router's nas.lan or nas.fritz.box. The server refuses any other, apart from an address or a local name such as localhost.

@@ -1,4 +1,5 @@
 // Weeks and their games, as both the server and the page know them.
+import ./clubs
 
 // A form shows the message that follows each `where`.
 pub type Season = Int
@@ -29,6 +30,21 @@ pub fn Matchup.team(self, side: Side) -> Text {
     :away => @away
     :home => @home
   }
+}
+
+// Where a team plays, under any of its names. The same spelling comes first, since an early release
+// let one club be on both sides.
+pub fn Matchup.side_of(self, name: Str) -> Side? {
+  spec team = clubs.team_named(name)
+  claim if result is some(side) {
+    clubs.team_named(@team(side)) == team
+  } else {
+    clubs.team_named(@away) != team and clubs.team_named(@home) != team
+  }
+
+  if name == @away { return :away }
+  if name == @home { return :home }
+  Side.all.first_where(side => clubs.team_named(@team(side)) == clubs.team_named(name))
 }
 
 pub fn Matchup.title(self) -> Text { "{@away} at {@home}" }

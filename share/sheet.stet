@@ -7,7 +7,7 @@ part sheet_proofs
 
 import ./schedule { Game, Matchup, Side }
 
-// `side` is none until the player has picked a winner.
+// `side` is where the player's team plays. It's none if they haven't picked one that's in the game.
 pub data Line { game_id: Text, side: Side? = none }
 
 // A game, and the number that the player saw on it.

@@ -2,10 +2,13 @@
 // games have changed in between, so long as none was removed.
 part of sheet
 
-// The kickoffs, the statuses and the order of the games may all differ.
-pub proof fn numbers_stay(saved: [Line], before: [Game], after: [Game]) {
+// The kickoffs, the statuses and the order of the games may all differ. So may their teams, which
+// is why the saved lines may be `reread` with other sides.
+pub proof fn numbers_stay(saved: [Line], reread: [Line], before: [Game], after: [Game]) {
   require not saved.is_empty()
-  require fitted(saved, before) returns _ and fitted(saved, after) returns _
+  require reread.size == saved.size
+    and every place, line in saved { reread[place].game_id == line.game_id }
+  require fitted(saved, before) returns _ and fitted(reread, after) returns _
   require every game in before {
     any later in after { later.id == game.id }
   }
@@ -16,9 +19,12 @@ pub proof fn numbers_stay(saved: [Line], before: [Game], after: [Game]) {
         and every line in saved { line.game_id < game.id })
   }
 
-  claim every place, line in fitted(saved, before) { fitted(saved, after).get(place) == line }
+  claim every place, line in fitted(saved, before) {
+    fitted(reread, after).get(place)?.game_id == line.game_id
+  }
 
-  (was, now) = (fitted(saved, before), fitted(saved, after))
+  (was, now) = (fitted(saved, before), fitted(reread, after))
+  prove every id: Text { saved_place(reread, id) == saved_place(saved, id) }
   prove every line in was {
     any other in now { other.game_id == line.game_id }
   }
@@ -52,4 +58,12 @@ proof fn agree_up_to(saved: [Line], was: [Line], now: [Line], end: Int) {
   prove last <= saved_place(was, now[last].game_id)
   prove not goes_below(saved, was[last].game_id, now[last].game_id)
   prove now[last].game_id == was[last].game_id
+}
+
+pub proof fn sides_stay(saved: [Line], games: [Game]) {
+  require fitted(saved, games) returns _
+
+  claim every line in fitted(saved, games) {
+    line.side == saved.first_where(it => it.game_id == line.game_id)?.side
+  }
 }

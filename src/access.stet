@@ -8,7 +8,7 @@ import ../share/schedule { Game, Week }
 import ../share/scoring { Entry }
 import ../share/sheet { Line }
 import ./account
-import ./state { SavedGame, State }
+import ./state { SavedGame, SavedSheet, State }
 
 // ## The schedule
 // Everyone who is signed in may see all of it.
@@ -35,8 +35,16 @@ pub fn game(db: State, week_id: Str, id: Str) -> SavedGame {
 // ## Sheets
 
 // A player sees all of their own sheet. If they haven't begun one, it's blank.
+pub fn own_sheet(db: State, user: User, week_id: Str) -> SavedSheet {
+  state.sheet_in(db.sheets.get((week_id, user.id)), user.id)
+}
+
 pub fn own_lines(db: State, user: User, week_id: Str, games: [Game]) -> List<Line> {
-  sheet.fitted(state.lines_in(db.sheets.get((week_id, user.id)), user.id), games)
+  claim db.shows_picks_of(week_id, own_sheet(db, user, week_id), result)
+
+  saved = own_sheet(db, user, week_id)
+  proof state.fitting_keeps_picks(db, week_id, saved, games)
+  sheet.fitted(db.lines_of(week_id, saved), games)
 }
 
 // Everyone sees each sheet's lines for the games that have kicked off. No role sees more.
@@ -81,10 +89,10 @@ pub fn entries(db: State, week_id: Str, now: Moment) -> List<Entry> {
 }
 
 fn entry_of(db: State, week_id: Str, player_id: Str, games: [Game]) -> Entry {
-  saved = state.lines_in(db.sheets.get((week_id, player_id)), player_id)
+  saved = state.sheet_in(db.sheets.get((week_id, player_id)), player_id)
   Entry {
     player_id,
     name: account.name_of(db, player_id),
-    shown: sheet.revealed(sheet.fitted(saved, games), games),
+    shown: sheet.revealed(sheet.fitted(db.lines_of(week_id, saved), games), games),
   }
 }

@@ -3,7 +3,7 @@ import server/scenarios { TestClient, wait }
 import ./account { joined, signed_in }
 import ./games { add_game, game_of, rename }
 import ./main { play }
-import ./sheets { picking, saved_picks }
+import ./sheets { picking, saved_picks, swap_of }
 import ./weeks { add_week }
 
 with scenarios
@@ -39,6 +39,30 @@ test "home and away can be switched, and picks stay with their teams" {
     Pool { admin, ann, bo, week } = pool
     rename(admin, game_of(admin, week, "Jets"), "Bills", "Jets")
     expect saved_picks(ann, week) == ["Bears?", "Jets"]
+    expect saved_picks(bo, week) == ["Bears?", "Bills"]
+  })
+}
+
+test "a pick counts again when its team is put back, on the number that its game has by then" {
+  with_one_open_game(pool => {
+    Pool { admin, ann, week, .. } = pool
+    _ = add_game(admin, week, "Rams", "Saints", 3h)
+    rename(admin, game_of(admin, week, "Jets"), "Jest", "Bills")
+    expect saved_picks(ann, week) == ["Bears?", "Jest?", "Rams?"]
+    ann.send(Server.sheets.swap(week, [swap_of(ann, week, "Jest", "Rams")]))
+    rename(admin, game_of(admin, week, "Jest"), "Jets", "Bills")
+    expect saved_picks(ann, week) == ["Bears?", "Rams?", "Jets"]
+  })
+}
+
+test "a pick doesn't come back once its player has picked again in that game" {
+  with_one_open_game(pool => {
+    Pool { admin, ann, bo, week } = pool
+    rename(admin, game_of(admin, week, "Jets"), "Dolphins", "Bills")
+    ann.send(picking(ann, week, "Dolphins"))
+    expect saved_picks(bo, week) == ["Bears?", "Bills"]
+    rename(admin, game_of(admin, week, "Dolphins"), "Jets", "Bills")
+    expect saved_picks(ann, week) == ["Bears?", "Jets?"]
     expect saved_picks(bo, week) == ["Bears?", "Bills"]
   })
 }

@@ -35,15 +35,7 @@ export mutation change(
 
   matchup = edited.over(game.matchup)
   check_matchup(matchup, others: db.schedule(week_id, tx.now).filter(it => it.id != id), tx.now)
-
-  corrected = game.corrected(matchup)
-  if not corrected.keeps_teams_apart() {
-    fail calls.invalid(
-      "Switching home and away would flip people's picks. Remove the game and add it again."
-    )
-  }
-
-  db.games.put((week_id, id), corrected)
+  db.games.put((week_id, id), SavedGame { ..game, matchup })
   matchup
 }
 
@@ -107,7 +99,7 @@ fn as_seen(db: State, seen: Seen<Game>, now: Moment) -> Game {
 }
 
 fn check_matchup(matchup: Matchup, others: [Game], now: Moment) {
-  if is_same_team(matchup.away, matchup.home) {
+  if clubs.team_named(matchup.away) == clubs.team_named(matchup.home) {
     fail calls.invalid("A team can't play itself.", field: "home")
   }
 
@@ -126,10 +118,4 @@ fn check_matchup(matchup: Matchup, others: [Game], now: Moment) {
   }
 }
 
-fn plays_in(team: Str, matchup: Matchup) -> Bool {
-  is_same_team(team, matchup.away) or is_same_team(team, matchup.home)
-}
-
-fn is_same_team(first: Str, second: Str) -> Bool {
-  clubs.team_named(first) == clubs.team_named(second)
-}
+fn plays_in(team: Str, matchup: Matchup) -> Bool { matchup.side_of(team) is not none }

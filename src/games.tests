@@ -67,10 +67,6 @@ test "a game can be corrected until its kickoff, and never reopened" {
     edit_game(admin, game_of(admin, week, "Bears"), it => { it.home = "Detroit" })
     expect edit_game(admin, game_of(admin, week, "Detroit"), it => { it.kickoff = monday }) fails e
       and e.message.contains("has passed")
-    expect edit_game(admin, game_of(admin, week, "Jets"), it => {
-      it.away = "Bills"
-      it.home = "Jets"
-    }) fails e and e.message.contains("would flip people's picks")
 
     opened_earlier = game_of(admin, week, "Bears")
     wait(1h)
@@ -79,30 +75,33 @@ test "a game can be corrected until its kickoff, and never reopened" {
   })
 }
 
-test "a team can't be moved to the other side in several edits, but can get its name back" {
+test "a pick follows its team to the other side, over several edits and a restart" {
   sheets.with_anns_sheet((ann, week) => {
     admin = signed_in("admin")
     rename(admin, game_of(admin, week, "Jets"), "x", "y")
     rename(admin, game_of(admin, week, "x"), "p", "q")
     kill()
     start([])
-    renamed = game_of(admin, week, "p")
-    for (away, home) in [("Bills", "Jets"), (" BILLS", "q"), ("p", "jets"), ("y", "q")] {
-      expect rename(admin, renamed, away, home) fails e
-        and e.message.contains("would flip people's picks")
+    for (away, home, pick) in [
+      ("Bills", "Jets", "Jets"), (" BILLS", "q", " BILLS?"), ("p", "jets", "jets"),
+      ("y", "q", "y?"),
+    ] {
+      rename(admin, game_of(admin, week, "p"), away, home)
+      expect sheets.saved_picks(ann, week) == [pick, "Texans", "Lions", "Rams"]
+      rename(admin, game_of(admin, week, away), "p", "q")
     }
 
-    rename(admin, renamed, "Jets", "Bills")
+    rename(admin, game_of(admin, week, "p"), "Jets", "Bills")
     expect sheets.saved_picks(ann, week) == ["Jets", "Texans", "Lions", "Rams"]
   })
 }
 
-test "a team can't be moved to the other side under another of its names" {
+test "a pick follows its team under another of its names, on either side" {
   sheets.with_anns_sheet((ann, week) => {
     admin = signed_in("admin")
     for (away, home) in [("Buffalo Bills", "New York Jets"), ("Hamilton", "NY Jets")] {
-      expect rename(admin, game_of(admin, week, "Jets"), away, home) fails e
-        and e.message.contains("would flip people's picks")
+      rename(admin, game_of(admin, week, "Jets"), away, home)
+      expect sheets.saved_picks(ann, week) == [home, "Texans", "Lions", "Rams"]
     }
 
     rename(admin, game_of(admin, week, "Jets"), "New York Jets", "Buffalo Bills")

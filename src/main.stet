@@ -20,7 +20,7 @@ import ./state { database }
 import ./tables
 
 // Nothing else can look inside a saved sheet.
-claim never uses private_rows.read_as except [access.own_lines, access.entries, state.State.rules]
+claim never uses private_rows.read_as except [access.own_sheet, access.entries, state.State.rules]
 
 // `entries` reveals by whatever time it's given, so it's only for the queries that privacy.stet
 // covers. No route outside tables.stet can call it, or them.

@@ -16,7 +16,8 @@ spec fn moves_no_number(before: State, after: State, now: Moment) -> Bool {
   }
 }
 
-// Each line has the same number and the same pick with the new games as it has with the old.
+// Each line has the same number with the new games as it has with the old. It has the same pick
+// too, unless its game's teams were edited.
 spec fn lines_stay(
   before: State,
   after: State,
@@ -24,14 +25,26 @@ spec fn lines_stay(
   now: Moment,
   later: Moment,
 ) -> Bool {
-  if lines_in(after.sheets.row(key), key.1) returns saved
+  if before.lines_in(after.sheets.row(key), key) returns saved
+      and after.lines_in(after.sheets.row(key), key) returns reread
       and not saved.is_empty()
       and before.schedule(key.0, now) returns old_games
       and after.schedule(key.0, later) returns new_games
       and sheet.fitted(saved, old_games) returns was
-      and sheet.fitted(saved, new_games) returns lines {
-    every place, line in was { lines.get(place) == line }
+      and sheet.fitted(reread, new_games) returns lines {
+    every place, line in was {
+      lines.get(place)?.game_id == line.game_id
+        and if has_same_teams(before, after, key.0, line.game_id) { lines.get(place) == line }
+    }
   }
+}
+
+spec fn has_same_teams(before: State, after: State, week_id: Str, id: Str) -> Bool {
+  before.games.row((week_id, id)) is some(was)
+    and after.games.row((week_id, id)) is some(game)
+    and game.matchup.away == was.matchup.away
+    and game.matchup.home == was.matchup.home
+    and game.matchup_at_upgrade == was.matchup_at_upgrade
 }
 
 spec fn State.has_a_kickoff_by(self, week_id: Str, now: Moment) -> Bool {
@@ -53,7 +66,7 @@ spec fn sorts_last(before: State, after: State, week_id: Str, id: Str) -> Bool {
   every key: (Text, Text) {
     if key.0 == week_id {
       (before.games.row(key) is none or key.1 < id)
-        and every line in lines_in(after.sheets.row(key), key.1) { line.game_id < id }
+        and every line in sheet_in(after.sheets.row(key), key.1).lines { line.game_id < id }
     }
   }
 }
@@ -99,12 +112,16 @@ proof fn sheet_reads_alike(
 
   claim lines_stay(before, after, key, now, later)
 
-  if lines_in(after.sheets.row(key), key.1) returns saved
+  if before.lines_in(after.sheets.row(key), key) returns saved
+      and after.lines_in(after.sheets.row(key), key) returns reread
       and not saved.is_empty()
       and before.schedule(key.0, now) returns old_games
       and after.schedule(key.0, later) returns new_games
       and sheet.fitted(saved, old_games) returns _
-      and sheet.fitted(saved, new_games) returns _ {
-    sheet.numbers_stay(saved, old_games, new_games)
+      and sheet.fitted(reread, new_games) returns _ {
+    sheet.numbers_stay(saved, reread, old_games, new_games)
+    stored = sheet_in(after.sheets.row(key), key.1)
+    fitting_keeps_picks(before, key.0, stored, old_games)
+    fitting_keeps_picks(after, key.0, stored, new_games)
   }
 }

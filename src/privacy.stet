@@ -2,7 +2,7 @@
 // kickoff. Nothing calls this code.
 import server/backend { Now, User }
 import server/private_rows { Private }
-import ../share/sheet { Line }
+import ../share/sheet
 import ./access
 import ./sheets
 import ./state { SavedSheet, State }
@@ -19,7 +19,7 @@ pub type Query =
   | current_week
 
 // Two sheets that a player might have saved for a week.
-pub data Secret { week_id: Text, player_id: Text, one: List<Line>, other: List<Line> }
+pub data Secret { week_id: Text, player_id: Text, one: SavedSheet, other: SavedSheet }
 
 // If the sheets differ only in their open games, then whichever was saved, anyone else gets the
 // same answer or the same refusal. That holds whatever their role is.
@@ -60,14 +60,15 @@ fn two_worlds(db: State, viewer: User, now: Now, secret: Secret) -> (State, Stat
 
   Secret { week_id, player_id, .. } = secret
   games = db.schedule(week_id, now)
-  shown = sheet.revealed(sheet.fitted(secret.one, games), games)
-  if viewer.id == player_id or sheet.revealed(sheet.fitted(secret.other, games), games) != shown {
+  shown = sheet.revealed(sheet.fitted(db.lines_of(week_id, secret.one), games), games)
+  if viewer.id == player_id
+      or sheet.revealed(sheet.fitted(db.lines_of(week_id, secret.other), games), games) != shown {
     return none
   }
 
   var one = copy db, other = copy db
-  one.sheets.put((week_id, player_id), Private(player_id, SavedSheet { lines: secret.one }))
-  other.sheets.put((week_id, player_id), Private(player_id, SavedSheet { lines: secret.other }))
+  one.sheets.put((week_id, player_id), Private(player_id, secret.one))
+  other.sheets.put((week_id, player_id), Private(player_id, secret.other))
   prove access.reveal_alike(one, other, week_id, player_id, now)
   prove every id: Text { access.have_same_entries(one, other, id, now) } by {
     access.entries_agree(one, other, id, now)

@@ -87,7 +87,9 @@ export mutation pick(
     fail explained(refusal, "that pick wasn't saved")
   }
 
-  save(user, edit db, tx, week_id, lines)
+  picked = access.own_sheet(db, user, week_id).numbered_as(lines).with_pick(game_id, team)
+  prove if db.lines_of(week_id, picked) returns reread { reread == lines }
+  save(user, edit db, tx, week_id, picked)
 }
 
 export mutation swap(user: User, edit db: State, edit tx: Tx, week_id: Text, swaps: List<Swap>) {
@@ -111,7 +113,9 @@ export mutation swap(user: User, edit db: State, edit tx: Tx, week_id: Text, swa
     fail explained(refusal, "none of your numbers were changed")
   }
 
-  save(user, edit db, tx, week_id, lines)
+  swapped = access.own_sheet(db, user, week_id).numbered_as(lines)
+  prove if db.lines_of(week_id, swapped) returns reread { reread == lines }
+  save(user, edit db, tx, week_id, swapped)
 }
 
 // A player's sheet as they'd be shown it.
@@ -119,17 +123,15 @@ spec fn sheet_of(user: User, db: State, week_id: Str, now: Moment) -> [Line] {
   access.own_lines(db, user, week_id, db.schedule(week_id, now))
 }
 
-fn save(user: User, edit db: State, tx: Tx, week_id: Str, take lines: List<Line>) {
+fn save(user: User, edit db: State, tx: Tx, week_id: Str, saved: SavedSheet) {
   require user.id == tx.user_id  // That's always so, but the rules' proofs have to be told.
-  claim if state.lines_in(db.sheets.row((week_id, user.id)), user.id) returns saved {
-    saved == old lines
+  claim access.own_sheet(db, user, week_id) == saved
+  claim if (old db).lines_of(week_id, saved) returns lines
+      and sheet.fits(lines, (old db).schedule(week_id, tx.now)) {
+    sheet_of(user, db, week_id, tx.now) == lines
   }
 
-  claim if sheet.fits(old lines, (old db).schedule(week_id, tx.now)) {
-    sheet_of(user, db, week_id, tx.now) == old lines
-  }
-
-  db.sheets.put((week_id, user.id), Private(user.id, SavedSheet { lines }))
+  db.sheets.put((week_id, user.id), Private(user.id, saved))
   prove db.schedule(week_id, tx.now) == (old db).schedule(week_id, tx.now)
 }
 

@@ -1,13 +1,13 @@
 // What the server saves, and the rules that it follows. Rows are held in memory, and each change is
 // synced to a log on disk before the reply is sent.
 part numbering
+part picks
+part upgrades
 
-import unicode
 import server/members
 import server/private_rows { Private }
 import server/saved_state
 import server/store
-import ../share/clubs
 import ../share/schedule { Game, Matchup, Outcome, Side, Status, WeekName }
 import ../share/sheet { Line }
 import ./roles { Role }
@@ -18,20 +18,13 @@ pub type UserName = Text
 
 pub data SavedWeek { name: WeekName }
 
-// A name that a game's away or home team has had, as its `unicode.name_key`.
-pub data SideName { side: Side, name_key: Text }
-
 // `is_locked` is set once an organizer has locked the game, or entered or taken back a result.
 pub data SavedGame {
   matchup: Matchup,
   outcome: Outcome? = none,
-  past_names: List<SideName> = [],
   is_locked: Bool = false,
+  matchup_at_upgrade: Matchup? = none,  // only for a game from an earlier release (upgrades.stet)
 }
-
-// This is the sheet as its player last left it. Games may have come or gone since, so it's always
-// read through `sheet.fitted`.
-pub data SavedSheet { lines: List<Line> }
 
 pub type State {
   // By user id. Show these to others, and not email addresses.
@@ -105,17 +98,13 @@ pub State is saved_state.Stored {
     kept_no_early_result = tx.keeps_rule("no game has a result before its kickoff", no_early_result)
     proved require kept_no_early_result
 
-    // A pick is saved as "away" or "home", so moving a team would hand its picks to its opponent.
-    // No name is ever forgotten, so that can't be done in several edits either.
-    keeps_sides = games.all_changes(before.games, (_, old_game, new_game) => {
-      game = new_game else return true
-      previous = old_game else return game.keeps_teams_apart()
-      (had, has) = (previous.names(), game.names())
-      had == has or (had.all(name => has.has(name)) and game.keeps_teams_apart())
+    // Any other pick names its team itself, so only its player can change that.
+    keeps_old_picks = games.all_changes(before.games, (_, old_game, new_game) => {
+      new_game is none or new_game?.matchup_at_upgrade == old_game?.matchup_at_upgrade
     })
 
-    kept_sides = tx.keeps_rule("no team moves between home and away", keeps_sides)
-    proved require kept_sides
+    kept_old_picks = tx.keeps_rule("a pick from an earlier release keeps its team", keeps_old_picks)
+    proved require kept_old_picks
 
     // The numbers above a removed game's move down, and some of those might be locked.
     removed_in_time = games.all_changes(before.games, (key, _, new_game) => {
@@ -136,7 +125,7 @@ pub State is saved_state.Stored {
     proved require kept_only_own_sheet
 
     numbers_each_game = sheets.all_changes(before.sheets, (key, _, stored) => {
-      stored is none or sheet.fits(lines_in(stored, key.1), before.schedule(key.0, tx.now))
+      stored is none or sheet.fits(before.lines_in(stored, key), before.schedule(key.0, tx.now))
     })
 
     kept_numbers_each_game =
@@ -147,8 +136,8 @@ pub State is saved_state.Stored {
       week = before.schedule(key.0, tx.now)
       stored is none
         or sheet.keeps_locked_lines(
-          sheet.fitted(lines_in(previous, key.1), week),
-          lines_in(stored, key.1),
+          sheet.fitted(before.lines_in(previous, key), week),
+          before.lines_in(stored, key),
           week,
         )
     })
@@ -196,10 +185,8 @@ pub State is saved_state.Stored {
   }
 }
 
-// This reads anyone's sheet, so a claim in main.stet keeps it for the rules and access.stet.
-pub fn lines_in(stored: Private<SavedSheet>?, player_id: Str) -> List<Line> {
-  row = stored else return []
-  row.read(private_rows.read_as(player_id))?.lines else []
+fn State.lines_in(self, stored: Private<SavedSheet>?, key: (Text, Text)) -> List<Line> {
+  @lines_of(key.0, sheet_in(stored, key.1))
 }
 
 // This walks the games, since a proof learns nothing from a call in the closure of `all_changes`.
@@ -219,46 +206,8 @@ fn is_newest_id(before: State, after: State, week_id: Str, id: Str) -> Bool {
 
   before.games.keys_in(:under(week_id)).all(key => key.1 < id)
     and after.sheets.keys_in(:under(week_id)).all(key => {
-      lines_in(after.sheets.get(key), key.1).all(line => line.game_id < id)
+      sheet_in(after.sheets.get(key), key.1).lines.all(line => line.game_id < id)
     })
-}
-
-// ## Teams' names
-
-// Every name that its teams have had, including those that they have now.
-fn SavedGame.names(self) -> List<SideName> {
-  @past_names + [
-    SideName { side: :away, name_key: unicode.name_key(@matchup.away) },
-    SideName { side: :home, name_key: unicode.name_key(@matchup.home) },
-  ]
-}
-
-// Whether no team has ever been on both sides of this game.
-pub fn SavedGame.keeps_teams_apart(self) -> Bool {
-  names = @names()
-  names.all(one => names.all(other => one.side == other.side or one.team() != other.team()))
-}
-
-fn SideName.team(self) -> clubs.Team { clubs.team_with_key(@name_key) }
-
-// Only a game that hasn't kicked off is corrected, so it has no result and no lock.
-pub fn SavedGame.corrected(self, matchup: Matchup) -> SavedGame {
-  SavedGame {
-    matchup,
-    outcome: none,
-    past_names: @past_names + @names().filter(name => not @past_names.has(name)),
-    is_locked: false,
-  }
-}
-
-// The rules let a game gain names but never lose one. So however many edits there were between
-// these two, neither of the teams that it had then has changed sides.
-pub proof fn no_edits_move_a_team(earlier: SavedGame, later: SavedGame) {
-  require every name in earlier.names() { later.names().has(name) }
-  require later.keeps_teams_apart()
-
-  claim clubs.team_named(later.matchup.home) != clubs.team_named(earlier.matchup.away)
-  claim clubs.team_named(later.matchup.away) != clubs.team_named(earlier.matchup.home)
 }
 
 // ## Reading the schedule

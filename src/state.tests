@@ -9,10 +9,10 @@ fn game_at(kickoff: Moment, outcome: Outcome? = none) -> SavedGame {
   SavedGame { matchup: Matchup { away: "Away", home: "Home", kickoff }, outcome }
 }
 
-// A sheet that numbers these games from one up, and picks the same side in each.
-fn sheet_of(owner: Str, game_ids: Str, side: schedule.Side = :home) -> Private<SavedSheet> {
+// A sheet that numbers these games from one up, and picks the same team in each.
+fn sheet_of(owner: Str, game_ids: Str, team: Str = "Home") -> Private<SavedSheet> {
   Private(owner, SavedSheet {
-    lines: game_ids.words().list().map(game_id => Line { game_id, side }),
+    lines: game_ids.words().list().map(game_id => SavedLine { game_id, pick: some(:team(team)) }),
   })
 }
 
@@ -79,18 +79,15 @@ test "no game has a result before its kickoff" {
   ) == "no game has a result before its kickoff"
 }
 
-test "no team moves between home and away, and no name is forgotten" {
-  rule = "no team moves between home and away"
+test "a pick from an earlier release keeps its team" {
   key: (Text, Text) = ("w", "night")
   night = game_at(noon + 8h)
-  renamed = Matchup { ..night.matchup, away: "Visitors" }
-  moved = Matchup { ..renamed, home: "away" }
-  expect refusal("olga", db => db.games.put(key, night.corrected(renamed))) is none
-  expect refusal("olga", db => db.games.put(key, night.corrected(moved))) == rule
-  expect refusal("olga", db => db.games.put(key, SavedGame { matchup: renamed })) == rule
-
-  plays_itself = SavedGame { matchup: Matchup { ..renamed, home: "Visitors" } }
-  expect refusal("olga", db => db.games.put(("w", "overtime"), plays_itself)) == rule
+  switched = SavedGame { matchup: Matchup { ..night.matchup, away: "Home", home: "Away" } }
+  expect refusal("olga", db => db.games.put(key, switched)) is none
+  expect refusal("olga", db => db.games.put(key, SavedGame {
+    ..night,
+    matchup_at_upgrade: switched.matchup,
+  })) == "a pick from an earlier release keeps its team"
 }
 
 test "no game is removed once its week has begun" {
@@ -126,7 +123,7 @@ test "a sheet gives each game exactly one number" {
 test "a pick and its number never change after kickoff" {
   rule = "a pick and its number never change after kickoff"
   changed =
-    each(sheet_of("ann", "late night early"), sheet_of("ann", "late early night", side: :away))
+    each(sheet_of("ann", "late night early"), sheet_of("ann", "late early night", team: "Away"))
   expect refusal("ann", db => db.sheets.put(("w", "ann"), changed)) == rule
   expect refusal("bo", db => db.sheets.put(("w", "bo"), sheet_of("bo", "early late night"))) == rule
 }
@@ -145,4 +142,12 @@ test "a new game's id sorts after its week's games, and after any that a sheet s
 test "every sheet belongs to a week" {
   expect refusal("ann", db => db.sheets.put(("none", "ann"), sheet_of("ann", "")))
     == "every sheet belongs to a week"
+}
+
+test "an old pick stays on its side, even in a game that has one club on both" {
+  side = Side.all[each(0, 1)]
+  matchup = Matchup { away: "Eagles", home: "Philadelphia Eagles", kickoff: noon }
+  var db = State {}
+  db.games.insert(("w", "game"), SavedGame { matchup, matchup_at_upgrade: matchup })
+  expect db.side_picked("w", "game", some(:side_at_upgrade(side))) == side
 }

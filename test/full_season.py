@@ -1,28 +1,10 @@
 #!/usr/bin/env python3
 """Plays a whole season through the built server, and compares its table with a plain sum."""
-import http.client, json, os, random, re, subprocess, time
+import random, re, time
 from concurrent.futures import ThreadPoolExecutor
+from built_server import PASSWORD, Client, running, signed_in
 
 PLAYERS, WEEKS, GAMES = 40, 18, 16
-PASSWORD = "a-password"
-
-
-class Client:
-    def __init__(self, number):
-        self.number = number
-        self.headers = {"content-type": "application/json"}
-
-    def call(self, export, **arguments):
-        port = int(os.environ["PORT"])
-        connection = http.client.HTTPConnection("127.0.0.1", port, timeout=30)
-        connection.request("POST", f"/_calls/{export}", json.dumps(arguments), self.headers)
-        reply = connection.getresponse()
-        body = reply.read()
-        connection.close()
-        assert reply.status == 200, (export, reply.status, body)
-        if cookies := reply.headers.get_all("set-cookie"):
-            self.headers["cookie"] = "; ".join(cookie.split(";")[0] for cookie in cookies)
-        return json.loads(body)
 
 
 def mailed_code(email):
@@ -68,8 +50,7 @@ def play_week(admin, players, number, pool):
 
 
 def play_season():
-    admin = Client(0)
-    admin.call("account/sign_in", email="admin@example.com", password=PASSWORD)
+    admin = signed_in("admin")
     with ThreadPoolExecutor(8) as pool:
         players = [join(number) for number in range(1, PLAYERS + 1)]
         weeks = [play_week(admin, players, number, pool) for number in range(1, WEEKS + 1)]
@@ -81,21 +62,5 @@ def play_season():
     assert found == {f"p{i + 1}": list(points) for i, points in enumerate(zip(*weeks))}
 
 
-def wait_until_ready():
-    for _ in range(600):
-        with open("server.log") as log:
-            if "listening on" in log.read():
-                return
-        time.sleep(0.05)
-    raise TimeoutError("the server didn't start")
-
-
-settings = dict(os.environ, SMTP="log", ADMIN_EMAIL="admin@example.com", ADMIN_PASSWORD=PASSWORD)
-with open("server.log", "w") as output:
-    server = subprocess.Popen([os.environ["PROGRAM"]], env=settings, stdout=output, stderr=output)
-    try:
-        wait_until_ready()
-        play_season()
-    finally:
-        server.terminate()
-        server.wait()
+with running():
+    play_season()

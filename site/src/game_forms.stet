@@ -67,9 +67,7 @@ pub view GameEditor(game: Game, on.close) {
       }
     >
       <h2>"Edit game"</h2>
-      <p class="muted">
-        "Picks follow a corrected name. For a different game, remove this one and add another."
-      </p>
+      <p class="muted">"Picks stay with their teams, even if you switch home and away."</p>
       <Field label="Away" value={edit @draft.away} required/>
       <Field label="Home" value={edit @draft.home} required/>
       <Field label="Kickoff" type="datetime-local" value={edit @draft.kickoff} required/>

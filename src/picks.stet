@@ -1,0 +1,75 @@
+// A pick is saved as a team, and counts only while that team is in its game. Which side it's on is
+// worked out at each read, so an edit to a game never touches a sheet, or depends on one.
+part of state
+
+// Earlier releases saved only a side. That's for the team in its game's `matchup_at_upgrade`.
+pub type SavedPick = team(name: Text) | side_at_upgrade(Side)
+
+pub data SavedLine { game_id: Text, pick: SavedPick? }
+
+// This is the sheet as its player last left it. Games may have come, gone or been edited since, so
+// it's always read through `State.lines_of` and `sheet.fitted`.
+pub data SavedSheet { lines: List<SavedLine> }
+
+// This reads anyone's sheet, so a claim in main.stet keeps it for the rules and access.stet.
+pub fn sheet_in(stored: Private<SavedSheet>?, player_id: Str) -> SavedSheet {
+  row = stored else return SavedSheet { lines: [] }
+  SavedSheet { lines: row.read(private_rows.read_as(player_id))?.lines else [] }
+}
+
+pub fn State.lines_of(self, week_id: Str, saved: SavedSheet) -> List<Line> {
+  saved.lines.map(line => Line {
+    game_id: line.game_id,
+    side: @side_picked(week_id, line.game_id, line.pick),
+  })
+}
+
+fn State.side_picked(self, week_id: Str, game_id: Str, pick: SavedPick?) -> Side? {
+  game = try @games.get((week_id, game_id))
+  game.matchup.side_of(try game.name_picked(try pick))
+}
+
+fn SavedGame.name_picked(self, pick: SavedPick) -> Text? {
+  match pick {
+    :team(name) => name
+    :side_at_upgrade(side) => (try @matchup_at_upgrade).team(side)
+  }
+}
+
+fn SavedSheet.pick_in(self, game_id: Str) -> SavedPick? {
+  @lines.first_where(line => line.game_id == game_id)?.pick
+}
+
+// Each game keeps its pick, even one that doesn't count just now, since its team may be put back.
+pub fn SavedSheet.numbered_as(self, lines: [Line]) -> SavedSheet {
+  SavedSheet {
+    lines: lines.map(line => SavedLine { game_id: line.game_id, pick: @pick_in(line.game_id) }),
+  }
+}
+
+pub fn SavedSheet.with_pick(self, game_id: Str, team: Str) -> SavedSheet {
+  picked = SavedLine { game_id, pick: some(:team(team)) }
+  SavedSheet { lines: @lines.map(line => if line.game_id == game_id { picked } else { line }) }
+}
+
+// ## For the proofs
+
+pub spec fn State.shows_picks_of(self, week_id: Str, saved: SavedSheet, lines: [Line]) -> Bool {
+  every line in lines {
+    line.side == @side_picked(week_id, line.game_id, saved.pick_in(line.game_id))
+  }
+}
+
+pub proof fn fitting_keeps_picks(db: State, week_id: Str, saved: SavedSheet, games: [Game]) {
+  claim if db.lines_of(week_id, saved) returns unfitted
+      and sheet.fitted(unfitted, games) returns lines {
+    db.shows_picks_of(week_id, saved, lines)
+  }
+
+  if db.lines_of(week_id, saved) returns unfitted and sheet.fitted(unfitted, games) returns _ {
+    sheet.sides_stay(unfitted, games)
+    prove every id: Text {
+      unfitted.find_where(it => it.game_id == id) == saved.lines.find_where(it => it.game_id == id)
+    }
+  }
+}

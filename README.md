@@ -27,9 +27,10 @@ Also for every mutation (src/numbering.stet):
 - Adding, editing or locking a game moves no number on a saved sheet, and nor does a kickoff. Only removing a game does, before its week has begun. This rests on the check of new ids, below.
 
 For picks and swaps, from the call to what the player reads back (src/sheets.stet and share/sheet.stet):
-- A pick is accepted exactly when that team plays in that game and it hasn't kicked off. It's saved for that team, and the rest of the sheet stays as it was.
-- A run of swaps is made exactly when each finds both of its games open, and on the numbers that it names. Otherwise it's refused whole. Swaps never lose, double or change a pick.
+- A pick is accepted exactly when that team plays in that game and it hasn't kicked off. It's saved for that team, and the rest of the sheet stays as it was, including any pick whose team is out of its game.
+- A run of swaps is made exactly when each finds both of its games open, and on the numbers that it names. Otherwise it's refused whole. Swaps never lose, double or change a pick, even one whose team is out.
 - A player is sent their sheet for any week that exists, with its games as they stand at that moment.
+- Each line that's sent for a sheet or a week's table has the team that its player last chose, or no pick if that team isn't in the game. Which names are one team (share/clubs.stet) is only tested.
 
 For what others see (src/access.stet and src/privacy.stet):
 - The week's table is sent everyone who has a sheet, with just the lines whose games have kicked off, as their player sees them.

@@ -58,6 +58,13 @@ pub fn entries(db: State, week_id: Str, now: Moment) -> List<Entry> {
     }
   }
 
+  // Nobody is shown as picking a team that they didn't choose.
+  claim every entry in result {
+    every shown in entry.shown {
+      if shown is some(line) { db.is_as_chosen(week_id, entry.player_id, line) }
+    }
+  }
+
   // Nobody with a sheet is left out, and each entry is what's revealed of its player's own view.
   claim every player_id: Text {
     (db.sheets.row((week_id, player_id)) is not none)
@@ -89,7 +96,14 @@ pub fn entries(db: State, week_id: Str, now: Moment) -> List<Entry> {
 }
 
 fn entry_of(db: State, week_id: Str, player_id: Str, games: [Game]) -> Entry {
+  claim every shown in result.shown {
+    if shown is some(line) and db.games.row((week_id, line.game_id)) is not none {
+      db.is_as_chosen(week_id, player_id, line)
+    }
+  }
+
   saved = state.sheet_in(db.sheets.get((week_id, player_id)), player_id)
+  proof state.fitting_keeps_picks(db, week_id, saved, games)
   Entry {
     player_id,
     name: account.name_of(db, player_id),

@@ -42,17 +42,45 @@ fn SavedSheet.pick_in(self, game_id: Str) -> SavedPick? {
 
 // Each game keeps its pick, even one that doesn't count just now, since its team may be put back.
 pub fn SavedSheet.numbered_as(self, lines: [Line]) -> SavedSheet {
+  claim every line in lines { result.pick_in(line.game_id) == @pick_in(line.game_id) }
+
   SavedSheet {
     lines: lines.map(line => SavedLine { game_id: line.game_id, pick: @pick_in(line.game_id) }),
   }
 }
 
 pub fn SavedSheet.with_pick(self, game_id: Str, team: Str) -> SavedSheet {
+  claim every line in @lines {
+    result.pick_in(line.game_id)
+      == if line.game_id == game_id { some(SavedPick.team(team)) } else { @pick_in(line.game_id) }
+  }
+
   picked = SavedLine { game_id, pick: some(:team(team)) }
   SavedSheet { lines: @lines.map(line => if line.game_id == game_id { picked } else { line }) }
 }
 
-// ## For the proofs
+// ## For the claims
+
+// The team that a player last chose in a game, whether or not it's still there.
+pub spec fn State.team_chosen(self, week_id: Str, player_id: Str, game_id: Str) -> clubs.Team? {
+  match try sheet_in(@sheets.row((week_id, player_id)), player_id).pick_in(game_id) {
+    :team(name) => clubs.team_named(name)
+    :side_at_upgrade(side) =>
+      clubs.team_named((try @games.row((week_id, game_id))?.matchup_at_upgrade).team(side))
+  }
+}
+
+// Whether a line shows the team that its player chose, or no pick if that team isn't in the game.
+pub spec fn State.is_as_chosen(self, week_id: Str, player_id: Str, line: Line) -> Bool {
+  game = @games.row((week_id, line.game_id)) else return false
+  chosen = @team_chosen(week_id, player_id, line.game_id)
+  (away, home) = (clubs.team_named(game.matchup.away), clubs.team_named(game.matchup.home))
+  match line.side {
+    some(:away) => chosen == away
+    some(:home) => chosen == home
+    none => chosen != away and chosen != home
+  }
+}
 
 pub spec fn State.shows_picks_of(self, week_id: Str, saved: SavedSheet, lines: [Line]) -> Bool {
   every line in lines {

@@ -2,6 +2,7 @@
 import calls { CallError }
 import server/backend { Now, Tx, User }
 import server/private_rows { Private }
+import ../share/clubs
 import ../share/schedule { Game, Week }
 import ../share/scoring
 import ../share/sheet { Line, Refusal, Swap }
@@ -16,6 +17,10 @@ export query mine(user: User, db: State, now: Now, week_id: Text) -> OwnSheet {
   claim if succeeds { result.lines == sheet_of(user, db, week_id, now) }
   claim if succeeds {
     result.games == db.schedule(week_id, now) and result.as_of == now
+  }
+
+  claim if succeeds {
+    every line in result.lines { db.is_as_chosen(week_id, user.id, line) }
   }
 
   week = access.week(db, week_id)
@@ -76,6 +81,19 @@ export mutation pick(
     }
   }
 
+  // That team is what they've chosen from then on. Their other choices stay, even those that don't
+  // count just now.
+  claim if succeeds {
+    every game in (old db).schedule(week_id, tx.now) {
+      db.team_chosen(week_id, user.id, game.id)
+        == if game.id == game_id {
+          some(clubs.team_named(team))
+        } else {
+          (old db).team_chosen(week_id, user.id, game.id)
+        }
+    }
+  }
+
   _ = access.week(db, week_id)
   games = db.schedule(week_id, tx.now)
   lines = sheet.with_pick(
@@ -87,7 +105,12 @@ export mutation pick(
     fail explained(refusal, "that pick wasn't saved")
   }
 
-  picked = access.own_sheet(db, user, week_id).numbered_as(lines).with_pick(game_id, team)
+  numbered = access.own_sheet(db, user, week_id).numbered_as(lines)
+  prove every game in games {
+    any line in numbered.lines { line.game_id == game.id }
+  }
+
+  picked = numbered.with_pick(game_id, team)
   prove if db.lines_of(week_id, picked) returns reread { reread == lines }
   save(user, edit db, tx, week_id, picked)
 }
@@ -104,6 +127,11 @@ export mutation swap(user: User, edit db: State, edit tx: Tx, week_id: Text, swa
     expected == some(sheet_of(user, db, week_id, tx.now))
   } else {
     identical(db, old db)
+  }
+
+  // It keeps each choice, even one that doesn't count just now.
+  claim every game in (old db).schedule(week_id, tx.now) {
+    db.team_chosen(week_id, user.id, game.id) == (old db).team_chosen(week_id, user.id, game.id)
   }
 
   _ = access.week(db, week_id)

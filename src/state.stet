@@ -8,6 +8,7 @@ import server/members
 import server/private_rows { Private }
 import server/saved_state
 import server/store
+import ../share/clubs
 import ../share/schedule { Game, Matchup, Outcome, Side, Status, WeekName }
 import ../share/sheet { Line }
 import ./roles { Role }

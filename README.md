@@ -57,7 +57,7 @@ The proofs trust Stet's store, its sign-in and its comparison of names, and say 
 - That an organizer's fair changes are accepted, and that teams and kickoffs are saved as they were entered.
 - That "Can reach" can really be reached. It's compared with playing out every ending of generated weeks.
 - Season totals, accounts, keeping visitors out, and calls that race or are sent twice.
-- Everything on the page, including the team that a press names, the swaps that a drag sends, stale screens, lost replies and restarts.
+- Everything on the page, including the team that a press names, the swaps that a drag sends, the warning about a dropped team, stale screens, lost replies and restarts.
 - That picks saved by the earlier release keep the teams that they showed (test/earlier_release.py).
 - A season of 40 players and 288 games on the built server (test/full_season.py).
 

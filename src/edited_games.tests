@@ -1,12 +1,17 @@
 // What becomes of people's picks when the organizer edits a game's teams.
+import calls
+import tasks
+import test_tabs { BrowserTab, css }
 import server/scenarios { TestClient, wait }
+import ../share/schedule { Matchup }
 import ./account { joined, signed_in }
-import ./games { add_game, game_of, rename }
+import ./games { add_game, declare_winner, game_of, rename }
 import ./main { play }
 import ./sheets { picking, saved_picks, swap_of }
+import ./tables { column }
 import ./weeks { add_week }
 
-with scenarios
+with scenarios, test_tabs
 
 data Pool { admin: TestClient, ann: TestClient, bo: TestClient, week: Text }
 
@@ -64,5 +69,103 @@ test "a pick doesn't come back once its player has picked again in that game" {
     rename(admin, game_of(admin, week, "Dolphins"), "Jets", "Bills")
     expect saved_picks(ann, week) == ["Bears?", "Jets?"]
     expect saved_picks(bo, week) == ["Bears?", "Bills"]
+  })
+}
+
+// Edits Jets at Bills in the organizer's form, and returns what it warned of before it was saved.
+fn Pool.edit_by_form(self, away: Str, home: Str) -> List<Text> {
+  tab = @admin.open_tab("/weeks/{@week}?tab=games")
+  tab.click("Change Jets at Bills")
+  tab.click("Edit")
+  expect tab.count(css("dialog .alert")) == 0
+  tab.type("Away", away)
+  tab.type("Home", home)
+  warnings = tab.texts(css("dialog .alert"))
+  tab.click("Save")
+  expect tab.texts(css(".games b")) == ["Bears at Lions", "{away} at {home}"]
+  warnings
+}
+
+fn warning_about(teams: Str) -> Text {
+  "Saving takes {teams} out of this game. Anyone who picked them must pick again."
+}
+
+fn Pool.open_table(self) -> BrowserTab { @bo.open_tab("/weeks/{@week}?tab=standings") }
+
+test "an edit that drops both teams warns of both, and their backers score nothing" {
+  with_one_open_game(pool => {
+    expect pool.edit_by_form("Buffalo", "New York") == [warning_about("Jets and Bills")]
+    for player in [pool.ann, pool.bo] {
+      tab = player.open_tab("/weeks/{pool.week}")
+      expect tab.texts(css(".open-pick .confidence")) == ["2"] and tab.is_visible("1 left to pick")
+      expect tab.count(css(".team[aria-pressed=true]")) == 0
+      expect tab.texts(css(".stats dd")) == ["0 of 2", "0", "2"]
+    }
+
+    wait(1h)
+    declare_winner(pool.admin, pool.week, "Buffalo")
+    expect column(pool.open_table(), ".points") == "0, 0"
+  })
+}
+
+test "an edit that respells and switches the teams has no warning, and each pick still scores" {
+  with_one_open_game(pool => {
+    Pool { admin, ann, bo, week } = pool
+    expect pool.edit_by_form("Buffalo Bills", "NY Jets").is_empty()
+    expect saved_picks(ann, week) == ["Bears?", "NY Jets"]
+    expect saved_picks(bo, week) == ["Bears?", "Buffalo Bills"]
+
+    wait(1h)
+    declare_winner(admin, week, "NY Jets")
+    table = pool.open_table()
+    expect column(table, ".player-name") == "ann, bo" and column(table, ".points") == "2, 0"
+  })
+}
+
+test "a dropped team can't be picked from an old screen, and is no pick in the table" {
+  with_one_open_game(pool => {
+    old_screen = pool.ann.open_tab("/weeks/{pool.week}")
+    old_screen.set_network(:offline)
+    expect pool.edit_by_form("Dolphins", "Bills") == [warning_about("Jets")]
+    old_screen.click("Pick Jets")
+    old_screen.set_network(:ok)
+    wait(15s)
+    expect old_screen.has_text(css("body"), "so that pick wasn't saved")
+    expect saved_picks(pool.ann, pool.week) == ["Bears?", "Dolphins?"]
+
+    wait(1h)
+    table = pool.open_table()
+    expect column(table, ".player-name") == "bo, ann" and column(table, ".reachable") == "2, 0"
+    expect column(table, ".pick") == "BUF 2, None 1 lost, None 2 lost, None 1 lost"
+  })
+}
+
+test "the warning is the same when nobody has picked the team" {
+  with_one_open_game(pool => {
+    pool.ann.send(picking(pool.ann, pool.week, "Bills"))
+    expect pool.edit_by_form("Dolphins", "Bills") == [warning_about("Jets")]
+  })
+}
+
+test "a pick that races with an edit is never given to the new team" {
+  with_one_open_game(pool => {
+    Pool { admin, bo, week, .. } = pool
+    game = game_of(admin, week, "Jets")
+    pressing = picking(bo, week, "Jets")
+    editing = Server.games.change(week, game.id, calls.Edit.of(game.matchup, Matchup {
+      ..game.matchup,
+      away: "Dolphins",
+    }))
+
+    bo_is = each(0, 1)
+    replies = simulate(only: [], () => tasks.map_index(2, i => if i == bo_is {
+      bo.post_call(pressing)
+    } else {
+      admin.post_call(editing)
+    }))
+
+    expect replies[1 - bo_is].status() == 200
+    expected = if replies[bo_is].status() == 200 { "Dolphins?" } else { "Bills" }
+    expect saved_picks(bo, week) == ["Bears?", expected]
   })
 }

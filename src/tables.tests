@@ -22,7 +22,7 @@ fn three_sheets(scene: fn(TestClient, TestClient, Str)) {
   })
 }
 
-fn column(tab: BrowserTab, selector: Str) -> Text { tab.texts(css("tbody {selector}")).join(", ") }
+pub fn column(tab: BrowserTab, selector: Str) -> Text { tab.texts(css("tbody {selector}")).join(", ") }
 
 test "before any kickoff, the table shows who's in and nothing more" {
   three_sheets((admin, _, week) => {

@@ -3,6 +3,7 @@ import editing { Draft }
 import widgets/combobox
 import widgets/dialog
 import widgets/toasts
+import ../../share/clubs
 import ../../share/schedule { Game, Matchup }
 import ../../src/games
 import ./layout { Field }
@@ -57,6 +58,10 @@ view TeamField(label: Str, name: HtmlName, edit text: Text) {
 pub view GameEditor(game: Game, on.close) {
   var draft = Draft.of(game.matchup)
 
+  // This goes by the names alone, since the organizer mustn't learn whether anyone picked a team.
+  live typed = [@draft.away.text(), @draft.home.text()].map(name => clubs.team_named(name))
+  live dropped = [game.matchup.away, game.matchup.home].filter(name => not @typed.has(clubs.team_named(name)))
+
   <dialog.Dialog aria-label="Edit game" on.close={on.close()}>
     <form
       edits={edit @draft}
@@ -71,6 +76,11 @@ pub view GameEditor(game: Game, on.close) {
       <Field label="Away" value={edit @draft.away} required/>
       <Field label="Home" value={edit @draft.home} required/>
       <Field label="Kickoff" type="datetime-local" value={edit @draft.kickoff} required/>
+      if not @dropped.is_empty() {
+        <p class="alert warning" role="alert">
+          "Saving takes {@dropped.join(" and ")} out of this game. Anyone who picked them must pick again."
+        </p>
+      }
       <footer>
         <button class="primary">"Save"</button>
         <button type="button" on.click={on.close()}>"Cancel"</button>

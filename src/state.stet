@@ -4,6 +4,7 @@ part numbering
 part picks
 part upgrades
 
+import unicode
 import server/members
 import server/private_rows { Private }
 import server/saved_state
@@ -17,6 +18,13 @@ import ./roles { Role }
 pub type UserName = Text
   where not it.is_blank() and it.char_count() <= 100, "Enter a name of up to 100 characters."
 
+// This isn't a unique index, since an earlier release let people share a name, and they keep it.
+pub data NameIndexes { name_key: store.Index<Text> }
+
+pub NameIndexes is store.Indexes<Text, UserName> {
+  fn add_keys(edit self, _id: Text, name: UserName) { @name_key.add(unicode.name_key(name)) }
+}
+
 pub data SavedWeek { name: WeekName }
 
 // `is_locked` is set once an organizer has locked the game, or entered or taken back a result.
@@ -29,7 +37,7 @@ pub data SavedGame {
 
 pub type State {
   // By user id. Show these to others, and not email addresses.
-  pub names: store.Table<Text, UserName> = store.Table(),
+  pub names: store.Table<Text, UserName, store.InMemory, NameIndexes> = store.Table(),
   pub weeks: store.Table<Text, SavedWeek> = store.Table(),                     // by id
   pub games: store.Table<(Text, Text), SavedGame> = store.Table(),             // by week and id
   pub sheets: store.Table<(Text, Text), Private<SavedSheet>> = store.Table(),  // by week and player
@@ -64,6 +72,14 @@ pub State is saved_state.Stored {
 
     only_own_name = names.all_changes(before.names, (member_id, _, _) => member_id == tx.user_id)
     tx.guard_rule("only an organizer can set someone else's name", only_own_name or is_organizer)
+
+    takes_free_names = names.all_new_values(
+      before.names,
+      name => unicode.name_key(name),
+      key => names.count_by(it => it.name_key, key) <= 1,
+    )
+    kept_names_apart = tx.keeps_rule("nobody takes a name that someone else has", takes_free_names)
+    proved require kept_names_apart
 
     is_same_schedule = weeks.all_changes(before.weeks, (_, _, _) => false)
       and games.all_changes(before.games, (_, _, _) => false)

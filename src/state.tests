@@ -19,6 +19,9 @@ fn sheet_of(owner: Str, game_ids: Str, team: Str = "Home") -> Private<SavedSheet
 // It's noon, so the early game is kicking off at this very moment.
 fn sample_state() -> State {
   var sample = State {}
+  sample.names.insert("cy", "Cy")  // An earlier release let these two share a name.
+  sample.names.insert("cyril", "Cy")
+  sample.names.insert("eve", "Ève")
   sample.weeks.insert("w", week_one)
   sample.games.insert(("w", "early"), game_at(noon))
   sample.games.insert(("w", "late"), game_at(noon + 1ms))
@@ -45,6 +48,16 @@ test "only an organizer can set someone else's name" {
   expect refusal(each("ann", "olga"), db => db.names.put("ann", "Ann")) is none
   expect refusal("bo", db => db.names.put("ann", "Ann"))
     == "only an organizer can set someone else's name"
+}
+
+test "nobody takes a name that someone else has, but those who share one may keep it" {
+  rule = "nobody takes a name that someone else has"
+  expect refusal("cy", db => db.names.put("cy", each("Cy", "CY ", "Cy B"))) is none
+  expect refusal("cy", db => db.names.put("cy", " ève ")) == rule
+  expect refusal("ann", db => db.names.put("ann", "Cy")) == rule
+  expect refusal("olga", db => {
+    for id in ["ann", "bo"] { db.names.put(id, "Ann") }
+  }) == rule
 }
 
 test "only an organizer can change the schedule" {

@@ -1,7 +1,7 @@
 # Notes
 
 ## Open questions for the owner
-- **May two players have the same name?** Here they may, and the tables don't tell them apart. Names could be made unique.
+- **Should names that only look alike count as one?** Here only case and outer spaces are ignored. So "Ann B" can be taken again with two spaces inside it, and "Ann" with an invisible character or a Cyrillic "А".
 
 ## Rules that must always hold
 Who may do what:
@@ -20,6 +20,7 @@ The pool:
 7. A game that has kicked off is never reopened, edited or removed. Only its result can be corrected. But one that only the clock has locked goes by the clock, so it reopens if that's set back before an organizer has locked it or entered a result.
 8. No game has a result before its kickoff.
 9. A pick names a team, and counts only while that team is in the game. Nobody is ever shown as picking, or scored for, a team that they didn't choose.
+10. Nobody can take a name that someone else has, even someone invited or disabled. Case and outer spaces don't count.
 
 ## Other rules that people will notice
 - Each pick and swap is saved as it's made. There's nothing to hand in, and an unfinished sheet counts for the picks that it has.
@@ -43,4 +44,8 @@ The pool:
 - The app opens on the week of the next game, but stays on a week for 12 hours after each of its kickoffs. Times are in each reader's own zone.
 - Each week belongs to a season, whose table adds up its weeks' points. A week counts as won once all of its games have results.
 - Anyone with a confirmed email address may join.
+- A joiner is told that a name is taken only once their mailed code is right. They can then choose another, with the same code.
+- An admin who's added from the settings gets the first free name of Admin, Admin 2 and so on.
+- People who already share a name keep it, and may change its case. One who gives it up can't take it back while the other has it.
+- A name is freed when its owner takes another, or their invitation is deleted.
 - A disabled player's sheets still count, and can win a week.

@@ -21,6 +21,7 @@ For every mutation, including any that's added later (src/state.stet). The serve
 - Only its player can change a sheet, though it goes when an emptied week is deleted. Only an organizer can change weeks, games and results.
 - A game that has kicked off is never reopened or removed, and keeps its teams. No game has a result before its kickoff, and none is removed once its week has begun.
 - A game that an organizer has locked, or given a result, stays locked even if the server's clock is set back.
+- Nobody is given a name that someone else has. People who shared one under an earlier release may still do so.
 - A game never changes its record of which teams an earlier release's picks were for.
 
 Also for every mutation (src/numbering.stet):
@@ -56,6 +57,7 @@ The proofs trust Stet's store, its sign-in and its comparison of names, and say 
 - That a sheet that isn't begun is numbered by kickoff, so a latecomer loses the lowest numbers.
 - That an organizer's fair changes are accepted, and that teams and kickoffs are saved as they were entered.
 - That "Can reach" can really be reached. It's compared with playing out every ending of generated weeks.
+- That a free name is accepted, which name an admin from the settings gets, and that a joiner only hears of a taken name once their code is right.
 - Season totals, accounts, keeping visitors out, and calls that race or are sent twice.
 - Everything on the page, including the team that a press names, the swaps that a drag sends, the warning about a dropped team, stale screens, lost replies and restarts.
 - That picks saved by the earlier release keep the teams that they showed (test/earlier_release.py).

@@ -1,5 +1,7 @@
 // Joining, signing in, and a user's own account.
 import calls { Edit }
+import error
+import unicode
 import server/backend { Password, Session, Tx, User }
 import ../share/joining { anyone_may_join }
 import ./account_mail
@@ -10,12 +12,29 @@ pub type UserName = state.UserName
 
 pub fn name_of(db: State, user_id: Str) -> Text { db.names.get(user_id) else "" }
 
+// Invited and disabled people have names too.
+pub fn is_taken(db: State, name: Str) -> Bool {
+  db.names.count_by(it => it.name_key, unicode.name_key(name)) > 0
+}
+
+// Anyone may keep or respell the name that they have, even if they share it.
+pub fn set_name(edit db: State, user_id: Str, name: UserName) {
+  is_theirs = db.names.get(user_id) is some(own) and unicode.name_key(own) == unicode.name_key(name)
+  if is_taken(db, name) and not is_theirs {
+    // A sign-up's change can't fail with `calls.invalid`, and this reaches the page in the same
+    // way.
+    fail error.bad_request("Someone already has that name. Add an initial or a surname.")
+  }
+
+  db.names.put(user_id, name)
+}
+
 export query my_name(user: User, db: State) -> Text { name_of(db, user.id) }
 
 export mutation rename(edit db: State, edit tx: Tx, change: Edit<Text>) -> Text {
   name = UserName.of(change.over(name_of(db, tx.user_id)))
     else fail calls.invalid("Enter a name of up to 100 characters.")
-  db.names.put(tx.user_id, name)
+  set_name(edit db, tx.user_id, name)
   name
 }
 
@@ -38,7 +57,8 @@ export mutation join(
   if not anyone_may_join { fail calls.forbidden("You need an invitation to join.") }
   account_mail.check_can_send()
   backend.sign_up_with_code(edit session, email, password, code, database, (draft, user) => {
-    draft.state.names.insert(user.id, name)
+    // Not before this, or a visitor with no code could find out who's in the pool.
+    set_name(edit draft.state, user.id, name)
   })
 }
 

@@ -22,7 +22,9 @@ fn three_sheets(scene: fn(TestClient, TestClient, Str)) {
   })
 }
 
-pub fn column(tab: BrowserTab, selector: Str) -> Text { tab.texts(css("tbody {selector}")).join(", ") }
+pub fn column(tab: BrowserTab, selector: Str) -> Text {
+  tab.texts(css("tbody {selector}")).join(", ")
+}
 
 test "before any kickoff, the table shows who's in and nothing more" {
   three_sheets((admin, _, week) => {

@@ -9,14 +9,14 @@ class Client:
         self.number = number
         self.headers = {"content-type": "application/json"}
 
-    def call(self, export, **arguments):
+    def call(self, export, status=200, **arguments):
         port = int(os.environ["PORT"])
         connection = http.client.HTTPConnection("127.0.0.1", port, timeout=30)
         connection.request("POST", f"/_calls/{export}", json.dumps(arguments), self.headers)
         reply = connection.getresponse()
         body = reply.read()
         connection.close()
-        assert reply.status == 200, (export, reply.status, body)
+        assert reply.status == status, (export, reply.status, body)
         if cookies := reply.headers.get_all("set-cookie"):
             self.headers["cookie"] = "; ".join(cookie.split(";")[0] for cookie in cookies)
         return json.loads(body)

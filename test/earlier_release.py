@@ -1,5 +1,6 @@
 #!/usr/bin/env python3
-"""Starts the built server on data from the last release that saved a pick as a side.
+"""Starts the built server on data from the last release that saved a pick as a side, and let
+people share a name.
 
 That release wrote earlier_release.tar.gz. Its people are Admin (admin@), Ann (ann@), Bo (bo@) and a
 second Ann (ann.b@), who has no sheet.
@@ -57,3 +58,15 @@ with running():
 
     edit_last_game(admin, two, "Saints", "Eagles")
     assert (picks(ann, two), picks(bo, two)) == (["Texans", "Eagles"], ["Colts", "Saints"])
+
+with running(admin="second"):
+    assert signed_in("second").call("account/my_name") == "Admin 2"
+    other_ann = signed_in("ann.b")
+    for player in (ann, other_ann):
+        assert player.call("account/rename", change=dict(was="Ann", now="Ann")) == "Ann"
+        player.call("sheets/pick", week_id=two, game_id=last_game(admin, two)["id"], team="Saints")
+        assert picks(player, two)[1] == "Saints"
+
+    other_ann.call("account/rename", change=dict(was="Ann", now="Ann B"))
+    refusal = other_ann.call("account/rename", status=400, change=dict(was="Ann B", now="Ann"))
+    assert refusal["message"] == "Someone already has that name. Add an initial or a surname."

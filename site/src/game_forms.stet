@@ -60,7 +60,8 @@ pub view GameEditor(game: Game, on.close) {
 
   // This goes by the names alone, since the organizer mustn't learn whether anyone picked a team.
   live typed = [@draft.away.text(), @draft.home.text()].map(name => clubs.team_named(name))
-  live dropped = [game.matchup.away, game.matchup.home].filter(name => not @typed.has(clubs.team_named(name)))
+  live dropped =
+    [game.matchup.away, game.matchup.home].filter(name => not @typed.has(clubs.team_named(name)))
 
   <dialog.Dialog aria-label="Edit game" on.close={on.close()}>
     <form

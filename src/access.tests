@@ -43,15 +43,19 @@ test "nobody else can tell a pick or its number before kickoff, even the admin" 
     declare_winner(admin, week, "Lions")
     edit_game(admin, game_of(admin, week, "Texans"), it => { it.away = "Indianapolis" })
     for outsider in [bo, admin] { _ = swap_and_pick(outsider, week, "Jets", "Rams") }
-
-    next = add_week(admin, "Week 2")
-    for team in ["Eagles", "Browns"] { _ = add_game(admin, next, team, "Giants", 999h) }
-    admin.send(Server.games.remove(calls.Seen.of(game_of(admin, next, "Eagles"))))
-
-    since = checkpoint()
-    admin.send(Server.people.invite("Cy", "cy@example.com", :player))
-    anonymous().send(Server.reset.set_password(mailed_code("cy", since), "a-password"))
+    remove_a_game_and_invite(admin)
   })
+}
+
+// `two_worlds` can't make up the arguments for these calls.
+pub fn remove_a_game_and_invite(admin: TestClient) {
+  next = add_week(admin, "Week 2")
+  for team in ["Eagles", "Browns"] { _ = add_game(admin, next, team, "Giants", 999h) }
+  admin.send(Server.games.remove(calls.Seen.of(game_of(admin, next, "Eagles"))))
+
+  since = checkpoint()
+  admin.send(Server.people.invite("Cy", "cy@example.com", :player))
+  anonymous().send(Server.reset.set_password(mailed_code("cy", since), "a-password"))
 }
 
 fn swap_and_pick(player: TestClient, week: Str, first: Str, second: Str) -> Reply {

@@ -14,7 +14,7 @@ The pool:
 1. Nobody uses a number twice in a week. A sheet's numbers run from one up to the number of games.
 2. Once a game has kicked off, nobody's pick for it changes, and nor does that pick's number.
 3. A swap that involves a game that has kicked off is refused whole, even from a screen that was opened earlier. The server's clock decides, and the moment of kickoff is already too late.
-4. Nobody else sees a pick or its number before its kickoff, not even an organizer or an admin. They can work out which numbers are left, and so the number on a week's last game.
+4. Nobody else sees a pick or its number before its kickoff, not even an admin, or an organizer who edits the game. They can work out which numbers are left, and so the number on a week's last game.
 5. A correct pick earns its number, and any other earns nothing.
 6. The most that a player could still reach is what they'd have if every undecided pick came in, counting the games that they can still pick.
 7. A game that has kicked off is never reopened, edited or removed. Only its result can be corrected. But one that only the clock has locked goes by the clock, so it reopens if that's set back before an organizer has locked it or entered a result.

@@ -34,8 +34,8 @@ For picks and swaps, from the call to what the player reads back (src/sheets.ste
 - Each line that's sent for a sheet or a week's table has the team that its player last chose, or no pick if that team isn't in the game. Which names are one team (share/clubs.stet) is only tested.
 
 For what others see (src/access.stet and src/privacy.stet):
-- The week's table is sent everyone who has a sheet, with just the lines whose games have kicked off, as their player sees them.
-- Changing the picks or the numbers of a sheet's open games makes no difference to anyone else's answers or refusals from the six queries about weeks, sheets and tables, whatever their role. That doesn't hide who has begun a sheet, and a new query has to be added to the proof.
+- The week's table is sent everyone who has a sheet, with just the lines whose games have kicked off, as their player sees them. Both tables go by the time that they read from the server's clock.
+- Changing the picks or the numbers of a sheet's open games makes no difference to anyone else's answers or refusals from the six queries about weeks, sheets and tables, whatever their role. That includes a pick whose team is out of its game, even after the kickoff. It doesn't hide who has begun a sheet, and a new query has to be added to the proof.
 
 For scores (share/scoring.stet):
 - A pick is judged by its own game. It's correct exactly when its team won, and undecided exactly when the game is open, or is in play and was picked.
@@ -44,7 +44,7 @@ For scores (share/scoring.stet):
 
 A result that's accepted reads back as the organizer entered it (src/games.stet). No two teams in a list are shortened to the same label (site/src/teams.stet). That the table lists all of its week's teams is only tested.
 
-The compiler checks that only the rules and two functions in src/access.stet can look inside a saved sheet, that no route outside src/tables.stet can read another player's, and that no mutation skips the proofs. Code could still compare a whole saved sheet with a guess.
+The compiler checks that only the rules and two functions in src/access.stet can look inside a saved sheet, that other players' sheets are only read by way of the two tables' queries, and that no mutation skips the proofs. Those two read the clock and the store for themselves, so a new query can't give them a later time or other games. Code could still compare a whole saved sheet with a guess.
 
 The proofs trust Stet's store, its sign-in and its comparison of names, and say nothing of a call that panics or of how long one takes. They go by the server's clock, so setting that back past a kickoff would reopen a game that no organizer has locked or given a result. They don't cover what an earlier release did.
 
@@ -53,7 +53,7 @@ The proofs trust Stet's store, its sign-in and its comparison of names, and say 
 - Only an organizer can set someone else's name.
 
 ## What's only tested
-- That no mutation or other route gives a sealed pick away, beyond what the compiler checks. One test plays the same week with one pair of secret sheets, and compares what another player, the admin and a visitor are sent.
+- That no mutation or other route gives a sealed pick away, beyond what the compiler checks. Tests play a week twice, with different secret picks, and compare what others are sent. They try every query at 40 stages of a week, and every mutation at two.
 - That a sheet that isn't begun is numbered by kickoff, so a latecomer loses the lowest numbers.
 - That an organizer's fair changes are accepted, and that teams and kickoffs are saved as they were entered.
 - That "Can reach" can really be reached. It's compared with playing out every ending of generated weeks.

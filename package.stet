@@ -9,6 +9,9 @@ limits src/main.stet
   may edit ($DATA or data) including $MORE_DATA
   // So no mutation can excuse itself from the proofs in `State.rules`.
   nobody may use saved_state.Tx.skip_proof
+  // So no code can show picks early by giving the tables a clock or a store of its own.
+  nobody may use Clock.implement
+  only src/main may use saved_state.Store.implement
 
 // The sites that the page may load from or send to. It checks each address against this as it runs (stet doc NEEDS, Pages).
 limits site

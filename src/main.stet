@@ -22,11 +22,9 @@ import ./tables
 // Nothing else can look inside a saved sheet.
 claim never uses private_rows.read_as except [access.own_sheet, access.entries, state.State.rules]
 
-// `entries` reveals by whatever time it's given, so it's only for the queries that privacy.stet
-// covers. No route outside tables.stet can call it, or them.
+// `entries` reveals by whatever time and games it's given, so it's only for the two queries that
+// get those from the clock and the store.
 claim never uses access.entries except [tables.week, tables.season]
-claim never uses tables.week except [tables.add_routes]
-claim never uses tables.season except [tables.add_routes]
 
 fn main() {
   system.private_file_modes()  // so that this machine's other users can't read what it saves

@@ -34,8 +34,9 @@ pub fn sealed_picks_change_no_reply(
 
   (one, other) = two_worlds(db, viewer, now, secret) else return proof_only(true)
   match query {
-    :week_table(id) => same_reply(one, other, world => tables.week(viewer, world, now, id))
-    :season_table(year) => same_reply(one, other, world => tables.season(viewer, world, now, year))
+    :week_table(id) => same_reply(one, other, world => tables.week_as_of(viewer, world, now, id))
+    :season_table(year) =>
+      same_reply(one, other, world => tables.season_as_of(viewer, world, now, year))
     :own_sheet(id) => same_reply(one, other, world => sheets.mine(viewer, world, now, id))
     :summaries => same_reply(one, other, world => sheets.summaries(viewer, world, now))
     :week_list => same_reply(one, other, world => weeks.list(viewer, world))

@@ -28,14 +28,14 @@ Also for every mutation (src/numbering.stet):
 - Adding, editing or locking a game moves no number on a saved sheet, and nor does a kickoff. Only removing a game does, before its week has begun. This rests on the check of new ids, below.
 
 For picks and swaps, from the call to what the player reads back (src/sheets.stet and share/sheet.stet):
-- A pick is accepted exactly when that team plays in that game and it hasn't kicked off. It's saved for that team, and the rest of the sheet stays as it was, including any pick whose team is out of its game.
+- A pick is accepted exactly when that team plays in that game, under that spelling, and it hasn't kicked off. It's saved for that team, and the rest of the sheet stays as it was, including any pick whose team is out of its game.
 - A run of swaps is made exactly when each finds both of its games open, and on the numbers that it names. Otherwise it's refused whole. Swaps never lose, double or change a pick, even one whose team is out.
 - A player is sent their sheet for any week that exists, with its games as they stand at that moment.
 - Each line that's sent for a sheet or a week's table has the team that its player last chose, or no pick if that team isn't in the game. Which names are one team (share/clubs.stet) is only tested.
 
 For what others see (src/access.stet and src/privacy.stet):
 - The week's table is sent everyone who has a sheet, with just the lines whose games have kicked off, as their player sees them. Both tables go by the time that they read from the server's clock.
-- Changing the picks or the numbers of a sheet's open games makes no difference to anyone else's answers or refusals from the six queries about weeks, sheets and tables, whatever their role. That includes a pick whose team is out of its game, even after the kickoff. It doesn't hide who has begun a sheet, and a new query has to be added to the proof.
+- Changing the picks or the numbers of a sheet's open games makes no difference to anyone else's answers or refusals from the six queries about weeks, sheets and tables, whatever their role. That doesn't hide who has begun a sheet, and a new query has to be added to the proof.
 
 For scores (share/scoring.stet):
 - A pick is judged by its own game. It's correct exactly when its team won, and undecided exactly when the game is open, or is in play and was picked.
@@ -56,6 +56,7 @@ The proofs trust Stet's store, its sign-in and its comparison of names, and say 
 - That no mutation or other route gives a sealed pick away, beyond what the compiler checks. Tests play a week twice, with different secret picks, and compare what others are sent. They try every query at 40 stages of a week, and every mutation at two.
 - That a sheet that isn't begun is numbered by kickoff, so a latecomer loses the lowest numbers.
 - That an organizer's fair changes are accepted, and that teams and kickoffs are saved as they were entered.
+- Whole runs of edits, picks, swaps and restarts, which are compared with a plain model.
 - That "Can reach" can really be reached. It's compared with playing out every ending of generated weeks.
 - That a free name is accepted, which name an admin from the settings gets, and that a joiner only hears of a taken name once their code is right.
 - Season totals, accounts, keeping visitors out, and calls that race or are sent twice.
@@ -64,7 +65,7 @@ The proofs trust Stet's store, its sign-in and its comparison of names, and say 
 - A season of 40 players and 288 games on the built server (test/full_season.py).
 
 ## The code
-Start with share/sheet.stet, which both sides use. src/ is the server: state.stet has what's saved, and access.stet says who sees what. site/ is the page, which starts in site/src/app.stet.
+Start with share/sheet.stet, which both sides use. src/ is the server: state.stet has what's saved, picks.stet keeps each pick with its team, and access.stet says who sees what. site/ is the page, which starts in site/src/app.stet.
 
 The page uses Stet's look, data_table, sortable, tabs, menus, dialog, toasts and combobox. Kickoffs are written out in full, and not with relative_time, since "in 2 days" is too vague for a deadline.
 

@@ -1,13 +1,13 @@
 # Notes
 
 ## Open questions for the owner
-- **Should names that only look alike count as one?** Here only case and outer spaces are ignored. So "Ann B" can be taken again with two spaces inside it, and "Ann" with an invisible character or a Cyrillic "А".
+- **Should a guess come back if its game is removed and then entered again?** Here it doesn't, since that's a new game, and its picks don't come back either.
 
 ## Rules that must always hold
 Who may do what:
 - A visitor sees nothing of the pool. They can only join, sign in or reset a password.
 - A player sees the games, the tables and their own sheet, and changes only their own sheet.
-- An organizer is a player who also enters weeks, games and winners, and invites or disables players.
+- An organizer is a player who also enters weeks, games, winners, tiebreakers and totals, and invites or disables players.
 - An admin is an organizer who also gives out roles.
 
 The pool:
@@ -17,15 +17,18 @@ The pool:
 4. Nobody else sees a pick or its number before its kickoff, not even an admin, or an organizer who edits the game. They can work out which numbers are left, and so the number on a week's last game.
 5. A correct pick earns its number, and any other earns nothing.
 6. The most that a player could still reach is what they'd have if every undecided pick came in, counting the games that they can still pick.
-7. A game that has kicked off is never reopened, edited or removed. Only its result can be corrected. But one that only the clock has locked goes by the clock, so it reopens if that's set back before an organizer has locked it or entered a result.
-8. No game has a result before its kickoff.
+7. A game that has kicked off is never reopened, edited or removed. Only its result and its total can be corrected. But one that only the clock has locked goes by the clock, so it reopens if that's set back before an organizer has locked it, or entered a result or a total.
+8. No game has a result or a total before its kickoff.
 9. A pick names a team, and counts only while that team is in the game. Nobody is ever shown as picking, or scored for, a team that they didn't choose.
 10. Nobody can take a name that someone else has, even someone invited or disabled. Case and outer spaces don't count.
+11. Nobody else learns a guess, or whether there is one, before its game kicks off. Nobody's guess changes afterwards.
+12. A guess never changes anyone's points, or ranks a player above someone with more. Nor does it change "Can reach", "Out" or the season's ranks.
+13. The week's table and the season's always agree on who won a week.
 
 ## Other rules that people will notice
-- Each pick and swap is saved as it's made. There's nothing to hand in, and an unfinished sheet counts for the picks that it has.
+- Each pick, swap and guess is saved as it's made. There's nothing to hand in, and an unfinished sheet counts for the picks that it has.
 - A swap is also refused if the numbers aren't where the player saw them, as after a change on another device.
-- A sheet is begun by its player's first pick or swap. Until then its numbers follow the kickoffs, from the earliest up.
+- A sheet is begun by its player's first pick, swap or guess. Until then its numbers follow the kickoffs, from the earliest up.
 - On a sheet that's begun, each game that's added takes the new highest number, so no other number moves. Rescheduling a game or locking it early moves none either.
 - A missed game keeps the number that it had at kickoff, and earns nothing, even one that was added late.
 - A tie earns nothing for anybody, and nor does a game that's called off.
@@ -38,14 +41,30 @@ The pool:
 - A pick that an earlier release saved is for the team that it showed at the upgrade.
 - "Jets", "NYJ", "New York Jets" and "NY Jets" are one team, and likewise for each NFL club. Any other name, even a city alone, is a team of its own. Case and outer spaces don't count.
 - The same two teams can't be entered twice in a week, though a team may be in two different games. Only a week with no games can be deleted.
-- A player is in a week's table from their first pick or swap, so others can tell that they've begun.
+- A player is in a week's table from their first pick, swap or guess, so others can tell that they've begun, but not with which.
 - A week's table shortens each team's name, unless another team of that week would look the same.
-- Players who are level share a rank, and level leaders share the week. One is shown as "Out" once they can't reach what the leader has already earned. Nobody wins a week in which nobody scored.
+- Players who are level share a rank, and level leaders share the week, unless a tiebreaker parts them. A player is shown as "Out" once they can't reach what the leader has already earned. Nobody wins a week in which nobody scored.
 - The app opens on the week of the next game, but stays on a week for 12 hours after each of its kickoffs. Times are in each reader's own zone.
-- Each week belongs to a season, whose table adds up its weeks' points. A week counts as won once all of its games have results.
+- Each week belongs to a season, whose table adds up its weeks' points. A week counts as won once all of its games have results, unless it's waiting for a total.
 - Anyone with a confirmed email address may join.
 - A joiner is told that a name is taken only once their mailed code is right. They can then choose another, with the same code.
 - An admin who's added from the settings gets the first free name of Admin, Admin 2 and so on.
 - People who already share a name keep it, and may change its case. One who gives it up can't take it back while the other has it.
 - A name is freed when its owner takes another, or their invitation is deleted.
 - A disabled player's sheets still count, and can win a week.
+
+The tiebreaker:
+- An organizer may make one open game the week's tiebreaker, even once the week has begun. Their list of games marks it, or says that there's none.
+- It can be moved or cleared only until any game of the week kicks off. Removing its game clears it.
+- Each player may guess both teams' points added together, as a whole number from 0 to 200. The guess is saved when they press Enter or leave its field. Like a pick, it can be changed until that game kicks off, but not withdrawn.
+- While a guess is missing and can still be made, the player's sheet and their list of weeks say so.
+- A player has one guess a week, for that game between those two teams. Respelling, switching sides and rescheduling keep it.
+- While another game is the tiebreaker, or none is, or either team is out, a guess reads and counts as no guess. It counts again if things are put back, unless its player has since guessed.
+- A guess from a screen that showed another game or other teams is refused. One from a screen that only had other spellings, sides or times is accepted.
+- The organizer is warned before a move, a clearing, a removal or an edit that would drop guesses, whether or not there are any. They're also asked first if the week has begun, since the choice is then final.
+- After that game's kickoff, an organizer enters its total, from 0 to 200, or "No total" if it was called off. Either can be corrected or taken back. The total and the result are entered separately, in either order, and a tied game has a total too.
+- From that kickoff, the week's table shows each guess beside the points. Once there's a total, it shows that, and how far off each guess is.
+- With a total, players who are level on points are ranked by the nearer guess, at every place, and even while other games are still to play. Over and under count alike, and any guess beats none. Those equally near, or with no guess, share a rank. With "No total", level players share.
+- Those ranked first win the week. But if the leaders are level on points and neither a total nor "No total" is in, nobody has won yet, and the table says that it's waiting. That's so even if none of them guessed. A sole leader doesn't wait.
+- The table says that the tiebreaker decided the week if it left out any of the level leaders, even if several still share the win. Those left out aren't shown as "Out".
+- From that kickoff until a total or "No total" is in, anyone can try out a total, along with the results that they try out. Nothing is saved.

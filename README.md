@@ -4,6 +4,8 @@ A weekly football pool. Players pick a winner for every game and rank their pick
 
 A pick names a team, and counts only while that team is in the game. The app knows each NFL club's usual names, but can't tell a typo from another team. So **mending a typo drops that team's picks**, and its backers must pick again.
 
+No two people can take the same name, whatever its case or outer spaces. But **names that only look alike count as different**, such as "Ann B" with two spaces inside it, or "Ann" with an invisible character or a Cyrillic "А".
+
 NOTES.md has the pool's rules, and the questions that are open.
 
 ## Starting it

@@ -9,6 +9,7 @@ import ./main { play }
 import ./people { invited }
 import ./reset
 import ./sheets { fill_in, picking, swap_of }
+import ./tiebreakers { clear_tiebreaker, make_tiebreaker }
 import ./weeks { add_week }
 
 // This fails if a user can see or change what's another's, or use what's only for organizers. It
@@ -18,7 +19,7 @@ test "each route keeps users apart" with scenarios {
   access_test.run(play_with_a_week, set_up_users, [
     :shared("/_calls/account/join"),
     :shared("/_calls/reset/*"),
-    :shared("/_calls/weeks/* /_calls/games/* /_calls/tables/*"),
+    :shared("/_calls/weeks/* /_calls/games/* /_calls/tiebreakers/* /_calls/tables/*"),
     :shared_input("/_calls/sheets/*", "week_id"),
     :shared_input("/_calls/sheets/*", "game_id"),
   ])
@@ -52,10 +53,18 @@ pub fn remove_a_game_and_invite(admin: TestClient) {
   next = add_week(admin, "Week 2")
   for team in ["Eagles", "Browns"] { _ = add_game(admin, next, team, "Giants", 999h) }
   admin.send(Server.games.remove(calls.Seen.of(game_of(admin, next, "Eagles"))))
+  run_a_tiebreaker(admin)
 
   since = checkpoint()
   admin.send(Server.people.invite("Cy", "cy@example.com", :player))
   anonymous().send(Server.reset.set_password(mailed_code("cy", since), "a-password"))
+}
+
+fn run_a_tiebreaker(admin: TestClient) {
+  week = add_week(admin, "Playoffs")
+  _ = add_game(admin, week, "Chiefs", "Ravens", 999h)
+  make_tiebreaker(admin, week, "Chiefs")
+  clear_tiebreaker(admin, week)
 }
 
 fn swap_and_pick(player: TestClient, week: Str, first: Str, second: Str) -> Reply {
@@ -78,6 +87,7 @@ test "only an organizer can tell what a player's email address is" with scenario
     renaming = calls.Edit.of(week.name, WeekName { title: "Openers", season: 2026 })
     week.name = admin.send(Server.weeks.rename(week.id, renaming))
     admin.send(Server.weeks.delete(calls.Seen.of(week)))
+    run_a_tiebreaker(admin)
   })
 }
 
@@ -104,6 +114,7 @@ fn set_up_users(name: Str) -> Customer {
     staff_only: [
       "/_calls/people/*",
       "/_calls/games/*",
+      "/_calls/tiebreakers/*",
       "/_calls/weeks/* except /_calls/weeks/list /_calls/weeks/current",
     ],
     refused: [(signed_out, "/_calls/account/my_name"), (clerk, only_for_admins)],

@@ -48,6 +48,9 @@ export mutation remove(_: Staff, edit db: State, edit tx: Tx, seen: Seen<Game>) 
   }
 
   db.games.remove((game.week_id, game.id))
+  if db.weeks.get(game.week_id)?.tiebreaker_id == game.id {
+    _ = db.weeks.update(game.week_id, week => { week.tiebreaker_id = none })
+  }
 }
 
 // For a game that has started before the time that was entered.
@@ -91,7 +94,7 @@ export mutation set_outcome(
 }
 
 // Returns the saved game, provided that it's still what the organizer was looking at.
-fn as_seen(db: State, seen: Seen<Game>, now: Moment) -> Game {
+pub fn as_seen(db: State, seen: Seen<Game>, now: Moment) -> Game {
   Game { week_id, id, .. } = seen.value
   game = access.game(db, week_id, id).as_of(week_id, id, now)
   seen.check_unchanged(game)

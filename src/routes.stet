@@ -9,6 +9,7 @@ import ./reset
 import ./sheets
 import ./state { database }
 import ./tables
+import ./tiebreakers
 import ./weeks
 
 // To keep one user from filling the server, add `calls_per_tenant` (`stet doc OVERLOAD`).
@@ -26,6 +27,7 @@ pub fn add(edit router: backend.Router) {
   reset.add_routes(edit router)
   sheets.add_routes(edit router)
   tables.add_routes(edit router)
+  tiebreakers.add_routes(edit router)
   weeks.add_routes(edit router)
   backend.add_sign_out(edit router, database)
   router.background(() => account_mail.send_codes(database))

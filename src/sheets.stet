@@ -6,11 +6,18 @@ import ../share/clubs
 import ../share/schedule { Game, Week }
 import ../share/scoring
 import ../share/sheet { Line, Refusal, Swap }
+import ../share/tiebreaker { Tiebreaker }
 import ./access
 import ./state { SavedSheet, State }
 
 // `lines` fits `games`, whose statuses are those at `as_of` by the server's clock.
-pub data OwnSheet { week: Week, games: List<Game>, lines: List<Line>, as_of: Moment }
+pub data OwnSheet {
+  week: Week,
+  games: List<Game>,
+  lines: List<Line>,
+  tiebreaker: Tiebreaker?,
+  as_of: Moment,
+}
 
 export query mine(user: User, db: State, now: Now, week_id: Text) -> OwnSheet {
   claim succeeds == (db.weeks.row(week_id) is not none)
@@ -25,7 +32,13 @@ export query mine(user: User, db: State, now: Now, week_id: Text) -> OwnSheet {
 
   week = access.week(db, week_id)
   games = db.schedule(week_id, now)
-  OwnSheet { week, lines: access.own_lines(db, user, week_id, games), games, as_of: now }
+  OwnSheet {
+    week,
+    lines: access.own_lines(db, user, week_id, games),
+    games,
+    tiebreaker: db.tiebreaker(week_id, now),
+    as_of: now,
+  }
 }
 
 pub type Stage = no_games | to_pick(Int) | all_picked | playing | final

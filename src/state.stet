@@ -12,6 +12,7 @@ import server/store
 import ../share/clubs
 import ../share/schedule { Game, Matchup, Outcome, Side, Status, WeekName }
 import ../share/sheet { Line }
+import ../share/tiebreaker { Tiebreaker }
 import ./roles { Role }
 
 // A form shows the message that follows each `where`.
@@ -25,7 +26,7 @@ pub NameIndexes is store.Indexes<Text, UserName> {
   fn add_keys(edit self, _id: Text, name: UserName) { @name_key.add(unicode.name_key(name)) }
 }
 
-pub data SavedWeek { name: WeekName }
+pub data SavedWeek { name: WeekName, tiebreaker_id: Text? = none }
 
 // `is_locked` is set once an organizer has locked the game, or entered or taken back a result.
 pub data SavedGame {
@@ -132,6 +133,25 @@ pub State is saved_state.Stored {
       tx.keeps_rule("no game is removed once its week has begun", removed_in_time)
     proved require kept_removed_in_time
 
+    chooses_open_game = weeks.all_changes(before.weeks, (id, previous, week) => {
+      game_id = week?.tiebreaker_id else return true
+      previous?.tiebreaker_id == game_id
+        or (games.get((id, game_id)) is some(game) and not game.has_kicked_off(tx.now))
+    })
+
+    kept_chooses_open_game =
+      tx.keeps_rule("only an open game is made the tiebreaker", chooses_open_game)
+    proved require kept_chooses_open_game
+
+    tiebreaker_stays = weeks.all_changes(before.weeks, (id, previous, week) => {
+      game_id = previous?.tiebreaker_id else return true
+      week?.tiebreaker_id == game_id or not before.has_begun(id, tx.now)
+    })
+
+    kept_tiebreaker_stays =
+      tx.keeps_rule("no tiebreaker is moved or cleared once its week has begun", tiebreaker_stays)
+    proved require kept_tiebreaker_stays
+
     // A deleted week takes its sheets with it.
     only_own_sheet = sheets.all_changes(before.sheets, (key, _, stored) => match stored {
       some(row) => key.1 == tx.user_id and row.owner == tx.user_id
@@ -199,6 +219,18 @@ pub State is saved_state.Stored {
       )
     kept_sheet_has_week = checks.keeps_rule("every sheet belongs to a week", sheet_has_week)
     proved require kept_sheet_has_week
+
+    tiebreaker_has_game = weeks.all_changes(before.weeks, (id, previous, week) => {
+      game_id = week?.tiebreaker_id else return true
+      previous?.tiebreaker_id == game_id or games.has((id, game_id))
+    })
+      and games.all_changes(
+        before.games,
+        (key, _, game) => game is not none or weeks.get(key.0)?.tiebreaker_id != key.1,
+      )
+    kept_tiebreaker_has_game =
+      checks.keeps_rule("a tiebreaker is one of its week's games", tiebreaker_has_game)
+    proved require kept_tiebreaker_has_game
   }
 }
 
@@ -279,4 +311,10 @@ pub fn State.has_begun(self, week_id: Str, now: Moment) -> Bool {
   }
 
   @games.all().under(week_id).to_list().any(((_, game)) => game.has_kicked_off(now))
+}
+
+pub fn State.tiebreaker(self, week_id: Str, now: Moment) -> Tiebreaker? {
+  game_id = try @weeks.get(week_id)?.tiebreaker_id
+  game = try @games.get((week_id, game_id))
+  Tiebreaker { week_id, game_id, matchup: game.matchup, is_open: not game.has_kicked_off(now) }
 }

@@ -16,6 +16,8 @@ fn sheet_of(owner: Str, game_ids: Str, team: Str = "Home") -> Private<SavedSheet
   })
 }
 
+fn week_with(tiebreaker_id: Str) -> SavedWeek { SavedWeek { ..week_one, tiebreaker_id } }
+
 // It's noon, so the early game is kicking off at this very moment.
 fn sample_state() -> State {
   var sample = State {}
@@ -31,6 +33,12 @@ fn sample_state() -> State {
   sample.weeks.insert("locked", week_one)  // The clock has been set back since this was locked.
   sample.games.insert(("locked", "game"), SavedGame { ..game_at(noon + 1h), is_locked: true })
   sample.sheets.insert(("w", "ann"), sheet_of("ann", "late early night"))
+  for (id, tiebreaker_id) in [("soon", "late"), ("begun", "late"), ("sealed", "early")] {
+    sample.weeks.insert(id, week_with(tiebreaker_id))
+    sample.games.insert((id, "early"), game_at(if id == "soon" { noon + 1ms } else { noon }))
+    sample.games.insert((id, "late"), game_at(noon + 1ms))
+  }
+
   sample
 }
 
@@ -107,6 +115,25 @@ test "no game is removed once its week has begun" {
   expect refusal("olga", db => db.games.remove(("next", "game"))) is none
   expect refusal("olga", db => db.games.remove(("w", "night")))
     == "no game is removed once its week has begun"
+}
+
+test "only an open game is made the tiebreaker" {
+  expect refusal("olga", db => db.weeks.put("w", week_with("late"))) is none
+  expect refusal("olga", db => db.weeks.put("w", week_with(each("early", "game"))))
+    == "only an open game is made the tiebreaker"
+}
+
+test "no tiebreaker is moved or cleared once its week has begun" {
+  rule = "no tiebreaker is moved or cleared once its week has begun"
+  expect refusal("olga", db => db.weeks.put("soon", each(week_one, week_with("early")))) is none
+  expect refusal("olga", db => db.weeks.put("begun", week_one)) == rule
+  expect refusal("olga", db => db.weeks.put("sealed", week_with("late"))) == rule
+}
+
+test "a tiebreaker is one of its week's games" {
+  expect refusal("olga", db => db.games.remove(("soon", "early"))) is none
+  expect refusal("olga", db => db.games.remove(("soon", "late")))
+    == "a tiebreaker is one of its week's games"
 }
 
 test "every game belongs to a week" {

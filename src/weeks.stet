@@ -30,7 +30,7 @@ export mutation add(_: Staff, edit db: State, edit tx: Tx, name: WeekName) -> Te
 export mutation rename(_: Staff, edit db: State, id: Text, change: Edit<WeekName>) -> WeekName {
   name = change.over(access.week(db, id).name)
   check_name_is_free(db, id, name)
-  db.weeks.put(id, SavedWeek { name })
+  _ = db.weeks.update(id, saved => { saved.name = name })
   name
 }
 

@@ -1,0 +1,48 @@
+// What an organizer does to a week's tiebreaker.
+import calls { Seen }
+import server/backend { Staff, Tx }
+import ../share/schedule { Game }
+import ../share/tiebreaker { Tiebreaker }
+import ./games
+import ./state { State }
+
+const changed = "The tiebreaker has changed since you saw it. Check it and try again."
+
+// `replacing` is the id of the game that the organizer saw as the tiebreaker, if any. So a screen
+// that gave no warning can't drop anyone's guess.
+export mutation choose(_: Staff, edit db: State, edit tx: Tx, seen: Seen<Game>, replacing: Text?) {
+  claim if succeeds {
+    db.weeks.row(seen.value.week_id)?.tiebreaker_id == seen.value.id
+  }
+
+  game = games.as_seen(db, seen, tx.now)
+  if not game.is_open() {
+    fail calls.invalid("{game.matchup.title()} has kicked off, so it can't be the tiebreaker.")
+  }
+
+  week = db.weeks.get(game.week_id) else panic("every game belongs to a week")
+  if week.tiebreaker_id != replacing { fail calls.invalid(changed) }
+  if replacing is not none { check_not_begun(db, game.week_id, tx.now) }
+  _ = db.weeks.update(game.week_id, saved => { saved.tiebreaker_id = game.id })
+}
+
+export mutation clear(_: Staff, edit db: State, edit tx: Tx, seen: Seen<Tiebreaker>) {
+  claim if succeeds { db.tiebreaker(seen.value.week_id, tx.now) is none }
+
+  week_id = as_seen(db, seen, tx.now).week_id
+  check_not_begun(db, week_id, tx.now)
+  _ = db.weeks.update(week_id, saved => { saved.tiebreaker_id = none })
+}
+
+// Returns the saved tiebreaker, provided that it's still what the organizer was looking at.
+fn as_seen(db: State, seen: Seen<Tiebreaker>, now: Moment) -> Tiebreaker {
+  current = db.tiebreaker(seen.value.week_id, now) else fail calls.invalid(changed)
+  seen.check_unchanged(current)
+  current
+}
+
+fn check_not_begun(db: State, week_id: Str, now: Moment) {
+  if db.has_begun(week_id, now) {
+    fail calls.invalid("This week has begun, so its tiebreaker can't be moved or cleared.")
+  }
+}

@@ -9,7 +9,7 @@ import ./weeks { add_week }
 
 with scenarios, test_tabs
 
-fn games_tab(week: Str) -> BrowserTab { signed_in("admin").open_tab("/weeks/{week}?tab=games") }
+pub fn games_tab(week: Str) -> BrowserTab { signed_in("admin").open_tab("/weeks/{week}?tab=games") }
 
 test "the organizer adds games in their own time zone, and a lost reply doesn't add one twice" {
   play(() => {

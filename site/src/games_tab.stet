@@ -4,13 +4,15 @@ import icons { Icon }
 import widgets/dialog
 import widgets/menus
 import ../../share/schedule { Game, Outcome, Side, Week }
+import ../../share/tiebreaker { Tiebreaker }
 import ../../src/games
+import ../../src/tiebreakers
 import ./game_forms { GameEditor, NewGameForm }
 import ./kickoffs { kickoff_text }
 import ./teams { TeamMark }
 import ./week_forms { WeekSettings }
 
-pub view GamesTab(week: Week, slate: List<Game>) {
+pub view GamesTab(week: Week, slate: List<Game>, tiebreaker: Tiebreaker?) {
   live has_begun = slate.any(game => not game.is_open())
 
   // Once the week has begun, the organizer is here to enter winners, so those come first. That's
@@ -21,6 +23,12 @@ pub view GamesTab(week: Week, slate: List<Game>) {
   if slate.is_empty() {
     <p class="empty">"Add this week's games, and everyone can start picking."</p>
   } else {
+    if tiebreaker is none {
+      <p class="muted no-tiebreaker">
+        "This week has no tiebreaker."
+        if slate.any(game => game.is_open()) { " You can choose one from a game's menu." }
+      </p>
+    }
     <ul class="list games" aria-label="Schedule">
       for game in slate {
         <li tabindex="-1">
@@ -30,8 +38,9 @@ pub view GamesTab(week: Week, slate: List<Game>) {
           <div>
             <b>{game.matchup.title()}</b><small>{kickoff_text(game.matchup.kickoff)}</small>
           </div>
+          if tiebreaker?.game_id == game.id { <span class="badge primary">"Tiebreaker"</span> }
           if game.is_open() {
-            <GameMenu game={game} may_remove={not @has_begun}/>
+            <GameMenu game={game} tiebreaker={tiebreaker} has_begun={@has_begun}/>
           } else {
             <ResultButtons game={game}/>
           }
@@ -43,8 +52,9 @@ pub view GamesTab(week: Week, slate: List<Game>) {
   <WeekSettings week={week} may_delete={slate.is_empty()}/>
 }
 
-view GameMenu(game: Game, may_remove: Bool) {
+view GameMenu(game: Game, tiebreaker: Tiebreaker?, has_begun: Bool) {
   live title = game.matchup.title()
+  live is_tiebreaker = tiebreaker?.game_id == game.id
   live decision = calls.deciding_on(game)
   var is_editing = false
 
@@ -65,7 +75,8 @@ view GameMenu(game: Game, may_remove: Bool) {
   action remove() {
     skip if running
 
-    detail = "Its picks go too, and the numbers above it move down by one."
+    var detail = "Its picks go too, and the numbers above it move down by one."
+    if @is_tiebreaker { detail.add(" So do any guesses, and the week will have no tiebreaker.") }
     if await dialog.confirm(
       "Remove {@title}?",
       detail: detail,
@@ -76,11 +87,51 @@ view GameMenu(game: Game, may_remove: Bool) {
     }
   }
 
+  // The warnings are the same whether or not anyone has guessed, which the organizer mustn't learn.
+  action make_tiebreaker() {
+    skip if running
+
+    replacing = tiebreaker?.game_id
+    warning: Text? = match tiebreaker {
+      some(current) =>
+        "Any guesses for {current.matchup.title()} will stop counting, and players must guess again."
+      none if has_begun => "This week has begun, so it can't be moved or cleared afterwards."
+      none => none
+    }
+
+    if warning is some(detail) {
+      question = "Make {@title} the tiebreaker?"
+      if not await dialog.confirm(question, detail: detail, accept: "Choose it") { return }
+    }
+
+    await Server.tiebreakers.choose(@decision.seen, replacing)
+  }
+
+  action clear_tiebreaker(shown: Tiebreaker) {
+    skip if running
+
+    if await dialog.confirm(
+      "Clear the tiebreaker?",
+      detail: "Any guesses for {@title} will stop counting.",
+      accept: "Clear it",
+      is_destructive: true,
+    ) {
+      await Server.tiebreakers.clear(calls.Seen.of(shown))
+    }
+  }
+
   <menus.Menu class="ghost icon" aria-label="Change {@title}">
     view label() { <Icon name={icons.ellipsis}/> }
     <menus.MenuItem on.click={@is_editing = true}>"Edit"</menus.MenuItem>
     <menus.MenuItem on.click={lock()}>"Lock now"</menus.MenuItem>
-    if may_remove {
+    if @is_tiebreaker and tiebreaker is some(shown) {
+      if not has_begun {
+        <menus.MenuItem on.click={clear_tiebreaker(shown)}>"Clear tiebreaker"</menus.MenuItem>
+      }
+    } else if tiebreaker is none or not has_begun {
+      <menus.MenuItem on.click={make_tiebreaker()}>"Make tiebreaker"</menus.MenuItem>
+    }
+    if not has_begun {
       <menus.MenuItem on.click={remove()}>"Remove"</menus.MenuItem>
     }
   </menus.Menu>

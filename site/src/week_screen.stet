@@ -60,7 +60,7 @@ view WeekScreen(id: Text, edit tab: Tab = :sheet) at "/weeks/{id}" in Shell {
   </tabs.Tabs>
   <tabs.Panel id="week" class="stack week-panel">
     match @selected {
-      :games => <GamesTab week={@own.week} slate={@own.games}/>
+      :games => <GamesTab week={@own.week} slate={@own.games} tiebreaker={@own.tiebreaker}/>
       _ if @own.games.is_empty() => <p class="empty">
         "This week's games haven't been entered yet."
       </p>

@@ -1,0 +1,82 @@
+// The tiebreaker on the organizer's Games tab.
+import test_tabs { BrowserTab, css }
+import server/scenarios { wait }
+import ./account { signed_in }
+import ./games { four_game_week }
+import ./games_page { games_tab }
+import ./main { play }
+import ./tiebreakers { make_tiebreaker, tiebreaker_of }
+
+with scenarios, test_tabs
+
+pub fn use_menu(tab: BrowserTab, game: Str, item: Str) {
+  tab.click("Change {game}")
+  tab.click(item)
+}
+
+fn menu_of(tab: BrowserTab, game: Str) -> Text {
+  tab.click("Change {game}")
+  items = tab.texts(css("[role=menuitem]"))
+  tab.press("escape")
+  items.join(", ")
+}
+
+fn marked(tab: BrowserTab) -> List<Text> { tab.texts(css(".games li:has(.badge.primary) b")) }
+
+const no_tiebreaker = "This week has no tiebreaker. You can choose one from a game's menu."
+
+test "the list marks the tiebreaker, and warns before it's moved, cleared or removed" {
+  play(() => {
+    tab = games_tab(four_game_week(signed_in("admin")))
+    expect tab.is_visible(no_tiebreaker)
+    use_menu(tab, "Jets at Bills", "Make tiebreaker")
+    expect marked(tab) == ["Jets at Bills"] and not tab.is_visible(no_tiebreaker)
+
+    for (answer, game) in [("Cancel", "Jets at Bills"), ("Choose it", "Rams at Saints")] {
+      use_menu(tab, "Rams at Saints", "Make tiebreaker")
+      expect tab.is_visible(
+        "Any guesses for Jets at Bills will stop counting, and players must guess again."
+      )
+      tab.click(answer)
+      expect marked(tab) == [game]
+    }
+
+    (item, warning, answer) = each(
+      ("Clear tiebreaker", "Any guesses for Rams at Saints will stop counting.", "Clear it"),
+      ("Remove", "So do any guesses, and the week will have no tiebreaker.", "Remove it"),
+    )
+    use_menu(tab, "Rams at Saints", item)
+    expect tab.has_text(css("dialog"), warning)
+    tab.click(answer)
+    expect marked(tab).is_empty() and tab.is_visible(no_tiebreaker)
+  })
+}
+
+test "once the week has begun, a tiebreaker can be chosen just once" {
+  play(() => {
+    tab = games_tab(four_game_week(signed_in("admin")))
+    wait(1h)
+    use_menu(tab, "Jets at Bills", "Make tiebreaker")
+    expect tab.is_visible("This week has begun, so it can't be moved or cleared afterwards.")
+    tab.click("Choose it")
+    expect marked(tab) == ["Jets at Bills"]
+    for game in ["Jets at Bills", "Rams at Saints"] {
+      expect menu_of(tab, game) == "Edit, Lock now"
+    }
+  })
+}
+
+test "a move is refused if its warning was about another game" {
+  play(() => {
+    admin = signed_in("admin")
+    week = four_game_week(admin)
+    make_tiebreaker(admin, week, "Jets")
+    tab = games_tab(week)
+    use_menu(tab, "Rams at Saints", "Make tiebreaker")
+    make_tiebreaker(admin, week, "Colts")
+    wait(5s)
+    tab.click("Choose it")
+    expect tab.has_text(css("body"), "The tiebreaker has changed since you saw it.")
+    expect tiebreaker_of(admin, week).matchup.away == "Colts"
+  })
+}

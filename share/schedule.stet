@@ -47,6 +47,21 @@ pub fn Matchup.side_of(self, name: Str) -> Side? {
   Side.all.first_where(side => clubs.team_named(@team(side)) == clubs.team_named(name))
 }
 
+// Whether these are its two teams, under any of their names and on either side.
+pub fn Matchup.is_between(self, one: Str, other: Str) -> Bool {
+  spec teams = (clubs.team_named(@away), clubs.team_named(@home))
+  claim result
+    == (teams == (clubs.team_named(one), clubs.team_named(other))
+      or teams == (clubs.team_named(other), clubs.team_named(one)))
+
+  (is_same_team(@away, one) and is_same_team(@home, other))
+    or (is_same_team(@away, other) and is_same_team(@home, one))
+}
+
+fn is_same_team(one: Str, other: Str) -> Bool {
+  one == other or clubs.team_named(one) == clubs.team_named(other)
+}
+
 pub fn Matchup.title(self) -> Text { "{@away} at {@home}" }
 
 pub fn Game.is_open(self) -> Bool { @status is :open }

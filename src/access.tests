@@ -5,6 +5,7 @@ import server/two_worlds
 import ../share/schedule { WeekName }
 import ./account { joined, mailed_code, signed_in }
 import ./games { add_game, declare_winner, edit_game, four_game_week, game_of }
+import ./guesses { guessing }
 import ./main { play }
 import ./people { invited }
 import ./reset
@@ -64,6 +65,7 @@ fn run_a_tiebreaker(admin: TestClient) {
   week = add_week(admin, "Playoffs")
   _ = add_game(admin, week, "Chiefs", "Ravens", 999h)
   make_tiebreaker(admin, week, "Chiefs")
+  admin.send(guessing(admin, week, 41))
   clear_tiebreaker(admin, week)
 }
 
@@ -106,7 +108,10 @@ fn set_up_users(name: Str) -> Customer {
     (invited("clerk-{name}", :organizer), invited("left-{name}", :organizer))
 
   week = admin.send(Server.weeks.current()) else panic("play_with_a_week adds one")
-  for player in [copy user, copy leaver] { fill_in(player, week, ["Jets", "Lions"]) }
+  for player in [copy user, copy leaver] {
+    fill_in(player, week, ["Jets", "Lions"])
+    player.send(guessing(player, week, 41))
+  }
 
   Customer {
     people: [user],
@@ -129,6 +134,7 @@ fn play_with_a_week(scene: fn()) {
     week = add_week(admin, "Week 1")
     _ = add_game(admin, week, "Bears", "Lions", 999h)
     _ = add_game(admin, week, "Jets", "Bills", 999h)
+    make_tiebreaker(admin, week, "Jets")
     scene()
   })
 }

@@ -9,12 +9,12 @@ pub data SavedLine { game_id: Text, pick: SavedPick? }
 
 // This is the sheet as its player last left it. Games may have come, gone or been edited since, so
 // it's always read through `State.lines_of` and `sheet.fitted`.
-pub data SavedSheet { lines: List<SavedLine> }
+pub data SavedSheet { lines: List<SavedLine>, guess: SavedGuess? = none }
 
 // This reads anyone's sheet, so a claim in main.stet keeps it for the rules and access.stet.
 pub fn sheet_in(stored: Private<SavedSheet>?, player_id: Str) -> SavedSheet {
   row = stored else return SavedSheet { lines: [] }
-  SavedSheet { lines: row.read(private_rows.read_as(player_id))?.lines else [] }
+  row.read(private_rows.read_as(player_id)) else SavedSheet { lines: [] }
 }
 
 pub fn State.lines_of(self, week_id: Str, saved: SavedSheet) -> List<Line> {
@@ -45,6 +45,7 @@ pub fn SavedSheet.numbered_as(self, lines: [Line]) -> SavedSheet {
   claim every line in lines { result.pick_in(line.game_id) == @pick_in(line.game_id) }
 
   SavedSheet {
+    ..self,
     lines: lines.map(line => SavedLine { game_id: line.game_id, pick: @pick_in(line.game_id) }),
   }
 }
@@ -56,7 +57,10 @@ pub fn SavedSheet.with_pick(self, game_id: Str, team: Str) -> SavedSheet {
   }
 
   picked = SavedLine { game_id, pick: some(:team(team)) }
-  SavedSheet { lines: @lines.map(line => if line.game_id == game_id { picked } else { line }) }
+  SavedSheet {
+    ..self,
+    lines: @lines.map(line => if line.game_id == game_id { picked } else { line }),
+  }
 }
 
 // ## For the claims

@@ -3,12 +3,12 @@ import calls { CallError }
 import server/backend { Now, Tx, User }
 import server/private_rows { Private }
 import ../share/clubs
-import ../share/schedule { Game, Week }
+import ../share/schedule { Game, Matchup, Week }
 import ../share/scoring
 import ../share/sheet { Line, Refusal, Swap }
-import ../share/tiebreaker { Tiebreaker }
+import ../share/tiebreaker { GamePoints, Tiebreaker }
 import ./access
-import ./state { SavedSheet, State }
+import ./state { SavedGuess, SavedSheet, State }
 
 // `lines` fits `games`, whose statuses are those at `as_of` by the server's clock.
 pub data OwnSheet {
@@ -16,6 +16,7 @@ pub data OwnSheet {
   games: List<Game>,
   lines: List<Line>,
   tiebreaker: Tiebreaker?,
+  guess: GamePoints?,
   as_of: Moment,
 }
 
@@ -30,29 +31,36 @@ export query mine(user: User, db: State, now: Now, week_id: Text) -> OwnSheet {
     every line in result.lines { db.is_as_chosen(week_id, user.id, line) }
   }
 
+  claim if succeeds {
+    result.tiebreaker == db.tiebreaker(week_id, now) and result.guess == guess_of(user, db, week_id, now)
+  }
+
   week = access.week(db, week_id)
-  games = db.schedule(week_id, now)
+  (games, tiebreaker) = (db.schedule(week_id, now), db.tiebreaker(week_id, now))
   OwnSheet {
     week,
     lines: access.own_lines(db, user, week_id, games),
     games,
-    tiebreaker: db.tiebreaker(week_id, now),
+    guess: access.own_sheet(db, user, week_id).guess_for(tiebreaker),
+    tiebreaker,
     as_of: now,
   }
 }
 
 pub type Stage = no_games | to_pick(Int) | all_picked | playing | final
-pub data WeekSummary { week: Week, begins: Moment?, stage: Stage, points: Int }
+pub data WeekSummary { week: Week, begins: Moment?, stage: Stage, points: Int, needs_guess: Bool }
 
 export query summaries(user: User, db: State, now: Now) -> List<WeekSummary> {
   access.weeks(db).map(week => {
     games = db.schedule(week.id, now)
     lines = access.own_lines(db, user, week.id, games)
+    tiebreaker = db.tiebreaker(week.id, now)
     WeekSummary {
       week,
       begins: games.first()?.matchup.kickoff,
       stage: stage_of(lines, games),
       points: scoring.score(sheet.revealed(lines, games), games).earned,
+      needs_guess: tiebreaker?.is_open == true and access.own_sheet(db, user, week.id).guess_for(tiebreaker) is none,
     }
   })
 }
@@ -107,6 +115,8 @@ export mutation pick(
     }
   }
 
+  claim access.own_sheet(db, user, week_id).guess == access.own_sheet(old db, user, week_id).guess
+
   _ = access.week(db, week_id)
   games = db.schedule(week_id, tx.now)
   lines = sheet.with_pick(
@@ -147,6 +157,8 @@ export mutation swap(user: User, edit db: State, edit tx: Tx, week_id: Text, swa
     db.team_chosen(week_id, user.id, game.id) == (old db).team_chosen(week_id, user.id, game.id)
   }
 
+  claim access.own_sheet(db, user, week_id).guess == access.own_sheet(old db, user, week_id).guess
+
   _ = access.week(db, week_id)
   if swaps.is_empty() { return }
   games = db.schedule(week_id, tx.now)
@@ -157,6 +169,59 @@ export mutation swap(user: User, edit db: State, edit tx: Tx, week_id: Text, swa
   swapped = access.own_sheet(db, user, week_id).numbered_as(lines)
   prove if db.lines_of(week_id, swapped) returns reread { reread == lines }
   save(user, edit db, tx, week_id, swapped)
+}
+
+// `game_id` and `shown` are the tiebreaker that was on the player's screen.
+export mutation guess(
+  user: User,
+  edit db: State,
+  edit tx: Tx,
+  week_id: Text,
+  game_id: Text,
+  shown: Matchup,
+  points: GamePoints,
+) {
+  // It's accepted exactly when that game is the tiebreaker, is between those teams, and hasn't
+  // kicked off.
+  claim succeeds
+    == ((old db.weeks.row(week_id))?.tiebreaker_id == game_id
+      and old db.games.row((week_id, game_id)) is some(game)
+      and not game.has_kicked_off(tx.now)
+      and game.matchup.is_between(shown.away, shown.home))
+
+  // The player then reads it back, and their picks and numbers as they were.
+  claim if succeeds {
+    guess_of(user, db, week_id, tx.now) == points
+      and sheet_of(user, db, week_id, tx.now) == sheet_of(user, old db, week_id, tx.now)
+  }
+
+  // It keeps each choice, even one that doesn't count just now.
+  claim every game in (old db).schedule(week_id, tx.now) {
+    db.team_chosen(week_id, user.id, game.id) == (old db).team_chosen(week_id, user.id, game.id)
+  }
+
+  _ = access.week(db, week_id)
+  out_of_date = explained(:out_of_date, "that guess wasn't saved")
+  current = db.tiebreaker(week_id, tx.now) else fail out_of_date
+  matchup = current.matchup
+  if current.game_id != game_id or not matchup.is_between(shown.away, shown.home) {
+    fail out_of_date
+  }
+
+  if not current.is_open { fail explained(:kicked_off(matchup), "that guess wasn't saved") }
+
+  lines = access.own_lines(db, user, week_id, db.schedule(week_id, tx.now))
+  guessed = SavedSheet {
+    ..access.own_sheet(db, user, week_id).numbered_as(lines),
+    guess: SavedGuess { game_id, teams: (matchup.away, matchup.home), points },
+  }
+
+  prove if db.lines_of(week_id, guessed) returns reread { reread == lines }
+  save(user, edit db, tx, week_id, guessed)
+}
+
+spec fn guess_of(user: User, db: State, week_id: Str, now: Moment) -> GamePoints? {
+  access.own_sheet(db, user, week_id).guess_for(db.tiebreaker(week_id, now))
 }
 
 // A player's sheet as they'd be shown it.

@@ -2,6 +2,7 @@
 // synced to a log on disk before the reply is sent.
 part numbering
 part picks
+part saved_guess
 part upgrades
 
 import unicode
@@ -12,7 +13,7 @@ import server/store
 import ../share/clubs
 import ../share/schedule { Game, Matchup, Outcome, Side, Status, WeekName }
 import ../share/sheet { Line }
-import ../share/tiebreaker { Tiebreaker }
+import ../share/tiebreaker { GamePoints, Tiebreaker }
 import ./roles { Role }
 
 // A form shows the message that follows each `where`.
@@ -182,6 +183,16 @@ pub State is saved_state.Stored {
     kept_locked_picks =
       tx.keeps_rule("a pick and its number never change after kickoff", keeps_locked_picks)
     proved require kept_locked_picks
+
+    guessed_in_time = sheets.all_changes(before.sheets, (key, previous, stored) => {
+      stored is none
+        or sheet_in(stored, key.1).guess == sheet_in(previous, key.1).guess
+        or before.tiebreaker(key.0, tx.now)?.is_open == true
+    })
+
+    kept_guessed_in_time =
+      tx.keeps_rule("a guess only changes while the tiebreaker is open", guessed_in_time)
+    proved require kept_guessed_in_time
 
     // `tx.new_id` promises this, but not in a way that a proof can use.
     has_new_ids = games.all_changes(before.games, (_, previous, _) => previous is not none)

@@ -168,6 +168,23 @@ test "a pick and its number never change after kickoff" {
   expect refusal("bo", db => db.sheets.put(("w", "bo"), sheet_of("bo", "early late night"))) == rule
 }
 
+test "a guess only changes while the tiebreaker is open" {
+  guess = SavedGuess { game_id: "late", teams: ("Away", "Home"), points: 41 }
+  for (week_id, game_ids) in [("begun", "early late"), ("sealed", "early late"), ("next", "game")] {
+    lines = game_ids.words().list().map(game_id => SavedLine { game_id, pick: none })
+    found = refusal("bo", db => db.sheets.put((week_id, "bo"), Private("bo", SavedSheet {
+      lines,
+      guess,
+    })))
+
+    if week_id == "begun" {
+      expect found is none
+    } else {
+      expect found == "a guess only changes while the tiebreaker is open"
+    }
+  }
+}
+
 test "a new game's id sorts after its week's games, and after any that a sheet still names" {
   rule = "a new game's id sorts after all that its week has used"
   expect refusal("olga", db => db.games.put(("w", "overtime"), game_at(noon + 1h))) is none

@@ -1,0 +1,175 @@
+// These scenes call the server directly, as anyone could.
+import calls { Seen }
+import tasks
+import server/scenarios { TestClient, kill, start, wait }
+import ../share/schedule { Matchup }
+import ../share/tiebreaker { GamePoints }
+import ./account { joined, signed_in }
+import ./games { add_game, edit_game, game_of, rename }
+import ./main { play }
+import ./sheets { fill_in, picking, saved_picks, swap_of }
+import ./tables
+import ./tiebreakers { clear_tiebreaker, make_tiebreaker, tiebreaker_of }
+import ./weeks { add_week }
+
+with scenarios
+
+pub data Pool {
+  admin: TestClient,
+  ann: TestClient,
+  bo: TestClient,
+  cy: TestClient,
+  dee: TestClient,
+  week: Text,
+}
+
+// Bears at Lions kicks off in an hour, and the tiebreaker, Jets at Bills, an hour later. Dee has
+// the Bears on 1, and the others the Lions. All have the Bills on 2, and all but Cy have guessed.
+pub fn with_guesses(scene: fn(Pool)) {
+  play(() => {
+    admin = signed_in("admin")
+    week = add_week(admin, "Week 1")
+    _ = add_game(admin, week, "Bears", "Lions", 1h)
+    _ = add_game(admin, week, "Jets", "Bills", 2h)
+    make_tiebreaker(admin, week, "Jets")
+    (ann, bo, cy, dee) = (joined("ann"), joined("bo"), joined("cy"), joined("dee"))
+    for (player, points) in [(copy ann, 41), (copy bo, 48), (copy dee, 44)] {
+      player.send(guessing(player, week, points))
+    }
+
+    for player in [copy ann, copy bo, copy cy] { fill_in(player, week, ["Lions", "Bills"]) }
+    fill_in(dee, week, ["Bears", "Bills"])
+    scene(Pool { admin, ann, bo, cy, dee, week })
+  })
+}
+
+// The guess that the player's page would send now.
+pub fn guessing(player: TestClient, week: Str, points: GamePoints) -> calls.ExportCall<()> {
+  shown = tiebreaker_of(player, week)
+  Server.sheets.guess(week, shown.game_id, shown.matchup, points)
+}
+
+// What each player's own sheet shows. It's "?" if their list of weeks asks for a guess.
+pub fn Pool.guesses(self) -> Text {
+  [copy @ann, copy @bo, copy @cy, copy @dee]
+    .map(player => {
+      is_asked = player.send(Server.sheets.summaries())[0].needs_guess
+      match player.send(Server.sheets.mine(@week)).guess {
+        some(points) if not is_asked => "{points}"
+        some(_) => panic("a player who has a guess was asked for one")
+        none => if is_asked { "?" } else { "-" }
+      }
+    })
+    .join(" ")
+}
+
+const out_of_date =
+  "Your sheet has changed since you saw it, so that guess wasn't saved. Check it and try again."
+
+test "a guess can be changed until its own game kicks off, and outlasts picks, swaps and restarts" {
+  with_guesses(pool => {
+    Pool { ann, cy, week, .. } = pool
+    expect pool.guesses() == "41 48 ? 44"
+    ann.send(Server.sheets.swap(week, [swap_of(ann, week, "Bears", "Jets")]))
+    wait(1h)
+    for points in [0, 200, 38] {
+      ann.send(guessing(ann, week, points))
+      expect pool.guesses() == "{points} 48 ? 44"
+    }
+
+    ann.send(picking(ann, week, "Jets"))
+    kill()
+    start([])
+    wait(1h)
+    for player in [copy ann, copy cy] {
+      expect player.send(guessing(player, week, 50)) fails e
+        and e.message == "Jets at Bills has kicked off, so that guess wasn't saved."
+    }
+
+    expect pool.guesses() == "38 48 - 44" and saved_picks(ann, week) == ["Jets", "Lions"]
+  })
+}
+
+test "a guess counts only while its game is the tiebreaker, and a later one replaces it" {
+  with_guesses(pool => {
+    Pool { admin, ann, bo, week, .. } = pool
+    from_old_screen = guessing(ann, week, 42)
+    make_tiebreaker(admin, week, "Bears")
+    expect pool.guesses() == "? ? ? ?"
+    expect ann.send(from_old_screen) fails e and e.message == out_of_date
+    bo.send(guessing(bo, week, 30))
+    ann.send(picking(ann, week, "Bears"))
+    make_tiebreaker(admin, week, "Jets")
+    expect pool.guesses() == "41 ? ? 44"
+
+    clear_tiebreaker(admin, week)
+    expect pool.guesses() == "- - - -"
+    expect ann.send(from_old_screen) fails e and e.message == out_of_date
+    make_tiebreaker(admin, week, "Jets")
+    wait(1h)
+    expect clear_tiebreaker(admin, week) fails e and e.message.contains("This week has begun")
+    expect pool.guesses() == "41 ? ? 44"
+  })
+}
+
+test "a guess is for two teams, under any names, on either side and at any time" {
+  with_guesses(pool => {
+    Pool { admin, ann, week, .. } = pool
+    from_old_screen = guessing(ann, week, 42)
+    rename(admin, game_of(admin, week, "Jets"), "Buffalo Bills", "NY Jets")
+    edit_game(admin, game_of(admin, week, "Jets"), it => { it.kickoff += 1h })
+    expect pool.guesses() == "41 48 ? 44"
+    ann.send(from_old_screen)
+
+    (away, home) = each(("Dolphins", "Bills"), ("Jets", "Dolphins"))
+    rename(admin, game_of(admin, week, "Jets"), away, home)
+    expect pool.guesses() == "? ? ? ?"
+    expect ann.send(from_old_screen) fails e and e.message == out_of_date
+    rename(admin, game_of(admin, week, "Dolphins"), "Jets", "Bills")
+    expect pool.guesses() == "42 48 ? 44"
+
+    admin.send(Server.games.remove(Seen.of(game_of(admin, week, "Jets"))))
+    expect pool.guesses() == "- - - -"
+    _ = add_game(admin, week, "Jets", "Bills", 2h)
+    make_tiebreaker(admin, week, "Jets")
+    expect pool.guesses() == "? ? ? ?"
+  })
+}
+
+test "a guess begins a sheet, whose numbers then stop following the kickoffs" {
+  with_guesses(pool => {
+    Pool { admin, week, .. } = pool
+    eli = joined("eli")
+    eli.send(guessing(eli, week, 40))
+    expect admin.send(Server.tables.week(week)).entries.any(entry => entry.name == "eli")
+    edit_game(admin, game_of(admin, week, "Bears"), it => { it.kickoff += 9h })
+    expect saved_picks(eli, week) == ["Bears?", "Jets?"]
+    expect saved_picks(admin, week) == ["Jets?", "Bears?"]
+  })
+}
+
+test "a guess that races with a lock or an edit is saved for the game that was shown, or refused" {
+  with_guesses(pool => {
+    Pool { admin, ann, week, .. } = pool
+    (game, is_lock) = (game_of(admin, week, "Jets"), each(true, false))
+    (entering, ann_is) = (guessing(ann, week, 50), each(0, 1))
+    edited = calls.Edit.of(game.matchup, Matchup { ..game.matchup, away: "Dolphins" })
+    replies = simulate(only: [], () => tasks.map_index(2, i => if i == ann_is {
+      ann.post_call(entering)
+    } else if is_lock {
+      admin.post_call(Server.games.lock_now(Seen.of(game)))
+    } else {
+      admin.post_call(Server.games.change(week, game.id, edited))
+    }))
+
+    expect replies[1 - ann_is].status() == 200
+    if not is_lock {
+      expect ann.send(Server.sheets.mine(week)).guess is none
+      rename(admin, game_of(admin, week, "Dolphins"), "Jets", "Bills")
+    }
+
+    is_saved = replies[ann_is].status() == 200
+    expect is_saved or replies[ann_is].contains("that guess wasn't saved")
+    expect ann.send(Server.sheets.mine(week)).guess == if is_saved { 50 } else { 41 }
+  })
+}

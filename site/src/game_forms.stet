@@ -55,13 +55,14 @@ view TeamField(label: Str, name: HtmlName, edit text: Text) {
   </div>
 }
 
-pub view GameEditor(game: Game, on.close) {
+pub view GameEditor(game: Game, is_tiebreaker: Bool, on.close) {
   var draft = Draft.of(game.matchup)
 
   // This goes by the names alone, since the organizer mustn't learn whether anyone picked a team.
   live typed = [@draft.away.text(), @draft.home.text()].map(name => clubs.team_named(name))
   live dropped =
     [game.matchup.away, game.matchup.home].filter(name => not @typed.has(clubs.team_named(name)))
+  live drops_guesses = is_tiebreaker and not game.matchup.is_between(@draft.away.text(), @draft.home.text())
 
   <dialog.Dialog aria-label="Edit game" on.close={on.close()}>
     <form
@@ -80,6 +81,11 @@ pub view GameEditor(game: Game, on.close) {
       if not @dropped.is_empty() {
         <p class="alert warning" role="alert">
           "Saving takes {@dropped.join(" and ")} out of this game. Anyone who picked them must pick again."
+        </p>
+      }
+      if @drops_guesses {
+        <p class="alert warning" role="alert">
+          "This game is the tiebreaker. Any guesses will stop counting, and players must guess again."
         </p>
       }
       <footer>

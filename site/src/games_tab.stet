@@ -135,7 +135,7 @@ view GameMenu(game: Game, tiebreaker: Tiebreaker?, has_begun: Bool) {
       <menus.MenuItem on.click={remove()}>"Remove"</menus.MenuItem>
     }
   </menus.Menu>
-  if @is_editing { <GameEditor game={game} on.close={@is_editing = false}/> }
+  if @is_editing { <GameEditor game={game} is_tiebreaker={@is_tiebreaker} on.close={@is_editing = false}/> }
 }
 
 // Pressing the result that's already entered takes it back.

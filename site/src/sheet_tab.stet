@@ -3,6 +3,7 @@ import extra/sortable { Sortable }
 import ../../share/scoring
 import ../../share/sheet { Line }
 import ../../src/sheets { OwnSheet }
+import ./guess_card { GuessCard }
 import ./locked_pick { LockedPick }
 import ./open_pick { OpenPick }
 import ./sheet_rows
@@ -37,6 +38,7 @@ pub view SheetTab(own: OwnSheet) {
     <div><dt>"Points"</dt><dd>"{@score.earned}"</dd></div>
     <div><dt>"Can reach"</dt><dd>"{@score.reachable}"</dd></div>
   </dl>
+  if own.tiebreaker is some(decider) { <GuessCard decider={decider} guess={own.guess}/> }
   <div class="sheet">
     if not @open_rows.is_empty() { <OpenPicks week_id={own.week.id} rows={@open_rows}/> }
     if not @locked_rows.is_empty() {

@@ -73,6 +73,9 @@ view WeekCard(summary: WeekSummary) {
       "{@name.season} season"
       if summary.begins is some(kickoff) { " · from {day_text(kickoff)}" }
     </small>
-    <span class="earned">{summary.points.with_noun("point", "points")}</span>
+    <span class="row week-foot">
+      <span class="earned">{summary.points.with_noun("point", "points")}</span>
+      if summary.needs_guess { <span class="badge warning end">"No guess yet"</span> }
+    </span>
   </a>
 }

@@ -1,0 +1,68 @@
+// A player's own guess at the tiebreaker's total.
+import ../../share/tiebreaker { GamePoints, Tiebreaker }
+import ../../src/sheets
+import ./kickoffs { kickoff_text }
+
+pub view GuessCard(decider: Tiebreaker, guess: GamePoints?) {
+  live title = decider.matchup.title()
+
+  <div class="card row guess-card">
+    <hgroup>
+      <h2>"Tiebreaker: {@title}"</h2>
+      <p>
+        if decider.is_open {
+          "Guess both teams' points added together, by {kickoff_text(decider.matchup.kickoff)}."
+        } else if guess is some(points) {
+          "You guessed {points}."
+        } else {
+          "You made no guess."
+        }
+      </p>
+    </hgroup>
+    // What's half typed for one game is never sent for another.
+    if decider.is_open { <GuessField key={(decider.game_id, @title)} decider={decider} saved={guess}/> }
+  </div>
+}
+
+// This doesn't save at each key, which would make 20 of 201.
+view GuessField(decider: Tiebreaker, saved: GamePoints?) {
+  var typed: Text? = none  // until it's sent
+  live is_invalid = @typed is some(text) and not text.is_blank() and tiebreaker.read_points(text) is none
+  live sending = Server.sheets.guess.pending.last_where(call => call.args.game_id == decider.game_id)
+  live hoped: GamePoints? = if @sending is some(call) { call.args.points } else { saved }
+
+  // A guess can't be withdrawn, so a blank goes back to it.
+  fn save() {
+    text = @typed else return
+    if @is_invalid { return }
+    @typed = none
+    points = tiebreaker.read_points(text) else return
+    Server.sheets.guess(decider.week_id, decider.game_id, decider.matchup, points)
+  }
+
+  <div class="row guess-field">
+    <input
+      aria-label="Your guess"
+      aria-invalid={@is_invalid}
+      inputmode="numeric"
+      placeholder="0–200"
+      data-never-store=""
+      value={@typed else @hoped.map(points => "{points}") else ""}
+      on.input={@typed = value}
+      on.keydown.enter={save()}
+      on.blur={save()}
+    />
+    <span role="status">
+      if @typed is not none {
+        <span class="badge warning">"Not saved yet"</span>
+      } else if @sending is not none {
+        <span class="badge">"Saving…"</span>
+      } else if saved is none {
+        <span class="badge warning">"No guess yet"</span>
+      } else {
+        <span class="badge success">"Guess saved"</span>
+      }
+    </span>
+  </div>
+  if @is_invalid { <small class="field-error" role="alert">"Enter a whole number from 0 to 200."</small> }
+}

@@ -10,7 +10,7 @@ import ./main { play }
 import ./people { invited }
 import ./reset
 import ./sheets { fill_in, picking, swap_of }
-import ./tiebreakers { clear_tiebreaker, make_tiebreaker }
+import ./tiebreakers { clear_tiebreaker, enter_total, make_tiebreaker }
 import ./weeks { add_week }
 
 // This fails if a user can see or change what's another's, or use what's only for organizers. It
@@ -67,6 +67,10 @@ fn run_a_tiebreaker(admin: TestClient) {
   make_tiebreaker(admin, week, "Chiefs")
   admin.send(guessing(admin, week, 41))
   clear_tiebreaker(admin, week)
+  make_tiebreaker(admin, week, "Chiefs")
+  admin.send(Server.games.lock_now(calls.Seen.of(game_of(admin, week, "Chiefs"))))
+  declare_winner(admin, week, "Chiefs")
+  enter_total(admin, week, some(:scored(44)))
 }
 
 fn swap_and_pick(player: TestClient, week: Str, first: Str, second: Str) -> Reply {
@@ -90,6 +94,9 @@ test "only an organizer can tell what a player's email address is" with scenario
     week.name = admin.send(Server.weeks.rename(week.id, renaming))
     admin.send(Server.weeks.delete(calls.Seen.of(week)))
     run_a_tiebreaker(admin)
+    next = four_game_week(admin)
+    _ = swap_and_pick(bo, next, "Jets", "Rams")
+    admin.send(Server.games.remove(calls.Seen.of(game_of(admin, next, "Bears"))))
   })
 }
 

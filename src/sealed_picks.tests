@@ -43,7 +43,8 @@ const known_writes = """
   account/change_password account/join account/rename account/sign_in sign_out reset/send_link
   reset/set_password games/add games/change games/lock_now games/remove games/set_outcome
   people/invite people/set_disabled people/set_role people/withdraw sheets/guess sheets/pick
-  sheets/swap tiebreakers/choose tiebreakers/clear weeks/add weeks/delete weeks/rename
+  sheets/swap tiebreakers/choose tiebreakers/clear tiebreakers/set_total
+  weeks/add weeks/delete weeks/rename
   """
 
 // What has become of the games before Ann's.

@@ -13,7 +13,7 @@ import server/store
 import ../share/clubs
 import ../share/schedule { Game, Matchup, Outcome, Side, Status, WeekName }
 import ../share/sheet { Line }
-import ../share/tiebreaker { GamePoints, Tiebreaker }
+import ../share/tiebreaker { GamePoints, Tiebreaker, Total }
 import ./roles { Role }
 
 // A form shows the message that follows each `where`.
@@ -29,12 +29,14 @@ pub NameIndexes is store.Indexes<Text, UserName> {
 
 pub data SavedWeek { name: WeekName, tiebreaker_id: Text? = none }
 
-// `is_locked` is set once an organizer has locked the game, or entered or taken back a result.
+// `is_locked` is set once an organizer has locked the game, or entered or taken back a result or
+// a total.
 pub data SavedGame {
   matchup: Matchup,
   outcome: Outcome? = none,
   is_locked: Bool = false,
   matchup_at_upgrade: Matchup? = none,  // only for a game from an earlier release (upgrades.stet)
+  total: Total? = none,                 // only for a tiebreaker
 }
 
 pub type State {
@@ -116,6 +118,16 @@ pub State is saved_state.Stored {
 
     kept_no_early_result = tx.keeps_rule("no game has a result before its kickoff", no_early_result)
     proved require kept_no_early_result
+
+    no_early_total = games.all_changes(before.games, (_, old_game, new_game) => {
+      game = new_game else return true
+      game.total == old_game?.total
+        or (game.is_locked and old_game is some(previous) and previous.has_kicked_off(tx.now))
+    })
+
+    kept_no_early_total =
+      tx.keeps_rule("a total waits for its game's kickoff, and keeps it locked", no_early_total)
+    proved require kept_no_early_total
 
     // Any other pick names its team itself, so only its player can change that.
     keeps_old_picks = games.all_changes(before.games, (_, old_game, new_game) => {
@@ -327,5 +339,11 @@ pub fn State.has_begun(self, week_id: Str, now: Moment) -> Bool {
 pub fn State.tiebreaker(self, week_id: Str, now: Moment) -> Tiebreaker? {
   game_id = try @weeks.get(week_id)?.tiebreaker_id
   game = try @games.get((week_id, game_id))
-  Tiebreaker { week_id, game_id, matchup: game.matchup, is_open: not game.has_kicked_off(now) }
+  Tiebreaker {
+    week_id,
+    game_id,
+    matchup: game.matchup,
+    is_open: not game.has_kicked_off(now),
+    total: game.total,
+  }
 }

@@ -100,6 +100,15 @@ test "no game has a result before its kickoff" {
   ) == "no game has a result before its kickoff"
 }
 
+test "a total waits for its game's kickoff, and keeps it locked" {
+  rule = "a total waits for its game's kickoff, and keeps it locked"
+  totaled = SavedGame { ..game_at(noon), total: some(:scored(44)), is_locked: true }
+  unlocked = SavedGame { ..totaled, outcome: some(:no_winner), is_locked: false }
+  expect refusal("olga", db => db.games.put(("w", "early"), totaled)) is none
+  expect refusal("olga", db => db.games.put(("w", "late"), totaled)) == rule
+  expect refusal("olga", db => db.games.put(("w", "early"), unlocked)) == rule
+}
+
 test "a pick from an earlier release keeps its team" {
   key: (Text, Text) = ("w", "night")
   night = game_at(noon + 8h)

@@ -5,7 +5,7 @@ import ./account { signed_in }
 import ./games { four_game_week }
 import ./games_page { games_tab }
 import ./main { play }
-import ./tiebreakers { make_tiebreaker, tiebreaker_of }
+import ./tiebreakers { enter_total, make_tiebreaker, tiebreaker_of }
 
 with scenarios, test_tabs
 
@@ -78,5 +78,53 @@ test "a move is refused if its warning was about another game" {
     tab.click("Choose it")
     expect tab.has_text(css("body"), "The tiebreaker has changed since you saw it.")
     expect tiebreaker_of(admin, week).matchup.away == "Colts"
+  })
+}
+
+const total_field = "Total points in Bears at Lions"
+
+fn total_status(tab: BrowserTab) -> List<Text> { tab.texts(css(".total-form .badge")) }
+
+test "the tiebreaker asks for its total at kickoff, which can be corrected or taken back" {
+  play(() => {
+    admin = signed_in("admin")
+    week = four_game_week(admin)
+    make_tiebreaker(admin, week, "Bears")
+    tab = games_tab(week)
+    expect total_status(tab).is_empty()
+    wait(1h)
+    tab.type(total_field, "201")
+    tab.click("Save total")
+    expect tab.is_visible("Enter a whole number from 0 to 200.")
+    expect total_status(tab) == ["What's the total?"]
+
+    for points in [44, 0] {
+      tab.type(total_field, "{points}")
+      tab.click("Save total")
+      expect total_status(tab) == ["Saved: {points}"] and tab.value(total_field) == "{points}"
+    }
+
+    tab.click("Lions won")
+    tab.click("No total")
+    expect total_status(tab) == ["Saved: no total"] and tab.value(total_field) == ""
+    tab.click("Take back")
+    expect total_status(tab) == ["What's the total?"] and tiebreaker_of(admin, week).total is none
+  })
+}
+
+test "a total that comes in while another is being typed isn't overwritten by the first press" {
+  play(() => {
+    admin = signed_in("admin")
+    week = four_game_week(admin)
+    make_tiebreaker(admin, week, "Bears")
+    wait(1h)
+    tab = games_tab(week)
+    tab.type(total_field, "45")
+    enter_total(admin, week, some(:scored(44)))
+    wait(5s)
+    for expected in ["Saved: 44", "Saved: 45"] {
+      tab.click("Save total")
+      expect total_status(tab) == [expected]
+    }
   })
 }

@@ -2,7 +2,7 @@
 import calls { Seen }
 import server/backend { Staff, Tx }
 import ../share/schedule { Game }
-import ../share/tiebreaker { Tiebreaker }
+import ../share/tiebreaker { Tiebreaker, Total }
 import ./games
 import ./state { State }
 
@@ -32,6 +32,39 @@ export mutation clear(_: Staff, edit db: State, edit tx: Tx, seen: Seen<Tiebreak
   week_id = as_seen(db, seen, tx.now).week_id
   check_not_begun(db, week_id, tx.now)
   _ = db.weeks.update(week_id, saved => { saved.tiebreaker_id = none })
+}
+
+// Passing none takes the total back.
+export mutation set_total(
+  _: Staff,
+  edit db: State,
+  edit tx: Tx,
+  seen: Seen<Tiebreaker>,
+  total: Total?,
+) {
+  // It then reads as the organizer entered it, and its game is locked, whatever the clock says.
+  claim if succeeds {
+    every time: Moment {
+      db.tiebreaker(seen.value.week_id, time) is some(saved)
+        and saved.total == total
+        and not saved.is_open
+    }
+  }
+
+  // No game's result changes.
+  claim every key: (Text, Text) {
+    db.games.row(key)?.outcome == (old db.games.row(key))?.outcome
+  }
+
+  current = as_seen(db, seen, tx.now)
+  if current.is_open {
+    fail calls.invalid("{current.matchup.title()} hasn't kicked off, so it can't have a total yet.")
+  }
+
+  _ = db.games.update((current.week_id, current.game_id), saved => {
+    saved.total = total
+    saved.is_locked = true
+  })
 }
 
 // Returns the saved tiebreaker, provided that it's still what the organizer was looking at.

@@ -1,10 +1,10 @@
 // These scenes call the server directly, as anyone could.
 import calls { Edit }
 import tasks
-import server/scenarios { TestClient, kill, start, wait }
+import server/scenarios { TestClient, kill, move_clock, start, wait }
 import ../share/schedule { WeekName }
 import ./account { joined, signed_in }
-import ./games { four_game_week, game_of }
+import ./games { declare_winner, four_game_week, game_of }
 import ./main { play }
 import ./sheets
 import ./weeks
@@ -31,6 +31,10 @@ pub fn make_tiebreaker(organizer: TestClient, week: Str, team: Str) {
 
 pub fn clear_tiebreaker(organizer: TestClient, week: Str) {
   organizer.send(Server.tiebreakers.clear(Seen.of(tiebreaker_of(organizer, week))))
+}
+
+pub fn enter_total(organizer: TestClient, week: Str, total: Total?) {
+  organizer.send(Server.tiebreakers.set_total(Seen.of(tiebreaker_of(organizer, week)), total))
 }
 
 const too_late = "This week has begun, so its tiebreaker can't be moved or cleared."
@@ -98,12 +102,65 @@ test "of two choices that are made at once, the second is refused, since it had 
   })
 }
 
-test "a player can't choose or clear a tiebreaker" {
+test "a total waits for the kickoff, and doesn't overwrite one that wasn't seen" {
+  play(() => {
+    admin = signed_in("admin")
+    week = four_game_week(admin)
+    make_tiebreaker(admin, week, "Jets")
+    wait(1h)
+    expect enter_total(admin, week, some(each(Total.scored(44), Total.no_total))) fails e
+      and e.message == "Jets at Bills hasn't kicked off, so it can't have a total yet."
+
+    wait(1h)
+    unentered = Seen.of(tiebreaker_of(admin, week))
+    enter_total(admin, week, some(:scored(44)))
+    expect admin.send(Server.tiebreakers.set_total(unentered, some(:no_total))) fails e
+      and e.code == "changed_elsewhere"
+    expect tiebreaker_of(admin, week).total == some(:scored(44))
+  })
+}
+
+test "a total and a result don't get in each other's way, even in a tie" {
+  play(() => {
+    admin = signed_in("admin")
+    week = four_game_week(admin)
+    make_tiebreaker(admin, week, "Bears")
+    wait(1h)
+    entries = [
+      Server.games.set_outcome(Seen.of(game_of(admin, week, "Bears")), some(:no_winner)),
+      Server.tiebreakers.set_total(Seen.of(tiebreaker_of(admin, week)), some(:scored(40))),
+    ]
+
+    first = each(0, 1)
+    for i in [first, 1 - first] { admin.send(entries[i]) }
+    expect game_of(admin, week, "Bears").status == :final(:no_winner)
+    declare_winner(admin, week, "Lions")
+    expect tiebreaker_of(admin, week).total == some(:scored(40))
+  })
+}
+
+test "a game that has had a total stays locked when the server's clock is set back" {
+  play(() => {
+    admin = signed_in("admin")
+    week = four_game_week(admin)
+    make_tiebreaker(admin, week, "Bears")
+    wait(70m)
+    enter_total(admin, week, some(each(Total.scored(0), Total.no_total)))
+    if each(true, false) { enter_total(admin, week, none) }
+    move_clock(-20m)
+    expect game_of(admin, week, "Bears").status is :playing
+    expect clear_tiebreaker(admin, week) fails e and e.message == too_late
+  })
+}
+
+test "a player can't choose or clear a tiebreaker, or enter its total" {
   play(() => {
     (admin, ann) = (signed_in("admin"), joined("ann"))
     week = four_game_week(admin)
     expect make_tiebreaker(ann, week, "Jets") fails e and e.kind is :forbidden
     make_tiebreaker(admin, week, "Jets")
     expect clear_tiebreaker(ann, week) fails e and e.kind is :forbidden
+    wait(2h)
+    expect enter_total(ann, week, some(:scored(44))) fails e and e.kind is :forbidden
   })
 }

@@ -10,6 +10,7 @@ import ../../src/tiebreakers
 import ./game_forms { GameEditor, NewGameForm }
 import ./kickoffs { kickoff_text }
 import ./teams { TeamMark }
+import ./total_form { TotalForm }
 import ./week_forms { WeekSettings }
 
 pub view GamesTab(week: Week, slate: List<Game>, tiebreaker: Tiebreaker?) {
@@ -48,6 +49,7 @@ pub view GamesTab(week: Week, slate: List<Game>, tiebreaker: Tiebreaker?) {
       }
     </ul>
   }
+  if tiebreaker is some(decider) and not decider.is_open { <TotalForm decider={decider}/> }
   if not @is_form_first { <NewGameForm week_id={week.id} has_begun={@has_begun}/> }
   <WeekSettings week={week} may_delete={slate.is_empty()}/>
 }

@@ -1,0 +1,46 @@
+// Where the organizer enters the tiebreaker's total, once its game has kicked off.
+import calls
+import ../../share/tiebreaker { GamePoints, Tiebreaker, Total }
+import ../../src/tiebreakers
+import ./layout { Field }
+
+pub view TotalForm(decider: Tiebreaker) {
+  live decision = calls.deciding_on(decider)
+  live entered: Text = if decider.total is some(:scored(points)) { "{points}" } else { "" }
+
+  fn save(total: Total?) { await Server.tiebreakers.set_total(@decision.seen, total) }
+  fn save_points(points: GamePoints) { await save(some(:scored(points))) }
+
+  // allow(unchecked-edit): The decision refuses a save over a total that wasn't seen.
+  <form
+    class="card fields-in-a-row total-form"
+    key={decider.game_id}
+    on.submit={
+      await save_points(form)
+      form.reset()
+    }
+  >
+    <Field
+      label="Total points in {decider.matchup.title()}"
+      name="points"
+      value={@entered}
+      inputmode="numeric"
+      required
+    />
+    <button>"Save total"</button>
+    if decider.total is not some(:no_total) {
+      <button type="button" on.click={await save(some(:no_total)); form.reset()}>"No total"</button>
+    }
+    if decider.total is not none {
+      <button type="button" on.click={await save(none); form.reset()}>"Take back"</button>
+    }
+    <p role="status">
+      match decider.total {
+        none => <span class="badge warning">"What's the total?"</span>
+        some(:scored(points)) => <span class="badge success">"Saved: {points}"</span>
+        some(:no_total) => <span class="badge success">"Saved: no total"</span>
+      }
+      <small class="muted">" “No total” is for a game that was called off. A tie has a total."</small>
+    </p>
+  </form>
+}

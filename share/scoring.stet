@@ -2,6 +2,7 @@
 // no total can give a sealed pick away.
 import ./schedule { Game, Side, Status }
 import ./sheet { Line }
+import ./tiebreaker { GamePoints, Tiebreaker, Total }
 
 pub type Verdict = right | wrong | undecided
 
@@ -112,20 +113,27 @@ pub proof fn reach_is_never_passed(shown: [Line?], games: [Game], later: [Line?]
   }
 }
 
-// A player's sheet as everyone sees it, from `sheet.revealed`.
-pub data Entry { player_id: Text, name: Text, shown: List<Line?> }
+// A player's sheet as everyone sees it, from `sheet.revealed`. Their guess is none while it's
+// sealed.
+pub data Entry { player_id: Text, name: Text, shown: List<Line?>, guess: GamePoints? }
 
 // A player is `out` if they can't reach what the leader has already earned.
 pub type Outlook = winner | alive | out
 
-pub data Standing { entry: Entry, score: Score, rank: Int, outlook: Outlook }
+pub data Standing { entry: Entry, score: Score, off_by: Int?, rank: Int, outlook: Outlook }
 
-// Gives the leader first. Among those who are level, whoever can reach more comes first.
-pub fn standings(entries: [Entry], games: [Game]) -> List<Standing> {
+// Gives the leader first. Among those who share a rank, whoever can reach more comes first.
+pub fn standings(entries: [Entry], games: [Game], decider: Tiebreaker?) -> List<Standing> {
   claim is_permutation(result.map(row => row.entry), entries)
   claim every row in result { row.score == score(row.entry.shown, games) }
+  claim every row in result { row.off_by == off_by(row.entry.guess, decider?.total) }
+  claim every row in result { row.rank == 1 + result.count(other => is_ahead(other, row)) }
+
+  // No guess ranks a player above, or even level with, someone who has more points.
   claim every row in result {
-    row.rank == 1 + result.count(other => other.score.earned > row.score.earned)
+    every other in result {
+      other.score.earned <= row.score.earned or other.rank < row.rank
+    }
   }
 
   claim every i in 1..result.size { result[i - 1].rank <= result[i].rank }
@@ -133,43 +141,96 @@ pub fn standings(entries: [Entry], games: [Game]) -> List<Standing> {
     (row.outlook is :out) == any other in result { other.score.earned > row.score.reachable }
   }
 
-  // Nobody wins a week before it's over.
+  // Nobody wins a week before it's over, or while a total could still part its leaders.
   claim every row in result {
     (row.outlook is :winner)
-      == (row.outlook is not :out
+      == (row.rank == 1
         and are_all_final(games)
-        and any other in result { other.score.earned > 0 })
+        and row.score.earned > 0
+        and (decider is none
+          or decider?.total is not none
+          or result.count(other => other.score.earned == row.score.earned) == 1))
   }
 
   scores = entries.map(entry => score(entry.shown, games))
-  all_points = scores.map(it => it.earned)
-  is_over = games.all(game => game.status is :final(_))
-  var rows = List.filled_by(entries.size, i => Standing {
-    entry: entries[i],
-    score: scores[i],
-    rank: rank_among(all_points, scores[i].earned),
-    outlook: outlook(scores[i], best: all_points.max() else 0, is_over),
+  merits = List.filled_by(entries.size, i => Merit {
+    points: scores[i].earned,
+    off_by: off_by(entries[i].guess, decider?.total),
   })
 
-  prove all_points == rows.map(row => row.score.earned)
-  prove every row in rows {
-    row.rank == 1 + rows.count(other => other.score.earned > row.score.earned)
+  best = merits.map(it => it.points).max() else 0
+  is_waiting =
+    decider is not none and decider?.total is none and merits.count(it => it.points == best) > 1
+  is_settled = is_played_out(games, best) and not is_waiting
+  var rows = List.filled_by(entries.size, i => {
+    rank = merits.count(other => other.beats(merits[i])) + 1
+    Standing {
+      entry: entries[i],
+      score: scores[i],
+      off_by: merits[i].off_by,
+      rank,
+      outlook: outlook(scores[i], rank, best, is_settled),
+    }
+  })
+
+  rows.sort_by(row => (row.rank, -row.score.reachable, row.entry.name[..]))
+  rows
+}
+
+// More points come first, and then the nearer guess. Any guess beats none.
+spec fn is_ahead(one: Standing, other: Standing) -> Bool {
+  if one.score.earned != other.score.earned { return one.score.earned > other.score.earned }
+  match (one.off_by, other.off_by) {
+    (some(near), some(far)) => near < far
+    (some(_), none) => true
+    (none, _) => false
+  }
+}
+
+fn off_by(guess: GamePoints?, total: Total?) -> Int? {
+  claim if guess is some(guessed) and total is some(:scored(points)) {
+    result == max(guessed, points) - min(guessed, points)
+  } else {
+    result is none
   }
 
-  spec best = all_points.max() else 0
-  prove every row in rows { row.score.earned <= best }
-  prove rows.is_empty() or any row in rows { row.score.earned == best }
-  prove every row in rows { row.outlook == outlook(row.score, best, is_over) }
-  rows.sort_by(row => (row.rank, -row.score.reachable, row.entry.name[..]))
-  prove every row in rows { row.score.earned <= best }
-  prove rows.is_empty() or any row in rows { row.score.earned == best }
-  prove every row in rows { row.outlook == outlook(row.score, best, is_over) }
-  rows
+  :scored(points) = try total else return none
+  ((try guess) - points).abs()
+}
+
+// What a player is ranked by.
+data Merit { points: Int, off_by: Int? }
+
+fn Merit.beats(self, other: Merit) -> Bool {
+  if @points != other.points { return @points > other.points }
+  own = @off_by else return false
+  theirs = other.off_by else return true
+  own < theirs
 }
 
 // Players who are level share a rank, and the next is skipped, as in 1, 1, 3.
 pub fn rank_among(all_points: [Int], points: Int) -> Int { all_points.count(it => it > points) + 1 }
 
-fn outlook(own: Score, best: Int, is_over: Bool) -> Outlook {
-  if own.reachable < best { :out } else if is_over and best > 0 { :winner } else { :alive }
+// Whether every result is in, and someone has scored.
+fn is_played_out(games: [Game], best: Int) -> Bool {
+  games.all(game => game.status is :final(_)) and best > 0
+}
+
+fn outlook(own: Score, rank: Int, best: Int, is_settled: Bool) -> Outlook {
+  if own.reachable < best { :out } else if is_settled and rank == 1 { :winner } else { :alive }
+}
+
+// The part that the tiebreaker has in who wins the week.
+pub type Tiebreak = not_needed | waiting_for_total | decided_the_week
+
+pub fn tiebreak(rows: [Standing], games: [Game]) -> Tiebreak {
+  best = rows.map(row => row.score.earned).max() else 0
+  winners = rows.count(row => row.outlook is :winner)
+  if not is_played_out(games, best) { return :not_needed }
+  if winners == 0 { return :waiting_for_total }
+  if winners < rows.count(row => row.score.earned == best) {
+    :decided_the_week
+  } else {
+    :not_needed
+  }
 }

@@ -66,7 +66,7 @@ fn table_when(last: Status) -> List<Text> {
     entry("cy", [("a", :away), ("b", :away), ("c", :home)]),
   ]
 
-  standings(entries, games).map(row => {
+  standings(entries, games, none).map(row => {
     "{row.rank}. {row.entry.name} {row.score.earned}/{row.score.reachable} {row.outlook.name}"
   })
 }
@@ -76,6 +76,7 @@ fn entry(name: Str, picks: [(Str, Side)]) -> Entry {
     player_id: name,
     name,
     shown: picks.map(((game_id, side)) => some(Line { game_id, side })),
+    guess: none,
   }
 }
 
@@ -91,6 +92,89 @@ test "everyone who finishes level at the top wins the week" {
 
 test "nobody wins a week in which nobody scored" {
   called_off = [game("a", status: :final(:no_winner))]
-  expect standings([entry("ann", [("a", :home)])], called_off)[0].outlook is :alive
-  expect standings([], called_off).is_empty()
+  expect standings([entry("ann", [("a", :home)])], called_off, none)[0].outlook is :alive
+  expect standings([], called_off, none).is_empty()
+}
+
+// These are few, so that players are often level and equally near.
+type Near = Int where 42 <= it <= 46
+data Player { wins_first: Bool, wins_second: Bool, guess: Near? }
+type Ending = no_tiebreaker | not_entered | called_off | total(Near)
+
+fn Player.points(self) -> Int {
+  (if @wins_first { 1 } else { 0 }) + (if @wins_second { 2 } else { 0 })
+}
+
+// Hands out the places as an organizer would on paper: from the most points down, and among those
+// from an exact guess outwards, with no guess last.
+fn ranks_by_hand(players: [Player], ending: Ending) -> List<Int> {
+  var ranks = List.filled(players.size, 0), placed = 0
+  for points in reverse 0..=3 {
+    for miss in 0..=5 {
+      rank = placed + 1
+      for i, player in players {
+        is_next = match (ending, player.guess) {
+          (:total(total), some(guess)) => guess == total + miss or guess == total - miss
+          else => miss == 5
+        }
+
+        if player.points() == points and is_next {
+          ranks[i] = rank
+          placed += 1
+        }
+      }
+    }
+  }
+
+  ranks
+}
+
+test "ranks and winners are those that an organizer would work out by hand" (
+  players: List<Player>,
+  ending: Ending,
+  is_over: Bool,
+) {
+  games = [
+    game("a", status: :final(:won(:home))),
+    game("b", status: :final(:won(:home))),
+    game("c", status: if is_over { :final(:no_winner) } else { :playing }),
+  ]
+  entries = List.filled_by(players.size, i => Entry {
+    ..entry("{i}", [
+      ("a", if players[i].wins_first { :home } else { :away }),
+      ("b", if players[i].wins_second { :home } else { :away }),
+      ("c", :home),
+    ]),
+    guess: players[i].guess.map(it => GamePoints(it)),
+  })
+
+  unentered = Tiebreaker {
+    week_id: "week",
+    game_id: "b",
+    matchup: games[1].matchup,
+    is_open: false,
+    total: none,
+  }
+
+  rows = standings(entries, games, match ending {
+    :no_tiebreaker => none
+    :not_entered => unentered
+    :called_off => Tiebreaker { ..unentered, total: some(:no_total) }
+    :total(points) => Tiebreaker { ..unentered, total: some(:scored(points)) }
+  })
+
+  (ranks, best) = (ranks_by_hand(players, ending), players.map(it => it.points()).max() else 0)
+  leaders = players.count(it => it.points() == best)
+  is_waiting = is_over and best > 0 and leaders > 1 and ending is :not_entered
+  is_won = is_over and best > 0 and not is_waiting
+  for row in rows {
+    i = row.entry.name.to_int() else never
+    expect row.rank == ranks[i] and row.score.earned == players[i].points()
+    expect (row.outlook is :winner) == (is_won and ranks[i] == 1)
+    expect (row.outlook is :out) == (is_over and players[i].points() < best)
+  }
+
+  expect (tiebreak(rows, games) is :waiting_for_total) == is_waiting
+  expect (tiebreak(rows, games) is :decided_the_week)
+    == (is_won and ranks.count(it => it == 1) < leaders)
 }

@@ -7,6 +7,7 @@ import server/backend { User }
 import ../share/schedule { Game, Week }
 import ../share/scoring { Entry }
 import ../share/sheet { Line }
+import ../share/tiebreaker { Tiebreaker }
 import ./account
 import ./state { SavedGame, SavedSheet, State }
 
@@ -47,7 +48,8 @@ pub fn own_lines(db: State, user: User, week_id: Str, games: [Game]) -> List<Lin
   sheet.fitted(db.lines_of(week_id, saved), games)
 }
 
-// Everyone sees each sheet's lines for the games that have kicked off. No role sees more.
+// Everyone sees each sheet's lines for the games that have kicked off, and its guess once the
+// tiebreaker has. No role sees more.
 pub fn entries(db: State, week_id: Str, now: Moment) -> List<Entry> {
   // A line is only ever shown once its saved game has kicked off.
   claim every entry in result {
@@ -55,6 +57,17 @@ pub fn entries(db: State, week_id: Str, now: Moment) -> List<Entry> {
       if shown is some(line) {
         db.games.row((week_id, line.game_id)) is some(game) and game.has_kicked_off(now)
       }
+    }
+  }
+
+  // A guess is shown from the tiebreaker's kickoff, as its player sees it, and never before.
+  claim every entry in result {
+    if db.tiebreaker(week_id, now) is some(decider) and not decider.is_open {
+      every player: User {
+        player.id != entry.player_id or entry.guess == own_sheet(db, player, week_id).guess_for(decider)
+      }
+    } else {
+      entry.guess is none
     }
   }
 
@@ -84,18 +97,18 @@ pub fn entries(db: State, week_id: Str, now: Moment) -> List<Entry> {
   // There's nothing else in an entry, and their order gives nothing away.
   claim db.schedule(week_id, now) returns _
   claim every entry in result {
-    week = db.schedule(week_id, now)
-    entry_of(db, week_id, entry.player_id, week) returns _
-      and entry == entry_of(db, week_id, entry.player_id, week)
+    (week, decider) = (db.schedule(week_id, now), db.tiebreaker(week_id, now))
+    entry_of(db, week_id, entry.player_id, week, decider) returns _
+      and entry == entry_of(db, week_id, entry.player_id, week, decider)
   }
 
   claim every i in 1..result.size { result[i - 1].player_id < result[i].player_id }
 
-  games = db.schedule(week_id, now)
-  db.sheets.keys_in(:under(week_id)).map(key => entry_of(db, week_id, key.1, games))
+  (games, current) = (db.schedule(week_id, now), db.tiebreaker(week_id, now))
+  db.sheets.keys_in(:under(week_id)).map(key => entry_of(db, week_id, key.1, games, current))
 }
 
-fn entry_of(db: State, week_id: Str, player_id: Str, games: [Game]) -> Entry {
+fn entry_of(db: State, week_id: Str, player_id: Str, games: [Game], decider: Tiebreaker?) -> Entry {
   claim every shown in result.shown {
     if shown is some(line) and db.games.row((week_id, line.game_id)) is not none {
       db.is_as_chosen(week_id, player_id, line)
@@ -108,5 +121,6 @@ fn entry_of(db: State, week_id: Str, player_id: Str, games: [Game]) -> Entry {
     player_id,
     name: account.name_of(db, player_id),
     shown: sheet.revealed(sheet.fitted(db.lines_of(week_id, saved), games), games),
+    guess: if decider?.is_open == false { saved.guess_for(decider) } else { none },
   }
 }

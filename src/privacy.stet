@@ -1,5 +1,5 @@
-// Proves that no query about the pool tells anyone else about a pick, or its number, before its
-// kickoff. Nothing calls this code.
+// Proves that no query about the pool tells anyone else about a pick, its number or a guess before
+// its game's kickoff. Nothing calls this code.
 import server/backend { Now, User }
 import server/private_rows { Private }
 import ../share/sheet
@@ -21,8 +21,9 @@ pub type Query =
 // Two sheets that a player might have saved for a week.
 pub data Secret { week_id: Text, player_id: Text, one: SavedSheet, other: SavedSheet }
 
-// If the sheets differ only in their open games, then whichever was saved, anyone else gets the
-// same answer or the same refusal. That holds whatever their role is.
+// If the sheets differ only in their open games, and in guesses that are sealed or don't count, then
+// whichever was saved, anyone else gets the same answer or the same refusal. That holds whatever
+// their role is, and if one of the sheets has no guess at all.
 pub fn sealed_picks_change_no_reply(
   db: State,
   viewer: User,
@@ -64,6 +65,12 @@ fn two_worlds(db: State, viewer: User, now: Now, secret: Secret) -> (State, Stat
   shown = sheet.revealed(sheet.fitted(db.lines_of(week_id, secret.one), games), games)
   if viewer.id == player_id
       or sheet.revealed(sheet.fitted(db.lines_of(week_id, secret.other), games), games) != shown {
+    return none
+  }
+
+  if db.tiebreaker(week_id, now) is some(decider)
+      and not decider.is_open
+      and secret.one.guess_for(decider) != secret.other.guess_for(decider) {
     return none
   }
 

@@ -6,11 +6,17 @@
 import server/backend { Request, User }
 import ../share/schedule { Game, Week }
 import ../share/scoring { Entry }
+import ../share/tiebreaker { Tiebreaker }
 import ./access
 import ./state { database, State }
 
 // The page ranks these itself, so that it can also try out results that aren't in yet.
-pub data WeekTable { games: List<Game>, entries: List<Entry>, viewer_id: Text }
+pub data WeekTable {
+  games: List<Game>,
+  tiebreaker: Tiebreaker?,
+  entries: List<Entry>,
+  viewer_id: Text,
+}
 
 export query week(user: User, request: Request, week_id: Text) -> WeekTable {
   claim before access.entries(_, _, time) { Clock.now returned time }
@@ -23,12 +29,15 @@ export query week(user: User, request: Request, week_id: Text) -> WeekTable {
 pub fn week_as_of(user: User, db: State, now: Moment, week_id: Str) -> WeekTable {
   claim succeeds == (db.weeks.row(week_id) is not none)
   claim if succeeds {
-    result.entries == access.entries(db, week_id, now) and result.games == db.schedule(week_id, now)
+    result.entries == access.entries(db, week_id, now)
+      and result.games == db.schedule(week_id, now)
+      and result.tiebreaker == db.tiebreaker(week_id, now)
   }
 
   _ = access.week(db, week_id)
   WeekTable {
     games: db.schedule(week_id, now),
+    tiebreaker: db.tiebreaker(week_id, now),
     entries: access.entries(db, week_id, now),
     viewer_id: user.id,
   }
@@ -57,18 +66,19 @@ pub fn season_as_of(user: User, db: State, now: Moment, year: Int?) -> SeasonTab
   played = weeks.map(it => PlayedWeek {
     id: it.id,
     games: db.schedule(it.id, now),
+    tiebreaker: db.tiebreaker(it.id, now),
     entries: access.entries(db, it.id, now),
   })
 
   SeasonTable { weeks, entries: results_by_player(played), viewer_id: user.id }
 }
 
-data PlayedWeek { id: Text, games: List<Game>, entries: List<Entry> }
+data PlayedWeek { id: Text, games: List<Game>, tiebreaker: Tiebreaker?, entries: List<Entry> }
 
 fn results_by_player(weeks: [PlayedWeek]) -> List<SeasonEntry> {
   var players = Map<Text, SeasonEntry>()
   for played in weeks {
-    for standing in scoring.standings(played.entries, played.games) {
+    for standing in scoring.standings(played.entries, played.games, played.tiebreaker) {
       Entry { player_id, name, .. } = standing.entry
       edit player = players.get_or_insert(player_id, SeasonEntry { player_id, name })
       player.results.push(WeekResult {

@@ -28,7 +28,7 @@ view Pool(pool: WeekTable) {
   }
 
   <StandingsTable
-    standings={scoring.standings(pool.entries, @games)}
+    standings={scoring.standings(pool.entries, @games, pool.tiebreaker)}
     games={@games}
     viewer_id={pool.viewer_id}
   />

@@ -3,6 +3,7 @@ import ../../share/schedule { Game, Side }
 import ../../share/scoring
 import ../../src/tables { WeekTable }
 import ./game_card { GameCard }
+import ./total_line { TotalLine }
 import ./week_table { StandingsTable }
 
 pub view TableTab(week_id: Text) {
@@ -22,14 +23,19 @@ view Pool(pool: WeekTable) {
   live games = pool.games.map(game => supposing(game, @supposed.get(game.id)))
   live locked = pool.games.filter(game => not game.is_open()).reversed()
   live sealed = pool.games.size - @locked.size
+  live standings = scoring.standings(pool.entries, @games, pool.tiebreaker)
 
   fn toggle(game_id: Text, side: Side) {
     if @supposed.swap_remove(game_id) != side { @supposed[game_id] = side }
   }
 
+  if pool.tiebreaker is some(decider) and not decider.is_open {
+    <TotalLine decider={decider} tiebreak={scoring.tiebreak(@standings, @games)}/>
+  }
   <StandingsTable
-    standings={scoring.standings(pool.entries, @games, pool.tiebreaker)}
+    standings={@standings}
     games={@games}
+    shows_guesses={pool.tiebreaker?.is_open == false}
     viewer_id={pool.viewer_id}
   />
   if @games != pool.games {

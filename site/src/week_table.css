@@ -1,3 +1,5 @@
+.guess { display: inline-grid; line-height: 1.15; vertical-align: middle; white-space: nowrap }
+
 .reach { display: inline-flex; align-items: center; gap: 0.5rem }
 .reachable { min-width: 1.8rem }
 .bar { position: relative; width: 6rem; height: 0.5rem; border-radius: 1rem; background: var(--border) }

@@ -11,7 +11,7 @@ data TableRow { place: Int, name: Text, points: Int, reachable: Int }
 
 TableRow is fields.Fields
 
-pub view StandingsTable(standings: List<Standing>, games: List<Game>, viewer_id: Text) {
+pub view StandingsTable(standings: List<Standing>, games: List<Game>, shows_guesses: Bool, viewer_id: Text) {
   live rows = List.filled_by(standings.size, place => TableRow {
     place,
     name: standings[place].entry.name,
@@ -21,7 +21,7 @@ pub view StandingsTable(standings: List<Standing>, games: List<Game>, viewer_id:
 
   live week_teams = games.flat_map(game => Side.all.map(side => game.matchup.team(side)))
   live labels = Map.of(@week_teams, team => (team, teams.label(team, @week_teams)))
-  live columns = columns_for(games, @labels)
+  live columns = columns_for(games, @labels, shows_guesses)
   live table = data_table.table(@rows, row => "{row.place}", @columns, default_sort: "-points")
 
   <data_table.Table
@@ -36,6 +36,7 @@ pub view StandingsTable(standings: List<Standing>, games: List<Game>, viewer_id:
       match field {
         "name" => <Contender standing={standing} is_viewer={standing.entry.player_id == viewer_id}/>
         "points" => <b class="points">"{row.points}"</b>
+        "guess" => <GuessCell standing={standing}/>
         "reachable" => <Reach standing={standing} game_count={games.size}/>
         else => if games.first_where(it => it.id == field) is some(game) {
           <PickCell entry={standing.entry} game={game} labels={@labels}/>
@@ -47,13 +48,14 @@ pub view StandingsTable(standings: List<Standing>, games: List<Game>, viewer_id:
 }
 
 // The latest game comes first, since that's the one that people are watching.
-fn columns_for(games: [Game], labels: Map<Text, Text>) -> List<data_table.Column> {
+fn columns_for(games: [Game], labels: Map<Text, Text>, shows_guesses: Bool) -> List<data_table.Column> {
   var columns: List<data_table.Column> = [
     data_table.column("name", "Player"),
     data_table.column("points", "Points"),
-    data_table.column("reachable", "Can reach"),
   ]
 
+  if shows_guesses { columns.push(data_table.column("guess", "Guess", has_data: false)) }
+  columns.push(data_table.column("reachable", "Can reach"))
   for game in games.filter(it => not it.is_open()).reversed() {
     label = Side.all.map(side => label_of(game, side, labels)).join(" at ")
     columns.push(data_table.column(game.id, label, has_data: false))
@@ -71,6 +73,17 @@ view Contender(standing: Standing, is_viewer: Bool) {
     if standing.outlook is :winner { <span class="badge warning outlook">"Winner"</span> }
     if standing.outlook is :out { <span class="badge muted outlook">"Out"</span> }
   </PlayerName>
+}
+
+view GuessCell(standing: Standing) {
+  <span class="guess">
+    if standing.entry.guess is some(points) { <b>"{points}"</b> } else { <span class="muted">"None"</span> }
+    match standing.off_by {
+      some(0) => <small class="muted">" exact"</small>
+      some(miss) => <small class="muted">" off by {miss}"</small>
+      none => {}
+    }
+  </span>
 }
 
 // The whole bar is a perfect week. It's solid for what's earned, and pale for what's still to play.

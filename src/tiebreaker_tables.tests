@@ -1,0 +1,129 @@
+// The tiebreaker in both tables. Every figure was worked out by hand from `with_guesses`.
+import calls { Seen }
+import test_tabs { BrowserTab, css }
+import server/scenarios { wait }
+import ./games { declare_winner, game_of, rename }
+import ./guesses { Pool, guessing, with_guesses }
+import ./tables { column }
+import ./tiebreakers { enter_total }
+
+with scenarios, test_tabs
+
+fn Pool.open_table(self) -> BrowserTab { @cy.open_tab("/weeks/{@week}?tab=standings") }
+
+fn Pool.play_out(self) {
+  wait(2h)
+  for team in ["Lions", "Bills"] { declare_winner(@admin, @week, team) }
+}
+
+// Each row's rank, name, points and guess.
+fn rows(tab: BrowserTab) -> List<Text> {
+  wait(5s)
+  cells = [".rank", ".player-name", ".points", ".guess"].map(it => tab.texts(css("tbody {it}")))
+  List.filled_by(cells[0].size, i => "{cells[0][i]}. {cells[1][i]} {cells[2][i]}, {cells[3][i]}")
+}
+
+fn total_line(tab: BrowserTab) -> List<Text> { tab.texts(css(".total-line :is(b, .badge)")) }
+
+// The winners that the week's table names, which have to be the season's too.
+fn Pool.winners(self, tab: BrowserTab) -> Text {
+  named = column(tab, "tr:has(.outlook.warning) .player-name")
+  season = @cy.open_tab("/season")
+  expect column(season, "tr:has(.is-win) .player-name") == named
+  season.close()
+  named
+}
+
+const decided = "The tiebreaker decided the week"
+const waiting = "Level at the top, and waiting for the total"
+
+test "the nearest of the level leaders wins, and a corrected total moves the win" {
+  with_guesses(pool => {
+    pool.play_out()
+    enter_total(pool.admin, pool.week, some(:scored(44)))
+    (tab, season) = (pool.open_table(), pool.cy.open_tab("/season"))
+    expect rows(tab)
+      == ["1. ann 3, 41 off by 3", "2. bo 3, 48 off by 4", "3. cy 3, None", "4. dee 2, 44 exact"]
+    expect pool.winners(tab) == "ann" and total_line(tab) == ["Total 44", decided]
+    expect column(tab, ".outlook") == "Winner, Out" and column(tab, ".reachable") == "3, 3, 3, 2"
+    expect column(season, ".rank") == "1, 1, 1, 4" and column(season, ".points") == "3, 3, 3, 2"
+    expect column(season, ".wins") == "1, 0, 0, 0"
+
+    enter_total(pool.admin, pool.week, some(:scored(45)))
+    expect rows(tab)[..2] == ["1. bo 3, 48 off by 3", "2. ann 3, 41 off by 4"]
+    expect pool.winners(tab) == "bo" and column(season, ".wins") == "0, 1, 0, 0"
+  })
+}
+
+test "guesses that are as far over as under share the week" {
+  with_guesses(pool => {
+    pool.bo.send(guessing(pool.bo, pool.week, 47))
+    pool.play_out()
+    enter_total(pool.admin, pool.week, some(:scored(44)))
+    tab = pool.open_table()
+    expect rows(tab)
+      == ["1. ann 3, 41 off by 3", "1. bo 3, 47 off by 3", "3. cy 3, None", "4. dee 2, 44 exact"]
+    expect pool.winners(tab) == "ann, bo" and total_line(tab) == ["Total 44", decided]
+  })
+}
+
+test "level leaders wait for a total or for No total, and a sole leader doesn't" {
+  with_guesses(pool => {
+    Pool { admin, week, .. } = pool
+    pool.play_out()
+    tab = pool.open_table()
+    level: List<Text> = ["1. ann 3, 41", "1. bo 3, 48", "1. cy 3, None", "4. dee 2, 44"]
+    expect rows(tab) == level and pool.winners(tab) == ""
+    expect total_line(tab) == ["Total to come", waiting]
+
+    enter_total(admin, week, some(:no_total))
+    expect rows(tab) == level and pool.winners(tab) == "ann, bo, cy"
+    expect total_line(tab) == ["No total"]
+
+    enter_total(admin, week, none)
+    declare_winner(admin, week, "Bears")
+    expect rows(tab) == ["1. dee 3, 44", "2. ann 2, 41", "2. bo 2, 48", "2. cy 2, None"]
+    expect pool.winners(tab) == "dee" and total_line(tab) == ["Total to come"]
+
+    enter_total(admin, week, some(:scored(44)))
+    expect rows(tab)
+      == ["1. dee 3, 44 exact", "2. ann 2, 41 off by 3", "3. bo 2, 48 off by 4", "4. cy 2, None"]
+    expect pool.winners(tab) == "dee" and total_line(tab) == ["Total 44"]
+  })
+}
+
+test "an open table shows the guesses once their game is locked, and a late one changes nothing" {
+  with_guesses(pool => {
+    Pool { admin, ann, week, .. } = pool
+    tab = pool.open_table()
+    wait(1h)
+    ann.send(guessing(ann, week, 38))
+    from_old_screen = guessing(ann, week, 50)
+    expect tab.texts(css("thead th")) == ["Player", "Points", "Can reach", "CHI at DET"]
+    expect total_line(tab).is_empty()
+
+    admin.send(Server.games.lock_now(Seen.of(game_of(admin, week, "Jets"))))
+    expect ann.send(from_old_screen) fails e and e.message.contains("has kicked off")
+    expect rows(tab) == ["1. ann 0, 38", "1. bo 0, 48", "1. cy 0, None", "1. dee 0, 44"]
+    expect tab.texts(css("thead th"))[..4] == ["Player", "Points", "Guess", "Can reach"]
+
+    enter_total(admin, week, some(:scored(47)))
+    expect rows(tab)
+      == ["1. bo 0, 48 off by 1", "2. dee 0, 44 off by 3", "3. ann 0, 38 off by 9", "4. cy 0, None"]
+    expect pool.winners(tab) == "" and total_line(tab) == ["Total 47"]
+  })
+}
+
+test "a guess for other teams is never shown or counted" {
+  with_guesses(pool => {
+    Pool { admin, bo, week, .. } = pool
+    rename(admin, game_of(admin, week, "Jets"), "Dolphins", "Bills")
+    bo.send(guessing(bo, week, 60))
+    pool.play_out()
+    enter_total(admin, week, some(:scored(41)))
+    tab = pool.open_table()
+    expect rows(tab)
+      == ["1. bo 3, 60 off by 19", "2. ann 3, None", "2. cy 3, None", "4. dee 2, None"]
+    expect pool.winners(tab) == "bo"
+  })
+}

@@ -2,6 +2,7 @@
 import calls { Seen }
 import test_tabs { BrowserTab, css }
 import server/scenarios { wait }
+import ../share/tiebreaker { Total }
 import ./games { declare_winner, game_of, rename }
 import ./guesses { Pool, guessing, with_guesses }
 import ./tables { column }
@@ -125,5 +126,44 @@ test "a guess for other teams is never shown or counted" {
     expect rows(tab)
       == ["1. bo 3, 60 off by 19", "2. ann 3, None", "2. cy 3, None", "4. dee 2, None"]
     expect pool.winners(tab) == "bo"
+  })
+}
+
+test "a total can be tried along with a result, in the reader's table alone" {
+  with_guesses(pool => {
+    Pool { admin, ann, week, .. } = pool
+    tab = pool.open_table()
+    wait(1h)
+    declare_winner(admin, week, "Lions")
+    expect not tab.is_visible("Try a total")
+    wait(1h)
+    tab.click("What if Bills win?")
+    tab.type("Try a total", "50")
+    expect rows(tab)
+      == ["1. bo 3, 48 off by 2", "2. ann 3, 41 off by 9", "3. cy 3, None", "4. dee 2, 44 off by 6"]
+
+    real: List<Text> = ["1. ann 1, 41", "1. bo 1, 48", "1. cy 1, None", "4. dee 0, 44"]
+    expect rows(ann.open_tab("/weeks/{week}?tab=standings")) == real
+    if each(true, false) { tab.click("Show the real table") } else { tab.reload() }
+    expect rows(tab) == real and tab.value("Try a total") == ""
+  })
+}
+
+test "a tried total is marked as a what-if, and gives way to a real one or to No total" {
+  with_guesses(pool => {
+    pool.play_out()
+    tab = pool.open_table()
+    tab.type("Try a total", "201")
+    expect tab.is_visible("Enter a whole number from 0 to 200.")
+    expect total_line(tab) == ["Total to come", waiting]
+    tab.type("Try a total", "50")
+    expect column(tab, ".player-name") == "bo, ann, cy, dee"
+      and tab.is_visible("Show the real table")
+
+    (total, ranks) = each((Total.scored(44), "1, 2, 3, 4"), (Total.no_total, "1, 1, 1, 4"))
+    enter_total(pool.admin, pool.week, some(total))
+    wait(5s)
+    expect column(tab, ".player-name") == "ann, bo, cy, dee" and column(tab, ".rank") == ranks
+    expect not tab.is_visible("Try a total") and not tab.is_visible("Show the real table")
   })
 }

@@ -1,9 +1,10 @@
 // How everyone is doing this week.
 import ../../share/schedule { Game, Side }
 import ../../share/scoring
+import ../../share/tiebreaker { Tiebreaker }
 import ../../src/tables { WeekTable }
 import ./game_card { GameCard }
-import ./total_line { TotalLine }
+import ./total_line { TotalLine, TrialField }
 import ./week_table { StandingsTable }
 
 pub view TableTab(week_id: Text) {
@@ -20,17 +21,21 @@ pub view TableTab(week_id: Text) {
 
 view Pool(pool: WeekTable) {
   var supposed = Map<Text, Side>()  // the winners that the reader is trying out, by game
+  var trial_total = ""
+  live tried = pool.tiebreaker.map(it => supposing_total(it, @trial_total))
   live games = pool.games.map(game => supposing(game, @supposed.get(game.id)))
   live locked = pool.games.filter(game => not game.is_open()).reversed()
   live sealed = pool.games.size - @locked.size
-  live standings = scoring.standings(pool.entries, @games, pool.tiebreaker)
+  live standings = scoring.standings(pool.entries, @games, @tried)
 
   fn toggle(game_id: Text, side: Side) {
     if @supposed.swap_remove(game_id) != side { @supposed[game_id] = side }
   }
 
-  if pool.tiebreaker is some(decider) and not decider.is_open {
-    <TotalLine decider={decider} tiebreak={scoring.tiebreak(@standings, @games)}/>
+  if @tried is some(decider) and not decider.is_open {
+    <TotalLine decider={decider} tiebreak={scoring.tiebreak(@standings, @games)}>
+      if pool.tiebreaker?.total is none { <TrialField text={edit @trial_total}/> }
+    </TotalLine>
   }
   <StandingsTable
     standings={@standings}
@@ -38,10 +43,10 @@ view Pool(pool: WeekTable) {
     shows_guesses={pool.tiebreaker?.is_open == false}
     viewer_id={pool.viewer_id}
   />
-  if @games != pool.games {
+  if @games != pool.games or @tried != pool.tiebreaker {
     <div class="alert warning row what-if" role="status">
       "This is just a what-if."
-      <button class="small end" on.click={@supposed = Map()}>"Show the real table"</button>
+      <button class="small end" on.click={(@supposed, @trial_total) = (Map(), "")}>"Show the real table"</button>
     </div>
   }
   <div class="row muted">
@@ -78,5 +83,14 @@ fn supposing(game: Game, winner: Side?) -> Game {
     Game { ..game, status: :final(:won(side)) }
   } else {
     game
+  }
+}
+
+// So does a real total, or "No total".
+fn supposing_total(decider: Tiebreaker, typed: Str) -> Tiebreaker {
+  if not decider.is_open and decider.total is none and tiebreaker.read_points(typed) is some(points) {
+    Tiebreaker { ..decider, total: some(:scored(points)) }
+  } else {
+    decider
   }
 }

@@ -2,7 +2,7 @@
 import ../../share/scoring { Tiebreak }
 import ../../share/tiebreaker { Tiebreaker }
 
-pub view TotalLine(decider: Tiebreaker, tiebreak: Tiebreak) {
+pub view TotalLine(decider: Tiebreaker, tiebreak: Tiebreak, children: view()) {
   <div class="row total-line">
     <p>
       "Tiebreaker: {decider.matchup.title()} · "
@@ -19,5 +19,16 @@ pub view TotalLine(decider: Tiebreaker, tiebreak: Tiebreak) {
       :decided_the_week => <p class="badge success">"The tiebreaker decided the week"</p>
       :not_needed => {}
     }
+    children()
   </div>
+}
+
+pub view TrialField(edit text: Text) {
+  live is_invalid = not @text.is_blank() and tiebreaker.read_points(@text) is none
+
+  <label class="trial end">
+    "Try a total"
+    <input inputmode="numeric" placeholder="0–200" data-never-store="" aria-invalid={@is_invalid} value={edit @text}/>
+  </label>
+  if @is_invalid { <small class="field-error trial-error" role="alert">"Enter a whole number from 0 to 200."</small> }
 }

@@ -1,5 +1,5 @@
 // The tiebreaker in both tables. Every figure was worked out by hand from `with_guesses`.
-import calls { Seen }
+import calls { Edit, Seen }
 import test_tabs { BrowserTab, css }
 import server/scenarios { wait }
 import ../share/tiebreaker { Total }
@@ -7,6 +7,7 @@ import ./games { declare_winner, game_of, rename }
 import ./guesses { Pool, guessing, with_guesses }
 import ./tables { column }
 import ./tiebreakers { enter_total }
+import ./account
 
 with scenarios, test_tabs
 
@@ -112,6 +113,22 @@ test "an open table shows the guesses once their game is locked, and a late one 
     expect rows(tab)
       == ["1. bo 0, 48 off by 1", "2. dee 0, 44 off by 3", "3. ann 0, 38 off by 9", "4. cy 0, None"]
     expect pool.winners(tab) == "" and total_line(tab) == ["Total 47"]
+  })
+}
+
+test "a phone shows each guess without scrolling, even beside a long name" {
+  set_time_limit(2m)
+  with_guesses(pool => {
+    _ = pool.bo.send(Server.account.rename(Edit.of("bo", "Bartholomew Featherstonehaugh")))
+    pool.play_out()
+    enter_total(pool.admin, pool.week, some(:scored(200)))
+    tab = pool.open_table()
+    tab.resize(360, 750)
+    expect rows(tab)[0] == "1. Bartholomew Featherstonehaugh 3, 48 off by 152"
+    frame = tab.bounding_box(css(".total-line"))
+    for cell in tab.bounding_boxes(css(".guess")) {
+      expect cell.x + cell.width <= frame.x + frame.width
+    }
   })
 }
 

@@ -28,19 +28,21 @@ pub view TotalForm(decider: Tiebreaker) {
       required
     />
     <button>"Save total"</button>
-    if decider.total is not some(:no_total) {
-      <button type="button" on.click={await save(some(:no_total)); form.reset()}>"No total"</button>
-    }
-    if decider.total is not none {
-      <button type="button" on.click={await save(none); form.reset()}>"Take back"</button>
-    }
-    <p role="status">
-      match decider.total {
-        none => <span class="badge warning">"What's the total?"</span>
-        some(:scored(points)) => <span class="badge success">"Saved: {points}"</span>
-        some(:no_total) => <span class="badge success">"Saved: no total"</span>
+    <p class="row">
+      <span role="status">
+        match decider.total {
+          none => <span class="badge warning">"What's the total?"</span>
+          some(:scored(points)) => <span class="badge success">"Saved: {points}"</span>
+          some(:no_total) => <span class="badge success">"Saved: no total"</span>
+        }
+      </span>
+      if decider.total is not none {
+        <button type="button" class="small" on.click={await save(none); form.reset()}>"Take back"</button>
       }
-      <small class="muted">" “No total” is for a game that was called off. A tie has a total."</small>
+      if decider.total is not some(:no_total) {
+        <button type="button" class="small" on.click={await save(some(:no_total)); form.reset()}>"No total"</button>
+      }
+      <small class="muted">"“No total” is for a game that was called off. A tie has a total."</small>
     </p>
   </form>
 }

@@ -1,0 +1,1 @@
+.total-form > p { gap: 0.5rem }

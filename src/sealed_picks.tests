@@ -39,7 +39,7 @@ test "nobody else can tell a pick in the week's last open game, whatever they re
 }
 
 // Trying these at each stage would take too long, so the next test leaves them to the one above.
-const known_writes = """
+pub const known_writes = """
   account/change_password account/join account/rename account/sign_in sign_out reset/send_link
   reset/set_password games/add games/change games/lock_now games/remove games/set_outcome
   people/invite people/set_disabled people/set_role people/withdraw sheets/guess sheets/pick

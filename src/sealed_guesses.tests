@@ -1,0 +1,92 @@
+// Looks for a leaked guess. Each scene is played twice, and Ann guesses in only one of them. The
+// outsiders then call every export, including any that's added later.
+import calls { Seen }
+import server/scenarios { wait }
+import server/two_worlds
+import ./access { remove_a_game_and_invite }
+import ./account { joined, signed_in }
+import ./games { add_game, declare_winner, game_of, rename }
+import ./guesses { guessing }
+import ./main { play }
+import ./sealed_picks { known_writes }
+import ./sheets { picking, swap_of }
+import ./tiebreakers { clear_tiebreaker, enter_total, make_tiebreaker }
+import ./weeks { add_week }
+
+with scenarios
+
+test "nobody else can tell whether a player has guessed, whatever they read or write" {
+  set_time_limit(5m)
+  two_worlds.run(play, worlds => {
+    (admin, ann, bo) = (signed_in("admin"), joined("ann"), joined("bo"))
+    week = add_week(admin, "Week 1")
+    _ = add_game(admin, week, "Bears", "Lions", 1h)
+    _ = add_game(admin, week, "Jets", "Bills", 2h)
+    make_tiebreaker(admin, week, "Jets")
+    ann.send(picking(ann, week, "Bills"))
+    wait(1h)
+    entering = guessing(ann, week, 38)
+    _ = worlds.secretly(owner: ann, outsiders: [bo, admin], () => ann.post_call(entering))
+
+    declare_winner(admin, week, "Lions")
+    rename(admin, game_of(admin, week, "Bills"), "Dolphins", "Bills")
+    rename(admin, game_of(admin, week, "Bills"), "Jets", "Bills")
+    for outsider in [bo, admin] {
+      outsider.send(guessing(outsider, week, 38))
+      outsider.send(picking(outsider, week, "Jets"))
+      outsider.send(Server.sheets.swap(week, [swap_of(outsider, week, "Jets", "Jets")]))
+    }
+
+    remove_a_game_and_invite(admin)
+  })
+}
+
+// In the last three, a game kicks off for which Ann's guess doesn't count.
+type Stage =
+  | untouched
+  | last_minute
+  | cleared
+  | moved_and_locked
+  | cleared_and_locked
+  | edited_and_locked
+
+test "no query tells a guess from a pick that begins a sheet, until that guess is locked" {
+  set_time_limit(5m)
+  stage = Stage.all[each(0..Stage.all.size)]
+  skipped: List<Text> = known_writes.words().list().map(name => "POST /_calls/{name}")
+  two_worlds.run(
+    play,
+    worlds => {
+      (admin, ann, bo) = (signed_in("admin"), joined("ann"), joined("bo"))
+      week = add_week(admin, "Week 1")
+      _ = add_game(admin, week, "Bears", "Lions", 1h)
+      _ = add_game(admin, week, "Jets", "Bills", 2h)
+      _ = add_game(admin, week, "Rams", "Saints", 3h)
+      make_tiebreaker(admin, week, "Jets")
+      bo.send(guessing(bo, week, 48))
+      _ = worlds.secretly_either(
+        owner: ann,
+        outsiders: [bo, admin],
+        () => ann.post_call(guessing(ann, week, 38)),
+        () => ann.post_call(picking(ann, week, "Rams")),
+      )
+
+      match stage {
+        :untouched => {}
+        :last_minute => wait(2h - 1m)
+        :cleared | :cleared_and_locked => clear_tiebreaker(admin, week)
+        :moved_and_locked => make_tiebreaker(admin, week, "Bears")
+        :edited_and_locked => rename(admin, game_of(admin, week, "Bills"), "Dolphins", "Bills")
+      }
+
+      if stage is :moved_and_locked | :cleared_and_locked | :edited_and_locked {
+        for team in ["Bears", "Bills"] {
+          admin.send(Server.games.lock_now(Seen.of(game_of(admin, week, team))))
+        }
+
+        if stage is not :cleared_and_locked { enter_total(admin, week, some(:scored(38))) }
+      }
+    },
+    except: skipped.map(route => route[..]),
+  )
+}

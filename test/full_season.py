@@ -1,10 +1,10 @@
 #!/usr/bin/env python3
-"""Plays a whole season through the built server, and compares its table with a plain sum."""
+"""Plays a whole season through the built server, and compares its table with plain sums."""
 import random, re, time
 from concurrent.futures import ThreadPoolExecutor
 from built_server import PASSWORD, Client, running, signed_in
 
-PLAYERS, WEEKS, GAMES = 40, 18, 16
+PLAYERS, WEEKS, GAMES, TOTAL = 40, 18, 16, 44
 
 
 def mailed_code(email):
@@ -36,17 +36,31 @@ def fill_in(player, week, number):
     return sum(GAMES - place for place, side in enumerate(sides) if side == "home")
 
 
+def guess(player, tiebreaker):
+    """Returns how far off the guess will be."""
+    week, game = tiebreaker["week_id"], tiebreaker["game_id"]
+    points = 5 * player.number
+    player.call("sheets/guess", week_id=week, game_id=game, shown=tiebreaker["matchup"], points=points)
+    return abs(points - TOTAL)
+
+
 def play_week(admin, players, number, pool):
     week = admin.call("weeks/add", name=dict(title=f"Week {number}", season=2026))
     for i in range(GAMES):
         matchup = dict(away=f"Away {i}", home=f"Home {i}", kickoff="2999-01-01T00:00:00Z")
         admin.call("games/add", week_id=week, matchup=matchup)
+    admin.call("tiebreakers/choose", seen=admin.call("sheets/mine", week_id=week)["games"][-1], replacing=None)
+    tiebreaker = admin.call("sheets/mine", week_id=week)["tiebreaker"]
+    misses = list(pool.map(lambda player: guess(player, tiebreaker), players))
     points = list(pool.map(lambda player: fill_in(player, week, number), players))
     for game in admin.call("sheets/mine", week_id=week)["games"]:
         admin.call("games/lock_now", seen=game)
     for game in admin.call("sheets/mine", week_id=week)["games"]:
         admin.call("games/set_outcome", seen=game, outcome={"won": "home"})
-    return points
+    tiebreaker = admin.call("sheets/mine", week_id=week)["tiebreaker"]
+    admin.call("tiebreakers/set_total", seen=tiebreaker, total={"scored": TOTAL})
+    nearest = min(miss for earned, miss in zip(points, misses) if earned == max(points))
+    return [(earned, earned == max(points) and miss == nearest) for earned, miss in zip(points, misses)]
 
 
 def play_season():
@@ -58,8 +72,9 @@ def play_season():
     began = time.monotonic()
     entries = admin.call("tables/season", year=None)["entries"]
     print(f"The season's table took {(time.monotonic() - began) * 1000:.0f} ms.")
-    found = {entry["name"]: [result["points"] for result in entry["results"]] for entry in entries}
-    assert found == {f"p{i + 1}": list(points) for i, points in enumerate(zip(*weeks))}
+    found = {entry["name"]: [(it["points"], it["is_win"]) for it in entry["results"]] for entry in entries}
+    assert found == {f"p{i + 1}": list(results) for i, results in enumerate(zip(*weeks))}
+    assert any((max(week)[0], False) in week for week in weeks), "no week needed its tiebreaker"
 
 
 with running():

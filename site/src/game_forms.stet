@@ -62,7 +62,8 @@ pub view GameEditor(game: Game, is_tiebreaker: Bool, on.close) {
   live typed = [@draft.away.text(), @draft.home.text()].map(name => clubs.team_named(name))
   live dropped =
     [game.matchup.away, game.matchup.home].filter(name => not @typed.has(clubs.team_named(name)))
-  live drops_guesses = is_tiebreaker and not game.matchup.is_between(@draft.away.text(), @draft.home.text())
+  live drops_guesses =
+    is_tiebreaker and not game.matchup.is_between(@draft.away.text(), @draft.home.text())
 
   <dialog.Dialog aria-label="Edit game" on.close={on.close()}>
     <form

@@ -78,7 +78,10 @@ view GameMenu(game: Game, tiebreaker: Tiebreaker?, has_begun: Bool) {
     skip if running
 
     var detail = "Its picks go too, and the numbers above it move down by one."
-    if @is_tiebreaker { detail.add(" So do any guesses, and the week will have no tiebreaker.") }
+    if @is_tiebreaker {
+      detail.add(" So do any guesses, and the week will have no tiebreaker.")
+    }
+
     if await dialog.confirm(
       "Remove {@title}?",
       detail: detail,
@@ -95,8 +98,7 @@ view GameMenu(game: Game, tiebreaker: Tiebreaker?, has_begun: Bool) {
 
     replacing = tiebreaker?.game_id
     warning: Text? = match tiebreaker {
-      some(current) =>
-        "Any guesses for {current.matchup.title()} will stop counting, and players must guess again."
+      some(current) => "Any guesses for {current.matchup.title()} will stop counting, and players must guess again."
       none if has_begun => "This week has begun, so it can't be moved or cleared afterwards."
       none => none
     }
@@ -118,6 +120,7 @@ view GameMenu(game: Game, tiebreaker: Tiebreaker?, has_begun: Bool) {
       accept: "Clear it",
       is_destructive: true,
     ) {
+      // allow(unchecked-edit): This is the tiebreaker as it was when the question was asked.
       await Server.tiebreakers.clear(calls.Seen.of(shown))
     }
   }
@@ -137,7 +140,9 @@ view GameMenu(game: Game, tiebreaker: Tiebreaker?, has_begun: Bool) {
       <menus.MenuItem on.click={remove()}>"Remove"</menus.MenuItem>
     }
   </menus.Menu>
-  if @is_editing { <GameEditor game={game} is_tiebreaker={@is_tiebreaker} on.close={@is_editing = false}/> }
+  if @is_editing {
+    <GameEditor game={game} is_tiebreaker={@is_tiebreaker} on.close={@is_editing = false}/>
+  }
 }
 
 // Pressing the result that's already entered takes it back.

@@ -20,15 +20,19 @@ pub view GuessCard(decider: Tiebreaker, guess: GamePoints?) {
       </p>
     </hgroup>
     // What's half typed for one game is never sent for another.
-    if decider.is_open { <GuessField key={(decider.game_id, @title)} decider={decider} saved={guess}/> }
+    if decider.is_open {
+      <GuessField key={(decider.game_id, @title)} decider={decider} saved={guess}/>
+    }
   </div>
 }
 
 // This doesn't save at each key, which would make 20 of 201.
 view GuessField(decider: Tiebreaker, saved: GamePoints?) {
   var typed: Text? = none  // until it's sent
-  live is_invalid = @typed is some(text) and not text.is_blank() and tiebreaker.read_points(text) is none
-  live sending = Server.sheets.guess.pending.last_where(call => call.args.game_id == decider.game_id)
+  live is_invalid =
+    @typed is some(text) and not text.is_blank() and tiebreaker.read_points(text) is none
+  live sending =
+    Server.sheets.guess.pending.last_where(call => call.args.game_id == decider.game_id)
   live hoped: GamePoints? = if @sending is some(call) { call.args.points } else { saved }
 
   // A guess can't be withdrawn, so a blank goes back to it.
@@ -64,5 +68,7 @@ view GuessField(decider: Tiebreaker, saved: GamePoints?) {
       }
     </span>
   </div>
-  if @is_invalid { <small class="field-error" role="alert">"Enter a whole number from 0 to 200."</small> }
+  if @is_invalid {
+    <small class="field-error" role="alert">"Enter a whole number from 0 to 200."</small>
+  }
 }

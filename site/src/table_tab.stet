@@ -46,7 +46,9 @@ view Pool(pool: WeekTable) {
   if @games != pool.games or @tried != pool.tiebreaker {
     <div class="alert warning row what-if" role="status">
       "This is just a what-if."
-      <button class="small end" on.click={(@supposed, @trial_total) = (Map(), "")}>"Show the real table"</button>
+      <button class="small end" on.click={(@supposed, @trial_total) = (Map(), "")}>
+        "Show the real table"
+      </button>
     </div>
   }
   <div class="row muted">
@@ -88,7 +90,9 @@ fn supposing(game: Game, winner: Side?) -> Game {
 
 // So does a real total, or "No total".
 fn supposing_total(decider: Tiebreaker, typed: Str) -> Tiebreaker {
-  if not decider.is_open and decider.total is none and tiebreaker.read_points(typed) is some(points) {
+  if not decider.is_open
+      and decider.total is none
+      and tiebreaker.read_points(typed) is some(points) {
     Tiebreaker { ..decider, total: some(:scored(points)) }
   } else {
     decider

@@ -37,12 +37,32 @@ pub view TotalForm(decider: Tiebreaker) {
         }
       </span>
       if decider.total is not none {
-        <button type="button" class="small" on.click={await save(none); form.reset()}>"Take back"</button>
+        <button
+          type="button"
+          class="small"
+          on.click={
+            await save(none)
+            form.reset()
+          }
+        >
+          "Take back"
+        </button>
       }
       if decider.total is not some(:no_total) {
-        <button type="button" class="small" on.click={await save(some(:no_total)); form.reset()}>"No total"</button>
+        <button
+          type="button"
+          class="small"
+          on.click={
+            await save(some(:no_total))
+            form.reset()
+          }
+        >
+          "No total"
+        </button>
       }
-      <small class="muted">"“No total” is for a game that was called off. A tie has a total."</small>
+      <small class="muted">
+        "“No total” is for a game that was called off. A tie has a total."
+      </small>
     </p>
   </form>
 }

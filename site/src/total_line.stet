@@ -15,7 +15,9 @@ pub view TotalLine(decider: Tiebreaker, tiebreak: Tiebreak, children: view()) {
       </b>
     </p>
     match tiebreak {
-      :waiting_for_total => <p class="badge warning">"Level at the top, and waiting for the total"</p>
+      :waiting_for_total => <p class="badge warning">
+        "Level at the top, and waiting for the total"
+      </p>
       :decided_the_week => <p class="badge success">"The tiebreaker decided the week"</p>
       :not_needed => {}
     }
@@ -28,7 +30,17 @@ pub view TrialField(edit text: Text) {
 
   <label class="trial end">
     "Try a total"
-    <input inputmode="numeric" placeholder="0–200" data-never-store="" aria-invalid={@is_invalid} value={edit @text}/>
+    <input
+      inputmode="numeric"
+      placeholder="0–200"
+      data-never-store=""
+      aria-invalid={@is_invalid}
+      value={edit @text}
+    />
   </label>
-  if @is_invalid { <small class="field-error trial-error" role="alert">"Enter a whole number from 0 to 200."</small> }
+  if @is_invalid {
+    <small class="field-error trial-error" role="alert">
+      "Enter a whole number from 0 to 200."
+    </small>
+  }
 }

@@ -11,7 +11,12 @@ data TableRow { place: Int, name: Text, points: Int, reachable: Int }
 
 TableRow is fields.Fields
 
-pub view StandingsTable(standings: List<Standing>, games: List<Game>, shows_guesses: Bool, viewer_id: Text) {
+pub view StandingsTable(
+  standings: List<Standing>,
+  games: List<Game>,
+  shows_guesses: Bool,
+  viewer_id: Text,
+) {
   live rows = List.filled_by(standings.size, place => TableRow {
     place,
     name: standings[place].entry.name,
@@ -48,13 +53,20 @@ pub view StandingsTable(standings: List<Standing>, games: List<Game>, shows_gues
 }
 
 // The latest game comes first, since that's the one that people are watching.
-fn columns_for(games: [Game], labels: Map<Text, Text>, shows_guesses: Bool) -> List<data_table.Column> {
+fn columns_for(
+  games: [Game],
+  labels: Map<Text, Text>,
+  shows_guesses: Bool,
+) -> List<data_table.Column> {
   var columns: List<data_table.Column> = [
     data_table.column("name", "Player"),
     data_table.column("points", "Points"),
   ]
 
-  if shows_guesses { columns.push(data_table.column("guess", "Guess", has_data: false)) }
+  if shows_guesses {
+    columns.push(data_table.column("guess", "Guess", has_data: false))
+  }
+
   columns.push(data_table.column("reachable", "Can reach"))
   for game in games.filter(it => not it.is_open()).reversed() {
     label = Side.all.map(side => label_of(game, side, labels)).join(" at ")
@@ -77,7 +89,11 @@ view Contender(standing: Standing, is_viewer: Bool) {
 
 view GuessCell(standing: Standing) {
   <span class="guess">
-    if standing.entry.guess is some(points) { <b>"{points}"</b> } else { <span class="muted">"None"</span> }
+    if standing.entry.guess is some(points) {
+      <b>"{points}"</b>
+    } else {
+      <span class="muted">"None"</span>
+    }
     match standing.off_by {
       some(0) => <small class="muted">" exact"</small>
       some(miss) => <small class="muted">" off by {miss}"</small>

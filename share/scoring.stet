@@ -173,7 +173,25 @@ pub fn standings(entries: [Entry], games: [Game], decider: Tiebreaker?) -> List<
     }
   })
 
+  prove merits == rows.map(row => Merit { points: row.score.earned, off_by: row.off_by })
+  prove every row in rows { row.rank == 1 + rows.count(other => is_ahead(other, row)) }
+  prove every row in rows { row.score.earned <= best }
+  prove rows.is_empty() or any row in rows { row.score.earned == best }
+  prove every row in rows {
+    row.outlook == outlook(row.score, row.rank, best, is_settled)
+  }
+
+  prove merits.count(it => it.points == best) == rows.count(row => row.score.earned == best)
   rows.sort_by(row => (row.rank, -row.score.reachable, row.entry.name[..]))
+  prove every row in rows { row.rank == 1 + rows.count(other => is_ahead(other, row)) }
+  prove every row in rows { row.score.earned <= best }
+  prove rows.is_empty() or any row in rows { row.score.earned == best }
+  prove every row in rows {
+    row.outlook == outlook(row.score, row.rank, best, is_settled)
+  }
+
+  prove merits.count(it => it.points == best) == rows.count(row => row.score.earned == best)
+  prove every row in rows { row.rank != 1 or row.score.earned == best }
   rows
 }
 

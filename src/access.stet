@@ -64,7 +64,8 @@ pub fn entries(db: State, week_id: Str, now: Moment) -> List<Entry> {
   claim every entry in result {
     if db.tiebreaker(week_id, now) is some(decider) and not decider.is_open {
       every player: User {
-        player.id != entry.player_id or entry.guess == own_sheet(db, player, week_id).guess_for(decider)
+        player.id != entry.player_id
+          or entry.guess == own_sheet(db, player, week_id).guess_for(decider)
       }
     } else {
       entry.guess is none

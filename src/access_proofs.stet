@@ -3,7 +3,9 @@ part of access
 
 // If the same players have sheets in two stores, and each reveals the same, so do the entries.
 pub proof fn entries_agree(one: State, other: State, week_id: Str, now: Moment) {
-  require identical(one.names, other.names) and identical(one.weeks, other.weeks) and identical(one.games, other.games)
+  require identical(one.names, other.names)
+    and identical(one.weeks, other.weeks)
+    and identical(one.games, other.games)
   require every key: (Text, Text) {
     (one.sheets.row(key) is none) == (other.sheets.row(key) is none)
   }
@@ -34,7 +36,13 @@ pub spec fn reveal_alike(
   identical(one.sheets.row((week_id, player_id)), other.sheets.row((week_id, player_id)))
     or if one.schedule(week_id, now) returns games
         and entry_of(one, week_id, player_id, games, one.tiebreaker(week_id, now)) returns first
-        and entry_of(other, week_id, player_id, games, one.tiebreaker(week_id, now)) returns second {
+        and entry_of(
+          other,
+          week_id,
+          player_id,
+          games,
+          one.tiebreaker(week_id, now),
+        ) returns second {
           first.shown == second.shown and first.guess == second.guess
         }
 }

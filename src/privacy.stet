@@ -21,9 +21,9 @@ pub type Query =
 // Two sheets that a player might have saved for a week.
 pub data Secret { week_id: Text, player_id: Text, one: SavedSheet, other: SavedSheet }
 
-// If the sheets differ only in their open games, and in guesses that are sealed or don't count, then
-// whichever was saved, anyone else gets the same answer or the same refusal. That holds whatever
-// their role is, and if one of the sheets has no guess at all.
+// If the sheets differ only in their open games, and in guesses that are sealed or don't count,
+// then whichever was saved, anyone else gets the same answer or the same refusal. That holds
+// whatever their role is, and if one of the sheets has no guess at all.
 pub fn sealed_picks_change_no_reply(
   db: State,
   viewer: User,

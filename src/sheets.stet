@@ -32,7 +32,8 @@ export query mine(user: User, db: State, now: Now, week_id: Text) -> OwnSheet {
   }
 
   claim if succeeds {
-    result.tiebreaker == db.tiebreaker(week_id, now) and result.guess == guess_of(user, db, week_id, now)
+    result.tiebreaker == db.tiebreaker(week_id, now)
+      and result.guess == guess_of(user, db, week_id, now)
   }
 
   week = access.week(db, week_id)
@@ -60,7 +61,8 @@ export query summaries(user: User, db: State, now: Now) -> List<WeekSummary> {
       begins: games.first()?.matchup.kickoff,
       stage: stage_of(lines, games),
       points: scoring.score(sheet.revealed(lines, games), games).earned,
-      needs_guess: tiebreaker?.is_open == true and access.own_sheet(db, user, week.id).guess_for(tiebreaker) is none,
+      needs_guess: tiebreaker?.is_open == true
+        and access.own_sheet(db, user, week.id).guess_for(tiebreaker) is none,
     }
   })
 }
@@ -208,12 +210,19 @@ export mutation guess(
     fail out_of_date
   }
 
-  if not current.is_open { fail explained(:kicked_off(matchup), "that guess wasn't saved") }
+  if not current.is_open {
+    fail explained(:kicked_off(matchup), "that guess wasn't saved")
+  }
 
-  lines = access.own_lines(db, user, week_id, db.schedule(week_id, tx.now))
+  games = db.schedule(week_id, tx.now)
+  lines = access.own_lines(db, user, week_id, games)
   guessed = SavedSheet {
     ..access.own_sheet(db, user, week_id).numbered_as(lines),
     guess: SavedGuess { game_id, teams: (matchup.away, matchup.home), points },
+  }
+
+  prove every game in games {
+    any line in lines { line.game_id == game.id }
   }
 
   prove if db.lines_of(week_id, guessed) returns reread { reread == lines }

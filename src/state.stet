@@ -216,6 +216,7 @@ pub State is saved_state.Stored {
     if not tx.skips_proof {
       proof sheets_read_alike(before, after, tx.now)
       proved require if has_new_ids { moves_no_number(before, after, tx.now) }
+      proved require keeps_locked_guesses(before, after, tx.now)
     }
   }
 
@@ -337,6 +338,20 @@ pub fn State.has_begun(self, week_id: Str, now: Moment) -> Bool {
 }
 
 pub fn State.tiebreaker(self, week_id: Str, now: Moment) -> Tiebreaker? {
+  // It's the game that was chosen, and it's open exactly as long as that game's picks are.
+  claim if @weeks.row(week_id)?.tiebreaker_id is some(id)
+      and @games.row((week_id, id)) is some(saved) {
+    result == Tiebreaker {
+      week_id,
+      game_id: id,
+      matchup: saved.matchup,
+      is_open: saved.status(now) is :open,
+      total: saved.total,
+    }
+  } else {
+    result is none
+  }
+
   game_id = try @weeks.get(week_id)?.tiebreaker_id
   game = try @games.get((week_id, game_id))
   Tiebreaker {

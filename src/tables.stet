@@ -5,7 +5,7 @@
 // clock comes first, or a game that was postponed in between could seem to have kicked off.
 import server/backend { Request, User }
 import ../share/schedule { Game, Week }
-import ../share/scoring { Entry }
+import ../share/scoring { Entry, Standing }
 import ../share/tiebreaker { Tiebreaker }
 import ./access
 import ./state { database, State }
@@ -60,6 +60,21 @@ export query season(user: User, request: Request, year: Int?) -> SeasonTable {
 }
 
 pub fn season_as_of(user: User, db: State, now: Moment, year: Int?) -> SeasonTable {
+  // It has just the points and the wins that are in each week's own table.
+  claim every player in result.entries {
+    every own in player.results {
+      is_result_in(sent_for(db, own.week_id, now), player.player_id, own)
+    }
+  }
+
+  claim every listed in result.weeks {
+    every row in table_of(sent_for(db, listed.id, now)) {
+      any player in result.entries {
+        player.player_id == row.entry.player_id and player.results.has(result_of(listed.id, row))
+      }
+    }
+  }
+
   all_weeks = access.weeks(db)
   chosen: Int? = if year is none { all_weeks.map(it => Int(it.name.season)).max() } else { year }
   weeks = all_weeks.filter(it => chosen == it.name.season)
@@ -76,9 +91,35 @@ pub fn season_as_of(user: User, db: State, now: Moment, year: Int?) -> SeasonTab
 data PlayedWeek { id: Text, games: List<Game>, tiebreaker: Tiebreaker?, entries: List<Entry> }
 
 fn results_by_player(weeks: [PlayedWeek]) -> List<SeasonEntry> {
+  claim every player in result { has_only_results_from(weeks, player) }
+  claim every source in weeks {
+    every row in table_of(source) {
+      any player in result {
+        player.player_id == row.entry.player_id and player.results.has(result_of(source.id, row))
+      }
+    }
+  }
+
   var players = Map<Text, SeasonEntry>()
-  for played in weeks {
-    for standing in scoring.standings(played.entries, played.games, played.tiebreaker) {
+  for weeks_done, played in weeks {
+    invariant every id, known in players {
+      known.player_id == id and has_only_results_from(weeks, known)
+    }
+
+    invariant every i in 0..weeks_done { has_results_of(players, weeks[i].id, table_of(weeks[i])) }
+
+    rows = scoring.standings(played.entries, played.games, played.tiebreaker)
+    for rows_done, standing in rows {
+      invariant every id, known in players {
+        known.player_id == id and has_only_results_from(weeks, known)
+      }
+
+      invariant every i in 0..weeks_done {
+        has_results_of(players, weeks[i].id, table_of(weeks[i]))
+      }
+
+      invariant has_results_of(players, played.id, rows[..rows_done])
+
       Entry { player_id, name, .. } = standing.entry
       edit player = players.get_or_insert(player_id, SeasonEntry { player_id, name })
       player.results.push(WeekResult {
@@ -90,4 +131,42 @@ fn results_by_player(weeks: [PlayedWeek]) -> List<SeasonEntry> {
   }
 
   players.values()
+}
+
+// ## For the claims
+
+// A week as `week_as_of` sends it.
+spec fn sent_for(db: State, week_id: Str, now: Moment) -> PlayedWeek {
+  PlayedWeek {
+    id: week_id,
+    games: db.schedule(week_id, now),
+    tiebreaker: db.tiebreaker(week_id, now),
+    entries: access.entries(db, week_id, now),
+  }
+}
+
+spec fn table_of(played: PlayedWeek) -> [Standing] {
+  scoring.standings(played.entries, played.games, played.tiebreaker)
+}
+
+spec fn result_of(week_id: Str, row: Standing) -> WeekResult {
+  WeekResult { week_id, points: row.score.earned, is_win: row.outlook is :winner }
+}
+
+spec fn is_result_in(played: PlayedWeek, player_id: Str, own: WeekResult) -> Bool {
+  any row in table_of(played) {
+    row.entry.player_id == player_id and own == result_of(played.id, row)
+  }
+}
+
+spec fn has_only_results_from(weeks: [PlayedWeek], player: SeasonEntry) -> Bool {
+  every own in player.results {
+    any source in weeks { is_result_in(source, player.player_id, own) }
+  }
+}
+
+spec fn has_results_of(players: Map<Text, SeasonEntry>, week_id: Str, rows: [Standing]) -> Bool {
+  every row in rows {
+    players.get(row.entry.player_id) is some(player) and player.results.has(result_of(week_id, row))
+  }
 }

@@ -63,6 +63,9 @@ test "once the week has begun, a tiebreaker can be chosen just once" {
     for game in ["Jets at Bills", "Rams at Saints"] {
       expect menu_of(tab, game) == "Edit, Lock now"
     }
+
+    use_menu(tab, "Jets at Bills", "Lock now")
+    expect tab.has_text(css("dialog"), "Everyone's picks and guesses for it will be shown")
   })
 }
 

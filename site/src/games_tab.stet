@@ -63,7 +63,8 @@ view GameMenu(game: Game, tiebreaker: Tiebreaker?, has_begun: Bool) {
   action lock() {
     skip if running
 
-    detail = "Everyone's picks for it will be shown, and it can't be reopened."
+    shown = if @is_tiebreaker { "picks and guesses" } else { "picks" }
+    detail = "Everyone's {shown} for it will be shown, and it can't be reopened."
     if await dialog.confirm(
       "Lock {@title} now?",
       detail: detail,

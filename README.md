@@ -2,7 +2,9 @@
 
 A weekly football pool. Players pick a winner for every game and rank their picks, from one up to the number of games. A correct pick earns its number. Each game locks at its own kickoff, which is when the others see its picks, and the numbers on later games can still be swapped. The week's table shows points and the most that each player can still reach, and lets you try out the results of games in play. There's a table for the season too.
 
-A pick names a team, and counts only while that team is in the game. The app knows each NFL club's usual names, but can't tell a typo from another team. So **mending a typo drops that team's picks**, and its backers must pick again.
+An organizer may make one game the week's tiebreaker. Each player guesses its total score, and that's sealed until its kickoff. Players who are level on points are then ranked by the nearer guess, and level leaders wait for the total before anyone wins the week.
+
+A pick names a team, and counts only while that team is in the game. The app knows each NFL club's usual names, but can't tell a typo from another team. So **mending a typo drops that team's picks**, and its backers must pick again. In the tiebreaker, it drops everyone's guess too.
 
 No two people can take the same name, whatever its case or outer spaces. But **names that only look alike count as different**, such as "Ann B" with two spaces inside it, or "Ann" with an invisible character or a Cyrillic "А".
 
@@ -20,35 +22,43 @@ Open http://127.0.0.1:8081, sign in with those details, and add a week and its g
 For every mutation, including any that's added later (src/state.stet). The server also checks these on each write.
 - A saved sheet gives each of the week's games exactly one number. A number is a place in a list, so none can be used twice.
 - Saving a sheet never changes the pick or the number of a game that has kicked off, by the server's clock.
-- Only its player can change a sheet, though it goes when an emptied week is deleted. Only an organizer can change weeks, games and results.
+- Only its player can change a sheet, though it goes when an emptied week is deleted. Only an organizer can change weeks, games, results, tiebreakers and totals.
 - A game that has kicked off is never reopened or removed, and keeps its teams. No game has a result before its kickoff, and none is removed once its week has begun.
-- A game that an organizer has locked, or given a result, stays locked even if the server's clock is set back.
+- A game that an organizer has locked, or given a result or a total, stays locked even if the server's clock is set back.
+- A tiebreaker is one of its week's games, is open when it's chosen, and isn't moved or cleared once the week has begun. No total is entered before its game's kickoff.
+- A saved guess only changes while the week's tiebreaker is open.
 - Nobody is given a name that someone else has. People who shared one under an earlier release may still do so.
 - A game never changes its record of which teams an earlier release's picks were for.
 
-Also for every mutation (src/numbering.stet):
+Also for every mutation (src/numbering.stet and src/saved_guess.stet):
 - Adding, editing or locking a game moves no number on a saved sheet, and nor does a kickoff. Only removing a game does, before its week has begun. This rests on the check of new ids, below.
+- Once the tiebreaker has kicked off, nobody's guess is changed, dropped or brought back, whether by a change to a sheet, a game or the week.
 
-For picks and swaps, from the call to what the player reads back (src/sheets.stet and share/sheet.stet):
+For picks, swaps and guesses, from the call to what the player reads back (src/sheets.stet and share/sheet.stet):
 - A pick is accepted exactly when that team plays in that game, under that spelling, and it hasn't kicked off. It's saved for that team, and the rest of the sheet stays as it was, including any pick whose team is out of its game.
 - A run of swaps is made exactly when each finds both of its games open, and on the numbers that it names. Otherwise it's refused whole. Swaps never lose, double or change a pick, even one whose team is out.
+- A guess is accepted exactly when it names the week's tiebreaker and its two teams, and that game hasn't kicked off. It reads back as it was made, and changes no pick or number. No pick or swap changes a guess.
+- A saved guess counts exactly while its game is the tiebreaker, and is between the same two teams.
 - A player is sent their sheet for any week that exists, with its games as they stand at that moment.
 - Each line that's sent for a sheet or a week's table has the team that its player last chose, or no pick if that team isn't in the game. Which names are one team (share/clubs.stet) is only tested.
 
 For what others see (src/access.stet and src/privacy.stet):
-- The week's table is sent everyone who has a sheet, with just the lines whose games have kicked off, as their player sees them. Both tables go by the time that they read from the server's clock.
-- Changing the picks or the numbers of a sheet's open games makes no difference to anyone else's answers or refusals from the six queries about weeks, sheets and tables, whatever their role. That doesn't hide who has begun a sheet, and a new query has to be added to the proof.
+- The week's table is sent everyone who has a sheet, with just the lines whose games have kicked off, as their player sees them. It's sent each guess from the tiebreaker's kickoff, and none before. Both tables go by the time that they read from the server's clock.
+- Changing the picks or the numbers of a sheet's open games makes no difference to anyone else's answers or refusals from the six queries about weeks, sheets and tables, whatever their role. Nor does adding or changing a guess, unless it counts for a tiebreaker that has kicked off. That doesn't hide who has begun a sheet, and a new query has to be added to the proof.
 
-For scores (share/scoring.stet):
+For scores (share/scoring.stet and src/tables.stet):
 - A pick is judged by its own game. It's correct exactly when its team won, and undecided exactly when the game is open, or is in play and was picked.
 - Points are the sum of the correct picks' numbers, and "Can reach" adds the undecided ones. It's never below the points or above a perfect week, and it equals the points once the week is over. Nobody loses points or passes it, unless a result is corrected or the week gains or loses a game. That last proof takes it as given that locked lines stay as they are, which is proved above for one change at a time.
-- In a week, a rank is one more than the number of players with more points. A player is "Out" exactly when someone already has more than they can reach. The others win once every game has its result, if anyone scored.
+- In a week, a rank is one more than the number of players who have more points, or as many and a nearer guess. Guesses only count once there's a total, and then any guess beats none. Nobody is ranked above or level with someone who has more points.
+- A player is "Out" exactly when someone already has more than they can reach. Neither that, nor points, nor "Can reach" goes by a guess.
+- Those ranked first win once every game has its result, if they scored. If the week has a tiebreaker and the leaders are level on points, it also takes a total or "No total".
+- For each week that it lists, the season's table is sent just the points and the wins that come from ranking what that week's table is sent. That the page ranks and draws those is only tested.
 
-A result that's accepted reads back as the organizer entered it (src/games.stet). No two teams in a list are shortened to the same label (site/src/teams.stet). That the table lists all of its week's teams is only tested.
+A result, a tiebreaker or a total that's accepted reads back as the organizer entered it, and a total changes no result (src/games.stet and src/tiebreakers.stet). No two teams in a list are shortened to the same label (site/src/teams.stet). That the table lists all of its week's teams is only tested.
 
 The compiler checks that only the rules and two functions in src/access.stet can look inside a saved sheet, that other players' sheets are only read by way of the two tables' queries, and that no mutation skips the proofs. Those two read the clock and the store for themselves, so a new query can't give them a later time or other games. Code could still compare a whole saved sheet with a guess.
 
-The proofs trust Stet's store, its sign-in and its comparison of names, and say nothing of a call that panics or of how long one takes. They go by the server's clock, so setting that back past a kickoff would reopen a game that no organizer has locked or given a result. They don't cover what an earlier release did.
+The proofs trust Stet's store, its sign-in and its comparison of names, and say nothing of a call that panics or of how long one takes. They go by the server's clock, so setting that back past a kickoff would reopen a game that no organizer has locked, or given a result or a total. They don't cover what an earlier release did.
 
 ## What's only checked on each write
 - A new game's id sorts after those of its week's games, and any that a sheet still names.
@@ -56,25 +66,27 @@ The proofs trust Stet's store, its sign-in and its comparison of names, and say 
 
 ## What's only tested
 - That no mutation or other route gives a sealed pick away, beyond what the compiler checks. Tests play a week twice, with different secret picks, and compare what others are sent. They try every query at 40 stages of a week, and every mutation at two.
+- The same for a sealed guess, with every query at six stages and every mutation at one.
 - That a sheet that isn't begun is numbered by kickoff, so a latecomer loses the lowest numbers.
 - That an organizer's fair changes are accepted, and that teams and kickoffs are saved as they were entered.
-- Whole runs of edits, picks, swaps and restarts, which are compared with a plain model.
+- Whole runs of edits, picks, swaps, guesses, moves of the tiebreaker and restarts, which are compared with plain models.
+- When a missing guess is asked for, and when the table says that it's waiting for the total or that the tiebreaker decided the week.
 - That "Can reach" can really be reached. It's compared with playing out every ending of generated weeks.
 - That a free name is accepted, which name an admin from the settings gets, and that a joiner only hears of a taken name once their code is right.
-- Season totals, accounts, keeping visitors out, and calls that race or are sent twice.
-- Everything on the page, including the team that a press names, the swaps that a drag sends, the warning about a dropped team, stale screens, lost replies and restarts.
-- That picks saved by the earlier release keep the teams that they showed (test/earlier_release.py).
-- A season of 40 players and 288 games on the built server (test/full_season.py).
+- Season totals and ranks, accounts, keeping visitors out, and calls that race or are sent twice.
+- Everything on the page, including the team that a press names, the swaps that a drag sends, the warnings about a dropped team or dropped guesses, trying out a total, stale screens, lost replies and restarts.
+- That picks saved by an earlier release keep the teams that they showed (test/earlier_release.py), and that weeks saved before there were tiebreakers keep their winners (test/before_tiebreakers.py).
+- A season of 40 players and 288 games, with a tiebreaker each week, on the built server (test/full_season.py).
 
 ## The code
-Start with share/sheet.stet, which both sides use. src/ is the server: state.stet has what's saved, picks.stet keeps each pick with its team, and access.stet says who sees what. site/ is the page, which starts in site/src/app.stet.
+Start with share/sheet.stet, which both sides use. src/ is the server: state.stet has what's saved, picks.stet keeps each pick with its team, saved_guess.stet says when a guess counts, and access.stet says who sees what. site/ is the page, which starts in site/src/app.stet.
 
 The page uses Stet's look, data_table, sortable, tabs, menus, dialog, toasts and combobox. Kickoffs are written out in full, and not with relative_time, since "in 2 days" is too vague for a deadline.
 
 ## Putting it online
 Stet's pages are experimental, and `stet doc KNOWN.pages` lists their known bugs.
 
-A release that saved picks as home or away can't read this one's data, so take a backup before you upgrade from one.
+A release from before tiebreakers can't read this one's data, so take a backup before you upgrade from one.
 
 For a hosting service, run `stet release --verify --target x86_64-linux-gnu` and then `stet deploy docker`, which adds a Dockerfile and out/backup. Ship everything in out/, and give it these settings. `stet doc DEPLOY BACKUPS` has the rest.
 - HOST=0.0.0.0 serves other machines, and PORT is 8080 by default. HOSTS lists the names that people call it by, separated by commas, such as notes.example.com or a router's nas.lan or nas.fritz.box. The server refuses any other, apart from an address or a local name such as localhost.

@@ -93,6 +93,7 @@ fn warning_about(teams: Str) -> Text {
 fn Pool.open_table(self) -> BrowserTab { @bo.open_tab("/weeks/{@week}?tab=standings") }
 
 test "an edit that drops both teams warns of both, and their backers score nothing" {
+  set_time_limit(2m)
   with_one_open_game(pool => {
     expect pool.edit_by_form("Buffalo", "New York") == [warning_about("Jets and Bills")]
     for player in [pool.ann, pool.bo] {

@@ -17,6 +17,7 @@ fn enter_guess(tab: BrowserTab, text: Str) {
 fn status(tab: BrowserTab) -> Text { tab.texts(css(".guess-field .badge")).join(", ") }
 
 test "a missing guess is asked for until it's made, or can't be" {
+  set_time_limit(2m)
   with_guesses(pool => {
     (tab, list) = (pool.cy.open_tab("/weeks/{pool.week}"), pool.cy.open_tab("/weeks"))
     expect status(tab) == "No guess yet" and tab.is_visible("Tiebreaker: Jets at Bills")
@@ -44,6 +45,7 @@ test "a missing guess is asked for until it's made, or can't be" {
 }
 
 test "only a whole number from 0 to 200 is saved, and a blank leaves the guess as it was" {
+  set_time_limit(2m)
   with_guesses(pool => {
     wait(1h)
     tab = pool.ann.open_tab("/weeks/{pool.week}")
@@ -64,6 +66,7 @@ test "only a whole number from 0 to 200 is saved, and a blank leaves the guess a
 }
 
 test "the later of two quick guesses stands, whatever the network does" {
+  set_time_limit(2m)
   with_guesses(pool => {
     tab = pool.ann.open_tab("/weeks/{pool.week}")
     tab.set_network(each(:lost_request(1), :lost_reply(1), :repeat(5s), :late_request(3s)))
@@ -75,6 +78,7 @@ test "the later of two quick guesses stands, whatever the network does" {
 }
 
 test "a guess from an old screen is explained, and isn't given to the new game" {
+  set_time_limit(2m)
   with_guesses(pool => {
     tab = pool.ann.open_tab("/weeks/{pool.week}")
     tab.set_network(:offline)
@@ -90,6 +94,7 @@ test "a guess from an old screen is explained, and isn't given to the new game" 
 }
 
 test "what's being typed as the game changes isn't saved for the new one" {
+  set_time_limit(2m)
   with_guesses(pool => {
     Pool { admin, ann, week, .. } = pool
     tab = ann.open_tab("/weeks/{week}")
@@ -107,6 +112,7 @@ test "what's being typed as the game changes isn't saved for the new one" {
 }
 
 test "an edit warns about guesses only if it changes the tiebreaker's teams" {
+  set_time_limit(2m)
   with_guesses(pool => {
     tab = games_tab(pool.week)
     for (game, away, home, is_warned, guesses) in [

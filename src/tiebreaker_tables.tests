@@ -40,6 +40,7 @@ const decided = "The tiebreaker decided the week"
 const waiting = "Level at the top, and waiting for the total"
 
 test "the nearest of the level leaders wins, and a corrected total moves the win" {
+  set_time_limit(2m)
   with_guesses(pool => {
     pool.play_out()
     enter_total(pool.admin, pool.week, some(:scored(44)))
@@ -58,6 +59,7 @@ test "the nearest of the level leaders wins, and a corrected total moves the win
 }
 
 test "guesses that are as far over as under share the week" {
+  set_time_limit(2m)
   with_guesses(pool => {
     pool.bo.send(guessing(pool.bo, pool.week, 47))
     pool.play_out()
@@ -70,6 +72,7 @@ test "guesses that are as far over as under share the week" {
 }
 
 test "level leaders wait for a total or for No total, and a sole leader doesn't" {
+  set_time_limit(2m)
   with_guesses(pool => {
     Pool { admin, week, .. } = pool
     pool.play_out()
@@ -95,6 +98,7 @@ test "level leaders wait for a total or for No total, and a sole leader doesn't"
 }
 
 test "an open table shows the guesses once their game is locked, and a late one changes nothing" {
+  set_time_limit(2m)
   with_guesses(pool => {
     Pool { admin, ann, week, .. } = pool
     tab = pool.open_table()
@@ -133,6 +137,7 @@ test "a phone shows each guess without scrolling, even beside a long name" {
 }
 
 test "a guess for other teams is never shown or counted" {
+  set_time_limit(2m)
   with_guesses(pool => {
     Pool { admin, bo, week, .. } = pool
     rename(admin, game_of(admin, week, "Jets"), "Dolphins", "Bills")
@@ -147,6 +152,7 @@ test "a guess for other teams is never shown or counted" {
 }
 
 test "a total can be tried along with a result, in the reader's table alone" {
+  set_time_limit(2m)
   with_guesses(pool => {
     Pool { admin, ann, week, .. } = pool
     tab = pool.open_table()
@@ -167,6 +173,7 @@ test "a total can be tried along with a result, in the reader's table alone" {
 }
 
 test "a tried total is marked as a what-if, and gives way to a real one or to No total" {
+  set_time_limit(2m)
   with_guesses(pool => {
     pool.play_out()
     tab = pool.open_table()

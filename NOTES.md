@@ -1,7 +1,8 @@
 # Notes
 
 ## Open questions for the owner
-- **Should a guess come back if its game is removed and then entered again?** Here it doesn't, since that's a new game, and its picks don't come back either.
+- **Should "Still to pick" name everyone again after an edit takes a team out of a game?** That team's backers must pick again, but naming just them would show an organizer who picked it (rule 4). Here their pick still counts as made, so they aren't named, and the edit's form tells the organizer to warn everyone.
+- **Should a guess alone still put a player in the week's table?** Here it does, as the tiebreaker's ticket asked. But an organizer can now tell when someone in the table has made no pick, and so began with a swap or a guess. Nothing that's sent says which. Yet with only one game open, the page offers no swap, so they could work out that there's a guess (rule 11), though never what it is.
 
 ## Rules that must always hold
 Who may do what:
@@ -9,12 +10,13 @@ Who may do what:
 - A player sees the games, the tables and their own sheet, and changes only their own sheet.
 - An organizer is a player who also enters weeks, games, winners, tiebreakers and totals, and invites or disables players.
 - An admin is an organizer who also gives out roles.
+- Only an organizer or an admin is sent "Still to pick".
 
 The pool:
 1. Nobody uses a number twice in a week. A sheet's numbers run from one up to the number of games.
 2. Once a game has kicked off, nobody's pick for it changes, and nor does that pick's number.
 3. A swap that involves a game that has kicked off is refused whole, even from a screen that was opened earlier. The server's clock decides, and the moment of kickoff is already too late.
-4. Nobody else sees a pick or its number before its kickoff, not even an admin, or an organizer who edits the game. They can work out which numbers are left, and so the number on a week's last game.
+4. Nobody else sees a pick or its number before its kickoff, not even an admin, or an organizer who edits the game. They can work out which numbers are left, and so the number on a week's last game. An organizer also learns whether a pick has been made, but never which.
 5. A correct pick earns its number, and any other earns nothing.
 6. The most that a player could still reach is what they'd have if every undecided pick came in, counting the games that they can still pick.
 7. A game that has kicked off is never reopened, edited or removed. Only its result and its total can be corrected. But one that only the clock has locked goes by the clock, so it reopens if that's set back before an organizer has locked it, or entered a result or a total.
@@ -24,6 +26,7 @@ The pool:
 11. Nobody else learns a guess, or whether there is one, before its game kicks off. Nobody's guess changes afterwards.
 12. A guess never changes anyone's points, or ranks a player above someone with more. Nor does it change "Can reach", "Out" or the season's ranks.
 13. The week's table and the season's always agree on who won a week.
+14. A player who has joined, isn't disabled, and has made no pick in a game of the week's next lock is never left off "Still to pick".
 
 ## Other rules that people will notice
 - Each pick, swap and guess is saved as it's made. There's nothing to hand in, and an unfinished sheet counts for the picks that it has.
@@ -37,11 +40,11 @@ The pool:
 - A kickoff can't be set in the past. For a game that has started early, the organizer has "Lock now".
 - An open game's teams can be edited, or switched between home and away. Picks stay with their teams, and no number moves.
 - While an edit would drop a team, its form names that team and warns that its backers must pick again, whether or not it has any.
-- While its team is out of the game, a pick reads and scores everywhere as no pick. It counts again if the team is put back, unless its player has since picked in that game.
+- While its team is out of the game, a pick reads and scores as no pick, everywhere but in "Still to pick". It counts again if the team is put back, unless its player has since picked in that game.
 - A pick that an earlier release saved is for the team that it showed at the upgrade.
 - "Jets", "NYJ", "New York Jets" and "NY Jets" are one team, and likewise for each NFL club. Any other name, even a city alone, is a team of its own. Case and outer spaces don't count.
 - The same two teams can't be entered twice in a week, though a team may be in two different games. Only a week with no games can be deleted.
-- A player is in a week's table from their first pick, swap or guess, so others can tell that they've begun, but not with which.
+- A player is in a week's table from their first pick, swap or guess, so others can tell that they've begun. The table doesn't say with which.
 - A week's table shortens each team's name, unless another team of that week would look the same.
 - Players who are level share a rank, and level leaders share the week, unless a tiebreaker parts them. A player is shown as "Out" once they can't reach what the leader has already earned. Nobody wins a week in which nobody scored.
 - The app opens on the week of the next game, but stays on a week for 12 hours after each of its kickoffs. Times are in each reader's own zone.
@@ -60,6 +63,7 @@ The tiebreaker:
 - While a guess is missing and can still be made, the player's sheet and their list of weeks say so.
 - A player has one guess a week, for that game between those two teams. Respelling, switching sides and rescheduling keep it.
 - While another game is the tiebreaker, or none is, or either team is out, a guess reads and counts as no guess. It counts again if things are put back, unless its player has since guessed.
+- A guess doesn't come back if its game is removed and entered again.
 - A guess from a screen that showed another game or other teams is refused. One from a screen that only had other spellings, sides or times is accepted.
 - The organizer is warned before a move, a clearing, a removal or an edit that would drop guesses, whether or not there are any. They're also asked first if the week has begun, since the choice is then final.
 - After that game's kickoff, an organizer enters its total, from 0 to 200, or "No total" if it was called off. Either can be corrected or taken back. The total and the result are entered separately, in either order, and a tied game has a total too.
@@ -68,3 +72,11 @@ The tiebreaker:
 - Those ranked first win the week. But if the leaders are level on points and neither a total nor "No total" is in, nobody has won yet, and the table says that it's waiting. That's so even if none of them guessed. A sole leader doesn't wait.
 - The table says that the tiebreaker decided the week if it left out any of the level leaders, even if several still share the win. Those left out aren't shown as "Out".
 - From that kickoff until a total or "No total" is in, anyone can try out a total, along with the results that they try out. Nothing is saved.
+
+Still to pick:
+- It's above the games on "Games and winners", and is for the week's next lock: the earliest kickoff among its open games. It gives that time, and covers every open game that kicks off then. A week with no open game has no list.
+- It names each player who has yet to make a pick in one or more of those games. Other games, swaps and guesses don't matter.
+- A pick counts as made even while its team is out of the game.
+- Everyone who has joined and isn't disabled counts, organizers included, with or without a sheet. Someone who's only invited doesn't.
+- It gives how many they are, and their names in alphabetical order, whatever the case or accents. With nobody to name, it says "Everyone has picked".
+- It keeps up without a reload. The app sends no reminders.

@@ -3,7 +3,7 @@
 part access_proofs
 
 import calls
-import server/backend { User }
+import server/backend { Staff, User }
 import ../share/schedule { Game, Week }
 import ../share/scoring { Entry }
 import ../share/sheet { Line }
@@ -46,6 +46,12 @@ pub fn own_lines(db: State, user: User, week_id: Str, games: [Game]) -> List<Lin
   saved = own_sheet(db, user, week_id)
   proof state.fitting_keeps_picks(db, week_id, saved, games)
   sheet.fitted(db.lines_of(week_id, saved), games)
+}
+
+// An organizer sees whether a pick has been made, and nothing else about it. That includes a pick
+// whose team is out of the game, or they could take a team out to see who had picked it.
+pub fn has_picked(_: Staff, db: State, week_id: Str, player_id: Str, game_id: Str) -> Bool {
+  state.sheet_in(db.sheets.get((week_id, player_id)), player_id).pick_in(game_id) is not none
 }
 
 // Everyone sees each sheet's lines for the games that have kicked off, and its guess once the

@@ -21,6 +21,7 @@ test "each route keeps users apart" with scenarios {
     :shared("/_calls/account/join"),
     :shared("/_calls/reset/*"),
     :shared("/_calls/weeks/* /_calls/games/* /_calls/tiebreakers/* /_calls/tables/*"),
+    :shared_input("/_calls/still_to_pick/*", "week_id"),
     :shared_input("/_calls/sheets/*", "week_id"),
     :shared_input("/_calls/sheets/*", "game_id"),
   ])
@@ -127,6 +128,7 @@ fn set_up_users(name: Str) -> Customer {
       "/_calls/people/*",
       "/_calls/games/*",
       "/_calls/tiebreakers/*",
+      "/_calls/still_to_pick/*",
       "/_calls/weeks/* except /_calls/weeks/list /_calls/weeks/current",
     ],
     refused: [(signed_out, "/_calls/account/my_name"), (clerk, only_for_admins)],

@@ -17,14 +17,18 @@ import ./people
 import ./privacy
 import ./routes
 import ./state { database }
+import ./still_to_pick
 import ./tables
 
 // Nothing else can look inside a saved sheet.
-claim never uses private_rows.read_as except [access.own_sheet, access.entries, state.State.rules]
+claim never uses private_rows.read_as except [access.own_sheet, access.has_picked, access.entries, state.State.rules]
 
 // `entries` reveals by whatever time and games it's given, so it's only for the two queries that
 // get those from the clock and the store.
 claim never uses access.entries except [tables.week, tables.season]
+
+// Whether someone else has made a pick is only for the organizers' list.
+claim never uses access.has_picked except [still_to_pick.list]
 
 fn main() {
   system.private_file_modes()  // so that this machine's other users can't read what it saves

@@ -36,7 +36,7 @@ fn SavedGame.name_picked(self, pick: SavedPick) -> Text? {
   }
 }
 
-fn SavedSheet.pick_in(self, game_id: Str) -> SavedPick? {
+pub fn SavedSheet.pick_in(self, game_id: Str) -> SavedPick? {
   @lines.first_where(line => line.game_id == game_id)?.pick
 }
 

@@ -8,6 +8,7 @@ import ./people
 import ./reset
 import ./sheets
 import ./state { database }
+import ./still_to_pick
 import ./tables
 import ./tiebreakers
 import ./weeks
@@ -26,6 +27,7 @@ pub fn add(edit router: backend.Router) {
   people.add_routes(edit router)
   reset.add_routes(edit router)
   sheets.add_routes(edit router)
+  still_to_pick.add_routes(edit router)
   tables.add_routes(edit router)
   tiebreakers.add_routes(edit router)
   weeks.add_routes(edit router)

@@ -1,7 +1,7 @@
 // Looks for a leaked guess. Each scene is played twice, and Ann guesses in only one of them. The
 // outsiders then call every export, including any that's added later.
 import calls { Seen }
-import server/scenarios { wait }
+import server/scenarios { TestClient, wait }
 import server/two_worlds
 import ./access { remove_a_game_and_invite }
 import ./account { joined, signed_in }
@@ -50,9 +50,10 @@ type Stage =
   | cleared_and_locked
   | edited_and_locked
 
-test "no query tells a guess from a pick that begins a sheet, until that guess is locked" {
+test "no query tells a guess from a pick or a swap that begins a sheet, until it's locked" {
   set_time_limit(5m)
-  stage = Stage.all[each(0..Stage.all.size)]
+  (stage, is_swap) = (Stage.all[each(0..Stage.all.size)], each(false, true))
+  ends_locked = stage is :moved_and_locked | :cleared_and_locked | :edited_and_locked
   skipped: List<Text> = known_writes.words().list().map(name => "POST /_calls/{name}")
   two_worlds.run(
     play,
@@ -62,13 +63,21 @@ test "no query tells a guess from a pick that begins a sheet, until that guess i
       _ = add_game(admin, week, "Bears", "Lions", 1h)
       _ = add_game(admin, week, "Jets", "Bills", 2h)
       _ = add_game(admin, week, "Rams", "Saints", 3h)
+      if is_swap { _ = add_game(admin, week, "Colts", "Texans", 4h) }
       make_tiebreaker(admin, week, "Jets")
       bo.send(guessing(bo, week, 48))
+
+      // Once the Rams' game is the next to lock, an organizer is told whether Ann has picked in it.
+      outsiders: List<TestClient> = if ends_locked and not is_swap { [bo] } else { [bo, admin] }
       _ = worlds.secretly_either(
         owner: ann,
-        outsiders: [bo, admin],
+        outsiders: outsiders,
         () => ann.post_call(guessing(ann, week, 38)),
-        () => ann.post_call(picking(ann, week, "Rams")),
+        () => if is_swap {
+          ann.post_call(Server.sheets.swap(week, [swap_of(ann, week, "Rams", "Colts")]))
+        } else {
+          ann.post_call(picking(ann, week, "Rams"))
+        },
       )
 
       match stage {
@@ -79,7 +88,7 @@ test "no query tells a guess from a pick that begins a sheet, until that guess i
         :edited_and_locked => rename(admin, game_of(admin, week, "Bills"), "Dolphins", "Bills")
       }
 
-      if stage is :moved_and_locked | :cleared_and_locked | :edited_and_locked {
+      if ends_locked {
         for team in ["Bears", "Bills"] {
           admin.send(Server.games.lock_now(Seen.of(game_of(admin, week, team))))
         }

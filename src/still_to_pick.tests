@@ -1,0 +1,124 @@
+// These scenes call the server directly, as anyone could.
+import calls { Edit, Seen }
+import server/scenarios { TestClient, anonymous, wait }
+import ./account { joined, signed_in }
+import ./games { add_game, game_of, monday, rename }
+import ./guesses { guessing }
+import ./main { play }
+import ./people { id_of }
+import ./sheets { picking }
+import ./tiebreakers { make_tiebreaker }
+import ./weeks { add_week }
+
+with scenarios
+
+// How long after the start of a scene each game kicks off.
+pub const thursday = 24h * 3 + 11h
+pub const sunday = 24h * 6 + 4h
+pub const next_monday = 24h * 7 + 11h
+
+pub data Pool {
+  admin: TestClient,
+  ann: TestClient,
+  bo: TestClient,
+  cy: TestClient,
+  dee: TestClient,
+  week: Text,
+}
+
+// Cowboys at Eagles is on Thursday, two games are on Sunday, and the tiebreaker is on Monday. The
+// admin and Ann have picked all four, Bo the Eagles and the Lions, and cy the Bills. Dee has no
+// sheet. Neither the games nor the people are added in the order that they're listed.
+pub fn with_stragglers(scene: fn(Pool)) {
+  play(() => {
+    admin = signed_in("admin")
+    week = add_week(admin, "Week 1")
+    _ = add_game(admin, week, "Jets", "Bills", next_monday)
+    _ = add_game(admin, week, "Bears", "Lions", sunday)
+    _ = add_game(admin, week, "Cowboys", "Eagles", thursday)
+    _ = add_game(admin, week, "Rams", "Saints", sunday)
+    make_tiebreaker(admin, week, "Jets")
+    (dee, cy, bo, ann) = (joined("Dee"), joined("cy"), joined("Bo"), joined("Ann"))
+    for team in ["Cowboys", "Bears", "Rams", "Jets"] {
+      for player in [copy admin, copy ann] { player.send(picking(player, week, team)) }
+    }
+
+    for team in ["Eagles", "Lions"] { bo.send(picking(bo, week, team)) }
+    cy.send(picking(cy, week, "Bills"))
+    scene(Pool { admin, ann, bo, cy, dee, week })
+  })
+}
+
+pub fn Pool.lock(self, team: Str) {
+  @admin.send(Server.games.lock_now(Seen.of(game_of(@admin, @week, team))))
+}
+
+// When the next lock is, and who is named.
+fn Pool.listed(self) -> (Duration, Text)? {
+  sent = try @admin.send(Server.still_to_pick.list(@week))
+  (sent.kickoff - monday, sent.players.map(it => it.name).join(", "))
+}
+
+test "the list is for each lock in turn, and covers every game that kicks off then" {
+  with_stragglers(pool => {
+    expect pool.listed() == (thursday, "cy, Dee")
+    pool.lock("Eagles")
+    expect pool.listed() == (sunday, "Bo, cy, Dee")
+    pool.lock("Saints")
+    expect pool.listed() == (sunday, "cy, Dee")
+    pool.lock("Lions")
+    expect pool.listed() == (next_monday, "Bo, Dee")
+    pool.lock("Bills")
+    expect pool.listed() is none
+    expect pool.admin.send(Server.still_to_pick.list("nowhere")) fails e and e.kind is :not_found
+  })
+}
+
+test "a guess isn't a pick, and an organizer who hasn't picked is named too" {
+  with_stragglers(pool => {
+    for team in ["Eagles", "Saints", "Lions"] { pool.lock(team) }
+    pool.dee.send(guessing(pool.dee, pool.week, 41))
+    expect pool.listed() == (next_monday, "Bo, Dee")
+    _ = add_game(pool.admin, pool.week, "Colts", "Texans", next_monday)
+    expect pool.listed() == (next_monday, "Admin, Ann, Bo, cy, Dee")
+  })
+}
+
+test "taking a team out of a game doesn't show who had picked it" {
+  with_stragglers(pool => {
+    for (away, home) in [("Giants", "Eagles"), ("Cowboys", "Browns"), ("Giants", "Browns")] {
+      rename(pool.admin, game_of(pool.admin, pool.week, "Eagles"), away, home)
+      expect pool.listed() == (thursday, "cy, Dee")
+      rename(pool.admin, game_of(pool.admin, pool.week, away), "Cowboys", "Eagles")
+    }
+  })
+}
+
+test "a game that's removed and entered again has to be picked again" {
+  with_stragglers(pool => {
+    pool.admin.send(Server.games.remove(Seen.of(game_of(pool.admin, pool.week, "Eagles"))))
+    _ = add_game(pool.admin, pool.week, "Cowboys", "Eagles", thursday)
+    expect pool.listed() == (thursday, "Admin, Ann, Bo, cy, Dee")
+  })
+}
+
+test "accents and outer spaces don't upset the order of the names" {
+  with_stragglers(pool => {
+    pool.lock("Eagles")
+    _ = pool.bo.send(Server.account.rename(Edit.of("Bo", " Zed")))
+    _ = pool.cy.send(Server.account.rename(Edit.of("cy", "Émile")))
+    expect pool.listed() == (sunday, "Dee, Émile,  Zed")
+  })
+}
+
+test "the list is refused to a player, a visitor, and an organizer who has been demoted" {
+  with_stragglers(pool => {
+    (asking, bo_id) = (Server.still_to_pick.list(pool.week), id_of(pool.admin, "Bo"))
+    expect pool.bo.send(asking) fails e and e.kind is :forbidden
+    expect anonymous().send(asking) fails e and e.kind is :signed_out
+    pool.admin.send(Server.people.set_role(bo_id, :organizer))
+    expect pool.bo.send(asking) == pool.admin.send(asking)
+    pool.admin.send(Server.people.set_role(bo_id, :player))
+    expect pool.bo.send(asking) fails e and e.kind is :forbidden
+  })
+}

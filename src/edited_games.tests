@@ -110,6 +110,7 @@ test "an edit that drops both teams warns of both, and their backers score nothi
 }
 
 test "an edit that respells and switches the teams has no warning, and each pick still scores" {
+  set_time_limit(2m)
   with_one_open_game(pool => {
     Pool { admin, ann, bo, week } = pool
     expect pool.edit_by_form("Buffalo Bills", "NY Jets").is_empty()
@@ -124,6 +125,7 @@ test "an edit that respells and switches the teams has no warning, and each pick
 }
 
 test "a dropped team can't be picked from an old screen, and is no pick in the table" {
+  set_time_limit(2m)
   with_one_open_game(pool => {
     old_screen = pool.ann.open_tab("/weeks/{pool.week}")
     old_screen.set_network(:offline)

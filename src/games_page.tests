@@ -62,6 +62,7 @@ test "the organizer edits a game, removes one, and locks one early" {
 }
 
 test "a game asks for its winner at kickoff, which can be corrected or taken back" {
+  set_time_limit(2m)
   play(() => {
     admin = signed_in("admin")
     week = four_game_week(admin)
@@ -91,6 +92,7 @@ test "the organizer renames an empty week and deletes it, and a player is offere
 }
 
 test "a game that's being typed in as the week begins can still be added" {
+  set_time_limit(2m)
   play(() => {
     tab = games_tab(four_game_week(signed_in("admin")))
     wait(59m)

@@ -9,6 +9,7 @@ import ../../src/games
 import ../../src/tiebreakers
 import ./game_forms { GameEditor, NewGameForm }
 import ./kickoffs { kickoff_text }
+import ./straggler_list { StragglerList }
 import ./teams { TeamMark }
 import ./total_form { TotalForm }
 import ./week_forms { WeekSettings }
@@ -21,6 +22,7 @@ pub view GamesTab(week: Week, slate: List<Game>, tiebreaker: Tiebreaker?) {
   var is_form_first = not @has_begun
 
   if @is_form_first { <NewGameForm week_id={week.id} has_begun={@has_begun}/> }
+  if slate.any(game => game.is_open()) { <StragglerList week_id={week.id}/> }
   if slate.is_empty() {
     <p class="empty">"Add this week's games, and everyone can start picking."</p>
   } else {

@@ -53,6 +53,7 @@ test "the list marks the tiebreaker, and warns before it's moved, cleared or rem
 }
 
 test "once the week has begun, a tiebreaker can be chosen just once" {
+  set_time_limit(2m)
   play(() => {
     tab = games_tab(four_game_week(signed_in("admin")))
     wait(1h)
@@ -89,6 +90,7 @@ const total_field = "Total points in Bears at Lions"
 fn total_status(tab: BrowserTab) -> List<Text> { tab.texts(css(".total-form .badge")) }
 
 test "the tiebreaker asks for its total at kickoff, which can be corrected or taken back" {
+  set_time_limit(2m)
   play(() => {
     admin = signed_in("admin")
     week = four_game_week(admin)

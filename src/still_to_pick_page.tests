@@ -1,7 +1,8 @@
 // "Still to pick", on an organizer's screen that stays open.
+import calls { Edit }
 import test_tabs { BrowserTab, css }
 import server/scenarios { anonymous, wait }
-import ./account { joined }
+import ./account { joined, signed_in }
 import ./games_page { games_tab }
 import ./people { id_of }
 import ./sheets { picking, swap_of }
@@ -104,5 +105,28 @@ test "a player only sees the list while they're an organizer" {
     expect shown(tab) == [on_thursday, "2 players", "cy", "Dee"]
     pool.admin.send(Server.people.set_role(bo_id, :player))
     expect shown(tab).is_empty() and not tab.is_visible("Games and winners")
+  })
+}
+
+test "a phone shows all of 40 names without scrolling sideways, even the longest" {
+  set_time_limit(3m)
+  with_stragglers(pool => {
+    var names = List.filled_by(38, i => "Player{i + 10}")
+    for name in names { _ = joined(name) }
+    longest: Text = "W".repeat(100)
+    _ = signed_in("Player47").send(Server.account.rename(Edit.of("Player47", longest)))
+    names[37] = longest
+
+    tab = games_tab(pool.week)
+    tab.resize(390, 800)
+    heading: List<Text> = [on_thursday, "40 players", "cy", "Dee"]
+    expect shown(tab) == heading + names
+    expect not tab.overflows_horizontally(css("html"))
+    for box in tab.bounding_boxes(css(".stragglers > li")) {
+      expect box.x >= 0.0 and box.x + box.width <= 390.0
+    }
+
+    expect not tab.overflows_horizontally(css(".stragglers > li", text: longest))
+    expect tab.bounding_box(css(".still-to-pick")).y < tab.bounding_box(css(".games")).y
   })
 }

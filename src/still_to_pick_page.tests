@@ -78,6 +78,21 @@ test "the list follows a game that's brought forward, and then locked" {
   })
 }
 
+test "an edit that drops a team says that the list won't name its backers" {
+  set_time_limit(2m)
+  with_stragglers(pool => {
+    tab = games_tab(pool.week)
+    for label in ["Change Cowboys at Eagles", "Edit"] { tab.click(label) }
+    tab.type("Home", "Philadelphia Eagles")
+    expect not tab.has_text(css("dialog"), "Still to pick")
+    tab.type("Home", "Browns")
+    expect tab.has_text(css("dialog"), "“Still to pick” won't name those who picked them")
+    tab.click("Save")
+    expect shown(tab) == [on_thursday, "2 players", "cy", "Dee"]
+    expect tab.is_visible("Cowboys at Browns")
+  })
+}
+
 test "a swap isn't a pick, and only those who have joined and aren't disabled count" {
   set_time_limit(2m)
   with_stragglers(pool => {

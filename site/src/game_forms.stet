@@ -83,6 +83,9 @@ pub view GameEditor(game: Game, is_tiebreaker: Bool, on.close) {
         <p class="alert warning" role="alert">
           "Saving takes {@dropped.join(" and ")} out of this game. Anyone who picked them must pick again."
         </p>
+        <p class="muted">
+          "Tell all of your players. “Still to pick” won't name those who picked them, since that would give their picks away."
+        </p>
       }
       if @drops_guesses {
         <p class="alert warning" role="alert">

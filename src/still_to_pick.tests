@@ -1,5 +1,6 @@
 // These scenes call the server directly, as anyone could.
 import calls { Edit, Seen }
+import tasks
 import server/scenarios { TestClient, anonymous, wait }
 import ./account { joined, signed_in }
 import ./games { add_game, game_of, monday, rename }
@@ -120,5 +121,23 @@ test "the list is refused to a player, a visitor, and an organizer who has been 
     expect pool.bo.send(asking) == pool.admin.send(asking)
     pool.admin.send(Server.people.set_role(bo_id, :player))
     expect pool.bo.send(asking) fails e and e.kind is :forbidden
+  })
+}
+
+test "a list that's asked for as a pick is made and its game locks is true of some moment" {
+  set_time_limit(3m)
+  with_stragglers(pool => {
+    pressing = picking(pool.cy, pool.week, "Cowboys")
+    locking = Server.games.lock_now(Seen.of(game_of(pool.admin, pool.week, "Cowboys")))
+    seen = simulate(only: [], () => tasks.map_index(3, i => {
+      if i == 0 { return pool.listed() }
+      _ = if i == 1 { pool.cy.post_call(pressing) } else { pool.admin.post_call(locking) }
+      none
+    }))
+
+    expect seen[0] == (thursday, "cy, Dee")
+      or seen[0] == (thursday, "Dee")
+      or seen[0] == (sunday, "Bo, cy, Dee")
+    expect pool.listed() == (sunday, "Bo, cy, Dee")
   })
 }

@@ -21,7 +21,12 @@ import ./still_to_pick
 import ./tables
 
 // Nothing else can look inside a saved sheet.
-claim never uses private_rows.read_as except [access.own_sheet, access.has_picked, access.entries, state.State.rules]
+claim never uses private_rows.read_as except [
+  access.own_sheet,
+  access.has_picked,
+  access.entries,
+  state.State.rules,
+]
 
 // `entries` reveals by whatever time and games it's given, so it's only for the two queries that
 // get those from the clock and the store.

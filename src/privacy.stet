@@ -1,15 +1,19 @@
 // Proves that no query about the pool tells anyone else about a pick, its number or a guess before
 // its game's kickoff. Nothing calls this code.
-import server/backend { Now, User }
+import server/backend { Now, Staff, User }
+import server/members { Member }
 import server/private_rows { Private }
+import ../share/schedule { Game }
 import ../share/sheet
 import ./access
 import ./sheets
 import ./state { SavedSheet, State }
+import ./still_to_pick
 import ./tables
 import ./weeks
 
 // Every query about weeks, sheets or tables, with its arguments. Add a case for each new one.
+// "Still to pick" may say whether a pick has been made, so it has its own proof below.
 pub type Query =
   | week_table(Text)
   | season_table(Int?)
@@ -43,6 +47,46 @@ pub fn sealed_picks_change_no_reply(
     :week_list => same_reply(one, other, world => weeks.list(viewer, world))
     :current_week => same_reply(one, other, world => weeks.current(viewer, world, now))
   }
+}
+
+// If the sheets have picks in the same games, an organizer gets the same list, whatever their
+// teams, numbers and guesses. That holds for any games, so no edit to one can tell the sheets
+// apart.
+pub fn still_to_pick_tells_only_whether(
+  db: State,
+  staff: Staff,
+  now: Now,
+  secret: Secret,
+  week_id: Str,
+  accounts: [Member],
+) -> ProofOnly<Bool> fails nothing {
+  proved require are_picked_alike(secret.one, secret.other)
+  claim result
+
+  (one, other) = with_each_sheet(db, secret)
+  prove identical(one.schedule(week_id, now), other.schedule(week_id, now))
+  prove every due: [Game] {
+    identical(
+      still_to_pick.stragglers(staff, one, week_id, accounts, due),
+      still_to_pick.stragglers(staff, other, week_id, accounts, due),
+    )
+  } by {
+    still_to_pick.stragglers_agree(staff, one, other, week_id, accounts, due)
+  }
+
+  same_reply(one, other, world => still_to_pick.among(staff, world, now, week_id, accounts))
+}
+
+spec fn are_picked_alike(one: SavedSheet, other: SavedSheet) -> Bool {
+  every id: Text { (one.pick_in(id) is none) == (other.pick_in(id) is none) }
+}
+
+fn with_each_sheet(db: State, secret: Secret) -> (State, State) {
+  Secret { week_id, player_id, .. } = secret
+  var one = copy db, other = copy db
+  one.sheets.put((week_id, player_id), Private(player_id, secret.one))
+  other.sheets.put((week_id, player_id), Private(player_id, secret.other))
+  (one, other)
 }
 
 type Reply<T, E> = answered(T) | refused(E)

@@ -1,8 +1,9 @@
 // What everyone's sheets have come to. Everyone is shown the same figures.
 //
-// Only these two queries may show what's on other players' sheets (main.stet). Each reads the clock and the
-// store for itself, so no caller can pass it a later time, or a copy in which a game is locked. The
-// clock comes first, or a game that was postponed in between could seem to have kicked off.
+// Only these two queries may show what's on other players' sheets (main.stet). Each reads the clock
+// and the store for itself, so no caller can pass it a later time, or a copy in which a game is
+// locked. The clock comes first, or a game that was postponed in between could seem to have kicked
+// off.
 import server/backend { Request, User }
 import ../share/schedule { Game, Week }
 import ../share/scoring { Entry, Standing }

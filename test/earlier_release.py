@@ -23,6 +23,10 @@ def points(player):
     return {it["week"]["name"]["title"]: it["points"] for it in player.call("sheets/summaries")}
 
 
+def still_to_pick(admin, week):
+    return [player["name"] for player in admin.call("still_to_pick/list", week_id=week)["players"]]
+
+
 def last_game(admin, week):
     return max(admin.call("sheets/mine", week_id=week)["games"], key=lambda game: game["id"])
 
@@ -45,6 +49,9 @@ with running():
     edit_last_game(admin, one, "Buffalo Bills", "NY Jets")
     edit_last_game(admin, two, "Saints", "Rams")
     assert (picks(ann, two), picks(bo, two)) == (["Texans", None], ["Colts", "Saints"])
+
+    # An old pick counts as made, even while its team is out. This Ann is the one with no sheet.
+    assert still_to_pick(admin, one) == still_to_pick(admin, two) == ["Admin", "Ann"]
 
     # Saving the sheet again keeps an old pick whose team is out.
     slot = dict(game_id=last_game(admin, two)["id"], number=2)

@@ -44,6 +44,10 @@ def guess(player, tiebreaker):
     return abs(points - TOTAL)
 
 
+def still_to_pick(admin, week):
+    return [player["name"] for player in admin.call("still_to_pick/list", week_id=week)["players"]]
+
+
 def play_week(admin, players, number, pool):
     week = admin.call("weeks/add", name=dict(title=f"Week {number}", season=2026))
     for i in range(GAMES):
@@ -52,7 +56,12 @@ def play_week(admin, players, number, pool):
     admin.call("tiebreakers/choose", seen=admin.call("sheets/mine", week_id=week)["games"][-1], replacing=None)
     tiebreaker = admin.call("sheets/mine", week_id=week)["tiebreaker"]
     misses = list(pool.map(lambda player: guess(player, tiebreaker), players))
+    assert still_to_pick(admin, week) == ["Admin"] + [f"p{player.number}" for player in players]
     points = list(pool.map(lambda player: fill_in(player, week, number), players))
+    began = time.monotonic()
+    assert still_to_pick(admin, week) == ["Admin"]
+    if number == WEEKS:
+        print(f"Still to pick took {(time.monotonic() - began) * 1000:.0f} ms.")
     for game in admin.call("sheets/mine", week_id=week)["games"]:
         admin.call("games/lock_now", seen=game)
     for game in admin.call("sheets/mine", week_id=week)["games"]:

@@ -39,7 +39,7 @@ The pool:
 - When a game is removed, the numbers above it move down by one. That would change locked numbers, so no game can be removed once any game of its week has kicked off. The organizer gives it the result "No winner" instead.
 - A kickoff can't be set in the past. For a game that has started early, the organizer has "Lock now".
 - An open game's teams can be edited, or switched between home and away. Picks stay with their teams, and no number moves.
-- While an edit would drop a team, its form names that team and warns that its backers must pick again, whether or not it has any.
+- While an edit would drop a team, its form names that team and warns that its backers must pick again, whether or not it has any. It also says that "Still to pick" won't name them.
 - While its team is out of the game, a pick reads and scores as no pick, everywhere but in "Still to pick". It counts again if the team is put back, unless its player has since picked in that game.
 - A pick that an earlier release saved is for the team that it showed at the upgrade.
 - "Jets", "NYJ", "New York Jets" and "NY Jets" are one team, and likewise for each NFL club. Any other name, even a city alone, is a team of its own. Case and outer spaces don't count.

@@ -4,7 +4,9 @@ A weekly football pool. Players pick a winner for every game and rank their pick
 
 An organizer may make one game the week's tiebreaker. Each player guesses its total score, and that's sealed until its kickoff. Players who are level on points are then ranked by the nearer guess, and level leaders wait for the total before anyone wins the week.
 
-A pick names a team, and counts only while that team is in the game. The app knows each NFL club's usual names, but can't tell a typo from another team. So **mending a typo drops that team's picks**, and its backers must pick again. In the tiebreaker, it drops everyone's guess too.
+Above a week's games, organizers see "Still to pick": who has yet to pick in a game of the next lock. The app sends no reminders.
+
+A pick names a team, and counts only while that team is in the game. The app knows each NFL club's usual names, but can't tell a typo from another team. So **mending a typo drops that team's picks**, and its backers must pick again. "Still to pick" doesn't name them, since that would show the organizer what they'd picked. In the tiebreaker, it drops everyone's guess too.
 
 No two people can take the same name, whatever its case or outer spaces. But **names that only look alike count as different**, such as "Ann B" with two spaces inside it, or "Ann" with an invisible character or a Cyrillic "А".
 
@@ -44,7 +46,12 @@ For picks, swaps and guesses, from the call to what the player reads back (src/s
 
 For what others see (src/access.stet and src/privacy.stet):
 - The week's table is sent everyone who has a sheet, with just the lines whose games have kicked off, as their player sees them. It's sent each guess from the tiebreaker's kickoff, and none before. Both tables go by the time that they read from the server's clock.
-- Changing the picks or the numbers of a sheet's open games makes no difference to anyone else's answers or refusals from the six queries about weeks, sheets and tables, whatever their role. Nor does adding or changing a guess, unless it counts for a tiebreaker that has kicked off. That doesn't hide who has begun a sheet, and a new query has to be added to the proof.
+- Changing the picks or the numbers of a sheet's open games makes no difference to anyone else's answers or refusals from the six queries about weeks, sheets and tables that everyone can call, whatever their role. Nor does adding or changing a guess, unless it counts for a tiebreaker that has kicked off. That doesn't hide who has begun a sheet, and a new query has to be added to the proof.
+
+For "Still to pick" (src/still_to_pick.stet and src/privacy.stet):
+- It's for the earliest kickoff among the week's open games, and there's none exactly when no game is open.
+- It names everyone who isn't disabled or only invited, and has no saved pick in an open game that kicks off then. It names nobody else. That it starts from everyone's accounts is only tested, and so are its order and its count.
+- It's the same for any two sheets that have picks in the same games, whatever their teams, numbers and guesses, and however the games have been edited.
 
 For scores (share/scoring.stet and src/tables.stet):
 - A pick is judged by its own game. It's correct exactly when its team won, and undecided exactly when the game is open, or is in play and was picked.
@@ -56,7 +63,7 @@ For scores (share/scoring.stet and src/tables.stet):
 
 A result, a tiebreaker or a total that's accepted reads back as the organizer entered it, and a total changes no result (src/games.stet and src/tiebreakers.stet). No two teams in a list are shortened to the same label (site/src/teams.stet). That the table lists all of its week's teams is only tested.
 
-The compiler checks that only the rules and two functions in src/access.stet can look inside a saved sheet, that other players' sheets are only read by way of the two tables' queries, and that no mutation skips the proofs. Those two read the clock and the store for themselves, so a new query can't give them a later time or other games. Code could still compare a whole saved sheet with a guess.
+The compiler checks that only the rules and three functions in src/access.stet can look inside a saved sheet, that other players' sheets are only read by way of the two tables' queries and "Still to pick", and that no mutation skips the proofs. Asking whether someone else has picked takes a `Staff`, which only Stet's sign-in gives out. The tables' queries read the clock and the store for themselves, so a new query can't give them a later time or other games. Code could still compare a whole saved sheet with a guess.
 
 The proofs trust Stet's store, its sign-in and its comparison of names, and say nothing of a call that panics or of how long one takes. They go by the server's clock, so setting that back past a kickoff would reopen a game that no organizer has locked, or given a result or a total. They don't cover what an earlier release did.
 
@@ -66,7 +73,8 @@ The proofs trust Stet's store, its sign-in and its comparison of names, and say 
 
 ## What's only tested
 - That no mutation or other route gives a sealed pick away, beyond what the compiler checks. Tests play a week twice, with different secret picks, and compare what others are sent. They try every query at 40 stages of a week, and every mutation at two.
-- The same for a sealed guess, with every query at six stages and every mutation at one.
+- The same for a sealed guess, with every query at six stages and every mutation at one. An organizer can tell that a sheet was begun without a pick, but isn't sent whether that was by a swap or a guess.
+- That "Still to pick" is refused to all but organizers and admins, keeps up on an open screen, and fits 40 names on a phone. It's also compared with a plain model.
 - That a sheet that isn't begun is numbered by kickoff, so a latecomer loses the lowest numbers.
 - That an organizer's fair changes are accepted, and that teams and kickoffs are saved as they were entered.
 - Whole runs of edits, picks, swaps, guesses, moves of the tiebreaker and restarts, which are compared with plain models.

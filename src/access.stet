@@ -55,7 +55,7 @@ pub fn has_picked(_: Staff, db: State, week_id: Str, player_id: Str, game_id: St
 }
 
 // Everyone sees each sheet's lines for the games that have kicked off, and its guess once the
-// tiebreaker has. No role sees more.
+// tiebreaker has. It's the same for every role.
 pub fn entries(db: State, week_id: Str, now: Moment) -> List<Entry> {
   // A line is only ever shown once its saved game has kicked off.
   claim every entry in result {

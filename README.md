@@ -21,49 +21,61 @@ Open http://127.0.0.1:8081, sign in with those details, and add a week and its g
 `stet prove --thorough` and then `stet test --thorough --scripts` check everything. They need Node 22.15 or later, Chromium and Python 3. Run `stet accept` after changing a saved type.
 
 ## What's proved
-For every mutation, including any that's added later (src/state.stet). The server also checks these on each write.
-- A saved sheet gives each of the week's games exactly one number. A number is a place in a list, so none can be used twice.
-- Saving a sheet never changes the pick or the number of a game that has kicked off, by the server's clock.
+The proofs are about what the server saves and sends, and the functions that score it. What the page does with those is only tested, and that includes ranking the week's table and adding up the season's.
+
+For every change to the saved data, including any kind that's added later (src/state.stet). The server also checks these on each write.
+- A sheet is saved with exactly one number for each of the week's games. A number is a place in a list, so none can be used twice.
+- Saving a sheet never changes the pick or the number of a game that has kicked off.
 - Only its player can change a sheet, though it goes when an emptied week is deleted. Only an organizer can change weeks, games, results, tiebreakers and totals.
 - A game that has kicked off is never reopened or removed, and keeps its teams. No game has a result before its kickoff, and none is removed once its week has begun.
 - A game that an organizer has locked, or given a result or a total, stays locked even if the server's clock is set back.
 - A tiebreaker is one of its week's games, is open when it's chosen, and isn't moved or cleared once the week has begun. No total is entered before its game's kickoff.
 - A saved guess only changes while the week's tiebreaker is open.
 - Nobody is given a name that someone else has. People who shared one under an earlier release may still do so.
-- A game never changes its record of which teams an earlier release's picks were for.
+- Editing a game doesn't change which team a pick from an earlier release is for.
 
-Also for every mutation (src/numbering.stet and src/saved_guess.stet):
-- Adding, editing or locking a game moves no number on a saved sheet, and nor does a kickoff. Only removing a game does, before its week has begun. This rests on the check of new ids, below.
+Also for every change (src/numbering.stet and src/saved_guess.stet):
+- Once a player has begun a sheet, adding, editing or locking a game moves none of its numbers, and nor does a kickoff. Only removing a game does, before its week has begun. This rests on the check of new ids, below.
 - Once the tiebreaker has kicked off, nobody's guess is changed, dropped or brought back, whether by a change to a sheet, a game or the week.
 
 For picks, swaps and guesses, from the call to what the player reads back (src/sheets.stet and share/sheet.stet):
-- A pick is accepted exactly when that team plays in that game, under that spelling, and it hasn't kicked off. It's saved for that team, and the rest of the sheet stays as it was, including any pick whose team is out of its game.
-- A run of swaps is made exactly when each finds both of its games open, and on the numbers that it names. Otherwise it's refused whole. Swaps never lose, double or change a pick, even one whose team is out.
+- A pick is accepted exactly when that team plays in that game, under that spelling, and it hasn't kicked off. It's saved for that team, and the rest of the sheet stays as it was.
+- A swap, or the run of swaps that a drag makes, is accepted exactly when all of its games are open, and their numbers are where the player saw them. Otherwise it's refused whole. Swaps never lose, double or change a pick.
 - A guess is accepted exactly when it names the week's tiebreaker and its two teams, and that game hasn't kicked off. It reads back as it was made, and changes no pick or number. No pick or swap changes a guess.
 - A saved guess counts exactly while its game is the tiebreaker, and is between the same two teams.
 - A player is sent their sheet for any week that exists, with its games as they stand at that moment.
-- Each line that's sent for a sheet or a week's table has the team that its player last chose, or no pick if that team isn't in the game. Which names are one team (share/clubs.stet) is only tested.
+- Each pick that's sent for a sheet or a week's table is the team that its player last chose. While that team is out of the game, it's sent as no pick, but stays saved. Which names are one team (share/clubs.stet) is only tested.
 
 For what others see (src/access.stet and src/privacy.stet):
-- The week's table is sent everyone who has a sheet, with just the lines whose games have kicked off, as their player sees them. It's sent each guess from the tiebreaker's kickoff, and none before. Both tables go by the time that they read from the server's clock.
-- Changing the picks or the numbers of a sheet's open games makes no difference to anyone else's answers or refusals from the six queries about weeks, sheets and tables that everyone can call, whatever their role. Nor does adding or changing a guess, unless it counts for a tiebreaker that has kicked off. That doesn't hide who has begun a sheet, and a new query has to be added to the proof.
+- The week's table has everyone who has begun a sheet, with their picks and numbers for just the games that have kicked off. It has each guess from the tiebreaker's kickoff, and none before.
+- Whatever a player has picked, numbered or guessed for a game that's still open, everyone else is sent the same, even an admin. That's proved for six queries: the two tables, one's own sheet, the two lists of weeks and the current week. A new query has to be added to the proof. Others can still see who has begun a sheet.
 
 For "Still to pick" (src/still_to_pick.stet and src/privacy.stet):
-- It's for the earliest kickoff among the week's open games, and there's none exactly when no game is open.
-- It names everyone who isn't disabled or only invited, and has no saved pick in an open game that kicks off then. It names nobody else. That it starts from everyone's accounts is only tested, and so are its order and its count.
-- It's the same for any two sheets that have picks in the same games, whatever their teams, numbers and guesses, and however the games have been edited.
+- It's for the earliest kickoff among the week's open games, and there's no list exactly when no game is open.
+- It names each player who has yet to make a pick in one or more of the open games that kick off then, and nobody else. People who are disabled or only invited don't count. That it starts from everyone's accounts is only tested, and so are its order and its count.
+- A pick counts as made even after an edit takes its team out of the game. So "Everyone has picked" doesn't mean that every pick will count.
+- It tells only whether picks have been made. It gives away no team, number or guessed total, however the games are edited.
 
 For scores (share/scoring.stet and src/tables.stet):
 - A pick is judged by its own game. It's correct exactly when its team won, and undecided exactly when the game is open, or is in play and was picked.
-- Points are the sum of the correct picks' numbers, and "Can reach" adds the undecided ones. It's never below the points or above a perfect week, and it equals the points once the week is over. Nobody loses points or passes it, unless a result is corrected or the week gains or loses a game. That last proof takes it as given that locked lines stay as they are, which is proved above for one change at a time.
+- Points are the sum of the correct picks' numbers, and "Can reach" adds the undecided ones. It's never below the points or above a perfect week, and it equals the points once the week is over.
+- Nobody's points go down, or rise past what "Can reach" said, unless a result is corrected or taken back, or the week gains or loses a game. This assumes that locked picks and numbers stay as they are, which is proved above for one change at a time.
 - In a week, a rank is one more than the number of players who have more points, or as many and a nearer guess. Guesses only count once there's a total, and then any guess beats none. Nobody is ranked above or level with someone who has more points.
-- A player is "Out" exactly when someone already has more than they can reach. Neither that, nor points, nor "Can reach" goes by a guess.
+- A player is "Out" exactly when someone already has more than they can reach. A guess changes nobody's points, "Can reach" or "Out".
 - Those ranked first win once every game has its result, if they scored. If the week has a tiebreaker and the leaders are level on points, it also takes a total or "No total".
-- For each week that it lists, the season's table is sent just the points and the wins that come from ranking what that week's table is sent. That the page ranks and draws those is only tested.
+- For each week that the season's table lists, it's sent the same points and winners as that week's own table comes to. That it has all of the season's weeks, each once and no others, is only tested.
 
-A result, a tiebreaker or a total that's accepted reads back as the organizer entered it, and a total changes no result (src/games.stet and src/tiebreakers.stet). No two teams in a list are shortened to the same label (site/src/teams.stet). That the table lists all of its week's teams is only tested.
+For what an organizer enters (src/games.stet and src/tiebreakers.stet):
+- A result, a tiebreaker or a total that's accepted reads back as it was entered, and a total changes no result.
 
-The compiler checks that only the rules and three functions in src/access.stet can look inside a saved sheet, that other players' sheets are only read by way of the two tables' queries and "Still to pick", and that no mutation skips the proofs. Asking whether someone else has picked takes a `Staff`, which only Stet's sign-in gives out. The tables' queries read the clock and the store for themselves, so a new query can't give them a later time or other games. Code could still compare a whole saved sheet with a guess.
+For teams' short names (site/src/teams.stet):
+- No two teams get the same short name in the columns of a week's table. That all of the week's teams are compared is only tested. The colored badges aren't covered, and nor is a name that's cut off to fit a phone.
+
+The compiler also checks that:
+- Only the store's rules and three functions in src/access.stet can look inside a saved sheet. Other code could still test whether a whole sheet equals one that it made up.
+- Only the two tables and "Still to pick" can get at other players' sheets. Asking whether someone else has picked takes a signed-in organizer or admin.
+- The tables' queries read the clock and the store for themselves, so a new query can't give them a later time or other games.
+- No change skips the proofs.
 
 The proofs trust Stet's store, its sign-in and its comparison of names, and say nothing of a call that panics or of how long one takes. They go by the server's clock, so setting that back past a kickoff would reopen a game that no organizer has locked, or given a result or a total. They don't cover what an earlier release did.
 
@@ -81,7 +93,7 @@ The proofs trust Stet's store, its sign-in and its comparison of names, and say 
 - When a missing guess is asked for, and when the table says that it's waiting for the total or that the tiebreaker decided the week.
 - That "Can reach" can really be reached. It's compared with playing out every ending of generated weeks.
 - That a free name is accepted, which name an admin from the settings gets, and that a joiner only hears of a taken name once their code is right.
-- Season totals and ranks, accounts, keeping visitors out, and calls that race or are sent twice.
+- The points in a player's list of weeks, season totals and ranks, accounts, keeping visitors out, and calls that race or are sent twice.
 - Everything on the page, including the team that a press names, the swaps that a drag sends, the warnings about a dropped team or dropped guesses, trying out a total, stale screens, lost replies and restarts.
 - That picks saved by an earlier release keep the teams that they showed (test/earlier_release.py), and that weeks saved before there were tiebreakers keep their winners (test/before_tiebreakers.py).
 - A season of 40 players and 288 games, with a tiebreaker each week, on the built server (test/full_season.py).

@@ -1,0 +1,98 @@
+// The numbers of someone who begins their sheet after the week's games have changed.
+import calls { Seen }
+import server/scenarios { TestClient, kill, start, wait }
+import ./account { joined, signed_in }
+import ./games { add_game, declare_winner, edit_game, game_of, monday }
+import ./main { play }
+import ./sheets { picking, saved_picks, swap_of }
+import ./still_to_pick { next_monday, sunday, thursday }
+import ./tables
+import ./weeks { add_week }
+
+with scenarios
+
+// Bears at Lions and Rams at Saints are on Sunday, and Jets at Bills is on Monday.
+fn weekend(organizer: TestClient) -> Text {
+  week = add_week(organizer, "Week 1")
+  _ = add_game(organizer, week, "Jets", "Bills", next_monday)
+  _ = add_game(organizer, week, "Bears", "Lions", sunday)
+  _ = add_game(organizer, week, "Rams", "Saints", sunday + 3h)
+  week
+}
+
+// The same, with Cowboys at Eagles on Thursday.
+pub fn usual_week(organizer: TestClient) -> Text {
+  week = weekend(organizer)
+  _ = add_game(organizer, week, "Cowboys", "Eagles", thursday)
+  week
+}
+
+fn pick_each(player: TestClient, week: Str, teams: [Str]) {
+  for team in teams { player.send(picking(player, week, team)) }
+}
+
+fn results(client: TestClient) -> List<Text> {
+  client.send(Server.tables.season(none)).entries
+    .map(
+      it => "{it.name} {if it.results[0].is_win { "won" } else { "lost" }} with {it.results[0].points}"
+    )
+    .sorted()
+}
+
+test "a game that's added by mistake costs a latecomer what it costs a perfect sheet" {
+  play(() => {
+    (admin, ann, dee) = (signed_in("admin"), joined("Ann"), joined("Dee"))
+    week = usual_week(admin)
+    pick_each(ann, week, ["Eagles", "Lions", "Saints", "Bills"])
+    wait(thursday)
+    _ = add_game(admin, week, "Colts", "Texans", sunday)
+    admin.send(Server.games.lock_now(Seen.of(game_of(admin, week, "Colts"))))
+    admin.send(Server.games.set_outcome(Seen.of(game_of(admin, week, "Colts")), some(:no_winner)))
+    expect saved_picks(dee, week) == ["Cowboys?", "Bears?", "Rams?", "Jets?", "Colts?"]
+    kill()
+    start([])
+    expect saved_picks(dee, week) == ["Cowboys?", "Bears?", "Rams?", "Jets?", "Colts?"]
+
+    pick_each(dee, week, ["Lions", "Saints", "Bills"])
+    wait(next_monday - thursday)
+    for team in ["Eagles", "Lions", "Saints", "Bills"] { declare_winner(admin, week, team) }
+    expect results(dee) == ["Ann won with 10", "Dee lost with 9"]
+  })
+}
+
+test "a game that's added late and missed takes the same number from everyone" {
+  play(() => {
+    (admin, ann, dee) = (signed_in("admin"), joined("Ann"), joined("Dee"))
+    week = weekend(admin)
+    pick_each(ann, week, ["Lions", "Saints", "Bills"])
+    _ = add_game(admin, week, "Cowboys", "Eagles", thursday)
+    wait(thursday)
+    expect saved_picks(ann, week) == ["Lions", "Saints", "Bills", "Cowboys?"]
+    expect saved_picks(dee, week) == ["Bears?", "Rams?", "Jets?", "Cowboys?"]
+
+    pick_each(dee, week, ["Lions", "Saints", "Bills"])
+    wait(next_monday - thursday)
+    for team in ["Eagles", "Lions", "Saints", "Bills"] { declare_winner(admin, week, team) }
+    expect results(dee) == ["Ann won with 6", "Dee won with 6"]
+  })
+}
+
+test "numbers follow the kickoffs until the first swap, which moves nobody else's" {
+  play(() => {
+    (admin, ann, dee) = (signed_in("admin"), joined("Ann"), joined("Dee"))
+    week = usual_week(admin)
+    edit_game(admin, game_of(admin, week, "Jets"), it => { it.kickoff = monday + thursday - 24h })
+    for player in [copy ann, copy dee] {
+      expect saved_picks(player, week) == ["Jets?", "Cowboys?", "Bears?", "Rams?"]
+    }
+
+    ann.send(Server.sheets.swap(week, [swap_of(ann, week, "Jets", "Rams")]))
+    edit_game(admin, game_of(admin, week, "Jets"), it => { it.kickoff = monday + next_monday })
+    admin.send(Server.games.remove(Seen.of(game_of(admin, week, "Bears"))))
+    for player in [copy dee, joined("Eli")] {
+      expect saved_picks(player, week) == ["Jets?", "Cowboys?", "Rams?"]
+    }
+
+    expect saved_picks(ann, week) == ["Rams?", "Cowboys?", "Jets?"]
+  })
+}

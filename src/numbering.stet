@@ -2,9 +2,9 @@
 // could move them with no sheet being saved. `State.rules` has every change prove that it doesn't.
 part of state
 
-// Once a week has begun, no change to its games moves a number on any saved sheet. Until then,
-// only a removal does. The sheet may be read again at any time, so nor does the passing of a
-// kickoff.
+// Once anyone has begun a sheet in a week, no change moves a number on any of its sheets, begun or
+// not. Only a removal does, before the week's first kickoff. The sheet may be read again at any
+// time, so nor does the passing of a kickoff.
 spec fn moves_no_number(before: State, after: State, now: Moment) -> Bool {
   opaque
   every key: (Text, Text) {
@@ -27,7 +27,7 @@ spec fn lines_stay(
 ) -> Bool {
   if before.lines_in(after.sheets.row(key), key) returns saved
       and after.lines_in(after.sheets.row(key), key) returns reread
-      and not saved.is_empty()
+      and (not saved.is_empty() or before.has_a_sheet(key.0))
       and before.schedule(key.0, now) returns old_games
       and after.schedule(key.0, later) returns new_games
       and sheet.fitted(saved, old_games) returns was
@@ -51,6 +51,10 @@ spec fn State.has_a_kickoff_by(self, week_id: Str, now: Moment) -> Bool {
   any id: Text {
     @games.row((week_id, id)) is some(game) and game.has_kicked_off(now)
   }
+}
+
+spec fn State.has_a_sheet(self, week_id: Str) -> Bool {
+  any player_id: Text { @sheets.row((week_id, player_id)) is not none }
 }
 
 spec fn keeps_games(before: State, after: State, week_id: Str) -> Bool {

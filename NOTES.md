@@ -27,12 +27,14 @@ The pool:
 12. A guess never changes anyone's points, or ranks a player above someone with more. Nor does it change "Can reach", "Out" or the season's ranks.
 13. The week's table and the season's always agree on who won a week.
 14. A player who has joined, isn't disabled, and has made no pick in a game of the week's next lock is never left off "Still to pick".
+15. Players who have made no swap all have the same number on each game. A week that someone began under an earlier release is the exception, since an upgrade moves no number.
 
 ## Other rules that people will notice
 - Each pick, swap and guess is saved as it's made. There's nothing to hand in, and an unfinished sheet counts for the picks that it has.
 - A swap is also refused if the numbers aren't where the player saw them, as after a change on another device.
-- A sheet is begun by its player's first pick, swap or guess. Until then its numbers follow the kickoffs, from the earliest up.
-- On a sheet that's begun, each game that's added takes the new highest number, so no other number moves. Rescheduling a game or locking it early moves none either.
+- A sheet is begun by its player's first pick, swap or guess. Until anyone begins one in a week, its numbers follow the kickoffs, from the earliest up.
+- From then on, each game that's added takes the new highest number on every sheet, begun or not, so no other number moves. Rescheduling a game or locking it early moves none either. Nobody's swaps affect anyone else's numbers.
+- In a week that someone began under an earlier release, a sheet that isn't begun keeps the numbers that the kickoffs gave it at the upgrade.
 - A missed game keeps the number that it had at kickoff, and earns nothing, even one that was added late.
 - A tie earns nothing for anybody, and nor does a game that's called off.
 - A game that's postponed after its kickoff keeps its picks, and can't be entered again that week.

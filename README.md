@@ -35,7 +35,7 @@ For every change to the saved data, including any kind that's added later (src/s
 - Editing a game doesn't change which team a pick from an earlier release is for.
 
 Also for every change (src/numbering.stet and src/saved_guess.stet):
-- Once a player has begun a sheet, adding, editing or locking a game moves none of its numbers, and nor does a kickoff. Only removing a game does, before its week has begun. This rests on the check of new ids, below.
+- Once anyone has begun a sheet in a week, adding, editing or locking a game moves no number on any of its sheets, begun or not, and nor does a kickoff. Only removing a game does, before the week's first kickoff. This rests on the check of new ids, below.
 - Once the tiebreaker has kicked off, nobody's guess is changed, dropped or brought back, whether by a change to a sheet, a game or the week.
 
 For picks, swaps and guesses, from the call to what the player reads back (src/sheets.stet and share/sheet.stet):
@@ -87,7 +87,7 @@ The proofs trust Stet's store, its sign-in and its comparison of names, and say 
 - That no mutation or other route gives a sealed pick away, beyond what the compiler checks. Tests play a week twice, with different secret picks, and compare what others are sent. They try every query at 40 stages of a week, and every mutation at two.
 - The same for a sealed guess, with every query at six stages and every mutation at one. An organizer can tell that a sheet was begun without a pick, but isn't sent whether that was by a swap or a guess.
 - That "Still to pick" is refused to all but organizers and admins, keeps up on an open screen, and fits 40 names on a phone. It's also compared with a plain model.
-- That a sheet that isn't begun is numbered by kickoff, so a latecomer loses the lowest numbers.
+- That numbers follow the kickoffs until anyone begins a sheet, and that players who have made no swap all have the same numbers, even after a removal. Four people's sheets are compared with a plain model.
 - That an organizer's fair changes are accepted, and that teams and kickoffs are saved as they were entered.
 - Whole runs of edits, picks, swaps, guesses, moves of the tiebreaker and restarts, which are compared with plain models.
 - When a missing guess is asked for, and when the table says that it's waiting for the total or that the tiebreaker decided the week.
@@ -95,18 +95,18 @@ The proofs trust Stet's store, its sign-in and its comparison of names, and say 
 - That a free name is accepted, which name an admin from the settings gets, and that a joiner only hears of a taken name once their code is right.
 - The points in a player's list of weeks, season totals and ranks, accounts, keeping visitors out, and calls that race or are sent twice.
 - Everything on the page, including the team that a press names, the swaps that a drag sends, the warnings about a dropped team or dropped guesses, trying out a total, stale screens, lost replies and restarts.
-- That picks saved by an earlier release keep the teams that they showed (test/earlier_release.py), and that weeks saved before there were tiebreakers keep their winners (test/before_tiebreakers.py).
+- That picks saved by an earlier release keep the teams that they showed (test/earlier_release.py), that weeks saved before there were tiebreakers keep their winners (test/before_tiebreakers.py), and that an upgrade moves no number (test/before_shared_numbers.py).
 - A season of 40 players and 288 games, with a tiebreaker each week, on the built server (test/full_season.py).
 
 ## The code
-Start with share/sheet.stet, which both sides use. src/ is the server: state.stet has what's saved, picks.stet keeps each pick with its team, saved_guess.stet says when a guess counts, and access.stet says who sees what. site/ is the page, which starts in site/src/app.stet.
+Start with share/sheet.stet, which both sides use. src/ is the server: state.stet has what's saved, picks.stet keeps each pick with its team, numbering.stet keeps numbers in place, saved_guess.stet says when a guess counts, and access.stet says who sees what. site/ is the page, which starts in site/src/app.stet.
 
 The page uses Stet's look, data_table, sortable, tabs, menus, dialog, toasts and combobox. Kickoffs are written out in full, and not with relative_time, since "in 2 days" is too vague for a deadline.
 
 ## Putting it online
 Stet's pages are experimental, and `stet doc KNOWN.pages` lists their known bugs.
 
-A release from before tiebreakers can't read this one's data, so take a backup before you upgrade from one.
+An earlier release may not be able to read this one's data, so take a backup before you upgrade.
 
 For a hosting service, run `stet release --verify --target x86_64-linux-gnu` and then `stet deploy docker`, which adds a Dockerfile and out/backup. Ship everything in out/, and give it these settings. `stet doc DEPLOY BACKUPS` has the rest.
 - HOST=0.0.0.0 serves other machines, and PORT is 8080 by default. HOSTS lists the names that people call it by, separated by commas, such as notes.example.com or a router's nas.lan or nas.fritz.box. The server refuses any other, apart from an address or a local name such as localhost.

@@ -51,7 +51,7 @@ pub fn is_open(games: [Game], game_id: Str) -> Bool {
 }
 
 // Brings a saved sheet up to date with the week's games. A removed game loses its line, and each
-// new one takes the next number. A sheet that was never saved is numbered in the order of `games`.
+// new one takes the next number. With no saved lines, it's numbered in the order of `games`.
 pub fn fitted(saved: [Line], games: [Game]) -> List<Line> {
   claim fits(result, games)
 
@@ -62,6 +62,7 @@ pub fn fitted(saved: [Line], games: [Game]) -> List<Line> {
   // A saved sheet keeps its picks, and its order owes nothing to the kickoffs.
   claim has_saved_picks(result, saved)
   claim if not saved.is_empty() { is_in_order(result, saved) }
+  claim if saved.is_empty() and has_distinct_ids(games) { is_blank_for(result, games) }
 
   var lines = List<Line>()
   for done, line in saved {
@@ -88,6 +89,7 @@ pub fn fitted(saved: [Line], games: [Game]) -> List<Line> {
     invariant every game in games { count_for(lines, game.id) == 1 or added[done..].has(game.id) }
     invariant if fits(saved, games) { lines == saved }
     invariant has_saved_picks(lines, saved)
+    invariant if saved.is_empty() and has_distinct_ids(games) { is_blank_for(lines, games[..done]) }
     invariant if not saved.is_empty() {
       is_in_order(lines, saved) and every line in lines {
         saved_place(saved, line.game_id) < saved.size
@@ -99,6 +101,16 @@ pub fn fitted(saved: [Line], games: [Game]) -> List<Line> {
   }
 
   lines
+}
+
+pub spec fn has_distinct_ids(games: [Game]) -> Bool {
+  every high in 0..games.size {
+    every low in 0..high { games[low].id != games[high].id }
+  }
+}
+
+spec fn is_blank_for(lines: [Line], games: [Game]) -> Bool {
+  lines.size == games.size and every place, game in games { lines[place].game_id == game.id }
 }
 
 spec fn has_saved_picks(lines: [Line], saved: [Line]) -> Bool {

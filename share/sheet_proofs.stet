@@ -37,6 +37,25 @@ pub proof fn numbers_stay(saved: [Line], reread: [Line], before: [Game], after: 
   agree_up_to(saved, was, now, was.size)
 }
 
+// The same goes for lines that have been fitted, and are then saved in place of the old ones.
+pub proof fn held_numbers_stay(held: [Line], before: [Game], after: [Game]) {
+  require not held.is_empty() and fits(held, before) and fitted(held, after) returns _
+  require every game in before {
+    any later in after { later.id == game.id }
+  }
+
+  require every game in after {
+    (any earlier in before { earlier.id == game.id })
+      or every earlier in before { earlier.id < game.id }
+  }
+
+  claim every place, line in held { fitted(held, after).get(place)?.game_id == line.game_id }
+
+  prove every place, line in held { saved_place(held, line.game_id) == place }
+
+  agree_up_to(held, held, fitted(held, after), held.size)
+}
+
 // If two sheets are in order, and the second only has more lines at the top, they begin alike.
 proof fn agree_up_to(saved: [Line], was: [Line], now: [Line], end: Int) {
   require 0 <= end <= was.size and is_in_order(was, saved) and is_in_order(now, saved)

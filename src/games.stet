@@ -16,6 +16,7 @@ export mutation add(
   _ = access.week(db, week_id)
   check_matchup(matchup, others: db.schedule(week_id, tx.now), tx.now)
   id = tx.new_id()
+  db.hold_numbers(week_id, tx.now)
   db.games.insert((week_id, id), SavedGame { matchup })
   id
 }
@@ -35,6 +36,7 @@ export mutation change(
 
   matchup = edited.over(game.matchup)
   check_matchup(matchup, others: db.schedule(week_id, tx.now).filter(it => it.id != id), tx.now)
+  db.hold_numbers(week_id, tx.now)
   db.games.put((week_id, id), SavedGame { ..game, matchup })
   matchup
 }
@@ -47,6 +49,7 @@ export mutation remove(_: Staff, edit db: State, edit tx: Tx, seen: Seen<Game>) 
     )
   }
 
+  db.hold_numbers(game.week_id, tx.now)
   db.games.remove((game.week_id, game.id))
   if db.weeks.get(game.week_id)?.tiebreaker_id == game.id {
     _ = db.weeks.update(game.week_id, week => { week.tiebreaker_id = none })
@@ -61,6 +64,7 @@ export mutation lock_now(_: Staff, edit db: State, edit tx: Tx, seen: Seen<Game>
   }
 
   game = as_seen(db, seen, tx.now)
+  db.hold_numbers(game.week_id, tx.now)
   _ = db.games.update((game.week_id, game.id), saved => {
     if game.is_open() { saved.matchup.kickoff = tx.now }
     saved.is_locked = true

@@ -136,15 +136,18 @@ test "a guess is for two teams, under any names, on either side and at any time"
   })
 }
 
-test "a guess begins a sheet, whose numbers then stop following the kickoffs" {
-  with_guesses(pool => {
-    Pool { admin, week, .. } = pool
-    eli = joined("eli")
+test "a guess begins a sheet, and the week's numbers then stop following the kickoffs" {
+  play(() => {
+    (admin, eli) = (signed_in("admin"), joined("eli"))
+    week = add_week(admin, "Week 1")
+    _ = add_game(admin, week, "Bears", "Lions", 1h)
+    _ = add_game(admin, week, "Jets", "Bills", 2h)
+    make_tiebreaker(admin, week, "Jets")
     eli.send(guessing(eli, week, 40))
     expect admin.send(Server.tables.week(week)).entries.any(entry => entry.name == "eli")
     edit_game(admin, game_of(admin, week, "Bears"), it => { it.kickoff += 9h })
     expect saved_picks(eli, week) == ["Bears?", "Jets?"]
-    expect saved_picks(admin, week) == ["Jets?", "Bears?"]
+    expect saved_picks(admin, week) == ["Bears?", "Jets?"]
   })
 }
 

@@ -1,6 +1,8 @@
 // The numbers of someone who begins their sheet after the week's games have changed.
 import calls { Seen }
+import tasks
 import server/scenarios { TestClient, kill, start, wait }
+import ../share/schedule { Matchup }
 import ./account { joined, signed_in }
 import ./games { add_game, declare_winner, edit_game, game_of, monday }
 import ./main { play }
@@ -94,5 +96,28 @@ test "numbers follow the kickoffs until the first swap, which moves nobody else'
     }
 
     expect saved_picks(ann, week) == ["Rams?", "Cowboys?", "Jets?"]
+  })
+}
+
+test "a game that's added as the first pick is made has one number for everyone" {
+  play(() => {
+    (admin, ann) = (signed_in("admin"), joined("Ann"))
+    week = weekend(admin)
+    (first_pick, ann_is) = (picking(ann, week, "Lions"), each(0, 1))
+    adding = Server.games.add(week, Matchup {
+      away: "Cowboys",
+      home: "Eagles",
+      kickoff: monday + thursday,
+    })
+
+    replies = simulate(only: [], () => tasks.map_index(2, i => if i == ann_is {
+      ann.post_call(first_pick)
+    } else {
+      admin.post_call(adding)
+    }))
+
+    expect replies.all(reply => reply.status() == 200)
+    expect ann.send(Server.sheets.mine(week)).lines.map(line => line.game_id)
+      == admin.send(Server.sheets.mine(week)).lines.map(line => line.game_id)
   })
 }

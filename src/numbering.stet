@@ -2,6 +2,26 @@
 // could move them with no sheet being saved. `State.rules` has every change prove that it doesn't.
 part of state
 
+// Call this before adding or removing a game, or changing its kickoff. If anyone has begun a sheet,
+// those that aren't begun then stop following the kickoffs, just as the others have.
+//
+// Until the first such change, the kickoffs still give the same numbers. So a player's first pick
+// needn't save them, and nor need an upgrade.
+pub fn State.hold_numbers(edit self, week_id: Str, now: Moment) {
+  if @sheets.count_under(week_id) == 0 { return }
+  ids = @schedule(week_id, now).map(game => game.id)
+  _ = @weeks.update(week_id, week => {
+    if week.blank_order.is_empty() { week.blank_order = ids }
+  })
+}
+
+fn State.blank_lines(self, week_id: Str) -> List<Line> {
+  week = @weeks.get(week_id) else return []
+  week.blank_order.map(game_id => Line { game_id })
+}
+
+// ## The claim
+
 // Once anyone has begun a sheet in a week, no change moves a number on any of its sheets, begun or
 // not. Only a removal does, before the week's first kickoff. The sheet may be read again at any
 // time, so nor does the passing of a kickoff.
@@ -27,7 +47,7 @@ spec fn lines_stay(
 ) -> Bool {
   if before.lines_in(after.sheets.row(key), key) returns saved
       and after.lines_in(after.sheets.row(key), key) returns reread
-      and (not saved.is_empty() or before.has_a_sheet(key.0))
+      and is_in_use(before, after, key.0)
       and before.schedule(key.0, now) returns old_games
       and after.schedule(key.0, later) returns new_games
       and sheet.fitted(saved, old_games) returns was
@@ -53,8 +73,11 @@ spec fn State.has_a_kickoff_by(self, week_id: Str, now: Moment) -> Bool {
   }
 }
 
-spec fn State.has_a_sheet(self, week_id: Str) -> Bool {
-  any player_id: Text { @sheets.row((week_id, player_id)) is not none }
+// Whether anyone has begun a sheet. A week that's being added or deleted has no numbers to keep.
+spec fn is_in_use(before: State, after: State, week_id: Str) -> Bool {
+  before.weeks.row(week_id) is not none
+    and after.weeks.row(week_id) is not none
+    and any player_id: Text { after.sheets.row((week_id, player_id)) is not none }
 }
 
 spec fn keeps_games(before: State, after: State, week_id: Str) -> Bool {
@@ -67,12 +90,13 @@ spec fn keeps_games(before: State, after: State, week_id: Str) -> Bool {
 
 spec fn sorts_last(before: State, after: State, week_id: Str, id: Str) -> Bool {
   opaque
-  every key: (Text, Text) {
-    if key.0 == week_id {
-      (before.games.row(key) is none or key.1 < id)
-        and every line in sheet_in(after.sheets.row(key), key.1).lines { line.game_id < id }
+  (every held in before.weeks.row(week_id)?.blank_order else [] { held < id })
+    and every key: (Text, Text) {
+      if key.0 == week_id {
+        (before.games.row(key) is none or key.1 < id)
+          and every line in sheet_in(after.sheets.row(key), key.1).lines { line.game_id < id }
+      }
     }
-  }
 }
 
 spec fn added_ids_sort_last(before: State, after: State) -> Bool {
@@ -90,12 +114,62 @@ spec fn removes_in_time(before: State, after: State, now: Moment) -> Bool {
   }
 }
 
+// In each week that has a sheet, `hold_numbers` was called, or no game came, went or was moved.
+spec fn holds_numbers(before: State, after: State) -> Bool {
+  opaque
+  every week_id: Text {
+    if is_in_use(before, after, week_id)
+        and before.weeks.row(week_id) is some(was)
+        and after.weeks.row(week_id) is some(week) {
+      if was.blank_order.is_empty() {
+        before.is_by_kickoff(week_id, week.blank_order)
+          or (week.blank_order.is_empty() and has_same_kickoffs(before, after, week_id))
+      } else {
+        week.blank_order == was.blank_order
+      }
+    }
+  }
+}
+
+spec fn has_same_kickoffs(before: State, after: State, week_id: Str) -> Bool {
+  every id: Text {
+    after.kickoff_of(week_id, id) == before.kickoff_of(week_id, id)
+  }
+}
+
+spec fn State.kickoff_of(self, week_id: Str, id: Str) -> Moment? {
+  @games.row((week_id, id))?.matchup.kickoff
+}
+
+// Whether these are the ids of a week's games, earliest first.
+spec fn State.is_by_kickoff(self, week_id: Str, ids: [Text]) -> Bool {
+  opaque
+  (every id: Text { ids.has(id) == (@kickoff_of(week_id, id) is not none) })
+    and every i in 1..ids.size { @comes_before(week_id, ids[i - 1], ids[i]) }
+}
+
+spec fn State.comes_before(self, week_id: Str, one: Str, other: Str) -> Bool {
+  (first, second) =
+    (@kickoff_of(week_id, one) else Moment.epoch(), @kickoff_of(week_id, other) else Moment.epoch())
+  first < second or (first == second and one < other)
+}
+
+proof fn one_order_by_kickoff(db: State, week_id: Str, one: [Text], other: [Text]) {
+  require db.is_by_kickoff(week_id, one) and db.is_by_kickoff(week_id, other)
+
+  claim one == other
+
+  same_members_sorted(one, other, (a, b) => db.comes_before(week_id, a, b))
+}
+
 proof fn sheets_read_alike(before: State, after: State, now: Moment) {
-  claim if added_ids_sort_last(before, after) and removes_in_time(before, after, now) {
+  claim if added_ids_sort_last(before, after)
+      and removes_in_time(before, after, now)
+      and holds_numbers(before, after) {
     moves_no_number(before, after, now)
   }
 
-  if not added_ids_sort_last(before, after) { return }
+  if not (added_ids_sort_last(before, after) and holds_numbers(before, after)) { return }
   prove every key: (Text, Text) {
     every later: Moment {
       if keeps_games(before, after, key.0) { lines_stay(before, after, key, now, later) }
@@ -113,18 +187,32 @@ proof fn sheet_reads_alike(
   later: Moment,
 ) {
   require added_ids_sort_last(before, after) and keeps_games(before, after, key.0)
+  require holds_numbers(before, after)
 
   claim lines_stay(before, after, key, now, later)
 
+  stored = sheet_in(after.sheets.row(key), key.1)
   if before.lines_in(after.sheets.row(key), key) returns saved
       and after.lines_in(after.sheets.row(key), key) returns reread
-      and not saved.is_empty()
+      and is_in_use(before, after, key.0)
       and before.schedule(key.0, now) returns old_games
       and after.schedule(key.0, later) returns new_games
-      and sheet.fitted(saved, old_games) returns _
-      and sheet.fitted(reread, new_games) returns _ {
-    sheet.numbers_stay(saved, reread, old_games, new_games)
-    stored = sheet_in(after.sheets.row(key), key.1)
+      and sheet.fitted(saved, old_games) returns was
+      and sheet.fitted(reread, new_games) returns lines {
+    old_ids = old_games.map(game => game.id)
+    if not saved.is_empty() {
+      sheet.numbers_stay(saved, reread, old_games, new_games)
+    } else if not reread.is_empty() {
+      one_order_by_kickoff(before, key.0, old_ids, after.weeks.row(key.0)?.blank_order else [])
+      prove reread == was
+      sheet.held_numbers_stay(reread, old_games, new_games)
+    } else if not old_games.is_empty() {
+      prove has_same_kickoffs(before, after, key.0)
+      one_order_by_kickoff(before, key.0, old_ids, new_games.map(game => game.id))
+    }
+
+    prove every place, line in was { lines.get(place)?.game_id == line.game_id }
+
     fitting_keeps_picks(before, key.0, stored, old_games)
     fitting_keeps_picks(after, key.0, stored, new_games)
   }

@@ -18,6 +18,7 @@ pub fn sheet_in(stored: Private<SavedSheet>?, player_id: Str) -> SavedSheet {
 }
 
 pub fn State.lines_of(self, week_id: Str, saved: SavedSheet) -> List<Line> {
+  if saved.lines.is_empty() { return @blank_lines(week_id) }
   saved.lines.map(line => Line {
     game_id: line.game_id,
     side: @side_picked(week_id, line.game_id, line.pick),
@@ -101,7 +102,9 @@ pub proof fn fitting_keeps_picks(db: State, week_id: Str, saved: SavedSheet, gam
   if db.lines_of(week_id, saved) returns unfitted and sheet.fitted(unfitted, games) returns _ {
     sheet.sides_stay(unfitted, games)
     prove every id: Text {
-      unfitted.find_where(it => it.game_id == id) == saved.lines.find_where(it => it.game_id == id)
+      saved.lines.is_empty()
+        or unfitted.find_where(it => it.game_id == id)
+          == saved.lines.find_where(it => it.game_id == id)
     }
   }
 }

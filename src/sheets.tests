@@ -215,10 +215,10 @@ fn with_two_added_games(scene: fn(TestClient, TestClient, Str)) {
   })
 }
 
-test "each added game takes the highest number, but a sheet that isn't begun goes by kickoff" {
+test "each added game takes the highest number, even on a sheet that isn't begun" {
   with_two_added_games((admin, ann, week) => {
     expect saved_picks(ann, week) == ["Lions", "Jets?", "Rams?"]
-    expect saved_picks(admin, week) == ["Bears?", "Rams?", "Jets?"]
+    expect saved_picks(admin, week) == ["Bears?", "Jets?", "Rams?"]
   })
 }
 

@@ -27,7 +27,9 @@ pub NameIndexes is store.Indexes<Text, UserName> {
   fn add_keys(edit self, _id: Text, name: UserName) { @name_key.add(unicode.name_key(name)) }
 }
 
-pub data SavedWeek { name: WeekName, tiebreaker_id: Text? = none }
+// `blank_order` has the games' ids as they're numbered on a sheet that isn't begun. While it's
+// empty, such a sheet follows the kickoffs (numbering.stet).
+pub data SavedWeek { name: WeekName, tiebreaker_id: Text? = none, blank_order: List<Text> = [] }
 
 // `is_locked` is set once an organizer has locked the game, or entered or taken back a result or
 // a total.
@@ -215,6 +217,7 @@ pub State is saved_state.Stored {
     // The rules above are about what's saved, and this is about what a player is then shown.
     if not tx.skips_proof {
       proof sheets_read_alike(before, after, tx.now)
+      proved require holds_numbers(before, after)
       proved require if has_new_ids { moves_no_number(before, after, tx.now) }
       proved require keeps_locked_guesses(before, after, tx.now)
     }
@@ -273,11 +276,12 @@ fn adds_only_newest_ids(before: State, after: State) -> Bool {
   true
 }
 
-// A sheet may still have a line for a game that has been removed.
+// A sheet, even a blank one, may still have a line for a game that has been removed.
 fn is_newest_id(before: State, after: State, week_id: Str, id: Str) -> Bool {
   claim if result { sorts_last(before, after, week_id, id) }
 
   before.games.keys_in(:under(week_id)).all(key => key.1 < id)
+    and before.blank_lines(week_id).all(line => line.game_id < id)
     and after.sheets.keys_in(:under(week_id)).all(key => {
       sheet_in(after.sheets.get(key), key.1).lines.all(line => line.game_id < id)
     })
@@ -323,10 +327,24 @@ pub fn State.schedule(self, week_id: Str, now: Moment) -> List<Game> {
     }
   }
 
+  claim sheet.has_distinct_ids(result)
+  claim @is_by_kickoff(week_id, result.map(game => game.id))
+
   rows = @games.all().under(week_id).to_list()
-  rows
-    .map(((key, saved)) => saved.as_of(week_id, key.1, now))
-    .sorted_by(game => game.matchup.kickoff)
+  var games = rows.map(((key, saved)) => saved.as_of(week_id, key.1, now))
+  spec by_id = games
+  games.sort_by(game => game.matchup.kickoff)
+  prove every high in 0..by_id.size {
+    every low in 0..high { by_id[low].id < by_id[high].id }
+  }
+
+  prove every game in games { @kickoff_of(week_id, game.id) == game.matchup.kickoff }
+  proof permutation_distinct(games, by_id, game => game.id)
+  prove every i in 1..games.size { @comes_before(week_id, games[i - 1].id, games[i].id) } by {
+    tied_items_kept_order(games, by_id, i - 1, i, (a, b) => a.matchup.kickoff < b.matchup.kickoff)
+  }
+
+  games
 }
 
 pub fn State.has_begun(self, week_id: Str, now: Moment) -> Bool {

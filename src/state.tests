@@ -203,6 +203,8 @@ test "a new game's id sorts after its week's games, and after any that a sheet s
   sample.sheets.insert(("next", "ann"), sheet_of("ann", "removed game"))
   expect not is_newest_id(sample, sample, "next", "removed")
   expect is_newest_id(sample, sample, "next", "second")
+  sample.weeks.put("next", SavedWeek { ..week_one, blank_order: ["second", "game"] })
+  expect not is_newest_id(sample, sample, "next", "second")
 }
 
 test "every sheet belongs to a week" {

@@ -1,0 +1,98 @@
+// An organizer whose screen is behind, and so didn't warn them.
+import test_tabs { BrowserTab, css }
+import server/scenarios { TestClient, wait }
+import ./account { joined, signed_in }
+import ./games { game_of, monday }
+import ./games_page { games_tab }
+import ./guesses { guessing }
+import ./latecomers { usual_week }
+import ./main { play }
+import ./sheets
+import ./tiebreaker_page { use_menu }
+import ./tiebreakers { make_tiebreaker }
+
+with scenarios, test_tabs
+
+// The scene is given the organizer's screen, Ann and the week, which has no tiebreaker.
+fn with_screen(scene: fn(BrowserTab, TestClient, Str)) {
+  play(() => {
+    week = usual_week(signed_in("admin"))
+    scene(games_tab(week), joined("ann"), week)
+  })
+}
+
+fn guess_on_new_tiebreaker(ann: TestClient, week: Str, team: Str) {
+  make_tiebreaker(signed_in("admin"), week, team)
+  ann.send(guessing(ann, week, 41))
+  wait(5s)
+}
+
+fn reconnect(tab: BrowserTab) {
+  tab.set_network(:ok)
+  wait(20s)
+}
+
+// The tiebreaker, and the player's guess if it counts.
+fn standing(player: TestClient, week: Str) -> Text {
+  own = player.send(Server.sheets.mine(week))
+  decider = own.tiebreaker else return "no tiebreaker"
+  "{decider.matchup.title()}: {own.guess.map(points => "{points}") else "no guess"}"
+}
+
+test "a removal is refused if its game became the tiebreaker while the question was open" {
+  set_time_limit(2m)
+  with_screen((tab, ann, week) => {
+    use_menu(tab, "Jets at Bills", "Remove")
+    guess_on_new_tiebreaker(ann, week, "Jets")
+    tab.click("Remove it")
+    expect standing(ann, week) == "Jets at Bills: 41"
+    expect tab.has_text(
+      css("body"),
+      "Jets at Bills is now the tiebreaker, so removing it would drop any guesses. It wasn't removed.",
+    )
+
+    use_menu(tab, "Jets at Bills", "Remove")
+    expect tab.has_text(css("dialog"), "So do any guesses")
+    tab.click("Remove it")
+    expect standing(ann, week) == "no tiebreaker"
+    expect tab.texts(css(".games b")) == ["Cowboys at Eagles", "Bears at Lions", "Rams at Saints"]
+  })
+}
+
+test "an edit that drops a team is refused from a screen that missed the tiebreaker's choice" {
+  set_time_limit(2m)
+  with_screen((tab, ann, week) => {
+    tab.set_network(:offline)
+    guess_on_new_tiebreaker(ann, week, "Jets")
+    use_menu(tab, "Jets at Bills", "Edit")
+    tab.type("Away", "Dolphins")
+    tab.click("Save")
+    reconnect(tab)
+    expect standing(ann, week) == "Jets at Bills: 41"
+    expect tab.has_text(
+      css("dialog"),
+      "Jets at Bills is now the tiebreaker, so changing its teams would drop any guesses. It wasn't changed.",
+    )
+
+    expect tab.has_text(css("dialog"), "Any guesses will stop counting")
+    tab.click("Save")
+    expect standing(ann, week) == "Dolphins at Bills: no guess"
+  })
+}
+
+test "an edit that keeps both teams is accepted from such a screen, and the guess still counts" {
+  set_time_limit(2m)
+  with_screen((tab, ann, week) => {
+    tab.set_network(:offline)
+    guess_on_new_tiebreaker(ann, week, "Jets")
+    use_menu(tab, "Jets at Bills", "Edit")
+    (away, home) = each(("Jets", "Bills"), ("Buffalo Bills", "NY Jets"))
+    tab.type("Away", away)
+    tab.type("Home", home)
+    tab.type("Kickoff", "2027-03-09T09:00")
+    tab.click("Save")
+    reconnect(tab)
+    expect standing(ann, week) == "{away} at {home}: 41"
+    expect game_of(ann, week, "Jets").matchup.kickoff == monday + 24h * 8
+  })
+}

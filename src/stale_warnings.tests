@@ -96,3 +96,48 @@ test "an edit that keeps both teams is accepted from such a screen, and the gues
     expect game_of(ann, week, "Jets").matchup.kickoff == monday + 24h * 8
   })
 }
+
+// How a screen comes to be behind.
+type Lag = offline | question_left_open
+
+// Opens one of the items in the menu of Jets at Bills, and agrees to whatever it asks, while
+// `meanwhile` happens elsewhere. An edit takes the Jets out. Returns all that the organizer was
+// told before they agreed.
+fn agree_late(tab: BrowserTab, item: Int, lag: Lag, meanwhile: fn()) -> Text {
+  if lag is :offline {
+    tab.set_network(:offline)
+    meanwhile()
+  }
+
+  tab.click("Change Jets at Bills")
+  items = tab.texts(css("[role=menuitem]"))
+  expect items.size <= most_items
+  tab.click(items[item % items.size])
+  if tab.is_visible("Edit game") { tab.type("Away", "Dolphins") }
+  if lag is :question_left_open { meanwhile() }
+  told = tab.texts(css("dialog")).join(" ")
+  if tab.texts(css("dialog button")).first_where(it => it != "Cancel") is some(accept) {
+    tab.click(accept)
+  }
+
+  reconnect(tab)
+  told
+}
+
+const most_items = 4
+
+test "nothing in a game's menu drops a guess unless its organizer was told, however late" {
+  set_time_limit(5m)
+  with_screen((tab, ann, week) => {
+    if each(none, some("Jets"), some("Bears")) is some(team) {
+      guess_on_new_tiebreaker(ann, week, team)
+    }
+
+    team = each("Jets", "Rams")
+    told = agree_late(tab, each(0..most_items), each(Lag.offline, Lag.question_left_open), () => {
+      guess_on_new_tiebreaker(ann, week, team)
+    })
+
+    expect told.contains("guesses") or ann.send(Server.sheets.mine(week)).guess == 41
+  })
+}

@@ -121,6 +121,9 @@ fn set_up_users(name: Str) -> Customer {
     player.send(guessing(player, week, 41))
   }
 
+  _ = add_game(admin, week, "Rams", "Saints", 999h)
+  admin.send(Server.games.remove(calls.Seen.of(game_of(admin, week, "Rams"))))
+
   Customer {
     people: [user],
     staff: [copy admin, copy clerk],  // They may see every user's data.

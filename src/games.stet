@@ -4,7 +4,7 @@ import server/backend { Staff, Tx, User, Now }
 import ../share/clubs
 import ../share/schedule { Game, Matchup, Outcome }
 import ./access
-import ./state { SavedGame, State }
+import ./state { SavedGame, State, keeps_guesses }
 
 export mutation add(
   _: Staff,
@@ -21,6 +21,8 @@ export mutation add(
   id
 }
 
+// `was_warned` says that the organizer's screen told them that guesses would be dropped. Whether
+// it's needed never depends on whether there are any, which they mustn't learn.
 export mutation change(
   _: Staff,
   edit db: State,
@@ -28,7 +30,10 @@ export mutation change(
   week_id: Text,
   id: Text,
   edited: Edit<Matchup>,
+  was_warned: Bool = false,
 ) -> Matchup {
+  claim if succeeds and not was_warned { keeps_guesses(old db, db, tx.now) }
+
   game = access.game(db, week_id, id)
   if game.status(tx.now) is not :open {
     fail calls.invalid("{game.matchup.title()} has kicked off, so it can't be edited.")
@@ -36,12 +41,28 @@ export mutation change(
 
   matchup = edited.over(game.matchup)
   check_matchup(matchup, others: db.schedule(week_id, tx.now).filter(it => it.id != id), tx.now)
+  if is_tiebreaker(db, week_id, id)
+      and not game.matchup.is_between(matchup.away, matchup.home)
+      and not was_warned {
+    fail calls.invalid(
+      "{game.matchup.title()} is now the tiebreaker, so changing its teams would drop any guesses. It wasn't changed."
+    )
+  }
+
   db.hold_numbers(week_id, tx.now)
   db.games.put((week_id, id), SavedGame { ..game, matchup })
   matchup
 }
 
-export mutation remove(_: Staff, edit db: State, edit tx: Tx, seen: Seen<Game>) {
+export mutation remove(
+  _: Staff,
+  edit db: State,
+  edit tx: Tx,
+  seen: Seen<Game>,
+  was_warned: Bool = false,
+) {
+  claim if succeeds and not was_warned { keeps_guesses(old db, db, tx.now) }
+
   game = as_seen(db, seen, tx.now)
   if db.has_begun(game.week_id, tx.now) {
     fail calls.invalid(
@@ -49,9 +70,16 @@ export mutation remove(_: Staff, edit db: State, edit tx: Tx, seen: Seen<Game>) 
     )
   }
 
+  drops_guesses = is_tiebreaker(db, game.week_id, game.id)
+  if drops_guesses and not was_warned {
+    fail calls.invalid(
+      "{game.matchup.title()} is now the tiebreaker, so removing it would drop any guesses. It wasn't removed."
+    )
+  }
+
   db.hold_numbers(game.week_id, tx.now)
   db.games.remove((game.week_id, game.id))
-  if db.weeks.get(game.week_id)?.tiebreaker_id == game.id {
+  if drops_guesses {
     _ = db.weeks.update(game.week_id, week => { week.tiebreaker_id = none })
   }
 }
@@ -103,6 +131,10 @@ pub fn as_seen(db: State, seen: Seen<Game>, now: Moment) -> Game {
   game = access.game(db, week_id, id).as_of(week_id, id, now)
   seen.check_unchanged(game)
   game
+}
+
+fn is_tiebreaker(db: State, week_id: Str, id: Str) -> Bool {
+  db.weeks.get(week_id)?.tiebreaker_id == id
 }
 
 fn check_matchup(matchup: Matchup, others: [Game], now: Moment) {

@@ -126,10 +126,13 @@ pub fn rename(organizer: TestClient, game: Game, away: Str, home: Str) {
   edit_game(organizer, game, it => { it = Matchup { ..it, away, home } })
 }
 
+// The organizer has been warned about any guesses.
 pub fn edit_game(organizer: TestClient, game: Game, make_edit: fn(edit Matchup)) {
   var matchup = copy game.matchup
   make_edit(edit matchup)
-  _ = organizer.send(Server.games.change(game.week_id, game.id, Edit.of(game.matchup, matchup)))
+  _ = organizer.send(
+    Server.games.change(game.week_id, game.id, Edit.of(game.matchup, matchup), was_warned: true)
+  )
 }
 
 test "no game is removed once its week has begun, and no week while it has games" {

@@ -128,7 +128,7 @@ test "a guess is for two teams, under any names, on either side and at any time"
     rename(admin, game_of(admin, week, "Dolphins"), "Jets", "Bills")
     expect pool.guesses() == "42 48 ? 44"
 
-    admin.send(Server.games.remove(Seen.of(game_of(admin, week, "Jets"))))
+    admin.send(Server.games.remove(Seen.of(game_of(admin, week, "Jets")), was_warned: true))
     expect pool.guesses() == "- - - -"
     _ = add_game(admin, week, "Jets", "Bills", 2h)
     make_tiebreaker(admin, week, "Jets")
@@ -162,7 +162,7 @@ test "a guess that races with a lock or an edit is saved for the game that was s
     } else if is_lock {
       admin.post_call(Server.games.lock_now(Seen.of(game)))
     } else {
-      admin.post_call(Server.games.change(week, game.id, edited))
+      admin.post_call(Server.games.change(week, game.id, edited, was_warned: true))
     }))
 
     expect replies[1 - ann_is].status() == 200

@@ -87,7 +87,7 @@ fn take_step(step: Step, edit model: Model, clients: [TestClient], week: Str) {
       edit_game(admin, game_at(slate, place), it => { it.kickoff = monday + 1h * hour })
     :remove(place) => {
       game = game_at(slate, place)
-      admin.send(Server.games.remove(Seen.of(game)))
+      admin.send(Server.games.remove(Seen.of(game), was_warned: true))
       for edit ids in model.sheets { ids.retain(id => id != game.id) }
     }
     :lock(place) => admin.send(Server.games.lock_now(Seen.of(game_at(slate, place))))

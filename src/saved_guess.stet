@@ -39,3 +39,11 @@ spec fn keeps_locked_guesses(before: State, after: State, now: Moment) -> Bool {
     }
   }
 }
+
+// Every guess, whoever made it, counts afterwards just as it did before.
+pub spec fn keeps_guesses(before: State, after: State, now: Moment) -> Bool {
+  every key: (Text, Text) {
+    sheet_in(after.sheets.row(key), key.1).guess_for(after.tiebreaker(key.0, now))
+      == sheet_in(before.sheets.row(key), key.1).guess_for(before.tiebreaker(key.0, now))
+  }
+}

@@ -82,7 +82,7 @@ test "removing its game clears a tiebreaker, and a rename, a restart or another 
     start([])
     expect title_of(admin, week) == "Jets at Bills"
 
-    admin.send(Server.games.remove(Seen.of(game_of(admin, week, "Jets"))))
+    admin.send(Server.games.remove(Seen.of(game_of(admin, week, "Jets")), was_warned: true))
     expect title_of(admin, week) is none
     wait(1h)
     make_tiebreaker(admin, week, "Colts")

@@ -70,7 +70,7 @@ pub view GameEditor(game: Game, is_tiebreaker: Bool, on.close) {
       edits={edit @draft}
       key={game.id}
       on.submit={
-        await Server.games.change(game.week_id, game.id, form)
+        await Server.games.change(game.week_id, game.id, form, was_warned: @drops_guesses)
         on.close()
       }
     >

@@ -80,8 +80,10 @@ view GameMenu(game: Game, tiebreaker: Tiebreaker?, has_begun: Bool) {
   action remove() {
     skip if running
 
+    // The game may become the tiebreaker while the question is open.
+    was_warned = @is_tiebreaker
     var detail = "Its picks go too, and the numbers above it move down by one."
-    if @is_tiebreaker {
+    if was_warned {
       detail.add(" So do any guesses, and the week will have no tiebreaker.")
     }
 
@@ -91,7 +93,7 @@ view GameMenu(game: Game, tiebreaker: Tiebreaker?, has_begun: Bool) {
       accept: "Remove it",
       is_destructive: true,
     ) {
-      await Server.games.remove(@decision.seen)
+      await Server.games.remove(@decision.seen, was_warned: was_warned)
     }
   }
 

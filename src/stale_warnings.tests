@@ -8,6 +8,7 @@ import ./guesses { guessing }
 import ./latecomers { usual_week }
 import ./main { play }
 import ./sheets
+import ./still_to_pick { thursday }
 import ./tiebreaker_page { use_menu }
 import ./tiebreakers { make_tiebreaker }
 
@@ -94,6 +95,31 @@ test "an edit that keeps both teams is accepted from such a screen, and the gues
     reconnect(tab)
     expect standing(ann, week) == "{away} at {home}: 41"
     expect game_of(ann, week, "Jets").matchup.kickoff == monday + 24h * 8
+  })
+}
+
+test "a choice that has become final is refused from a screen that missed the kickoff" {
+  set_time_limit(2m)
+  play(() => {
+    admin = signed_in("admin")
+    week = usual_week(admin)
+    wait(thursday - 1m)
+    tab = games_tab(week)
+    tab.set_network(:offline)
+    wait(2m)
+    use_menu(tab, "Jets at Bills", "Make tiebreaker")
+    expect not tab.is_visible("Choose it")
+    reconnect(tab)
+    expect standing(admin, week) == "no tiebreaker"
+    expect tab.has_text(
+      css("body"),
+      "This week has begun, so choosing a tiebreaker is now final. None was chosen. Choose again if you're sure.",
+    )
+
+    use_menu(tab, "Jets at Bills", "Make tiebreaker")
+    expect tab.is_visible("This week has begun, so it can't be moved or cleared afterwards.")
+    tab.click("Choose it")
+    expect standing(admin, week) == "Jets at Bills: no guess"
   })
 }
 

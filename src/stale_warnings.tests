@@ -1,8 +1,9 @@
 // An organizer whose screen is behind, and so didn't warn them.
+import calls { Seen }
 import test_tabs { BrowserTab, css }
 import server/scenarios { TestClient, wait }
 import ./account { joined, signed_in }
-import ./games { game_of, monday }
+import ./games { edit_game, game_of, monday }
 import ./games_page { games_tab }
 import ./guesses { guessing }
 import ./latecomers { usual_week }
@@ -10,7 +11,7 @@ import ./main { play }
 import ./sheets
 import ./still_to_pick { thursday }
 import ./tiebreaker_page { use_menu }
-import ./tiebreakers { make_tiebreaker }
+import ./tiebreakers { clear_tiebreaker, make_tiebreaker }
 
 with scenarios, test_tabs
 
@@ -165,5 +166,33 @@ test "nothing in a game's menu drops a guess unless its organizer was told, howe
     })
 
     expect told.contains("guesses") or ann.send(Server.sheets.mine(week)).guess == 41
+  })
+}
+
+// How a week comes to have begun.
+type Beginning = kickoff | lock | lock_after_clearing
+
+test "nothing in a game's menu chooses a tiebreaker for good unless its organizer was told" {
+  set_time_limit(5m)
+  with_screen((tab, ann, week) => {
+    (admin, beginning) = (signed_in("admin"), Beginning.all[each(0..Beginning.all.size)])
+    edit_game(admin, game_of(admin, week, "Eagles"), it => { it.kickoff = monday + 2m })
+    if beginning is :lock_after_clearing { make_tiebreaker(admin, week, "Bears") }
+    wait(5s)
+
+    var at_beginning: Text? = none
+    told = agree_late(tab, each(0..most_items), each(Lag.offline, Lag.question_left_open), () => {
+      if beginning is :lock_after_clearing { clear_tiebreaker(admin, week) }
+      if beginning is :kickoff {
+        wait(2m)
+      } else {
+        admin.send(Server.games.lock_now(Seen.of(game_of(admin, week, "Eagles"))))
+      }
+
+      at_beginning = ann.send(Server.sheets.mine(week)).tiebreaker?.game_id
+    })
+
+    expect told.contains("can't be moved or cleared")
+      or ann.send(Server.sheets.mine(week)).tiebreaker?.game_id == at_beginning
   })
 }

@@ -28,7 +28,7 @@ The pool:
 13. The week's table and the season's always agree on who won a week.
 14. A player who has joined, isn't disabled, and has made no pick in a game of the week's next lock is never left off "Still to pick".
 15. Players who have made no swap all have the same number on each game. A week that someone began under an earlier release is the exception, since an upgrade moves no number.
-16. No guess is dropped by an organizer who wasn't first told so, however old their screen.
+16. No guess is dropped, and no tiebreaker is chosen for good, by an organizer who wasn't first told so, however old their screen.
 
 ## Other rules that people will notice
 - Each pick, swap and guess is saved as it's made. There's nothing to hand in, and an unfinished sheet counts for the picks that it has.
@@ -68,7 +68,9 @@ The tiebreaker:
 - While another game is the tiebreaker, or none is, or either team is out, a guess reads and counts as no guess. It counts again if things are put back, unless its player has since guessed.
 - A guess doesn't come back if its game is removed and entered again.
 - A guess from a screen that showed another game or other teams is refused. One from a screen that only had other spellings, sides or times is accepted.
-- The organizer is warned before a move, a clearing, a removal or an edit that would drop guesses, whether or not there are any. If their screen gave no such warning, it's refused, with the reason. An edit that keeps both teams needs no warning. They're also asked first if the week has begun, since the choice is then final.
+- The organizer is warned before a move, a clearing, a removal or an edit that would drop guesses, whether or not there are any. If their screen gave no such warning, it's refused, with the reason. An edit that keeps both teams needs no warning.
+- Once the week has begun, choosing a tiebreaker is final, so the organizer is asked first. If their screen didn't ask, it's refused, with the reason.
+- A page that's still open from an earlier release counts as having given neither warning, until it's reloaded.
 - After that game's kickoff, an organizer enters its total, from 0 to 200, or "No total" if it was called off. Either can be corrected or taken back. The total and the result are entered separately, in either order, and a tied game has a total too.
 - From that kickoff, the week's table shows each guess beside the points. Once there's a total, it shows that, and how far off each guess is.
 - With a total, players who are level on points are ranked by the nearer guess, at every place, and even while other games are still to play. Over and under count alike, and any guess beats none. Those equally near, or with no guess, share a rank. With "No total", level players share.

@@ -67,7 +67,7 @@ For scores (share/scoring.stet and src/tables.stet):
 
 For what an organizer enters (src/games.stet and src/tiebreakers.stet):
 - A result, a tiebreaker or a total that's accepted reads back as it was entered, and a total changes no result.
-- An edit or a removal leaves every guess counting as it did, unless the call says that its organizer was warned. That the page only says so after a warning is only tested.
+- An edit or a removal leaves every guess counting as it did, unless the call says that its organizer was warned. A choice of tiebreaker only replaces another if the call says so, and is only accepted in a week that has begun if the call says that they agreed to a final one. That the page only says these things after a warning is only tested.
 
 For teams' short names (site/src/teams.stet):
 - No two teams get the same short name in the columns of a week's table. That all of the week's teams are compared is only tested. The colored badges aren't covered, and nor is a name that's cut off to fit a phone.

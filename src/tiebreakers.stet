@@ -9,8 +9,21 @@ import ./state { State }
 const changed = "The tiebreaker has changed since you saw it. Check it and try again."
 
 // `replacing` is the id of the game that the organizer saw as the tiebreaker, if any. So a screen
-// that gave no warning can't drop anyone's guess.
-export mutation choose(_: Staff, edit db: State, edit tx: Tx, seen: Seen<Game>, replacing: Text?) {
+// that gave no warning can't drop anyone's guess. `agreed_final` says that they were told that the
+// choice can't be undone.
+export mutation choose(
+  _: Staff,
+  edit db: State,
+  edit tx: Tx,
+  seen: Seen<Game>,
+  replacing: Text?,
+  agreed_final: Bool = false,
+) {
+  claim if succeeds and (old db).has_begun(seen.value.week_id, tx.now) { agreed_final }
+  claim if succeeds and replacing is none {
+    (old db).tiebreaker(seen.value.week_id, tx.now) is none
+  }
+
   claim if succeeds {
     db.weeks.row(seen.value.week_id)?.tiebreaker_id == seen.value.id
   }
@@ -23,6 +36,12 @@ export mutation choose(_: Staff, edit db: State, edit tx: Tx, seen: Seen<Game>, 
   week = db.weeks.get(game.week_id) else panic("every game belongs to a week")
   if week.tiebreaker_id != replacing { fail calls.invalid(changed) }
   if replacing is not none { check_not_begun(db, game.week_id, tx.now) }
+  if db.has_begun(game.week_id, tx.now) and not agreed_final {
+    fail calls.invalid(
+      "This week has begun, so choosing a tiebreaker is now final. None was chosen. Choose again if you're sure."
+    )
+  }
+
   _ = db.weeks.update(game.week_id, saved => { saved.tiebreaker_id = game.id })
 }
 

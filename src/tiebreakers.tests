@@ -21,8 +21,12 @@ fn title_of(client: TestClient, week: Str) -> Text? {
 }
 
 fn choosing(organizer: TestClient, week: Str, team: Str) -> calls.ExportCall<()> {
-  current = organizer.send(Server.sheets.mine(week)).tiebreaker
-  Server.tiebreakers.choose(Seen.of(game_of(organizer, week, team)), current?.game_id)
+  own = organizer.send(Server.sheets.mine(week))
+  Server.tiebreakers.choose(
+    Seen.of(game_of(organizer, week, team)),
+    own.tiebreaker?.game_id,
+    agreed_final: own.games.any(game => not game.is_open()),
+  )
 }
 
 pub fn make_tiebreaker(organizer: TestClient, week: Str, team: Str) {

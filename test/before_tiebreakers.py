@@ -32,7 +32,11 @@ with running():
     bears, jets, rams = before["games"]
     refusal = admin.call("tiebreakers/choose", status=400, seen=bears, replacing=None)
     assert refusal["message"] == "Bears at Lions has kicked off, so it can't be the tiebreaker."
-    admin.call("tiebreakers/choose", seen=jets, replacing=None)
+
+    # An earlier release's page doesn't say whether it asked.
+    refusal = admin.call("tiebreakers/choose", status=400, seen=jets, replacing=None)
+    assert refusal["message"].startswith("This week has begun, so choosing a tiebreaker is now final.")
+    admin.call("tiebreakers/choose", seen=jets, replacing=None, agreed_final=True)
     refusal = admin.call("tiebreakers/choose", status=400, seen=rams, replacing=jets["id"])
     assert refusal["message"] == "This week has begun, so its tiebreaker can't be moved or cleared."
 

@@ -102,9 +102,10 @@ view GameMenu(game: Game, tiebreaker: Tiebreaker?, has_begun: Bool) {
     skip if running
 
     replacing = tiebreaker?.game_id
+    is_final = tiebreaker is none and has_begun
     warning: Text? = match tiebreaker {
       some(current) => "Any guesses for {current.matchup.title()} will stop counting, and players must guess again."
-      none if has_begun => "This week has begun, so it can't be moved or cleared afterwards."
+      none if is_final => "This week has begun, so it can't be moved or cleared afterwards."
       none => none
     }
 
@@ -113,7 +114,7 @@ view GameMenu(game: Game, tiebreaker: Tiebreaker?, has_begun: Bool) {
       if not await dialog.confirm(question, detail: detail, accept: "Choose it") { return }
     }
 
-    await Server.tiebreakers.choose(@decision.seen, replacing)
+    await Server.tiebreakers.choose(@decision.seen, replacing, agreed_final: is_final)
   }
 
   action clear_tiebreaker(shown: Tiebreaker) {

@@ -1,9 +1,9 @@
 // What can be read on a phone. These run in Chromium, since they need its layout.
 import calls { Seen }
-import test_tabs { BrowserTab, css }
-import server/scenarios { TestClient }
+import test_tabs { BoundingBox, BrowserTab, css }
+import server/scenarios { TestClient, wait }
 import ./account { signed_in }
-import ./games { add_game, game_of }
+import ./games { add_game, declare_winner, game_of }
 import ./games_page { games_tab }
 import ./main { play }
 import ./tiebreakers { make_tiebreaker }
@@ -72,4 +72,67 @@ test "a game's three result buttons can be read whole, without scrolling sideway
     expect not tab.overflows_horizontally(css(".segmented > button"))
     expect not tab.overflows_horizontally(css("html"))
   })
+}
+
+// The last of these are as long and as wide as a team's name can be.
+table Teams  | away: Str                                  | home: Str {
+  short      | "Jets"                                     | "Bills"
+  in_full    | "Washington Commanders"                    | "Tampa Bay Buccaneers"
+  many_words | "Northwestern Massachusetts State Bears A" | "Northwestern Massachusetts State Bears B"
+  one_word   | "WWWWWWWWWWWWWWWWWWWWWWWWWWWWWWWWWWWWWWWA" | "WWWWWWWWWWWWWWWWWWWWWWWWWWWWWWWWWWWWWWWB"
+}
+
+test "every button on a week's tabs shows its whole label, on the screen and clear of the others" {
+  set_time_limit(5m)
+  play(() => {
+    (admin, teams) = (signed_in("admin"), Teams.all[each(0..Teams.all.size)])
+    week = week_opening_with(admin, teams.away, teams.home)
+    if each(false, true) { make_tiebreaker(admin, week, teams.away) }
+    tab = admin.open_tab("/weeks/{week}")
+    tab.click("Pick {teams.home}")
+    expect_readable_buttons(tab)
+    admin.send(Server.games.lock_now(Seen.of(game_of(admin, week, teams.away))))
+    expect_readable_buttons(tab)
+    declare_winner(admin, week, teams.home)
+    expect_readable_buttons(tab)
+  })
+}
+
+// A table scrolls sideways by design, so its headings are left out.
+const buttons = ".week-panel button:not(table *)"
+
+fn expect_readable_buttons(tab: BrowserTab) {
+  wait(3s)
+  for screen in ["Table", "Games and winners", "My sheet"] {
+    tab.click(screen)
+    for width in [360, 390, 700, 1280] {
+      tab.resize(width, 800)
+      expect not tab.overflows_horizontally(css("html"))
+      if tab.count(css(buttons)) == 0 { continue }
+      expect not tab.overflows_horizontally(css("{buttons}, {buttons} :not(svg, svg *)"))
+      boxes = tab.bounding_boxes(css(buttons))
+      for i, box in boxes {
+        expect box.x >= 0.0 and box.x + box.width <= F64(width)
+        expect not boxes[..i].any(other => other.overlaps(box))
+      }
+
+      // A label that wraps mustn't spill over the top or the bottom.
+      for label in tab.bounding_boxes(css("{buttons}, {buttons} > *")) {
+        expect boxes.any(box => contains(box, label))
+      }
+
+      if screen == "Games and winners" {
+        for title in tab.texts(css(".games li:has([aria-haspopup]) b")) {
+          expect_menu_beside(tab, title)
+        }
+      }
+    }
+  }
+}
+
+fn contains(outer: BoundingBox, inner: BoundingBox) -> Bool {
+  outer.x <= inner.x
+    and inner.x + inner.width <= outer.x + outer.width
+    and outer.y <= inner.y
+    and inner.y + inner.height <= outer.y + outer.height
 }

@@ -70,7 +70,7 @@ For what an organizer enters (src/games.stet and src/tiebreakers.stet):
 - An edit or a removal leaves every guess counting as it did, unless the call says that its organizer was warned. A choice of tiebreaker only replaces another if the call says so, and is only accepted in a week that has begun if the call says that they agreed to a final one. That the page only says these things after a warning is only tested.
 
 For teams' short names (site/src/teams.stet):
-- No two teams get the same short name in the columns of a week's table. That all of the week's teams are compared is only tested. The colored badges aren't covered, and nor is a name that's cut off to fit a phone.
+- No two teams get the same short name in the columns of a week's table. That all of the week's teams are compared is only tested. The colored badges aren't covered.
 
 The compiler also checks that:
 - Only the store's rules and three functions in src/access.stet can look inside a saved sheet. Other code could still test whether a whole sheet equals one that it made up.
@@ -95,6 +95,7 @@ The proofs trust Stet's store, its sign-in and its comparison of names, and say 
 - That "Can reach" can really be reached. It's compared with playing out every ending of generated weeks.
 - That a free name is accepted, which name an admin from the settings gets, and that a joiner only hears of a taken name once their code is right.
 - The points in a player's list of weeks, season totals and ranks, accounts, keeping visitors out, and calls that race or are sent twice.
+- That every button on a week's tabs shows its whole label on a phone 360 pixels wide, even for a team's name of 40 characters.
 - Everything on the page, including the team that a press names, the swaps that a drag sends, the warnings about a dropped team or dropped guesses, trying out a total, stale screens, lost replies and restarts.
 - That picks saved by an earlier release keep the teams that they showed (test/earlier_release.py), that weeks saved before there were tiebreakers keep their winners (test/before_tiebreakers.py), and that an upgrade moves no number (test/before_shared_numbers.py).
 - A season of 40 players and 288 games, with a tiebreaker each week, on the built server (test/full_season.py).

@@ -45,6 +45,9 @@
   font-weight: 800;
 }
 
+/* A team's name on a button wraps, since its last word may be all that tells it from another. */
+.team-name { min-width: 0; line-height: 1.2; overflow-wrap: anywhere; white-space: normal }
+
 .pool-table :is(td, th) { padding-inline: 0.5rem }
 .pool-table .points { font-size: 1.1rem }
 .pool-table tr:has(.is-viewer) { --row-background: color-mix(in srgb, var(--primary) 7%, var(--card)) }

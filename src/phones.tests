@@ -33,7 +33,7 @@ test "each pick button shows its team's whole name" {
   with_long_teams((admin, week) => {
     tab = admin.open_tab("/weeks/{week}")
     tab.resize(each(360, 390), 800)
-    expect tab.texts(css(".team .name")) == [
+    expect tab.texts(css(".team .team-name")) == [
       "Bengals",
       "Browns",
       "Los Angeles Rams",
@@ -41,7 +41,7 @@ test "each pick button shows its team's whole name" {
       "Washington Commanders",
       "Tampa Bay Buccaneers",
     ]
-    expect not tab.overflows_horizontally(css(".team .name"))
+    expect not tab.overflows_horizontally(css(".team .team-name"))
   })
 }
 
@@ -89,6 +89,10 @@ test "every button on a week's tabs shows its whole label, on the screen and cle
     week = week_opening_with(admin, teams.away, teams.home)
     if each(false, true) { make_tiebreaker(admin, week, teams.away) }
     tab = admin.open_tab("/weeks/{week}")
+    tab.resize(360, 800)
+    tab.click("Number for Bengals at Browns")
+    expect not tab.overflows_horizontally(css("[role=listbox], [role=option]"))
+    tab.press("escape")
     tab.click("Pick {teams.home}")
     expect_readable_buttons(tab)
     admin.send(Server.games.lock_now(Seen.of(game_of(admin, week, teams.away))))

@@ -12,7 +12,7 @@ with scenarios, test_tabs
 fn open_numbers(tab: BrowserTab) -> Text { tab.texts(css(".open-pick .confidence")).join(" ") }
 
 fn open_picks(tab: BrowserTab) -> Text {
-  tab.texts(css(".team[aria-pressed=true] .name")).join(" ")
+  tab.texts(css(".team[aria-pressed=true] .team-name")).join(" ")
 }
 
 fn figures(tab: BrowserTab) -> List<Text> { tab.texts(css(".stats dd")) }

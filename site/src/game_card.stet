@@ -35,7 +35,7 @@ pub view GameCard(game: Game, entries: List<Entry>, supposed: Side?, on.suppose:
 
 view Backing(team: Str, numbers: List<Int>) {
   <TeamMark team={team}/>
-  <b>{team}</b>
+  <b class="team-name">{team}</b>
   <small class="stake">
     "{numbers.size.with_noun("pick", "picks")} · {numbers.sum().with_noun("pt", "pts")}"
   </small>

@@ -176,7 +176,7 @@ view ResultButtons(game: Game) {
           )
         }
       >
-        {name}
+        <span class="team-name">{name}</span>
       </button>
     }
   </span>

@@ -7,10 +7,9 @@
   min-width: 0;
 }
 
-.team { justify-content: start; padding-inline: 0.4rem; border-color: var(--border); box-shadow: none }
-.name { overflow: hidden; text-overflow: ellipsis; white-space: nowrap }
+.team { align-self: stretch; justify-content: start; padding: 0.25rem 0.4rem; border-color: var(--border); box-shadow: none; text-align: start }
 .kickoff { text-align: end }
-.option-number { min-width: 1.5rem; text-align: end }
+.option-number { flex: none; min-width: 1.5rem; text-align: end }
 
 .team[aria-pressed=true] {
   border-color: var(--primary-text);
@@ -23,6 +22,6 @@
   .open-pick { grid-template-columns: auto minmax(0, 1fr) auto minmax(0, 1fr); column-gap: 0.3rem }
   .open-pick :global(.confidence) { grid-row: span 2 }
   .open-pick :global(.team-mark) { display: none }
-  .team { justify-content: center; padding-inline: 0.2rem }
+  .team { justify-content: center; padding-inline: 0.2rem; text-align: center }
   .kickoff { grid-column: 2 / -1; text-align: center }
 }

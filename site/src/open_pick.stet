@@ -28,7 +28,7 @@ view TeamButton(row: SheetRow, side: Side) {
     on.click={Server.sheets.pick(row.game.week_id, row.id, @team)}
   >
     <TeamMark team={@team}/>
-    <span class="name">{@team}</span>
+    <span class="team-name">{@team}</span>
     if row.side == side { <Icon name={icons.check} class="end wide-only"/> }
   </button>
 }
@@ -52,7 +52,7 @@ view NumberMenu(row: SheetRow, open_rows: List<SheetRow>) {
         on.click={swap_with(other)}
       >
         <b class="option-number">"{other.number}"</b>
-        {other.picked_team() else other.game.matchup.title()}
+        <span class="team-name">{other.picked_team() else other.game.matchup.title()}</span>
       </menus.Option>
     }
   </menus.Select>

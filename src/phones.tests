@@ -1,11 +1,13 @@
 // What can be read on a phone. These run in Chromium, since they need its layout.
-import calls { Seen }
+import calls { Edit, Seen }
 import test_tabs { BoundingBox, BrowserTab, css }
 import server/scenarios { TestClient, wait }
-import ./account { signed_in }
+import ./account { joined, signed_in }
 import ./games { add_game, declare_winner, game_of }
 import ./games_page { games_tab }
 import ./main { play }
+import ./sheets { picking }
+import ./tables { column }
 import ./tiebreakers { make_tiebreaker }
 import ./weeks { add_week }
 
@@ -139,4 +141,38 @@ fn contains(outer: BoundingBox, inner: BoundingBox) -> Bool {
     and inner.x + inner.width <= outer.x + outer.width
     and outer.y <= inner.y
     and inner.y + inner.height <= outer.y + outer.height
+}
+
+// The first of these players wins a week, and the rest are out.
+fn with_players(names: [Str], scene: fn(TestClient, Str)) {
+  play(() => {
+    admin = signed_in("admin")
+    week = add_week(admin, "Week 1")
+    _ = add_game(admin, week, "Jets", "Bills", 1h)
+    for i, name in names {
+      player = joined("player{i}")
+      _ = player.send(Server.account.rename(Edit.of("player{i}", name)))
+      player.send(picking(player, week, if i == 0 { "Bills" } else { "Jets" }))
+    }
+
+    wait(1h)
+    declare_winner(admin, week, "Bills")
+    scene(admin, week)
+  })
+}
+
+test "both tables tell Christopher A from Christopher B, and show their points" {
+  set_time_limit(2m)
+  names: [Str] = ["Christopher B", "Christopher A", "Michael Johnson", "Michael Jones"]
+  with_players(names, (admin, week) => {
+    tab = admin.open_tab(each("/weeks/{week}?tab=standings", "/season"))
+    expect column(tab, "tr:has(.outlook.warning, .is-win) .player-name") == "Christopher B"
+    expect tab.texts(css(".player-name")).sorted() == names.map(it => Text(it)).sorted()
+    expect column(tab, ".points") == "1, 0, 0, 0"
+    for width in [360, 390] {
+      tab.resize(width, 800)
+      expect not tab.overflows_horizontally(css(".player-name"))
+      for box in tab.bounding_boxes(css(".points")) { expect box.x + box.width <= F64(width) }
+    }
+  })
 }

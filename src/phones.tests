@@ -5,10 +5,11 @@ import server/scenarios { TestClient, wait }
 import ./account { joined, signed_in }
 import ./games { add_game, declare_winner, game_of }
 import ./games_page { games_tab }
+import ./guesses { guessing }
 import ./main { play }
 import ./sheets { picking }
 import ./tables { column }
-import ./tiebreakers { make_tiebreaker }
+import ./tiebreakers { enter_total, make_tiebreaker }
 import ./weeks { add_week }
 
 with scenarios, test_tabs
@@ -144,19 +145,22 @@ fn contains(outer: BoundingBox, inner: BoundingBox) -> Bool {
 }
 
 // The first of these players wins a week, and the rest are out.
-fn with_players(names: [Str], scene: fn(TestClient, Str)) {
+fn with_players(names: [Str], has_tiebreaker: Bool, scene: fn(TestClient, Str)) {
   play(() => {
     admin = signed_in("admin")
     week = add_week(admin, "Week 1")
     _ = add_game(admin, week, "Jets", "Bills", 1h)
+    if has_tiebreaker { make_tiebreaker(admin, week, "Jets") }
     for i, name in names {
       player = joined("player{i}")
       _ = player.send(Server.account.rename(Edit.of("player{i}", name)))
       player.send(picking(player, week, if i == 0 { "Bills" } else { "Jets" }))
+      if has_tiebreaker { player.send(guessing(player, week, 200)) }
     }
 
     wait(1h)
     declare_winner(admin, week, "Bills")
+    if has_tiebreaker { enter_total(admin, week, some(:scored(0))) }
     scene(admin, week)
   })
 }
@@ -164,7 +168,7 @@ fn with_players(names: [Str], scene: fn(TestClient, Str)) {
 test "both tables tell Christopher A from Christopher B, and show their points" {
   set_time_limit(2m)
   names: [Str] = ["Christopher B", "Christopher A", "Michael Johnson", "Michael Jones"]
-  with_players(names, (admin, week) => {
+  with_players(names, has_tiebreaker: false, (admin, week) => {
     tab = admin.open_tab(each("/weeks/{week}?tab=standings", "/season"))
     expect column(tab, "tr:has(.outlook.warning, .is-win) .player-name") == "Christopher B"
     expect tab.texts(css(".player-name")).sorted() == names.map(it => Text(it)).sorted()
@@ -173,6 +177,29 @@ test "both tables tell Christopher A from Christopher B, and show their points" 
       tab.resize(width, 800)
       expect not tab.overflows_horizontally(css(".player-name"))
       for box in tab.bounding_boxes(css(".points")) { expect box.x + box.width <= F64(width) }
+    }
+  })
+}
+
+test "any name of up to 40 characters is whole in both tables, with its points and guess in view" {
+  set_time_limit(5m)
+  longest: Text = each("W".repeat(40), "語".repeat(40), "W ".repeat(19) + "WW")
+  names: [Str] = [longest, "Maria-Guadalupe Featherstonehaugh-Wright", "Al"]
+  with_players(names, has_tiebreaker: each(false, true), (admin, week) => {
+    for address in ["/weeks/{week}?tab=standings", "/season"] {
+      tab = admin.open_tab(address)
+      expect tab.texts(css(".player-name")).sorted() == names.map(it => Text(it)).sorted()
+      for width in [360, 390, 700, 1280] {
+        tab.resize(width, 800)
+        expect not tab.overflows_horizontally(css("html, .player, .player-name"))
+        cells = tab.bounding_boxes(css("tbody tr > *"))
+        for box in tab.bounding_boxes(css(".player-name, .outlook, .points, .guess")) {
+          expect box.x >= 0.0 and box.x + box.width <= F64(width)
+          expect cells.any(cell => contains(cell, box))
+        }
+      }
+
+      tab.close()
     }
   })
 }

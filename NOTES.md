@@ -29,6 +29,7 @@ The pool:
 14. A player who has joined, isn't disabled, and has made no pick in a game of the week's next lock is never left off "Still to pick".
 15. Players who have made no swap all have the same number on each game. A week that someone began under an earlier release is the exception, since an upgrade moves no number.
 16. No guess is dropped, and no tiebreaker is chosen for good, by an organizer who wasn't first told so, however old their screen.
+17. On a phone 360 pixels wide, anyone can read whom they're picking and who won.
 
 ## Other rules that people will notice
 - Each pick, swap and guess is saved as it's made. There's nothing to hand in, and an unfinished sheet counts for the picks that it has.
@@ -48,6 +49,7 @@ The pool:
 - "Jets", "NYJ", "New York Jets" and "NY Jets" are one team, and likewise for each NFL club. Any other name, even a city alone, is a team of its own. Case and outer spaces don't count.
 - The same two teams can't be entered twice in a week, though a team may be in two different games. Only a week with no games can be deleted.
 - A player is in a week's table from their first pick, swap or guess, so others can tell that they've begun. The table doesn't say with which.
+- A button that picks a team or enters a result gives its whole label, on several lines if need be. A game's menu button stays beside its game.
 - A week's table shortens each team's name, unless another team of that week would look the same.
 - Players who are level share a rank, and level leaders share the week, unless a tiebreaker parts them. A player is shown as "Out" once they can't reach what the leader has already earned. Nobody wins a week in which nobody scored.
 - The app opens on the week of the next game, but stays on a week for 12 hours after each of its kickoffs. Times are in each reader's own zone.

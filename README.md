@@ -10,6 +10,8 @@ A pick names a team, and counts only while that team is in the game. The app kno
 
 No two people can take the same name, whatever its case or outer spaces. But **names that only look alike count as different**, such as "Ann B" with two spaces inside it, or "Ann" with an invisible character or a Cyrillic "А".
 
+Both tables show **a name of up to 40 characters** whole, on several lines if need be, with its points in view on a phone 360 pixels wide. A longer name wraps too, but that isn't promised or tested.
+
 NOTES.md has the pool's rules, and the questions that are open.
 
 ## Starting it
@@ -95,7 +97,7 @@ The proofs trust Stet's store, its sign-in and its comparison of names, and say 
 - That "Can reach" can really be reached. It's compared with playing out every ending of generated weeks.
 - That a free name is accepted, which name an admin from the settings gets, and that a joiner only hears of a taken name once their code is right.
 - The points in a player's list of weeks, season totals and ranks, accounts, keeping visitors out, and calls that race or are sent twice.
-- That every button on a week's tabs shows its whole label on a phone 360 pixels wide, even for a team's name of 40 characters.
+- That every button on a week's tabs shows its whole label on a phone 360 pixels wide, even for a team's name of 40 characters, and that both tables show a player's name of that length whole.
 - Everything on the page, including the team that a press names, the swaps that a drag sends, the warnings about a dropped team or dropped guesses, trying out a total, stale screens, lost replies and restarts.
 - That picks saved by an earlier release keep the teams that they showed (test/earlier_release.py), that weeks saved before there were tiebreakers keep their winners (test/before_tiebreakers.py), and that an upgrade moves no number (test/before_shared_numbers.py).
 - A season of 40 players and 288 games, with a tiebreaker each week, on the built server (test/full_season.py).

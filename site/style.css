@@ -52,10 +52,10 @@
 .pool-table .points { font-size: 1.1rem }
 .pool-table tr:has(.is-viewer) { --row-background: color-mix(in srgb, var(--primary) 7%, var(--card)) }
 
-/* A badge goes under its name, so that a phone has room for the guesses without scrolling. */
+/* A badge goes under its name, so that a phone has room for the points and guesses without scrolling. */
 @media (width < 40rem) {
-  .pool-table:has(.guess) .player { display: grid; grid-template-columns: max-content max-content; row-gap: 0.1rem }
-  .pool-table:has(.guess) .outlook { grid-column: 2; justify-self: start }
+  .pool-table .player { display: grid; grid-template-columns: max-content max-content; row-gap: 0.1rem }
+  .pool-table .outlook { grid-column: 2; justify-self: start }
 }
 
 .is-right { --verdict: light-dark(#13692f, #6ddb8f) }

@@ -1,8 +1,7 @@
 # Notes
 
 ## Open questions for the owner
-- **Should "Still to pick" name everyone again after an edit takes a team out of a game?** That team's backers must pick again, but naming just them would show an organizer who picked it (rule 4). Here their pick still counts as made, so they aren't named, and the edit's form tells the organizer to warn everyone.
-- **Should a guess alone still put a player in the week's table?** Here it does, as the tiebreaker's ticket asked. But an organizer can now tell when someone in the table has made no pick, and so began with a swap or a guess. Nothing that's sent says which. Yet with only one game open, the page offers no swap, so they could work out that there's a guess (rule 11), though never what it is.
+There are none.
 
 ## Rules that must always hold
 Who may do what:
@@ -23,7 +22,7 @@ The pool:
 8. No game has a result or a total before its kickoff.
 9. A pick names a team, and counts only while that team is in the game. Nobody is ever shown as picking, or scored for, a team that they didn't choose.
 10. Nobody can take a name that someone else has, even someone invited or disabled. Case and outer spaces don't count.
-11. Nobody else learns a guess, or whether there is one, before its game kicks off. Nobody's guess changes afterwards.
+11. Nobody else learns a guess before its game kicks off, or is told whether there is one. An organizer may work out that there's a guess, as when someone in the table has made no pick, though never what it is. Nobody's guess changes afterwards.
 12. A guess never changes anyone's points, or ranks a player above someone with more. Nor does it change "Can reach", "Out" or the season's ranks.
 13. The week's table and the season's always agree on who won a week.
 14. A player who has joined, isn't disabled, and has made no pick in a game of the week's next lock is never left off "Still to pick".
@@ -83,7 +82,7 @@ The tiebreaker:
 Still to pick:
 - It's above the games on "Games and winners", and is for the week's next lock: the earliest kickoff among its open games. It gives that time, and covers every open game that kicks off then. A week with no open game has no list.
 - It names each player who has yet to make a pick in one or more of those games. Other games, swaps and guesses don't matter.
-- A pick counts as made even while its team is out of the game.
+- A pick counts as made even while its team is out of the game, since naming that team's backers would show who picked it (rule 4).
 - Everyone who has joined and isn't disabled counts, organizers included, with or without a sheet. Someone who's only invited doesn't.
 - It gives how many they are, and their names in alphabetical order, whatever the case or accents. With nobody to name, it says "Everyone has picked".
 - It keeps up without a reload. The app sends no reminders.

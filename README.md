@@ -12,7 +12,7 @@ No two people can take the same name, whatever its case or outer spaces. But **n
 
 Both tables show **a name of up to 40 characters** whole, on several lines if need be, with its points in view on a phone 360 pixels wide. A longer name wraps too, but that isn't promised or tested.
 
-NOTES.md has the pool's rules, and the questions that are open.
+NOTES.md has the pool's rules.
 
 ## Starting it
 

@@ -12,6 +12,8 @@ No two people can take the same name, whatever its case or outer spaces. But **n
 
 Both tables show **a name of up to 40 characters** whole, on several lines if need be, with its points in view on a phone 360 pixels wide. A longer name wraps too, but that isn't promised or tested.
 
+With five seasons, **the links to the others crowd the season's heading on a phone.**
+
 NOTES.md has the pool's rules.
 
 ## Starting it
@@ -19,6 +21,8 @@ NOTES.md has the pool's rules.
     ADMIN_EMAIL=you@example.com ADMIN_PASSWORD=… stet run --watch
 
 Open http://127.0.0.1:8081, sign in with those details, and add a week and its games. Players create their own accounts, with a mailed code that `stet run` prints. Under People, an admin can make someone an organizer. Admins can also demote or disable each other. With no settings the server starts, but has nobody who can add games.
+
+**Enter all of a week's games before anyone picks.** Until then, the numbers follow the kickoffs, from the earliest up. After anyone's first pick, swap or guess, each game that's added takes the new highest number on every sheet, whenever it kicks off. For a game that has started early, there's "Lock now".
 
 `stet prove --thorough` and then `stet test --thorough --scripts` check everything. They need Node 22.15 or later, Chromium and Python 3. Run `stet accept` after changing a saved type.
 

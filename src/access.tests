@@ -4,14 +4,17 @@ import server/scenarios { Reply, TestClient, anonymous, checkpoint, wait }
 import server/two_worlds
 import ../share/schedule { WeekName }
 import ./account { joined, mailed_code, signed_in }
-import ./games { add_game, declare_winner, edit_game, four_game_week, game_of }
-import ./guesses { guessing }
+import ./games
+import ./helpers/leaks { remove_a_game_and_invite, run_a_tiebreaker }
+import ./helpers/organizing {
+  add_game, add_week, declare_winner, edit_game, game_of, make_tiebreaker,
+}
+import ./helpers/playing { fill_in, guessing, picking, swap_of }
+import ./helpers/pools { four_game_week }
 import ./main { play }
 import ./people { invited }
-import ./reset
-import ./sheets { fill_in, picking, swap_of }
-import ./tiebreakers { clear_tiebreaker, enter_total, make_tiebreaker }
-import ./weeks { add_week }
+import ./sheets
+import ./weeks
 
 // This fails if a user can see or change what's another's, or use what's only for organizers. It
 // finds each export by itself. The schedule and the tables are everyone's, and a sheet isn't.
@@ -48,30 +51,6 @@ test "nobody else can tell a pick or its number before kickoff, even the admin" 
     for outsider in [bo, admin] { _ = swap_and_pick(outsider, week, "Jets", "Rams") }
     remove_a_game_and_invite(admin)
   })
-}
-
-// `two_worlds` can't make up the arguments for these calls.
-pub fn remove_a_game_and_invite(admin: TestClient) {
-  next = add_week(admin, "Week 2")
-  for team in ["Eagles", "Browns"] { _ = add_game(admin, next, team, "Giants", 999h) }
-  admin.send(Server.games.remove(calls.Seen.of(game_of(admin, next, "Eagles"))))
-  run_a_tiebreaker(admin)
-
-  since = checkpoint()
-  admin.send(Server.people.invite("Cy", "cy@example.com", :player))
-  anonymous().send(Server.reset.set_password(mailed_code("cy", since), "a-password"))
-}
-
-fn run_a_tiebreaker(admin: TestClient) {
-  week = add_week(admin, "Playoffs")
-  _ = add_game(admin, week, "Chiefs", "Ravens", 999h)
-  make_tiebreaker(admin, week, "Chiefs")
-  admin.send(guessing(admin, week, 41))
-  clear_tiebreaker(admin, week)
-  make_tiebreaker(admin, week, "Chiefs")
-  admin.send(Server.games.lock_now(calls.Seen.of(game_of(admin, week, "Chiefs"))))
-  declare_winner(admin, week, "Chiefs")
-  enter_total(admin, week, some(:scored(44)))
 }
 
 fn swap_and_pick(player: TestClient, week: Str, first: Str, second: Str) -> Reply {

@@ -5,9 +5,12 @@ import random
 import server/scenarios { TestClient, wait }
 import ../share/sheet { Line }
 import ./account { joined, signed_in }
-import ./games { add_game, edit_game, four_game_week, monday }
+import ./games
+import ./helpers/organizing { add_game, edit_game, monday }
+import ./helpers/playing { picking, swap_of }
+import ./helpers/pools { four_game_week }
 import ./main { play }
-import ./sheets { picking, swap_of }
+import ./sheets
 import ./tables
 
 type Step = pick | swap | add | reschedule | remove | lock | let_time_pass

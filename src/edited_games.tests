@@ -5,11 +5,12 @@ import test_tabs { BrowserTab, css }
 import server/scenarios { TestClient, wait }
 import ../share/schedule { Matchup }
 import ./account { joined, signed_in }
-import ./games { add_game, declare_winner, game_of, rename }
+import ./games
+import ./helpers/organizing { add_game, add_week, declare_winner, game_of, rename }
+import ./helpers/pages { column }
+import ./helpers/playing { picking, saved_picks, swap_of }
 import ./main { play }
-import ./sheets { picking, saved_picks, swap_of }
-import ./tables { column }
-import ./weeks { add_week }
+import ./sheets
 
 with scenarios, test_tabs
 

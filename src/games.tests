@@ -1,39 +1,13 @@
 import server/scenarios { TestClient, kill, start, wait }
 import ./account { joined, signed_in }
+import ./helpers/organizing { add_game, declare_winner, edit_game, game_of, monday, rename }
+import ./helpers/playing { saved_picks }
+import ./helpers/pools { four_game_week, with_anns_sheet }
 import ./main { play }
-import ./weeks { add_week }
 import ./sheets
+import ./weeks
 
 with scenarios
-
-// Scenes begin just after this, on a Monday at 9:00 UTC.
-pub const monday = Moment.from_ms(1_803_891_600_000)
-
-pub fn add_game(organizer: TestClient, week: Str, away: Str, home: Str, after: Duration) -> Text {
-  organizer.send(Server.games.add(week, Matchup { away, home, kickoff: monday + after }))
-}
-
-// Adds a week of four games, which kick off an hour apart, from 10:00.
-pub fn four_game_week(organizer: TestClient) -> Text {
-  week = add_week(organizer, "Week 1")
-  _ = add_game(organizer, week, "Rams", "Saints", 3h)
-  _ = add_game(organizer, week, "Bears", "Lions", 1h)
-  _ = add_game(organizer, week, "Colts", "Texans", 4h)
-  _ = add_game(organizer, week, "Jets", "Bills", 2h)
-  week
-}
-
-// The game that this team plays in, as a page would show it now.
-pub fn game_of(client: TestClient, week: Str, team: Str) -> Game {
-  games = client.send(Server.sheets.mine(week)).games
-  copy (games.first_where(game => plays_in(team, game.matchup)) else panic("no such team"))
-}
-
-pub fn declare_winner(organizer: TestClient, week: Str, team: Str) {
-  game = game_of(organizer, week, team)
-  outcome: Outcome = :won(if game.matchup.home == team { :home } else { :away })
-  organizer.send(Server.games.set_outcome(Seen.of(game), outcome))
-}
 
 test "games are listed by kickoff, and each locks at its own" {
   play(() => {
@@ -76,7 +50,7 @@ test "a game can be corrected until its kickoff, and never reopened" {
 }
 
 test "a pick follows its team to the other side, over several edits and a restart" {
-  sheets.with_anns_sheet((ann, week) => {
+  with_anns_sheet((ann, week) => {
     admin = signed_in("admin")
     rename(admin, game_of(admin, week, "Jets"), "x", "y")
     rename(admin, game_of(admin, week, "x"), "p", "q")
@@ -87,25 +61,25 @@ test "a pick follows its team to the other side, over several edits and a restar
       ("y", "q", "y?"),
     ] {
       rename(admin, game_of(admin, week, "p"), away, home)
-      expect sheets.saved_picks(ann, week) == [pick, "Texans", "Lions", "Rams"]
+      expect saved_picks(ann, week) == [pick, "Texans", "Lions", "Rams"]
       rename(admin, game_of(admin, week, away), "p", "q")
     }
 
     rename(admin, game_of(admin, week, "p"), "Jets", "Bills")
-    expect sheets.saved_picks(ann, week) == ["Jets", "Texans", "Lions", "Rams"]
+    expect saved_picks(ann, week) == ["Jets", "Texans", "Lions", "Rams"]
   })
 }
 
 test "a pick follows its team under another of its names, on either side" {
-  sheets.with_anns_sheet((ann, week) => {
+  with_anns_sheet((ann, week) => {
     admin = signed_in("admin")
     for (away, home) in [("Buffalo Bills", "New York Jets"), ("Hamilton", "NY Jets")] {
       rename(admin, game_of(admin, week, "Jets"), away, home)
-      expect sheets.saved_picks(ann, week) == [home, "Texans", "Lions", "Rams"]
+      expect saved_picks(ann, week) == [home, "Texans", "Lions", "Rams"]
     }
 
     rename(admin, game_of(admin, week, "Jets"), "New York Jets", "Buffalo Bills")
-    expect sheets.saved_picks(ann, week) == ["New York Jets", "Texans", "Lions", "Rams"]
+    expect saved_picks(ann, week) == ["New York Jets", "Texans", "Lions", "Rams"]
   })
 }
 
@@ -120,19 +94,6 @@ test "another of a team's names doesn't make it another team, but another city d
     _ = add_game(admin, week, "Baylor Bears", "California Bears", 2h)
     _ = add_game(admin, week, "NY Jets", "NY Giants", 9h)
   })
-}
-
-pub fn rename(organizer: TestClient, game: Game, away: Str, home: Str) {
-  edit_game(organizer, game, it => { it = Matchup { ..it, away, home } })
-}
-
-// The organizer has been warned about any guesses.
-pub fn edit_game(organizer: TestClient, game: Game, make_edit: fn(edit Matchup)) {
-  var matchup = copy game.matchup
-  make_edit(edit matchup)
-  _ = organizer.send(
-    Server.games.change(game.week_id, game.id, Edit.of(game.matchup, matchup), was_warned: true)
-  )
 }
 
 test "no game is removed once its week has begun, and no week while it has games" {

@@ -3,13 +3,13 @@ import calls { Seen }
 import test_tabs { BrowserTab, css }
 import server/scenarios { wait }
 import ./account { joined, sign_in_by_form, signed_in }
-import ./games { add_game, declare_winner, edit_game, four_game_week, game_of, monday }
+import ./games
+import ./helpers/organizing { add_game, add_week, declare_winner, edit_game, game_of, monday }
+import ./helpers/pages { games_tab }
+import ./helpers/pools { four_game_week }
 import ./main { play }
-import ./weeks { add_week }
 
 with scenarios, test_tabs
-
-pub fn games_tab(week: Str) -> BrowserTab { signed_in("admin").open_tab("/weeks/{week}?tab=games") }
 
 test "the organizer adds games in their own time zone, and a lost reply doesn't add one twice" {
   play(() => {

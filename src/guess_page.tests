@@ -1,11 +1,9 @@
 // A player's guess on their sheet and in their list of weeks, and the warning about an edit.
 import test_tabs { BrowserTab, css }
 import server/scenarios { wait }
-import ./games { game_of, rename }
-import ./games_page { games_tab }
-import ./guesses { Pool, with_guesses }
-import ./tiebreaker_page { use_menu }
-import ./tiebreakers { clear_tiebreaker, make_tiebreaker }
+import ./helpers/organizing { clear_tiebreaker, game_of, make_tiebreaker, rename }
+import ./helpers/pages { games_tab, use_menu }
+import ./helpers/pools { Pool, with_guesses }
 
 with scenarios, test_tabs
 

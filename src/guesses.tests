@@ -3,65 +3,18 @@ import calls { Seen }
 import tasks
 import server/scenarios { TestClient, kill, start, wait }
 import ../share/schedule { Matchup }
-import ../share/tiebreaker { GamePoints }
 import ./account { joined, signed_in }
-import ./games { add_game, edit_game, game_of, rename }
+import ./games
+import ./helpers/organizing {
+  add_game, add_week, clear_tiebreaker, edit_game, game_of, make_tiebreaker, rename,
+}
+import ./helpers/playing { guessing, picking, saved_picks, swap_of }
+import ./helpers/pools { Pool, with_guesses }
 import ./main { play }
-import ./sheets { fill_in, picking, saved_picks, swap_of }
+import ./sheets
 import ./tables
-import ./tiebreakers { clear_tiebreaker, make_tiebreaker, tiebreaker_of }
-import ./weeks { add_week }
 
 with scenarios
-
-pub data Pool {
-  admin: TestClient,
-  ann: TestClient,
-  bo: TestClient,
-  cy: TestClient,
-  dee: TestClient,
-  week: Text,
-}
-
-// Bears at Lions kicks off in an hour, and the tiebreaker, Jets at Bills, an hour later. Dee has
-// the Bears on 1, and the others the Lions. All have the Bills on 2, and all but Cy have guessed.
-pub fn with_guesses(scene: fn(Pool)) {
-  play(() => {
-    admin = signed_in("admin")
-    week = add_week(admin, "Week 1")
-    _ = add_game(admin, week, "Bears", "Lions", 1h)
-    _ = add_game(admin, week, "Jets", "Bills", 2h)
-    make_tiebreaker(admin, week, "Jets")
-    (ann, bo, cy, dee) = (joined("ann"), joined("bo"), joined("cy"), joined("dee"))
-    for (player, points) in [(copy ann, 41), (copy bo, 48), (copy dee, 44)] {
-      player.send(guessing(player, week, points))
-    }
-
-    for player in [copy ann, copy bo, copy cy] { fill_in(player, week, ["Lions", "Bills"]) }
-    fill_in(dee, week, ["Bears", "Bills"])
-    scene(Pool { admin, ann, bo, cy, dee, week })
-  })
-}
-
-// The guess that the player's page would send now.
-pub fn guessing(player: TestClient, week: Str, points: GamePoints) -> calls.ExportCall<()> {
-  shown = tiebreaker_of(player, week)
-  Server.sheets.guess(week, shown.game_id, shown.matchup, points)
-}
-
-// What each player's own sheet shows. It's "?" if their list of weeks asks for a guess.
-pub fn Pool.guesses(self) -> Text {
-  [copy @ann, copy @bo, copy @cy, copy @dee]
-    .map(player => {
-      is_asked = player.send(Server.sheets.summaries())[0].needs_guess
-      match player.send(Server.sheets.mine(@week)).guess {
-        some(points) if not is_asked => "{points}"
-        some(_) => panic("a player who has a guess was asked for one")
-        none => if is_asked { "?" } else { "-" }
-      }
-    })
-    .join(" ")
-}
 
 const out_of_date =
   "Your sheet has changed since you saw it, so that guess wasn't saved. Check it and try again."

@@ -5,13 +5,12 @@ import server/scenarios { TestClient, kill, start }
 import ../share/schedule { Game }
 import ../share/tiebreaker { GamePoints }
 import ./account { joined, signed_in }
-import ./games { add_game, rename }
-import ./guesses { guessing }
+import ./games
+import ./helpers/organizing { add_game, add_week, clear_tiebreaker, make_tiebreaker, rename }
+import ./helpers/playing { guessing, swap_of }
 import ./main { play }
-import ./sheets { swap_of }
+import ./sheets
 import ./tables
-import ./tiebreakers { clear_tiebreaker, make_tiebreaker }
-import ./weeks { add_week }
 
 // The first game's teams. Rows with the same `pair` are the same two teams.
 table Teams | away: Str       | home: Str | pair: Int {

@@ -4,30 +4,17 @@ import tasks
 import server/scenarios { TestClient, kill, start, wait }
 import ../share/schedule { Matchup }
 import ./account { joined, signed_in }
-import ./games { add_game, declare_winner, edit_game, game_of, monday }
+import ./games
+import ./helpers/organizing {
+  add_game, declare_winner, edit_game, game_of, monday, next_monday, sunday, thursday,
+}
+import ./helpers/playing { picking, saved_picks, swap_of }
+import ./helpers/pools { usual_week, weekend }
 import ./main { play }
-import ./sheets { picking, saved_picks, swap_of }
-import ./still_to_pick { next_monday, sunday, thursday }
+import ./sheets
 import ./tables
-import ./weeks { add_week }
 
 with scenarios
-
-// Bears at Lions and Rams at Saints are on Sunday, and Jets at Bills is on Monday.
-fn weekend(organizer: TestClient) -> Text {
-  week = add_week(organizer, "Week 1")
-  _ = add_game(organizer, week, "Jets", "Bills", next_monday)
-  _ = add_game(organizer, week, "Bears", "Lions", sunday)
-  _ = add_game(organizer, week, "Rams", "Saints", sunday + 3h)
-  week
-}
-
-// The same, with Cowboys at Eagles on Thursday.
-pub fn usual_week(organizer: TestClient) -> Text {
-  week = weekend(organizer)
-  _ = add_game(organizer, week, "Cowboys", "Eagles", thursday)
-  week
-}
 
 fn pick_each(player: TestClient, week: Str, teams: [Str]) {
   for team in teams { player.send(picking(player, week, team)) }

@@ -5,11 +5,12 @@ import server/scenarios { TestClient, kill, start, wait }
 import ../share/schedule { Game }
 import ../share/sheet { Slot, Swap }
 import ./account { joined, signed_in }
-import ./games { add_game, edit_game, four_game_week, monday }
-import ./guesses { guessing }
+import ./games
+import ./helpers/organizing { add_game, edit_game, make_tiebreaker, monday }
+import ./helpers/playing { guessing }
+import ./helpers/pools { four_game_week }
 import ./main { play }
 import ./sheets
-import ./tiebreakers { make_tiebreaker }
 
 type Player = ann | bo | cy
 

@@ -3,14 +3,13 @@ import calls { Edit, Seen }
 import test_tabs { BoundingBox, BrowserTab, css }
 import server/scenarios { TestClient, wait }
 import ./account { joined, signed_in }
-import ./games { add_game, declare_winner, game_of }
-import ./games_page { games_tab }
-import ./guesses { guessing }
+import ./games
+import ./helpers/organizing {
+  add_game, add_week, declare_winner, enter_total, game_of, make_tiebreaker,
+}
+import ./helpers/pages { column, games_tab }
+import ./helpers/playing { guessing, picking }
 import ./main { play }
-import ./sheets { picking }
-import ./tables { column }
-import ./tiebreakers { enter_total, make_tiebreaker }
-import ./weeks { add_week }
 
 with scenarios, test_tabs
 

@@ -5,11 +5,12 @@ import server/scenarios { TestClient, kill, start }
 import ../share/schedule { Side }
 import ../share/sheet { Line }
 import ./account { joined, signed_in }
-import ./games { add_game, declare_winner, game_of, rename }
+import ./games
+import ./helpers/organizing { add_game, add_week, declare_winner, game_of, rename }
+import ./helpers/playing { swap_of }
 import ./main { play }
-import ./sheets { swap_of }
+import ./sheets
 import ./tables
-import ./weeks { add_week }
 
 // There are few, so that a team often comes back, and under another name or on the other side.
 table Name     | text: Str       | team: Int {

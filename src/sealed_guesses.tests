@@ -3,15 +3,16 @@
 import calls { Seen }
 import server/scenarios { TestClient, wait }
 import server/two_worlds
-import ./access { remove_a_game_and_invite }
 import ./account { joined, signed_in }
-import ./games { add_game, declare_winner, game_of, rename }
-import ./guesses { guessing }
+import ./games
+import ./helpers/leaks { known_writes, remove_a_game_and_invite }
+import ./helpers/organizing {
+  add_game, add_week, clear_tiebreaker, declare_winner, enter_total, game_of, make_tiebreaker,
+  rename,
+}
+import ./helpers/playing { guessing, picking, swap_of }
 import ./main { play }
-import ./sealed_picks { known_writes }
-import ./sheets { picking, swap_of }
-import ./tiebreakers { clear_tiebreaker, enter_total, make_tiebreaker }
-import ./weeks { add_week }
+import ./sheets
 
 with scenarios
 

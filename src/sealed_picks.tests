@@ -3,12 +3,13 @@
 import calls { Seen }
 import server/scenarios { wait }
 import server/two_worlds
-import ./access { remove_a_game_and_invite }
 import ./account { joined, signed_in }
-import ./games { add_game, declare_winner, game_of, rename }
+import ./games
+import ./helpers/leaks { known_writes, remove_a_game_and_invite }
+import ./helpers/organizing { add_game, add_week, declare_winner, game_of, rename }
+import ./helpers/playing { picking, swap_of }
 import ./main { play }
-import ./sheets { picking, swap_of }
-import ./weeks { add_week }
+import ./sheets
 
 with scenarios
 
@@ -37,15 +38,6 @@ test "nobody else can tell a pick in the week's last open game, whatever they re
     remove_a_game_and_invite(admin)
   })
 }
-
-// Trying these at each stage would take too long, so the next test leaves them to the one above.
-pub const known_writes = """
-  account/change_password account/join account/rename account/sign_in sign_out reset/send_link
-  reset/set_password games/add games/change games/lock_now games/remove games/set_outcome
-  people/invite people/set_disabled people/set_role people/withdraw sheets/guess sheets/pick
-  sheets/swap tiebreakers/choose tiebreakers/clear tiebreakers/set_total
-  weeks/add weeks/delete weeks/rename
-  """
 
 // What has become of the games before Ann's.
 type Earlier = open | kicked_off | locked_early | decided

@@ -3,9 +3,11 @@ import calls
 import test_tabs { BrowserTab, css }
 import server/scenarios { wait }
 import ./account { joined, signed_in }
-import ./games { declare_winner, four_game_week, game_of }
+import ./games
+import ./helpers/organizing { declare_winner, game_of }
+import ./helpers/playing { saved_picks }
+import ./helpers/pools { four_game_week, with_anns_sheet }
 import ./main { play }
-import ./sheets { saved_picks, with_anns_sheet }
 
 with scenarios, test_tabs
 

@@ -3,58 +3,16 @@ import tasks
 import server/scenarios { TestClient, anonymous, kill, move_clock, start, wait }
 import ../share/sheet { Slot }
 import ./account { joined, signed_in }
-import ./games { add_game, declare_winner, edit_game, four_game_week, game_of, monday }
+import ./games
+import ./helpers/organizing { add_game, add_week, declare_winner, edit_game, game_of, monday }
+import ./helpers/playing { picking, saved_picks, slot_of, swap_of }
+import ./helpers/pools { with_anns_sheet }
 import ./main { play }
 import ./people { invited }
 import ./tables
 import ./weeks
 
 with scenarios
-
-pub fn picking(player: TestClient, week: Str, team: Str) -> calls.ExportCall<()> {
-  Server.sheets.pick(week, game_of(player, week, team).id, team)
-}
-
-// The swap that the player's page would send now, for the games that these teams play in.
-pub fn swap_of(player: TestClient, week: Str, first: Str, second: Str) -> Swap {
-  Swap { first: slot_of(player, week, first), second: slot_of(player, week, second) }
-}
-
-fn slot_of(player: TestClient, week: Str, team: Str) -> Slot {
-  game_id = game_of(player, week, team).id
-  place = player.send(Server.sheets.mine(week)).lines.find_where(line => line.game_id == game_id)
-  Slot { game_id, number: (place else panic("each game has a line")) + 1 }
-}
-
-// Picks these teams, and numbers them from one up.
-pub fn fill_in(player: TestClient, week: Str, teams: [Str]) {
-  for place, team in teams {
-    player.send(picking(player, week, team))
-    holder = copy player.send(Server.sheets.mine(week)).lines[place].game_id
-    wanted = Slot { game_id: holder, number: place + 1 }
-    player.send(Server.sheets.swap(week, [
-      Swap { first: slot_of(player, week, team), second: wanted },
-    ]))
-  }
-}
-
-// The team that has each number, from one up. A game with no pick is its away team and a "?".
-pub fn saved_picks(player: TestClient, week: Str) -> List<Text> {
-  own = player.send(Server.sheets.mine(week))
-  own.lines.map(line => {
-    matchup = (own.games.first_where(game => game.id == line.game_id) else panic("it fits")).matchup
-    if line.side is some(side) { matchup.team(side) } else { "{matchup.away}?" }
-  })
-}
-
-// Plays a scene in which Ann has filled in a week. Her 3, the Lions, kick off first.
-pub fn with_anns_sheet(scene: fn(TestClient, Str)) {
-  play(() => {
-    (ann, week) = (joined("ann"), four_game_week(signed_in("admin")))
-    fill_in(ann, week, ["Jets", "Texans", "Lions", "Rams"])
-    scene(ann, week)
-  })
-}
 
 test "the later games can still be picked and swapped after an early one has locked" {
   with_anns_sheet((ann, week) => {
@@ -205,7 +163,7 @@ test "a sheet follows the organizer's changes to the games" {
 fn with_two_added_games(scene: fn(TestClient, TestClient, Str)) {
   play(() => {
     (admin, ann) = (signed_in("admin"), joined("ann"))
-    week = weeks.add_week(admin, "Week 1")
+    week = add_week(admin, "Week 1")
     _ = add_game(admin, week, "Bears", "Lions", 4h)
     ann.send(picking(ann, week, "Lions"))
     _ = add_game(admin, week, "Jets", "Bills", 6h)

@@ -3,15 +3,15 @@ import calls { Seen }
 import test_tabs { BrowserTab, css }
 import server/scenarios { TestClient, wait }
 import ./account { joined, signed_in }
-import ./games { edit_game, game_of, monday }
-import ./games_page { games_tab }
-import ./guesses { guessing }
-import ./latecomers { usual_week }
+import ./games
+import ./helpers/organizing {
+  clear_tiebreaker, edit_game, game_of, make_tiebreaker, monday, thursday,
+}
+import ./helpers/pages { games_tab, use_menu }
+import ./helpers/playing { guessing }
+import ./helpers/pools { usual_week }
 import ./main { play }
 import ./sheets
-import ./still_to_pick { thursday }
-import ./tiebreaker_page { use_menu }
-import ./tiebreakers { clear_tiebreaker, make_tiebreaker }
 
 with scenarios, test_tabs
 

@@ -3,54 +3,15 @@ import calls { Edit, Seen }
 import tasks
 import server/scenarios { TestClient, anonymous, wait }
 import ./account { joined, signed_in }
-import ./games { add_game, game_of, monday, rename }
-import ./guesses { guessing }
-import ./main { play }
+import ./games
+import ./helpers/organizing { add_game, game_of, monday, next_monday, rename, sunday, thursday }
+import ./helpers/playing { guessing, picking }
+import ./helpers/pools { Pool, with_stragglers }
 import ./people { id_of }
-import ./sheets { picking }
-import ./tiebreakers { make_tiebreaker }
-import ./weeks { add_week }
 
 with scenarios
 
-// How long after the start of a scene each game kicks off.
-pub const thursday = 24h * 3 + 11h
-pub const sunday = 24h * 6 + 4h
-pub const next_monday = 24h * 7 + 11h
-
-pub data Pool {
-  admin: TestClient,
-  ann: TestClient,
-  bo: TestClient,
-  cy: TestClient,
-  dee: TestClient,
-  week: Text,
-}
-
-// Cowboys at Eagles is on Thursday, two games are on Sunday, and the tiebreaker is on Monday. The
-// admin and Ann have picked all four, Bo the Eagles and the Lions, and cy the Bills. Dee has no
-// sheet. Neither the games nor the people are added in the order that they're listed.
-pub fn with_stragglers(scene: fn(Pool)) {
-  play(() => {
-    admin = signed_in("admin")
-    week = add_week(admin, "Week 1")
-    _ = add_game(admin, week, "Jets", "Bills", next_monday)
-    _ = add_game(admin, week, "Bears", "Lions", sunday)
-    _ = add_game(admin, week, "Cowboys", "Eagles", thursday)
-    _ = add_game(admin, week, "Rams", "Saints", sunday)
-    make_tiebreaker(admin, week, "Jets")
-    (dee, cy, bo, ann) = (joined("Dee"), joined("cy"), joined("Bo"), joined("Ann"))
-    for team in ["Cowboys", "Bears", "Rams", "Jets"] {
-      for player in [copy admin, copy ann] { player.send(picking(player, week, team)) }
-    }
-
-    for team in ["Eagles", "Lions"] { bo.send(picking(bo, week, team)) }
-    cy.send(picking(cy, week, "Bills"))
-    scene(Pool { admin, ann, bo, cy, dee, week })
-  })
-}
-
-pub fn Pool.lock(self, team: Str) {
+fn Pool.lock(self, team: Str) {
   @admin.send(Server.games.lock_now(Seen.of(game_of(@admin, @week, team))))
 }
 

@@ -5,12 +5,12 @@ import ../share/schedule { Game, Side }
 import ../share/sheet
 import ../share/sheet { Slot, Swap }
 import ./account { joined, signed_in }
-import ./games { add_game, edit_game, monday, rename }
+import ./games
+import ./helpers/organizing { add_game, add_week, edit_game, monday, rename }
 import ./main { play }
 import ./people { id_of }
-import ./weeks { add_week }
-import ./still_to_pick
 import ./sheets
+import ./still_to_pick
 
 type Player = ann | bo
 type Which = Int where 0 <= it <= 2

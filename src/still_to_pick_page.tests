@@ -3,11 +3,12 @@ import calls { Edit }
 import test_tabs { BrowserTab, css }
 import server/scenarios { anonymous, wait }
 import ./account { joined, signed_in }
-import ./games_page { games_tab }
+import ./helpers/organizing { add_week, next_monday, thursday }
+import ./helpers/pages { games_tab }
+import ./helpers/playing { picking, swap_of }
+import ./helpers/pools { with_stragglers }
 import ./people { id_of }
-import ./sheets { picking, swap_of }
-import ./still_to_pick { next_monday, sunday, thursday, with_stragglers }
-import ./weeks { add_week }
+import ./sheets
 
 with scenarios, test_tabs
 

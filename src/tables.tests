@@ -2,10 +2,11 @@
 import test_tabs { BrowserTab, css }
 import server/scenarios { TestClient, kill, start, wait }
 import ./account { joined, signed_in }
-import ./games { add_game, declare_winner, four_game_week }
+import ./helpers/organizing { add_game, add_week, declare_winner }
+import ./helpers/pages { column }
+import ./helpers/playing { fill_in }
+import ./helpers/pools { four_game_week }
 import ./main { play }
-import ./sheets { fill_in }
-import ./weeks { add_week }
 
 with scenarios, test_tabs
 
@@ -20,10 +21,6 @@ fn three_sheets(scene: fn(TestClient, TestClient, Str)) {
     fill_in(joined("cy"), week, ["Lions", "Rams", "Colts"])
     scene(admin, bo, week)
   })
-}
-
-pub fn column(tab: BrowserTab, selector: Str) -> Text {
-  tab.texts(css("tbody {selector}")).join(", ")
 }
 
 test "before any kickoff, the table shows who's in and nothing more" {

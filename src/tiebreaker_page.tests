@@ -2,17 +2,12 @@
 import test_tabs { BrowserTab, css }
 import server/scenarios { wait }
 import ./account { signed_in }
-import ./games { four_game_week }
-import ./games_page { games_tab }
+import ./helpers/organizing { enter_total, make_tiebreaker, tiebreaker_of }
+import ./helpers/pages { games_tab, use_menu }
+import ./helpers/pools { four_game_week }
 import ./main { play }
-import ./tiebreakers { enter_total, make_tiebreaker, tiebreaker_of }
 
 with scenarios, test_tabs
-
-pub fn use_menu(tab: BrowserTab, game: Str, item: Str) {
-  tab.click("Change {game}")
-  tab.click(item)
-}
 
 fn menu_of(tab: BrowserTab, game: Str) -> Text {
   tab.click("Change {game}")

@@ -3,11 +3,12 @@ import calls { Edit, Seen }
 import test_tabs { BrowserTab, css }
 import server/scenarios { wait }
 import ../share/tiebreaker { Total }
-import ./games { declare_winner, game_of, rename }
-import ./guesses { Pool, guessing, with_guesses }
-import ./tables { column }
-import ./tiebreakers { enter_total }
 import ./account
+import ./games
+import ./helpers/organizing { declare_winner, enter_total, game_of, rename }
+import ./helpers/pages { column }
+import ./helpers/playing { guessing }
+import ./helpers/pools { Pool, with_guesses }
 
 with scenarios, test_tabs
 

@@ -4,41 +4,19 @@ import tasks
 import server/scenarios { TestClient, kill, move_clock, start, wait }
 import ../share/schedule { WeekName }
 import ./account { joined, signed_in }
-import ./games { declare_winner, four_game_week, game_of }
+import ./games
+import ./helpers/organizing {
+  choosing, clear_tiebreaker, declare_winner, enter_total, game_of, make_tiebreaker, tiebreaker_of,
+}
+import ./helpers/pools { four_game_week }
 import ./main { play }
 import ./sheets
 import ./weeks
 
 with scenarios
 
-// The tiebreaker as a page would show it now.
-pub fn tiebreaker_of(client: TestClient, week: Str) -> Tiebreaker {
-  client.send(Server.sheets.mine(week)).tiebreaker else panic("the week has no tiebreaker")
-}
-
 fn title_of(client: TestClient, week: Str) -> Text? {
   client.send(Server.sheets.mine(week)).tiebreaker.map(it => it.matchup.title())
-}
-
-fn choosing(organizer: TestClient, week: Str, team: Str) -> calls.ExportCall<()> {
-  own = organizer.send(Server.sheets.mine(week))
-  Server.tiebreakers.choose(
-    Seen.of(game_of(organizer, week, team)),
-    own.tiebreaker?.game_id,
-    agreed_final: own.games.any(game => not game.is_open()),
-  )
-}
-
-pub fn make_tiebreaker(organizer: TestClient, week: Str, team: Str) {
-  organizer.send(choosing(organizer, week, team))
-}
-
-pub fn clear_tiebreaker(organizer: TestClient, week: Str) {
-  organizer.send(Server.tiebreakers.clear(Seen.of(tiebreaker_of(organizer, week))))
-}
-
-pub fn enter_total(organizer: TestClient, week: Str, total: Total?) {
-  organizer.send(Server.tiebreakers.set_total(Seen.of(tiebreaker_of(organizer, week)), total))
 }
 
 const too_late = "This week has begun, so its tiebreaker can't be moved or cleared."

@@ -1,15 +1,11 @@
 import test_tabs { css, open_tab }
 import server/scenarios { TestClient, anonymous, wait }
 import ./account { join_by_form, joined, signed_in }
-import ./games { add_game, declare_winner }
+import ./helpers/organizing { add_game, add_week, declare_winner }
+import ./helpers/pools { with_anns_sheet }
 import ./main { play }
-import ./sheets { with_anns_sheet }
 
 with scenarios
-
-pub fn add_week(organizer: TestClient, title: Str, season: Int = 2026) -> Text {
-  organizer.send(Server.weeks.add(WeekName { title, season }))
-}
 
 test "a new pool has no weeks, and only a player may ask" with test_tabs {
   play(() => {

@@ -6,34 +6,31 @@ import server/scenarios { TestClient, wait }
 import ../share/schedule { Matchup }
 import ./account { joined, signed_in }
 import ./games
-import ./helpers/organizing { add_game, add_week, declare_winner, game_of, rename }
-import ./helpers/pages { column }
+import ./helpers/organizing { add_game, declare_winner, game_of, rename }
+import ./helpers/pages { column, games_tab, table_tab }
 import ./helpers/playing { picking, saved_picks, swap_of }
+import ./helpers/pools { Pool, two_game_week }
 import ./main { play }
 import ./sheets
 
 with scenarios, test_tabs
 
-data Pool { admin: TestClient, ann: TestClient, bo: TestClient, week: Text }
-
 // Bears at Lions has kicked off, with no picks, and Jets at Bills is an hour away. Ann has the Jets
 // on 2, and Bo has the Bills on 2.
 fn with_one_open_game(scene: fn(Pool)) {
   play(() => {
-    (admin, ann, bo) = (signed_in("admin"), joined("ann"), joined("bo"))
-    week = add_week(admin, "Week 1")
-    _ = add_game(admin, week, "Bears", "Lions", 1h)
-    _ = add_game(admin, week, "Jets", "Bills", 2h)
+    admin = signed_in("admin")
+    pool = Pool(admin, two_game_week(admin))
     wait(1h)
-    ann.send(picking(ann, week, "Jets"))
-    bo.send(picking(bo, week, "Bills"))
-    scene(Pool { admin, ann, bo, week })
+    pool.ann.send(picking(pool.ann, pool.week, "Jets"))
+    pool.bo.send(picking(pool.bo, pool.week, "Bills"))
+    scene(pool)
   })
 }
 
 test "a team's backers aren't given the one that takes its place" {
   with_one_open_game(pool => {
-    Pool { admin, ann, bo, week } = pool
+    Pool { admin, ann, bo, week, .. } = pool
     rename(admin, game_of(admin, week, "Jets"), "Dolphins", "Bills")
     expect saved_picks(ann, week) == ["Bears?", "Dolphins?"]
     expect saved_picks(bo, week) == ["Bears?", "Bills"]
@@ -42,7 +39,7 @@ test "a team's backers aren't given the one that takes its place" {
 
 test "home and away can be switched, and picks stay with their teams" {
   with_one_open_game(pool => {
-    Pool { admin, ann, bo, week } = pool
+    Pool { admin, ann, bo, week, .. } = pool
     rename(admin, game_of(admin, week, "Jets"), "Bills", "Jets")
     expect saved_picks(ann, week) == ["Bears?", "Jets"]
     expect saved_picks(bo, week) == ["Bears?", "Bills"]
@@ -63,7 +60,7 @@ test "a pick counts again when its team is put back, on the number that its game
 
 test "a pick doesn't come back once its player has picked again in that game" {
   with_one_open_game(pool => {
-    Pool { admin, ann, bo, week } = pool
+    Pool { admin, ann, bo, week, .. } = pool
     rename(admin, game_of(admin, week, "Jets"), "Dolphins", "Bills")
     ann.send(picking(ann, week, "Dolphins"))
     expect saved_picks(bo, week) == ["Bears?", "Bills"]
@@ -74,8 +71,8 @@ test "a pick doesn't come back once its player has picked again in that game" {
 }
 
 // Edits Jets at Bills in the organizer's form, and returns what it warned of before it was saved.
-fn Pool.edit_by_form(self, away: Str, home: Str) -> List<Text> {
-  tab = @admin.open_tab("/weeks/{@week}?tab=games")
+fn edit_by_form(week: Str, away: Str, home: Str) -> List<Text> {
+  tab = games_tab(week)
   tab.click("Change Jets at Bills")
   tab.click("Edit")
   expect tab.count(css("dialog .alert")) == 0
@@ -91,12 +88,10 @@ fn warning_about(teams: Str) -> Text {
   "Saving takes {teams} out of this game. Anyone who picked them must pick again."
 }
 
-fn Pool.open_table(self) -> BrowserTab { @bo.open_tab("/weeks/{@week}?tab=standings") }
-
 test "an edit that drops both teams warns of both, and their backers score nothing" {
   set_time_limit(2m)
   with_one_open_game(pool => {
-    expect pool.edit_by_form("Buffalo", "New York") == [warning_about("Jets and Bills")]
+    expect edit_by_form(pool.week, "Buffalo", "New York") == [warning_about("Jets and Bills")]
     for player in [pool.ann, pool.bo] {
       tab = player.open_tab("/weeks/{pool.week}")
       expect tab.texts(css(".open-pick .confidence")) == ["2"] and tab.is_visible("1 left to pick")
@@ -106,21 +101,21 @@ test "an edit that drops both teams warns of both, and their backers score nothi
 
     wait(1h)
     declare_winner(pool.admin, pool.week, "Buffalo")
-    expect column(pool.open_table(), ".points") == "0, 0"
+    expect column(table_tab(pool.bo, pool.week), ".points") == "0, 0"
   })
 }
 
 test "an edit that respells and switches the teams has no warning, and each pick still scores" {
   set_time_limit(2m)
   with_one_open_game(pool => {
-    Pool { admin, ann, bo, week } = pool
-    expect pool.edit_by_form("Buffalo Bills", "NY Jets").is_empty()
+    Pool { admin, ann, bo, week, .. } = pool
+    expect edit_by_form(pool.week, "Buffalo Bills", "NY Jets").is_empty()
     expect saved_picks(ann, week) == ["Bears?", "NY Jets"]
     expect saved_picks(bo, week) == ["Bears?", "Buffalo Bills"]
 
     wait(1h)
     declare_winner(admin, week, "NY Jets")
-    table = pool.open_table()
+    table = table_tab(pool.bo, pool.week)
     expect column(table, ".player-name") == "ann, bo" and column(table, ".points") == "2, 0"
   })
 }
@@ -130,7 +125,7 @@ test "a dropped team can't be picked from an old screen, and is no pick in the t
   with_one_open_game(pool => {
     old_screen = pool.ann.open_tab("/weeks/{pool.week}")
     old_screen.set_network(:offline)
-    expect pool.edit_by_form("Dolphins", "Bills") == [warning_about("Jets")]
+    expect edit_by_form(pool.week, "Dolphins", "Bills") == [warning_about("Jets")]
     old_screen.click("Pick Jets")
     old_screen.set_network(:ok)
     wait(15s)
@@ -138,7 +133,7 @@ test "a dropped team can't be picked from an old screen, and is no pick in the t
     expect saved_picks(pool.ann, pool.week) == ["Bears?", "Dolphins?"]
 
     wait(1h)
-    table = pool.open_table()
+    table = table_tab(pool.bo, pool.week)
     expect column(table, ".player-name") == "bo, ann" and column(table, ".reachable") == "2, 0"
     expect column(table, ".pick") == "BUF 2, None 1 lost, None 2 lost, None 1 lost"
   })
@@ -147,7 +142,7 @@ test "a dropped team can't be picked from an old screen, and is no pick in the t
 test "the warning is the same when nobody has picked the team" {
   with_one_open_game(pool => {
     pool.ann.send(picking(pool.ann, pool.week, "Bills"))
-    expect pool.edit_by_form("Dolphins", "Bills") == [warning_about("Jets")]
+    expect edit_by_form(pool.week, "Dolphins", "Bills") == [warning_about("Jets")]
   })
 }
 

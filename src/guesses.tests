@@ -6,10 +6,10 @@ import ../share/schedule { Matchup }
 import ./account { joined, signed_in }
 import ./games
 import ./helpers/organizing {
-  add_game, add_week, clear_tiebreaker, edit_game, game_of, make_tiebreaker, rename,
+  add_game, clear_tiebreaker, edit_game, game_of, make_tiebreaker, rename,
 }
 import ./helpers/playing { guessing, picking, saved_picks, swap_of }
-import ./helpers/pools { Pool, with_guesses }
+import ./helpers/pools { Pool, two_game_week, with_guesses }
 import ./main { play }
 import ./sheets
 import ./tables
@@ -92,9 +92,7 @@ test "a guess is for two teams, under any names, on either side and at any time"
 test "a guess begins a sheet, and the week's numbers then stop following the kickoffs" {
   play(() => {
     (admin, eli) = (signed_in("admin"), joined("eli"))
-    week = add_week(admin, "Week 1")
-    _ = add_game(admin, week, "Bears", "Lions", 1h)
-    _ = add_game(admin, week, "Jets", "Bills", 2h)
+    week = two_game_week(admin)
     make_tiebreaker(admin, week, "Jets")
     eli.send(guessing(eli, week, 40))
     expect admin.send(Server.tables.week(week)).entries.any(entry => entry.name == "eli")

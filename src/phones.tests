@@ -4,9 +4,7 @@ import test_tabs { BoundingBox, BrowserTab, css }
 import server/scenarios { TestClient, wait }
 import ./account { joined, signed_in }
 import ./games
-import ./helpers/organizing {
-  add_game, add_week, declare_winner, enter_total, game_of, make_tiebreaker,
-}
+import ./helpers/organizing { add_game, add_week, declare_winner, enter_total, game_of, make_tiebreaker }
 import ./helpers/pages { column, games_tab }
 import ./helpers/playing { guessing, picking }
 import ./main { play }

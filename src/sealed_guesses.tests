@@ -6,11 +6,9 @@ import server/two_worlds
 import ./account { joined, signed_in }
 import ./games
 import ./helpers/leaks { known_writes, remove_a_game_and_invite }
-import ./helpers/organizing {
-  add_game, add_week, clear_tiebreaker, declare_winner, enter_total, game_of, make_tiebreaker,
-  rename,
-}
+import ./helpers/organizing { add_game, clear_tiebreaker, declare_winner, enter_total, game_of, make_tiebreaker, rename }
 import ./helpers/playing { guessing, picking, swap_of }
+import ./helpers/pools { two_game_week }
 import ./main { play }
 import ./sheets
 
@@ -20,9 +18,7 @@ test "nobody else can tell whether a player has guessed, whatever they read or w
   set_time_limit(5m)
   two_worlds.run(play, worlds => {
     (admin, ann, bo) = (signed_in("admin"), joined("ann"), joined("bo"))
-    week = add_week(admin, "Week 1")
-    _ = add_game(admin, week, "Bears", "Lions", 1h)
-    _ = add_game(admin, week, "Jets", "Bills", 2h)
+    week = two_game_week(admin)
     make_tiebreaker(admin, week, "Jets")
     ann.send(picking(ann, week, "Bills"))
     wait(1h)
@@ -60,9 +56,7 @@ test "no query tells a guess from a pick or a swap that begins a sheet, until it
     play,
     worlds => {
       (admin, ann, bo) = (signed_in("admin"), joined("ann"), joined("bo"))
-      week = add_week(admin, "Week 1")
-      _ = add_game(admin, week, "Bears", "Lions", 1h)
-      _ = add_game(admin, week, "Jets", "Bills", 2h)
+      week = two_game_week(admin)
       _ = add_game(admin, week, "Rams", "Saints", 3h)
       if is_swap { _ = add_game(admin, week, "Colts", "Texans", 4h) }
       make_tiebreaker(admin, week, "Jets")

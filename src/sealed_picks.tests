@@ -8,6 +8,7 @@ import ./games
 import ./helpers/leaks { known_writes, remove_a_game_and_invite }
 import ./helpers/organizing { add_game, add_week, declare_winner, game_of, rename }
 import ./helpers/playing { picking, swap_of }
+import ./helpers/pools { two_game_week }
 import ./main { play }
 import ./sheets
 
@@ -17,9 +18,7 @@ test "nobody else can tell a pick in the week's last open game, whatever they re
   set_time_limit(5m)
   two_worlds.run(play, worlds => {
     (admin, ann, bo) = (signed_in("admin"), joined("ann"), joined("bo"))
-    week = add_week(admin, "Week 1")
-    _ = add_game(admin, week, "Bears", "Lions", 1h)
-    _ = add_game(admin, week, "Jets", "Bills", 2h)
+    week = two_game_week(admin)
     wait(1h)
     bo.send(picking(bo, week, "Bills"))
     _ = worlds.secretly_either(

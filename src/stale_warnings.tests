@@ -4,9 +4,7 @@ import test_tabs { BrowserTab, css }
 import server/scenarios { TestClient, wait }
 import ./account { joined, signed_in }
 import ./games
-import ./helpers/organizing {
-  clear_tiebreaker, edit_game, game_of, make_tiebreaker, monday, thursday,
-}
+import ./helpers/organizing { clear_tiebreaker, edit_game, game_of, make_tiebreaker, monday, thursday }
 import ./helpers/pages { games_tab, use_menu }
 import ./helpers/playing { guessing }
 import ./helpers/pools { usual_week }

@@ -3,7 +3,7 @@ import test_tabs { BrowserTab, css }
 import server/scenarios { TestClient, kill, start, wait }
 import ./account { joined, signed_in }
 import ./helpers/organizing { add_game, add_week, declare_winner }
-import ./helpers/pages { column }
+import ./helpers/pages { column, table_tab }
 import ./helpers/playing { fill_in }
 import ./helpers/pools { four_game_week }
 import ./main { play }
@@ -25,7 +25,7 @@ fn three_sheets(scene: fn(TestClient, TestClient, Str)) {
 
 test "before any kickoff, the table shows who's in and nothing more" {
   three_sheets((admin, _, week) => {
-    tab = admin.open_tab("/weeks/{week}?tab=standings")
+    tab = table_tab(admin, week)
     expect column(tab, ".player-name") == "ann, bo, cy"
       and column(tab, ".reachable") == "10, 10, 10"
     expect tab.is_visible("Picks for 4 games are sealed until kickoff.")
@@ -36,7 +36,7 @@ test "before any kickoff, the table shows who's in and nothing more" {
 
 test "an open table shows each game's picks at its kickoff, and points as winners come in" {
   three_sheets((admin, bo, week) => {
-    tab = bo.open_tab("/weeks/{week}?tab=standings")
+    tab = table_tab(bo, week)
     wait(1h)
     expect column(tab, ".pick") == "DET 3, CHI 2, DET 1"
 
@@ -61,7 +61,7 @@ test "the table tells apart two teams whose names begin alike" {
     fill_in(ann, week, ["Michigan"])
     fill_in(joined("bo"), week, ["Michigan State"])
     wait(1h)
-    tab = ann.open_tab("/weeks/{week}?tab=standings")
+    tab = table_tab(ann, week)
     expect column(tab, ".pick") == "Michigan 1, Michigan State 1"
     expect tab.texts(css("thead th")).last() == "Michigan at Michigan State"
   })
@@ -73,7 +73,7 @@ test "a finished week names its winner, even after a restart" {
     for team in ["Lions", "Bills", "Saints", "Colts"] { declare_winner(admin, week, team) }
     kill()
     start([])
-    tab = bo.open_tab("/weeks/{week}?tab=standings")
+    tab = table_tab(bo, week)
     expect column(tab, ".player-name") == "bo, cy, ann"
       and column(tab, ".outlook") == "Winner, Out, Out"
     expect column(tab, ".points") == "8, 4, 3" and column(tab, ".reachable") == "8, 4, 3"
@@ -92,11 +92,11 @@ test "a table with no sheets says so" {
 test "a what-if changes only the reader's table, and gives way to the real result" {
   three_sheets((admin, bo, week) => {
     wait(1h)
-    tab = bo.open_tab("/weeks/{week}?tab=standings")
+    tab = table_tab(bo, week)
     expect tab.texts(css(".stake")) == ["1 pick · 2 pts", "2 picks · 4 pts"]
     tab.click("What if Bears win?")
     expect column(tab, ".player-name") == "bo, cy, ann" and column(tab, ".reachable") == "10, 9, 7"
-    expect column(admin.open_tab("/weeks/{week}?tab=standings"), ".points") == "0, 0, 0"
+    expect column(table_tab(admin, week), ".points") == "0, 0, 0"
     tab.click(each("Show the real table", "What if Bears win?"))
     expect column(tab, ".points") == "0, 0, 0"
 

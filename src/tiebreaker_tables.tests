@@ -6,13 +6,11 @@ import ../share/tiebreaker { Total }
 import ./account
 import ./games
 import ./helpers/organizing { declare_winner, enter_total, game_of, rename }
-import ./helpers/pages { column }
+import ./helpers/pages { column, table_tab }
 import ./helpers/playing { guessing }
 import ./helpers/pools { Pool, with_guesses }
 
 with scenarios, test_tabs
-
-fn Pool.open_table(self) -> BrowserTab { @cy.open_tab("/weeks/{@week}?tab=standings") }
 
 fn Pool.play_out(self) {
   wait(2h)
@@ -45,7 +43,7 @@ test "the nearest of the level leaders wins, and a corrected total moves the win
   with_guesses(pool => {
     pool.play_out()
     enter_total(pool.admin, pool.week, some(:scored(44)))
-    (tab, season) = (pool.open_table(), pool.cy.open_tab("/season"))
+    (tab, season) = (table_tab(pool.cy, pool.week), pool.cy.open_tab("/season"))
     expect rows(tab)
       == ["1. ann 3, 41 off by 3", "2. bo 3, 48 off by 4", "3. cy 3, None", "4. dee 2, 44 exact"]
     expect pool.winners(tab) == "ann" and total_line(tab) == ["Total 44", decided]
@@ -65,7 +63,7 @@ test "guesses that are as far over as under share the week" {
     pool.bo.send(guessing(pool.bo, pool.week, 47))
     pool.play_out()
     enter_total(pool.admin, pool.week, some(:scored(44)))
-    tab = pool.open_table()
+    tab = table_tab(pool.cy, pool.week)
     expect rows(tab)
       == ["1. ann 3, 41 off by 3", "1. bo 3, 47 off by 3", "3. cy 3, None", "4. dee 2, 44 exact"]
     expect pool.winners(tab) == "ann, bo" and total_line(tab) == ["Total 44", decided]
@@ -77,7 +75,7 @@ test "level leaders wait for a total or for No total, and a sole leader doesn't"
   with_guesses(pool => {
     Pool { admin, week, .. } = pool
     pool.play_out()
-    tab = pool.open_table()
+    tab = table_tab(pool.cy, pool.week)
     level: List<Text> = ["1. ann 3, 41", "1. bo 3, 48", "1. cy 3, None", "4. dee 2, 44"]
     expect rows(tab) == level and pool.winners(tab) == ""
     expect total_line(tab) == ["Total to come", waiting]
@@ -102,7 +100,7 @@ test "an open table shows the guesses once their game is locked, and a late one 
   set_time_limit(2m)
   with_guesses(pool => {
     Pool { admin, ann, week, .. } = pool
-    tab = pool.open_table()
+    tab = table_tab(pool.cy, pool.week)
     wait(1h)
     ann.send(guessing(ann, week, 38))
     from_old_screen = guessing(ann, week, 50)
@@ -127,7 +125,7 @@ test "a phone shows each guess without scrolling, even beside a long name" {
     _ = pool.bo.send(Server.account.rename(Edit.of("bo", "Bartholomew Featherstonehaugh")))
     pool.play_out()
     enter_total(pool.admin, pool.week, some(:scored(200)))
-    tab = pool.open_table()
+    tab = table_tab(pool.cy, pool.week)
     tab.resize(360, 750)
     expect rows(tab)[0] == "1. Bartholomew Featherstonehaugh 3, 48 off by 152"
     frame = tab.bounding_box(css(".total-line"))
@@ -145,7 +143,7 @@ test "a guess for other teams is never shown or counted" {
     bo.send(guessing(bo, week, 60))
     pool.play_out()
     enter_total(admin, week, some(:scored(41)))
-    tab = pool.open_table()
+    tab = table_tab(pool.cy, pool.week)
     expect rows(tab)
       == ["1. bo 3, 60 off by 19", "2. ann 3, None", "2. cy 3, None", "4. dee 2, None"]
     expect pool.winners(tab) == "bo"
@@ -156,7 +154,7 @@ test "a total can be tried along with a result, in the reader's table alone" {
   set_time_limit(2m)
   with_guesses(pool => {
     Pool { admin, ann, week, .. } = pool
-    tab = pool.open_table()
+    tab = table_tab(pool.cy, pool.week)
     wait(1h)
     declare_winner(admin, week, "Lions")
     expect not tab.is_visible("Try a total")
@@ -167,7 +165,7 @@ test "a total can be tried along with a result, in the reader's table alone" {
       == ["1. bo 3, 48 off by 2", "2. ann 3, 41 off by 9", "3. cy 3, None", "4. dee 2, 44 off by 6"]
 
     real: List<Text> = ["1. ann 1, 41", "1. bo 1, 48", "1. cy 1, None", "4. dee 0, 44"]
-    expect rows(ann.open_tab("/weeks/{week}?tab=standings")) == real
+    expect rows(table_tab(ann, week)) == real
     if each(true, false) { tab.click("Show the real table") } else { tab.reload() }
     expect rows(tab) == real and tab.value("Try a total") == ""
   })
@@ -177,7 +175,7 @@ test "a tried total is marked as a what-if, and gives way to a real one or to No
   set_time_limit(2m)
   with_guesses(pool => {
     pool.play_out()
-    tab = pool.open_table()
+    tab = table_tab(pool.cy, pool.week)
     tab.type("Try a total", "201")
     expect tab.is_visible("Enter a whole number from 0 to 200.")
     expect total_line(tab) == ["Total to come", waiting]

@@ -5,9 +5,7 @@ import ../account { mailed_code }
 import ../games
 import ../people
 import ../reset
-import ./organizing {
-  add_game, add_week, clear_tiebreaker, declare_winner, enter_total, game_of, make_tiebreaker,
-}
+import ./organizing { add_game, add_week, clear_tiebreaker, declare_winner, enter_total, game_of, make_tiebreaker }
 import ./playing { guessing }
 
 // `two_worlds` can't make up the arguments for these calls.

@@ -18,12 +18,20 @@ pub fn four_game_week(organizer: TestClient) -> Text {
   week
 }
 
-// Bears at Lions and Rams at Saints are on Sunday, and Jets at Bills is on Monday.
+// Bears at Lions kicks off in an hour, and Jets at Bills an hour later.
+pub fn two_game_week(organizer: TestClient) -> Text {
+  week = add_week(organizer, "Week 1")
+  _ = add_game(organizer, week, "Bears", "Lions", 1h)
+  _ = add_game(organizer, week, "Jets", "Bills", 2h)
+  week
+}
+
+// Bears at Lions and Rams at Saints kick off together on Sunday, and Jets at Bills is on Monday.
 pub fn weekend(organizer: TestClient) -> Text {
   week = add_week(organizer, "Week 1")
   _ = add_game(organizer, week, "Jets", "Bills", next_monday)
   _ = add_game(organizer, week, "Bears", "Lions", sunday)
-  _ = add_game(organizer, week, "Rams", "Saints", sunday + 3h)
+  _ = add_game(organizer, week, "Rams", "Saints", sunday)
   week
 }
 
@@ -54,23 +62,26 @@ pub data Pool {
   week: Text,
 }
 
-// Bears at Lions kicks off in an hour, and the tiebreaker, Jets at Bills, an hour later. Dee has
-// the Bears on 1, and the others the Lions. All have the Bills on 2, and all but Cy have guessed.
+// Four players join, and have no sheets yet.
+pub fn Pool.new(admin: TestClient, week: Str) -> Pool {
+  Pool { admin, ann: joined("ann"), bo: joined("bo"), cy: joined("cy"), dee: joined("dee"), week }
+}
+
+// In a `two_game_week`, Jets at Bills is the tiebreaker. Dee has the Bears on 1, and the others the
+// Lions. All have the Bills on 2, and all but Cy have guessed.
 pub fn with_guesses(scene: fn(Pool)) {
   play(() => {
     admin = signed_in("admin")
-    week = add_week(admin, "Week 1")
-    _ = add_game(admin, week, "Bears", "Lions", 1h)
-    _ = add_game(admin, week, "Jets", "Bills", 2h)
+    pool = Pool(admin, two_game_week(admin))
+    Pool { ann, bo, cy, dee, week, .. } = pool
     make_tiebreaker(admin, week, "Jets")
-    (ann, bo, cy, dee) = (joined("ann"), joined("bo"), joined("cy"), joined("dee"))
     for (player, points) in [(copy ann, 41), (copy bo, 48), (copy dee, 44)] {
       player.send(guessing(player, week, points))
     }
 
     for player in [copy ann, copy bo, copy cy] { fill_in(player, week, ["Lions", "Bills"]) }
     fill_in(dee, week, ["Bears", "Bills"])
-    scene(Pool { admin, ann, bo, cy, dee, week })
+    scene(pool)
   })
 }
 
@@ -88,17 +99,13 @@ pub fn Pool.guesses(self) -> Text {
     .join(" ")
 }
 
-// Cowboys at Eagles is on Thursday, two games are on Sunday, and the tiebreaker is on Monday. The
-// admin and Ann have picked all four, Bo the Eagles and the Lions, and cy the Bills. Dee has no
-// sheet. Neither the games nor the people are added in the order that they're listed.
+// In the `usual_week`, Monday's game is the tiebreaker. The admin and Ann have picked all four, Bo
+// the Eagles and the Lions, and cy the Bills. Dee has no sheet. Neither the games nor the people
+// are added in the order that they're listed.
 pub fn with_stragglers(scene: fn(Pool)) {
   play(() => {
     admin = signed_in("admin")
-    week = add_week(admin, "Week 1")
-    _ = add_game(admin, week, "Jets", "Bills", next_monday)
-    _ = add_game(admin, week, "Bears", "Lions", sunday)
-    _ = add_game(admin, week, "Cowboys", "Eagles", thursday)
-    _ = add_game(admin, week, "Rams", "Saints", sunday)
+    week = usual_week(admin)
     make_tiebreaker(admin, week, "Jets")
     (dee, cy, bo, ann) = (joined("Dee"), joined("cy"), joined("Bo"), joined("Ann"))
     for team in ["Cowboys", "Bears", "Rams", "Jets"] {

@@ -1,12 +1,14 @@
 import calls
 import server/access_test { Customer }
-import server/scenarios { Reply, TestClient, anonymous, checkpoint, wait }
+import server/scenarios { Reply, TestClient, anonymous, wait }
 import server/two_worlds
 import ../share/schedule { WeekName }
-import ./account { joined, mailed_code, signed_in }
+import ./account { joined, signed_in }
 import ./games
 import ./helpers/leaks { remove_a_game_and_invite, run_a_tiebreaker }
-import ./helpers/organizing { add_game, add_week, declare_winner, edit_game, game_of, make_tiebreaker }
+import ./helpers/organizing {
+  add_game, add_week, declare_winner, edit_game, game_of, make_tiebreaker,
+}
 import ./helpers/playing { fill_in, guessing, picking, swap_of }
 import ./helpers/pools { four_game_week }
 import ./main { play }

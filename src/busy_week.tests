@@ -6,7 +6,7 @@ import server/scenarios { TestClient, wait }
 import ../share/sheet { Line }
 import ./account { joined, signed_in }
 import ./games
-import ./helpers/organizing { add_game, edit_game, monday }
+import ./helpers/organizing { add_game, edit_game, locking, monday }
 import ./helpers/playing { picking, swap_of }
 import ./helpers/pools { four_game_week }
 import ./main { play }
@@ -71,7 +71,7 @@ fn take_a_step(
     ]))
     :reschedule => edit_game(admin, game, it => { it.kickoff = monday + after })
     :remove => admin.send(Server.games.remove(Seen.of(game)))
-    :lock => admin.send(Server.games.lock_now(Seen.of(game)))
+    :lock => admin.send(locking(game))
     else => wait(20m)
   }
 }

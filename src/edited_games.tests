@@ -1,15 +1,15 @@
 // What becomes of people's picks when the organizer edits a game's teams.
 import calls
-import tasks
-import test_tabs { BrowserTab, css }
-import server/scenarios { TestClient, wait }
+import test_tabs { css }
+import server/scenarios { wait }
 import ../share/schedule { Matchup }
-import ./account { joined, signed_in }
+import ./account { signed_in }
 import ./games
 import ./helpers/organizing { add_game, declare_winner, game_of, rename }
-import ./helpers/pages { column, games_tab, table_tab }
+import ./helpers/pages { column, games_tab, table_tab, use_menu }
 import ./helpers/playing { picking, saved_picks, swap_of }
 import ./helpers/pools { Pool, two_game_week }
+import ./helpers/races { race }
 import ./main { play }
 import ./sheets
 
@@ -73,8 +73,7 @@ test "a pick doesn't come back once its player has picked again in that game" {
 // Edits Jets at Bills in the organizer's form, and returns what it warned of before it was saved.
 fn edit_by_form(week: Str, away: Str, home: Str) -> List<Text> {
   tab = games_tab(week)
-  tab.click("Change Jets at Bills")
-  tab.click("Edit")
+  use_menu(tab, "Jets at Bills", "Edit")
   expect tab.count(css("dialog .alert")) == 0
   tab.type("Away", away)
   tab.type("Home", home)
@@ -156,15 +155,8 @@ test "a pick that races with an edit is never given to the new team" {
       away: "Dolphins",
     }))
 
-    bo_is = each(0, 1)
-    replies = simulate(only: [], () => tasks.map_index(2, i => if i == bo_is {
-      bo.post_call(pressing)
-    } else {
-      admin.post_call(editing)
-    }))
-
-    expect replies[1 - bo_is].status() == 200
-    expected = if replies[bo_is].status() == 200 { "Dolphins?" } else { "Bills" }
+    reply = race(bo.new_call(pressing), admin.new_call(editing))
+    expected = if reply.status() == 200 { "Dolphins?" } else { "Bills" }
     expect saved_picks(bo, week) == ["Bears?", expected]
   })
 }

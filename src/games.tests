@@ -1,6 +1,8 @@
-import server/scenarios { TestClient, kill, start, wait }
+import server/scenarios { kill, start, wait }
 import ./account { joined, signed_in }
-import ./helpers/organizing { add_game, declare_winner, edit_game, game_of, monday, rename }
+import ./helpers/organizing {
+  add_game, declare_winner, edit_game, game_of, locking, monday, rename,
+}
 import ./helpers/playing { saved_picks }
 import ./helpers/pools { four_game_week, with_anns_sheet }
 import ./main { play }
@@ -115,11 +117,11 @@ test "a result waits for the kickoff, and doesn't overwrite one that wasn't seen
   play(() => {
     admin = signed_in("admin")
     week = four_game_week(admin)
-    upcoming = Seen.of(game_of(admin, week, "Rams"))
-    expect admin.send(Server.games.set_outcome(upcoming, some(:no_winner))) fails e
+    upcoming = game_of(admin, week, "Rams")
+    expect admin.send(Server.games.set_outcome(Seen.of(upcoming), some(:no_winner))) fails e
       and e.message.contains("hasn't kicked off")
 
-    admin.send(Server.games.lock_now(upcoming))
+    admin.send(locking(upcoming))
     undecided = Seen.of(game_of(admin, week, "Rams"))
     declare_winner(admin, week, "Saints")
     expect admin.send(Server.games.set_outcome(undecided, some(:no_winner))) fails e
@@ -137,7 +139,7 @@ test "a player can't touch the games" {
     expect edit_game(ann, game, it => { it.kickoff = monday + 48h }) fails e
       and e.kind is :forbidden
     expect ann.send(Server.games.remove(Seen.of(game))) fails e and e.kind is :forbidden
-    expect ann.send(Server.games.lock_now(Seen.of(game))) fails e and e.kind is :forbidden
+    expect ann.send(locking(game)) fails e and e.kind is :forbidden
     wait(1h)
     expect declare_winner(ann, week, "Bears") fails e and e.kind is :forbidden
   })

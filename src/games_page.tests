@@ -1,11 +1,13 @@
 // The organizer's Games tab.
 import calls { Seen }
-import test_tabs { BrowserTab, css }
+import test_tabs { css }
 import server/scenarios { wait }
 import ./account { joined, sign_in_by_form, signed_in }
 import ./games
-import ./helpers/organizing { add_game, add_week, declare_winner, edit_game, game_of, monday }
-import ./helpers/pages { games_tab }
+import ./helpers/organizing {
+  add_game, add_week, declare_winner, edit_game, game_of, locking, monday,
+}
+import ./helpers/pages { games_tab, use_menu }
 import ./helpers/pools { four_game_week }
 import ./main { play }
 
@@ -40,20 +42,13 @@ test "the organizer adds games in their own time zone, and a lost reply doesn't 
 test "the organizer edits a game, removes one, and locks one early" {
   play(() => {
     tab = games_tab(four_game_week(signed_in("admin")))
-    tab.click("Change Bears at Lions")
-    tab.click("Edit")
+    use_menu(tab, "Bears at Lions", "Edit")
     tab.type("Kickoff", "2027-03-01T20:00")
     tab.click("Save")
-    for label in [
-      "Change Jets at Bills",
-      "Remove",
-      "Remove it",
-      "Change Colts at Texans",
-      "Lock now",
-      "Lock it",
-    ] {
-      tab.click(label)
-    }
+    use_menu(tab, "Jets at Bills", "Remove")
+    tab.click("Remove it")
+    use_menu(tab, "Colts at Texans", "Lock now")
+    tab.click("Lock it")
 
     expect tab.texts(css(".games b")) == ["Colts at Texans", "Rams at Saints", "Bears at Lions"]
     tab.click("Change Rams at Saints")
@@ -116,15 +111,12 @@ test "each of the organizer's forms keeps its typing, whatever happens to anothe
     week = four_game_week(admin)
     (tab, other) = (games_tab(week), game_of(admin, week, "Bears"))
     field = each("Away team", "Week's name", "Away")
-    if field == "Away" {
-      tab.click("Change Colts at Texans")
-      tab.click("Edit")
-    }
+    if field == "Away" { use_menu(tab, "Colts at Texans", "Edit") }
 
     tab.type(field, "Hamilton")
     match Event.all[each(0..Event.all.size)] {
       :kickoff => wait(1h)
-      :lock => admin.send(Server.games.lock_now(Seen.of(other)))
+      :lock => admin.send(locking(other))
       :winner => {
         wait(1h)
         declare_winner(admin, week, "Bears")

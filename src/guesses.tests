@@ -1,15 +1,15 @@
 // These scenes call the server directly, as anyone could.
 import calls { Seen }
-import tasks
-import server/scenarios { TestClient, kill, start, wait }
+import server/scenarios { kill, start, wait }
 import ../share/schedule { Matchup }
 import ./account { joined, signed_in }
 import ./games
 import ./helpers/organizing {
-  add_game, clear_tiebreaker, edit_game, game_of, make_tiebreaker, rename,
+  add_game, clear_tiebreaker, edit_game, game_of, locking, make_tiebreaker, rename,
 }
 import ./helpers/playing { guessing, picking, saved_picks, swap_of }
 import ./helpers/pools { Pool, two_game_week, with_guesses }
+import ./helpers/races { race }
 import ./main { play }
 import ./sheets
 import ./tables
@@ -106,24 +106,23 @@ test "a guess that races with a lock or an edit is saved for the game that was s
   with_guesses(pool => {
     Pool { admin, ann, week, .. } = pool
     (game, is_lock) = (game_of(admin, week, "Jets"), each(true, false))
-    (entering, ann_is) = (guessing(ann, week, 50), each(0, 1))
     edited = calls.Edit.of(game.matchup, Matchup { ..game.matchup, away: "Dolphins" })
-    replies = simulate(only: [], () => tasks.map_index(2, i => if i == ann_is {
-      ann.post_call(entering)
-    } else if is_lock {
-      admin.post_call(Server.games.lock_now(Seen.of(game)))
-    } else {
-      admin.post_call(Server.games.change(week, game.id, edited, was_warned: true))
-    }))
+    reply = race(
+      ann.new_call(guessing(ann, week, 50)),
+      if is_lock {
+        admin.new_call(locking(game))
+      } else {
+        admin.new_call(Server.games.change(week, game.id, edited, was_warned: true))
+      },
+    )
 
-    expect replies[1 - ann_is].status() == 200
     if not is_lock {
       expect ann.send(Server.sheets.mine(week)).guess is none
       rename(admin, game_of(admin, week, "Dolphins"), "Jets", "Bills")
     }
 
-    is_saved = replies[ann_is].status() == 200
-    expect is_saved or replies[ann_is].contains("that guess wasn't saved")
+    is_saved = reply.status() == 200
+    expect is_saved or reply.contains("that guess wasn't saved")
     expect ann.send(Server.sheets.mine(week)).guess == if is_saved { 50 } else { 41 }
   })
 }

@@ -1,12 +1,12 @@
 // Compares the server with a plain model of the rule that a player has one guess a week, for one
 // game between two teams.
-import calls { Seen }
 import server/scenarios { TestClient, kill, start }
 import ../share/schedule { Game }
 import ../share/tiebreaker { GamePoints }
 import ./account { joined, signed_in }
-import ./games
-import ./helpers/organizing { add_game, add_week, clear_tiebreaker, make_tiebreaker, rename }
+import ./helpers/organizing {
+  add_game, add_week, clear_tiebreaker, lock, locking, make_tiebreaker, rename,
+}
 import ./helpers/playing { guessing, swap_of }
 import ./main { play }
 import ./sheets
@@ -116,7 +116,7 @@ fn take_step(step: Step, edit model: Model, admin: TestClient, ann: TestClient, 
     :swap if has_begun => {}
     :swap => ann.send(Server.sheets.swap(week, [swap_of(ann, week, "Bills", "Rams")]))
     :lock(which) => {
-      admin.send(Server.games.lock_now(Seen.of(slate[Int(which)])))
+      admin.send(locking(slate[Int(which)]))
       model.locked.push(which)
     }
     :restart => {

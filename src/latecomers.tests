@@ -1,15 +1,15 @@
 // The numbers of someone who begins their sheet after the week's games have changed.
 import calls { Seen }
-import tasks
 import server/scenarios { TestClient, kill, start, wait }
 import ../share/schedule { Matchup }
 import ./account { joined, signed_in }
 import ./games
 import ./helpers/organizing {
-  add_game, declare_winner, edit_game, game_of, monday, next_monday, sunday, thursday,
+  add_game, declare_winner, edit_game, game_of, lock, monday, next_monday, sunday, thursday,
 }
 import ./helpers/playing { picking, saved_picks, swap_of }
 import ./helpers/pools { usual_week, weekend }
+import ./helpers/races { race }
 import ./main { play }
 import ./sheets
 import ./tables
@@ -35,7 +35,7 @@ test "a game that's added by mistake costs a latecomer what it costs a perfect s
     pick_each(ann, week, ["Eagles", "Lions", "Saints", "Bills"])
     wait(thursday)
     _ = add_game(admin, week, "Colts", "Texans", sunday)
-    admin.send(Server.games.lock_now(Seen.of(game_of(admin, week, "Colts"))))
+    lock(admin, week, "Colts")
     admin.send(Server.games.set_outcome(Seen.of(game_of(admin, week, "Colts")), some(:no_winner)))
     expect saved_picks(dee, week) == ["Cowboys?", "Bears?", "Rams?", "Jets?", "Colts?"]
     kill()
@@ -90,20 +90,14 @@ test "a game that's added as the first pick is made has one number for everyone"
   play(() => {
     (admin, ann) = (signed_in("admin"), joined("Ann"))
     week = weekend(admin)
-    (first_pick, ann_is) = (picking(ann, week, "Lions"), each(0, 1))
+    first_pick = picking(ann, week, "Lions")
     adding = Server.games.add(week, Matchup {
       away: "Cowboys",
       home: "Eagles",
       kickoff: monday + thursday,
     })
 
-    replies = simulate(only: [], () => tasks.map_index(2, i => if i == ann_is {
-      ann.post_call(first_pick)
-    } else {
-      admin.post_call(adding)
-    }))
-
-    expect replies.all(reply => reply.status() == 200)
+    expect race(ann.new_call(first_pick), admin.new_call(adding)).status() == 200
     expect ann.send(Server.sheets.mine(week)).lines.map(line => line.game_id)
       == admin.send(Server.sheets.mine(week)).lines.map(line => line.game_id)
   })

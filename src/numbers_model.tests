@@ -6,7 +6,7 @@ import ../share/schedule { Game }
 import ../share/sheet { Slot, Swap }
 import ./account { joined, signed_in }
 import ./games
-import ./helpers/organizing { add_game, edit_game, make_tiebreaker, monday }
+import ./helpers/organizing { add_game, edit_game, lock, locking, make_tiebreaker, monday }
 import ./helpers/playing { guessing }
 import ./helpers/pools { four_game_week }
 import ./main { play }
@@ -91,7 +91,7 @@ fn take_step(step: Step, edit model: Model, clients: [TestClient], week: Str) {
       admin.send(Server.games.remove(Seen.of(game), was_warned: true))
       for edit ids in model.sheets { ids.retain(id => id != game.id) }
     }
-    :lock(place) => admin.send(Server.games.lock_now(Seen.of(game_at(slate, place))))
+    :lock(place) => admin.send(locking(game_at(slate, place)))
     :pick(player, place) => {
       game = game_at(slate, place)
       clients[Int(player)].send(Server.sheets.pick(week, game.id, game.matchup.home))

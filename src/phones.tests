@@ -1,10 +1,11 @@
 // What can be read on a phone. These run in Chromium, since they need its layout.
-import calls { Edit, Seen }
+import calls { Edit }
 import test_tabs { BoundingBox, BrowserTab, css }
 import server/scenarios { TestClient, wait }
 import ./account { joined, signed_in }
-import ./games
-import ./helpers/organizing { add_game, add_week, declare_winner, enter_total, game_of, make_tiebreaker }
+import ./helpers/organizing {
+  add_game, add_week, declare_winner, enter_total, lock, make_tiebreaker,
+}
 import ./helpers/pages { column, games_tab }
 import ./helpers/playing { guessing, picking }
 import ./main { play }
@@ -64,7 +65,7 @@ fn expect_menu_beside(tab: BrowserTab, title: Str) {
 test "a game's three result buttons can be read whole, without scrolling sideways" {
   set_time_limit(2m)
   with_long_teams((admin, week) => {
-    admin.send(Server.games.lock_now(Seen.of(game_of(admin, week, "Washington Commanders"))))
+    lock(admin, week, "Washington Commanders")
     tab = games_tab(week)
     tab.resize(each(360, 390), 800)
     expect tab.texts(css(".segmented > button"))
@@ -95,7 +96,7 @@ test "every button on a week's tabs shows its whole label, on the screen and cle
     tab.press("escape")
     tab.click("Pick {teams.home}")
     expect_readable_buttons(tab)
-    admin.send(Server.games.lock_now(Seen.of(game_of(admin, week, teams.away))))
+    lock(admin, week, teams.away)
     expect_readable_buttons(tab)
     declare_winner(admin, week, teams.home)
     expect_readable_buttons(tab)

@@ -1,12 +1,10 @@
 // Compares the server with a plain model of the rule that a pick names a team, and counts only
 // while that team is in the game.
-import calls { Seen }
 import server/scenarios { TestClient, kill, start }
 import ../share/schedule { Side }
 import ../share/sheet { Line }
 import ./account { joined, signed_in }
-import ./games
-import ./helpers/organizing { add_game, add_week, declare_winner, game_of, rename }
+import ./helpers/organizing { add_game, add_week, declare_winner, game_of, lock, rename }
 import ./helpers/playing { swap_of }
 import ./main { play }
 import ./sheets
@@ -55,7 +53,7 @@ test "a player is only ever shown, and scored for, the team that they last chose
         == :to_pick(if model.side() is none { 2 } else { 1 })
     }
 
-    admin.send(Server.games.lock_now(Seen.of(game_of(admin, week, model.away.text))))
+    lock(admin, week, model.away.text)
     declare_winner(admin, week, model.name(winner).text)
     points = if model.side() == winner { model.number } else { 0 }
     expect admin.send(Server.tables.week(week)).entries[0].shown[model.number - 1]

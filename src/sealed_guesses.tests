@@ -1,12 +1,12 @@
 // Looks for a leaked guess. Each scene is played twice, and Ann guesses in only one of them. The
 // outsiders then call every export, including any that's added later.
-import calls { Seen }
 import server/scenarios { TestClient, wait }
 import server/two_worlds
 import ./account { joined, signed_in }
-import ./games
 import ./helpers/leaks { known_writes, remove_a_game_and_invite }
-import ./helpers/organizing { add_game, clear_tiebreaker, declare_winner, enter_total, game_of, make_tiebreaker, rename }
+import ./helpers/organizing {
+  add_game, clear_tiebreaker, declare_winner, enter_total, game_of, lock, make_tiebreaker, rename,
+}
 import ./helpers/playing { guessing, picking, swap_of }
 import ./helpers/pools { two_game_week }
 import ./main { play }
@@ -84,9 +84,7 @@ test "no query tells a guess from a pick or a swap that begins a sheet, until it
       }
 
       if ends_locked {
-        for team in ["Bears", "Bills"] {
-          admin.send(Server.games.lock_now(Seen.of(game_of(admin, week, team))))
-        }
+        for team in ["Bears", "Bills"] { lock(admin, week, team) }
 
         if stage is not :cleared_and_locked { enter_total(admin, week, some(:scored(38))) }
       }

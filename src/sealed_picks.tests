@@ -1,12 +1,10 @@
 // Looks for a leaked pick at each stage of a week. Each scene is played twice, with Ann on one team
 // and then on the other. The outsiders then call every export, including any that's added later.
-import calls { Seen }
 import server/scenarios { wait }
 import server/two_worlds
 import ./account { joined, signed_in }
-import ./games
 import ./helpers/leaks { known_writes, remove_a_game_and_invite }
-import ./helpers/organizing { add_game, add_week, declare_winner, game_of, rename }
+import ./helpers/organizing { add_game, add_week, declare_winner, game_of, lock, rename }
 import ./helpers/playing { picking, swap_of }
 import ./helpers/pools { two_game_week }
 import ./main { play }
@@ -70,9 +68,7 @@ test "no query tells anyone else a pick, at any stage of the week" {
       elapsed = if earlier is :kicked_off | :decided { 1h } else { 0s }
       wait(elapsed)
       for team in earlier_teams {
-        if earlier is :locked_early {
-          admin.send(Server.games.lock_now(Seen.of(game_of(admin, week, team))))
-        }
+        if earlier is :locked_early { lock(admin, week, team) }
 
         if earlier is :decided { declare_winner(admin, week, team) }
       }

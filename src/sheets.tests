@@ -4,9 +4,12 @@ import server/scenarios { TestClient, anonymous, kill, move_clock, start, wait }
 import ../share/sheet { Slot }
 import ./account { joined, signed_in }
 import ./games
-import ./helpers/organizing { add_game, add_week, declare_winner, edit_game, game_of, monday }
+import ./helpers/organizing {
+  add_game, add_week, declare_winner, edit_game, game_of, lock, locking, monday,
+}
 import ./helpers/playing { picking, saved_picks, slot_of, swap_of }
 import ./helpers/pools { with_anns_sheet }
+import ./helpers/races { race }
 import ./main { play }
 import ./people { invited }
 import ./tables
@@ -54,7 +57,7 @@ test "a game that has had a result stays locked when the server's clock is set b
 test "a game that was locked early stays locked when the server restarts with a slower clock" {
   with_anns_sheet((ann, week) => {
     admin = signed_in("admin")
-    admin.send(Server.games.lock_now(calls.Seen.of(game_of(admin, week, "Bears"))))
+    lock(admin, week, "Bears")
     kill()
     move_clock(-30s)
     start([])
@@ -100,20 +103,11 @@ test "a drag that races with the organizer's lock is made whole or not at all" {
       up_one,
       Swap { first: Slot { ..up_one.first, number: 2 }, second: last },
     ])
-    locking = Server.games.lock_now(calls.Seen.of(game_of(admin, week, "Lions")))
-    ann_is = each(0, 1)
-    replies = simulate(only: [], () => tasks.map_index(2, i => if i == ann_is {
-      ann.post_call(dragging)
-    } else {
-      admin.post_call(locking)
-    }))
-
-    expect replies[1 - ann_is].status() == 200
-
-    if replies[ann_is].status() == 200 {
+    reply = race(ann.new_call(dragging), admin.new_call(locking(game_of(admin, week, "Lions"))))
+    if reply.status() == 200 {
       expect saved_picks(ann, week) == ["Texans", "Lions", "Jets", "Rams"]
     } else {
-      expect replies[ann_is].contains("Bears at Lions has kicked off")
+      expect reply.contains("Bears at Lions has kicked off")
       expect saved_picks(ann, week) == ["Jets", "Texans", "Lions", "Rams"]
     }
   })
@@ -188,7 +182,7 @@ test "an added game locks on the number that was last seen, however its kickoff 
     expect ann.send(Server.sheets.mine(week)).lines == last_seen
 
     game = game_of(admin, week, team)
-    admin.send(Server.games.lock_now(calls.Seen.of(game)))
+    admin.send(locking(game))
     expect ann.send(Server.sheets.mine(week)).lines == last_seen
     expect admin.send(Server.tables.week(week)).entries[0].shown
       == last_seen.map(line => if line.game_id == game.id { some(copy line) } else { none })

@@ -1,10 +1,10 @@
 // An organizer whose screen is behind, and so didn't warn them.
-import calls { Seen }
 import test_tabs { BrowserTab, css }
 import server/scenarios { TestClient, wait }
 import ./account { joined, signed_in }
-import ./games
-import ./helpers/organizing { clear_tiebreaker, edit_game, game_of, make_tiebreaker, monday, thursday }
+import ./helpers/organizing {
+  clear_tiebreaker, edit_game, game_of, lock, make_tiebreaker, monday, thursday,
+}
 import ./helpers/pages { games_tab, use_menu }
 import ./helpers/playing { guessing }
 import ./helpers/pools { usual_week }
@@ -181,11 +181,7 @@ test "nothing in a game's menu chooses a tiebreaker for good unless its organize
     var at_beginning: Text? = none
     told = agree_late(tab, each(0..most_items), each(Lag.offline, Lag.question_left_open), () => {
       if beginning is :lock_after_clearing { clear_tiebreaker(admin, week) }
-      if beginning is :kickoff {
-        wait(2m)
-      } else {
-        admin.send(Server.games.lock_now(Seen.of(game_of(admin, week, "Eagles"))))
-      }
+      if beginning is :kickoff { wait(2m) } else { lock(admin, week, "Eagles") }
 
       at_beginning = ann.send(Server.sheets.mine(week)).tiebreaker?.game_id
     })

@@ -1,19 +1,17 @@
 // These scenes call the server directly, as anyone could.
 import calls { Edit, Seen }
 import tasks
-import server/scenarios { TestClient, anonymous, wait }
-import ./account { joined, signed_in }
+import server/scenarios { anonymous }
+import ./account
 import ./games
-import ./helpers/organizing { add_game, game_of, monday, next_monday, rename, sunday, thursday }
+import ./helpers/organizing {
+  add_game, game_of, lock, locking, monday, next_monday, rename, sunday, thursday,
+}
 import ./helpers/playing { guessing, picking }
 import ./helpers/pools { Pool, with_stragglers }
 import ./people { id_of }
 
 with scenarios
-
-fn Pool.lock(self, team: Str) {
-  @admin.send(Server.games.lock_now(Seen.of(game_of(@admin, @week, team))))
-}
 
 // When the next lock is, and who is named.
 fn Pool.listed(self) -> (Duration, Text)? {
@@ -24,13 +22,13 @@ fn Pool.listed(self) -> (Duration, Text)? {
 test "the list is for each lock in turn, and covers every game that kicks off then" {
   with_stragglers(pool => {
     expect pool.listed() == (thursday, "cy, Dee")
-    pool.lock("Eagles")
+    lock(pool.admin, pool.week, "Eagles")
     expect pool.listed() == (sunday, "Bo, cy, Dee")
-    pool.lock("Saints")
+    lock(pool.admin, pool.week, "Saints")
     expect pool.listed() == (sunday, "cy, Dee")
-    pool.lock("Lions")
+    lock(pool.admin, pool.week, "Lions")
     expect pool.listed() == (next_monday, "Bo, Dee")
-    pool.lock("Bills")
+    lock(pool.admin, pool.week, "Bills")
     expect pool.listed() is none
     expect pool.admin.send(Server.still_to_pick.list("nowhere")) fails e and e.kind is :not_found
   })
@@ -38,7 +36,7 @@ test "the list is for each lock in turn, and covers every game that kicks off th
 
 test "a guess isn't a pick, and an organizer who hasn't picked is named too" {
   with_stragglers(pool => {
-    for team in ["Eagles", "Saints", "Lions"] { pool.lock(team) }
+    for team in ["Eagles", "Saints", "Lions"] { lock(pool.admin, pool.week, team) }
     pool.dee.send(guessing(pool.dee, pool.week, 41))
     expect pool.listed() == (next_monday, "Bo, Dee")
     _ = add_game(pool.admin, pool.week, "Colts", "Texans", next_monday)
@@ -66,7 +64,7 @@ test "a game that's removed and entered again has to be picked again" {
 
 test "accents and outer spaces don't upset the order of the names" {
   with_stragglers(pool => {
-    pool.lock("Eagles")
+    lock(pool.admin, pool.week, "Eagles")
     _ = pool.bo.send(Server.account.rename(Edit.of("Bo", " Zed")))
     _ = pool.cy.send(Server.account.rename(Edit.of("cy", "Émile")))
     expect pool.listed() == (sunday, "Dee, Émile,  Zed")
@@ -89,10 +87,10 @@ test "a list that's asked for as a pick is made and its game locks is true of so
   set_time_limit(3m)
   with_stragglers(pool => {
     pressing = picking(pool.cy, pool.week, "Cowboys")
-    locking = Server.games.lock_now(Seen.of(game_of(pool.admin, pool.week, "Cowboys")))
+    closing = locking(game_of(pool.admin, pool.week, "Cowboys"))
     seen = simulate(only: [], () => tasks.map_index(3, i => {
       if i == 0 { return pool.listed() }
-      _ = if i == 1 { pool.cy.post_call(pressing) } else { pool.admin.post_call(locking) }
+      _ = if i == 1 { pool.cy.post_call(pressing) } else { pool.admin.post_call(closing) }
       none
     }))
 

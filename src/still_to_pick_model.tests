@@ -1,12 +1,10 @@
 // Compares "Still to pick" with a plain model, which only remembers who has ever picked in a game.
-import calls { Seen }
 import server/scenarios { TestClient, kill, start, wait }
 import ../share/schedule { Game, Side }
 import ../share/sheet
 import ../share/sheet { Slot, Swap }
 import ./account { joined, signed_in }
-import ./games
-import ./helpers/organizing { add_game, add_week, edit_game, monday, rename }
+import ./helpers/organizing { add_game, add_week, edit_game, lock, locking, monday, rename }
 import ./main { play }
 import ./people { id_of }
 import ./sheets
@@ -107,7 +105,7 @@ fn take_step(
       rename(admin, games[which], away, "Home {which}")
     }
     :lock(which) => {
-      admin.send(Server.games.lock_now(Seen.of(games[which])))
+      admin.send(locking(games[which]))
       _ = model.locked.add(which)
     }
     :disable_or_enable_cy => {

@@ -4,7 +4,7 @@ import test_tabs { BrowserTab, css }
 import server/scenarios { anonymous, wait }
 import ./account { joined, signed_in }
 import ./helpers/organizing { add_week, next_monday, thursday }
-import ./helpers/pages { games_tab }
+import ./helpers/pages { games_tab, use_menu }
 import ./helpers/playing { picking, swap_of }
 import ./helpers/pools { with_stragglers }
 import ./people { id_of }
@@ -70,11 +70,12 @@ test "the list follows a game that's brought forward, and then locked" {
   set_time_limit(2m)
   with_stragglers(pool => {
     tab = games_tab(pool.week)
-    for label in ["Change Jets at Bills", "Edit"] { tab.click(label) }
+    use_menu(tab, "Jets at Bills", "Edit")
     tab.type("Kickoff", "2027-03-03T20:00")
     tab.click("Save")
     expect shown(tab) == [on_wednesday, "2 players", "Bo", "Dee"]
-    for label in ["Change Jets at Bills", "Lock now", "Lock it"] { tab.click(label) }
+    use_menu(tab, "Jets at Bills", "Lock now")
+    tab.click("Lock it")
     expect shown(tab) == [on_thursday, "2 players", "cy", "Dee"]
   })
 }
@@ -83,7 +84,7 @@ test "an edit that drops a team says that the list won't name its backers" {
   set_time_limit(2m)
   with_stragglers(pool => {
     tab = games_tab(pool.week)
-    for label in ["Change Cowboys at Eagles", "Edit"] { tab.click(label) }
+    use_menu(tab, "Cowboys at Eagles", "Edit")
     tab.type("Home", "Philadelphia Eagles")
     expect not tab.has_text(css("dialog"), "Still to pick")
     tab.type("Home", "Browns")

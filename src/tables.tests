@@ -1,5 +1,5 @@
 // Every figure here was worked out by hand from the three sheets in `three_sheets`.
-import test_tabs { BrowserTab, css }
+import test_tabs { css }
 import server/scenarios { TestClient, kill, start, wait }
 import ./account { joined, signed_in }
 import ./helpers/organizing { add_game, add_week, declare_winner }

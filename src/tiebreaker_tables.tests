@@ -1,11 +1,10 @@
 // The tiebreaker in both tables. Every figure was worked out by hand from `with_guesses`.
-import calls { Edit, Seen }
+import calls { Edit }
 import test_tabs { BrowserTab, css }
 import server/scenarios { wait }
 import ../share/tiebreaker { Total }
 import ./account
-import ./games
-import ./helpers/organizing { declare_winner, enter_total, game_of, rename }
+import ./helpers/organizing { declare_winner, enter_total, game_of, lock, rename }
 import ./helpers/pages { column, table_tab }
 import ./helpers/playing { guessing }
 import ./helpers/pools { Pool, with_guesses }
@@ -107,7 +106,7 @@ test "an open table shows the guesses once their game is locked, and a late one 
     expect tab.texts(css("thead th")) == ["Player", "Points", "Can reach", "CHI at DET"]
     expect total_line(tab).is_empty()
 
-    admin.send(Server.games.lock_now(Seen.of(game_of(admin, week, "Jets"))))
+    lock(admin, week, "Jets")
     expect ann.send(from_old_screen) fails e and e.message.contains("has kicked off")
     expect rows(tab) == ["1. ann 0, 38", "1. bo 0, 48", "1. cy 0, None", "1. dee 0, 44"]
     expect tab.texts(css("thead th"))[..4] == ["Player", "Points", "Guess", "Can reach"]

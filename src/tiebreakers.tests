@@ -5,7 +5,9 @@ import server/scenarios { TestClient, kill, move_clock, start, wait }
 import ../share/schedule { WeekName }
 import ./account { joined, signed_in }
 import ./games
-import ./helpers/organizing { choosing, clear_tiebreaker, declare_winner, enter_total, game_of, make_tiebreaker, tiebreaker_of }
+import ./helpers/organizing {
+  choosing, clear_tiebreaker, declare_winner, enter_total, game_of, make_tiebreaker, tiebreaker_of,
+}
 import ./helpers/pools { four_game_week }
 import ./main { play }
 import ./sheets

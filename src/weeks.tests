@@ -1,5 +1,5 @@
 import test_tabs { css, open_tab }
-import server/scenarios { TestClient, anonymous, wait }
+import server/scenarios { anonymous, wait }
 import ./account { join_by_form, joined, signed_in }
 import ./helpers/organizing { add_game, add_week, declare_winner }
 import ./helpers/pools { with_anns_sheet }

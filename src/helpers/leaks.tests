@@ -5,7 +5,9 @@ import ../account { mailed_code }
 import ../games
 import ../people
 import ../reset
-import ./organizing { add_game, add_week, clear_tiebreaker, declare_winner, enter_total, game_of, make_tiebreaker }
+import ./organizing {
+  add_game, add_week, clear_tiebreaker, declare_winner, enter_total, game_of, lock, make_tiebreaker,
+}
 import ./playing { guessing }
 
 // `two_worlds` can't make up the arguments for these calls.
@@ -27,7 +29,7 @@ pub fn run_a_tiebreaker(admin: TestClient) {
   admin.send(guessing(admin, week, 41))
   clear_tiebreaker(admin, week)
   make_tiebreaker(admin, week, "Chiefs")
-  admin.send(Server.games.lock_now(calls.Seen.of(game_of(admin, week, "Chiefs"))))
+  lock(admin, week, "Chiefs")
   declare_winner(admin, week, "Chiefs")
   enter_total(admin, week, some(:scored(44)))
 }

@@ -48,6 +48,12 @@ pub fn rename(organizer: TestClient, game: Game, away: Str, home: Str) {
   edit_game(organizer, game, it => { it = Matchup { ..it, away, home } })
 }
 
+pub fn locking(game: Game) -> calls.ExportCall<()> { Server.games.lock_now(Seen.of(game)) }
+
+pub fn lock(organizer: TestClient, week: Str, team: Str) {
+  organizer.send(locking(game_of(organizer, week, team)))
+}
+
 pub fn declare_winner(organizer: TestClient, week: Str, team: Str) {
   game = game_of(organizer, week, team)
   outcome: Outcome = :won(if game.matchup.home == team { :home } else { :away })

@@ -103,7 +103,7 @@ The proofs trust Stet's store, its sign-in and its comparison of names, and say 
 - The points in a player's list of weeks, season totals and ranks, accounts, keeping visitors out, and calls that race or are sent twice.
 - That every button on a week's tabs shows its whole label on a phone 360 pixels wide, even for a team's name of 40 characters, and that both tables show a player's name of that length whole.
 - Everything on the page, including the team that a press names, the swaps that a drag sends, the warnings about a dropped team or dropped guesses, trying out a total, stale screens, lost replies and restarts.
-- That picks saved by an earlier release keep the teams that they showed (test/earlier_release.py), that weeks saved before there were tiebreakers keep their winners (test/before_tiebreakers.py), and that an upgrade moves no number (test/before_shared_numbers.py).
+- That picks saved by an earlier release keep the teams that they showed (test/before_team_picks.py), that weeks saved before there were tiebreakers keep their winners (test/before_tiebreakers.py), and that an upgrade moves no number (test/before_shared_numbers.py).
 - A season of 40 players and 288 games, with a tiebreaker each week, on the built server (test/full_season.py).
 
 ## The code

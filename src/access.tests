@@ -5,7 +5,7 @@ import server/two_worlds
 import ../share/schedule { WeekName }
 import ./account { joined, signed_in }
 import ./games
-import ./helpers/leaks { remove_a_game_and_invite, run_a_tiebreaker }
+import ./helpers/leaks { make_sample_calls, run_a_tiebreaker }
 import ./helpers/organizing {
   add_game, add_week, declare_winner, edit_game, game_of, make_tiebreaker,
 }
@@ -49,7 +49,7 @@ test "nobody else can tell a pick or its number before kickoff, even the admin" 
     declare_winner(admin, week, "Lions")
     edit_game(admin, game_of(admin, week, "Texans"), it => { it.away = "Indianapolis" })
     for outsider in [bo, admin] { _ = swap_and_pick(outsider, week, "Jets", "Rams") }
-    remove_a_game_and_invite(admin)
+    make_sample_calls(admin)
   })
 }
 

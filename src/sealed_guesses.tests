@@ -3,7 +3,7 @@
 import server/scenarios { TestClient, wait }
 import server/two_worlds
 import ./account { joined, signed_in }
-import ./helpers/leaks { known_writes, remove_a_game_and_invite }
+import ./helpers/leaks { known_writes, make_sample_calls }
 import ./helpers/organizing {
   add_game, clear_tiebreaker, declare_winner, enter_total, game_of, lock, make_tiebreaker, rename,
 }
@@ -34,7 +34,7 @@ test "nobody else can tell whether a player has guessed, whatever they read or w
       outsider.send(Server.sheets.swap(week, [swap_of(outsider, week, "Jets", "Jets")]))
     }
 
-    remove_a_game_and_invite(admin)
+    make_sample_calls(admin)
   })
 }
 

@@ -3,7 +3,7 @@
 import server/scenarios { wait }
 import server/two_worlds
 import ./account { joined, signed_in }
-import ./helpers/leaks { known_writes, remove_a_game_and_invite }
+import ./helpers/leaks { known_writes, make_sample_calls }
 import ./helpers/organizing { add_game, add_week, declare_winner, game_of, lock, rename }
 import ./helpers/playing { picking, swap_of }
 import ./helpers/pools { two_game_week }
@@ -32,7 +32,7 @@ test "nobody else can tell a pick in the week's last open game, whatever they re
       outsider.send(Server.sheets.swap(week, [swap_of(outsider, week, "Jets", "Jets")]))
     }
 
-    remove_a_game_and_invite(admin)
+    make_sample_calls(admin)
   })
 }
 

@@ -10,16 +10,17 @@ import ./organizing {
 }
 import ./playing { guessing }
 
-// `two_worlds` can't make up the arguments for these calls.
-pub fn remove_a_game_and_invite(admin: TestClient) {
-  next = add_week(admin, "Week 2")
-  for team in ["Eagles", "Browns"] { _ = add_game(admin, next, team, "Giants", 999h) }
-  admin.send(Server.games.remove(calls.Seen.of(game_of(admin, next, "Eagles"))))
+// `two_worlds` can't make up the arguments for these calls, so a scene has to make them.
+pub fn make_sample_calls(admin: TestClient) {
+  remove_a_game(admin)
   run_a_tiebreaker(admin)
+  invite_a_player(admin)
+}
 
-  since = checkpoint()
-  admin.send(Server.people.invite("Cy", "cy@example.com", :player))
-  anonymous().send(Server.reset.set_password(mailed_code("cy", since), "a-password"))
+fn remove_a_game(admin: TestClient) {
+  week = add_week(admin, "Week 2")
+  for team in ["Eagles", "Browns"] { _ = add_game(admin, week, team, "Giants", 999h) }
+  admin.send(Server.games.remove(calls.Seen.of(game_of(admin, week, "Eagles"))))
 }
 
 pub fn run_a_tiebreaker(admin: TestClient) {
@@ -32,6 +33,12 @@ pub fn run_a_tiebreaker(admin: TestClient) {
   lock(admin, week, "Chiefs")
   declare_winner(admin, week, "Chiefs")
   enter_total(admin, week, some(:scored(44)))
+}
+
+fn invite_a_player(admin: TestClient) {
+  since = checkpoint()
+  admin.send(Server.people.invite("Cy", "cy@example.com", :player))
+  anonymous().send(Server.reset.set_password(mailed_code("cy", since), "a-password"))
 }
 
 // Trying these at each stage would take too long, so the tests of every stage leave them out.

@@ -2,7 +2,7 @@
 """Starts the built server on data from the last release that saved a pick as a side, and let
 people share a name.
 
-That release wrote earlier_release.tar.gz. Its people are Admin (admin@), Ann (ann@), Bo (bo@) and a
+That release wrote before_team_picks.tar.gz. Its people are Admin (admin@), Ann (ann@), Bo (bo@) and a
 second Ann (ann.b@), who has no sheet.
 - Week 1: Bears at Lions is locked, with no picks. In Jets at Bills, on 2, Ann has the Jets and Bo
   has the Bills.

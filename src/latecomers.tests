@@ -5,7 +5,8 @@ import ../share/schedule { Matchup }
 import ./account { joined, signed_in }
 import ./games
 import ./helpers/organizing {
-  add_game, declare_winner, edit_game, game_of, lock, monday, next_monday, sunday, thursday,
+  add_game, add_week, declare_winner, edit_game, game_of, lock, monday, next_monday, sunday,
+  thursday,
 }
 import ./helpers/playing { picking, saved_picks, swap_of }
 import ./helpers/pools { usual_week, weekend }
@@ -100,5 +101,21 @@ test "a game that's added as the first pick is made has one number for everyone"
     expect race(ann.new_call(first_pick), admin.new_call(adding)).status() == 200
     expect ann.send(Server.sheets.mine(week)).lines.map(line => line.game_id)
       == admin.send(Server.sheets.mine(week)).lines.map(line => line.game_id)
+  })
+}
+
+test "a week that has been emptied numbers its new games in the order that they're added" {
+  play(() => {
+    (admin, ann, bo) = (signed_in("admin"), joined("Ann"), joined("Bo"))
+    week = add_week(admin, "Week 1")
+    _ = add_game(admin, week, "Bears", "Lions", sunday)
+    ann.send(picking(ann, week, "Lions"))
+    admin.send(Server.games.remove(Seen.of(game_of(admin, week, "Bears"))))
+    _ = add_game(admin, week, "Jets", "Bills", next_monday)
+    _ = add_game(admin, week, "Cowboys", "Eagles", thursday)
+    expect saved_picks(ann, week) == ["Jets?", "Cowboys?"]
+    expect saved_picks(bo, week) == ["Jets?", "Cowboys?"]
+    expect results(bo) == ["Ann lost with 0"]
+    expect bo.send(Server.tables.week(week)).entries.map(entry => entry.name) == ["Ann"]
   })
 }

@@ -8,6 +8,7 @@ import ./helpers/organizing {
 }
 import ./helpers/pages { column, games_tab }
 import ./helpers/playing { guessing, picking }
+import ./helpers/pools { one_game_week }
 import ./main { play }
 
 with scenarios, test_tabs
@@ -146,8 +147,7 @@ fn contains(outer: BoundingBox, inner: BoundingBox) -> Bool {
 fn with_players(names: [Str], has_tiebreaker: Bool, scene: fn(TestClient, Str)) {
   play(() => {
     admin = signed_in("admin")
-    week = add_week(admin, "Week 1")
-    _ = add_game(admin, week, "Jets", "Bills", 1h)
+    week = one_game_week(admin)
     if has_tiebreaker { make_tiebreaker(admin, week, "Jets") }
     for i, name in names {
       player = joined("player{i}")

@@ -1,12 +1,18 @@
-// Every figure here was worked out by hand from the three sheets in `three_sheets`.
+// Every figure here was worked out by hand, most of them from the sheets in `three_sheets`.
+import calls { Edit, Seen }
 import test_tabs { css }
 import server/scenarios { TestClient, kill, start, wait }
+import ../share/schedule { WeekName }
 import ./account { joined, signed_in }
-import ./helpers/organizing { add_game, add_week, declare_winner }
+import ./games
+import ./helpers/organizing { add_game, add_week, declare_winner, game_of }
 import ./helpers/pages { column, table_tab }
-import ./helpers/playing { fill_in }
-import ./helpers/pools { four_game_week }
+import ./helpers/playing { fill_in, picking }
+import ./helpers/pools { Pool, four_game_week, one_game_week }
 import ./main { play }
+import ./people { id_of }
+import ./sheets
+import ./weeks
 
 with scenarios, test_tabs
 
@@ -133,6 +139,70 @@ test "a season adds up its own weeks, and counts only a finished one as a win" {
     tab.click("2025")
     expect tab.texts(css("h1")) == ["2025 season"]
     expect column(tab, ".player-name") == "bo" and column(tab, ".points") == "2"
+  })
+}
+
+test "a team that plays twice in a week is picked and scored in each game separately" {
+  play(() => {
+    (admin, ann, bo) = (signed_in("admin"), joined("ann"), joined("bo"))
+    week = add_week(admin, "Week 1")
+    first = add_game(admin, week, "Jets", "Bills", 1h)
+    second = add_game(admin, week, "Jets", "Dolphins", 2h)
+    ann.send(Server.sheets.pick(week, first, "Jets"))
+    bo.send(Server.sheets.pick(week, first, "Bills"))
+    bo.send(Server.sheets.pick(week, second, "Jets"))
+    wait(2h)
+    for game in admin.send(Server.sheets.mine(week)).games {
+      admin.send(Server.games.set_outcome(Seen.of(game), some(:won(:away))))
+    }
+
+    tab = table_tab(ann, week)
+    expect column(tab, ".player-name") == "bo, ann" and column(tab, ".points") == "2, 1"
+    expect column(tab, ".outlook") == "Winner, Out"
+  })
+}
+
+// Ann has won the only week of 2026, by 1 point to Bo's 0.
+fn with_anns_win(scene: fn(Pool)) {
+  play(() => {
+    admin = signed_in("admin")
+    pool = Pool(admin, one_game_week(admin))
+    pool.ann.send(picking(pool.ann, pool.week, "Bills"))
+    pool.bo.send(picking(pool.bo, pool.week, "Jets"))
+    wait(1h)
+    declare_winner(admin, pool.week, "Bills")
+    scene(pool)
+  })
+}
+
+test "a week that's moved to another season takes its points and its win along" {
+  with_anns_win(pool => {
+    name = pool.admin.send(Server.sheets.mine(pool.week)).week.name
+    moved = Edit.of(name, WeekName { ..name, season: 2025 })
+    _ = pool.admin.send(Server.weeks.rename(pool.week, moved))
+
+    tab = pool.bo.open_tab("/season?year=2025")
+    expect column(tab, ".player-name") == "ann, bo"
+    expect column(tab, ".points") == "1, 0" and column(tab, ".wins") == "1, 0"
+
+    tab.visit("/season?year=2026")
+    expect tab.texts(css("h1")) == ["Season"] and tab.is_visible("Nobody has made a pick yet.")
+  })
+}
+
+test "a winner who is renamed and disabled keeps the win, until the result is taken back" {
+  with_anns_win(pool => {
+    Pool { admin, ann, bo, week, .. } = pool
+    _ = ann.send(Server.account.rename(Edit.of("ann", "Annie")))
+    admin.send(Server.people.set_disabled(id_of(admin, "ann"), true))
+    tab = bo.open_tab("/season")
+    expect column(tab, ".player-name") == "Annie, bo"
+    expect column(tab, ".points") == "1, 0" and column(tab, ".wins") == "1, 0"
+
+    admin.send(Server.games.set_outcome(Seen.of(game_of(admin, week, "Bills")), none))
+    wait(5s)
+    expect column(tab, ".player-name") == "Annie, bo"
+    expect column(tab, ".points") == "0, 0" and column(tab, ".wins") == "0, 0"
   })
 }
 

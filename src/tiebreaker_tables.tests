@@ -1,13 +1,14 @@
-// The tiebreaker in both tables. Every figure was worked out by hand from `with_guesses`.
+// The tiebreaker in both tables. Every figure was worked out by hand.
 import calls { Edit }
 import test_tabs { BrowserTab, css }
 import server/scenarios { wait }
 import ../share/tiebreaker { Total }
-import ./account
-import ./helpers/organizing { declare_winner, enter_total, game_of, lock, rename }
+import ./account { signed_in }
+import ./helpers/organizing { declare_winner, enter_total, game_of, lock, make_tiebreaker, rename }
 import ./helpers/pages { column, table_tab }
-import ./helpers/playing { guessing }
-import ./helpers/pools { Pool, with_guesses }
+import ./helpers/playing { guessing, picking }
+import ./helpers/pools { Pool, one_game_week, with_guesses }
+import ./main { play }
 
 with scenarios, test_tabs
 
@@ -92,6 +93,24 @@ test "level leaders wait for a total or for No total, and a sole leader doesn't"
     expect rows(tab)
       == ["1. dee 3, 44 exact", "2. ann 2, 41 off by 3", "3. bo 2, 48 off by 4", "4. cy 2, None"]
     expect pool.winners(tab) == "dee" and total_line(tab) == ["Total 44"]
+  })
+}
+
+test "level leaders wait for the total even if none of them guessed, and then share the week" {
+  set_time_limit(2m)
+  play(() => {
+    admin = signed_in("admin")
+    pool = Pool(admin, one_game_week(admin))
+    make_tiebreaker(admin, pool.week, "Jets")
+    for player in [pool.ann, pool.bo] { player.send(picking(player, pool.week, "Bills")) }
+    wait(1h)
+    declare_winner(admin, pool.week, "Bills")
+    tab = table_tab(pool.cy, pool.week)
+    expect total_line(tab) == ["Total to come", waiting] and pool.winners(tab) == ""
+
+    enter_total(admin, pool.week, some(:scored(44)))
+    expect rows(tab) == ["1. ann 1, None", "1. bo 1, None"]
+    expect total_line(tab) == ["Total 44"] and pool.winners(tab) == "ann, bo"
   })
 }
 

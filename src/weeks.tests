@@ -2,7 +2,7 @@ import test_tabs { css, open_tab }
 import server/scenarios { anonymous, wait }
 import ./account { join_by_form, joined, signed_in }
 import ./helpers/organizing { add_game, add_week, declare_winner }
-import ./helpers/pools { with_anns_sheet }
+import ./helpers/pools { one_game_week, with_anns_sheet }
 import ./main { play }
 
 with scenarios
@@ -77,6 +77,22 @@ test "the first screen is the week that's being played" with test_tabs {
     tab = ann.open_tab("/")
     tab.click("Previous week")
     expect tab.texts(css("h1")) == ["Week 1"] and not tab.is_visible("Previous week")
+  })
+}
+
+test "the app stays on a week for 12 hours after its kickoff" with test_tabs {
+  play(() => {
+    admin = signed_in("admin")
+    _ = one_game_week(admin)
+    _ = add_game(admin, add_week(admin, "Week 2"), "Eagles", "Giants", 24h * 4)
+
+    // That game is at 10:00 AM, and these waits end at 9:58 PM and 10:01 PM.
+    for (time, title) in [(12h + 58m, "Week 1"), (3m, "Week 2")] {
+      wait(time)
+      tab = admin.open_tab("/")
+      expect tab.texts(css("h1")) == [title]
+      tab.close()
+    }
   })
 }
 

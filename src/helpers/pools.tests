@@ -18,6 +18,13 @@ pub fn four_game_week(organizer: TestClient) -> Text {
   week
 }
 
+// Jets at Bills kicks off in an hour.
+pub fn one_game_week(organizer: TestClient) -> Text {
+  week = add_week(organizer, "Week 1")
+  _ = add_game(organizer, week, "Jets", "Bills", 1h)
+  week
+}
+
 // Bears at Lions kicks off in an hour, and Jets at Bills an hour later.
 pub fn two_game_week(organizer: TestClient) -> Text {
   week = add_week(organizer, "Week 1")

@@ -7,18 +7,9 @@ the Bills on Monday, and then the Eagles were added on Thursday. Dee has no shee
 - Week 1: Ann picked the first three before the Eagles were added.
 - Week 2: nobody has a sheet.
 """
-import pathlib, tarfile
-from built_server import running, signed_in
+from built_server import numbered, restore_data, running, signed_in
 
-
-def numbered(player, week):
-    own = player.call("sheets/mine", week_id=week)
-    homes = {game["id"]: game["matchup"]["home"] for game in own["games"]}
-    return " ".join(homes[line["game_id"]] for line in own["lines"])
-
-
-with tarfile.open(pathlib.Path(__file__).with_suffix(".tar.gz")) as saved:
-    saved.extractall("data")
+restore_data("before_shared_numbers")
 
 with running():
     admin, ann, dee = map(signed_in, ["admin", "ann", "dee"])

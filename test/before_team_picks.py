@@ -9,8 +9,7 @@ second Ann (ann.b@), who has no sheet.
 - Week 2: on 1, Ann's Texans have beaten Bo's Colts. On 2, Bo has the Saints. Ann picked the Rams,
   who were then edited to the Eagles, so that release showed her the Eagles.
 """
-import pathlib, tarfile
-from built_server import running, signed_in
+from built_server import restore_data, running, signed_in
 
 
 def picks(player, week):
@@ -37,8 +36,7 @@ def edit_last_game(admin, week, away, home):
     admin.call("games/change", week_id=week, id=game["id"], edited=edited)
 
 
-with tarfile.open(pathlib.Path(__file__).with_suffix(".tar.gz")) as saved:
-    saved.extractall("data")
+restore_data("before_team_picks")
 
 with running():
     admin, ann, bo = map(signed_in, ["admin", "ann", "bo"])

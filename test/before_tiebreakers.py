@@ -6,8 +6,7 @@ sheet.
 - Week 1: the Texans have beaten the Colts.
 - Week 2: Bears at Lions is locked. Jets at Bills and Rams at Saints are open.
 """
-import pathlib, tarfile
-from built_server import running, signed_in
+from built_server import restore_data, running, signed_in
 
 
 def winners(player, week):
@@ -19,8 +18,7 @@ def guesses(player, week):
     return {it["name"]: it.get("guess") for it in player.call("tables/week", week_id=week)["entries"]}
 
 
-with tarfile.open(pathlib.Path(__file__).with_suffix(".tar.gz")) as saved:
-    saved.extractall("data")
+restore_data("before_tiebreakers")
 
 with running():
     admin, ann, eli = map(signed_in, ["admin", "ann", "eli"])

@@ -1,5 +1,5 @@
 """What the scripts need to start the built server and call it."""
-import contextlib, http.client, json, os, subprocess, time
+import contextlib, http.client, json, os, pathlib, subprocess, tarfile, time
 
 PASSWORD = "a-password"
 
@@ -26,6 +26,19 @@ def signed_in(name):
     client = Client()
     client.call("account/sign_in", email=f"{name}@example.com", password=PASSWORD)
     return client
+
+
+def numbered(player, week):
+    """The home teams on a player's sheet, from number one up."""
+    own = player.call("sheets/mine", week_id=week)
+    homes = {game["id"]: game["matchup"]["home"] for game in own["games"]}
+    return " ".join(homes[line["game_id"]] for line in own["lines"])
+
+
+def restore_data(release):
+    """Unpacks what an earlier release saved, for the server to start on."""
+    with tarfile.open(pathlib.Path(__file__).with_name(f"{release}.tar.gz")) as saved:
+        saved.extractall("data")
 
 
 def wait_until_ready():

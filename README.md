@@ -107,7 +107,7 @@ The proofs trust Stet's store, its sign-in and its comparison of names, and say 
 - A season of 40 players and 288 games, with a tiebreaker each week, on the built server (test/full_season.py).
 
 ## The code
-Start with share/sheet.stet, which both sides use. src/ is the server: state.stet has what's saved, picks.stet keeps each pick with its team, numbering.stet keeps numbers in place, saved_guess.stet says when a guess counts, and access.stet says who sees what. site/ is the page, which starts in site/src/app.stet.
+Start with share/sheet.stet, which both sides use. src/ is the server: state.stet has what's saved, saved_sheet.stet reads a sheet, numbering.stet keeps numbers in place, saved_guess.stet says when a guess counts, and access.stet says who sees what. site/ is the page, which starts in site/src/app.stet.
 
 The page uses Stet's look, data_table, sortable, tabs, menus, dialog, toasts and combobox. Kickoffs are written out in full, and not with relative_time, since "in 2 days" is too vague for a deadline.
 

@@ -50,51 +50,54 @@ pub fn is_open(games: [Game], game_id: Str) -> Bool {
   games.any(game => game.id == game_id and game.is_open())
 }
 
-// Brings a saved sheet up to date with the week's games. A removed game loses its line, and each
-// new one takes the next number. With no saved lines, it's numbered in the order of `games`.
-pub fn fitted(saved: [Line], games: [Game]) -> List<Line> {
+// A sheet with no picks, which numbers these games from one up.
+pub fn blank(game_ids: [Text]) -> List<Line> {
+  claim result.size == game_ids.size
+  claim every place, game_id in game_ids { result[place] == Line { game_id } }
+
+  game_ids.map(game_id => Line { game_id })
+}
+
+// Brings lines that were numbered earlier up to date with the week's games. A removed game loses
+// its line, and each new one takes the next number.
+pub fn fitted(prior: [Line], games: [Game]) -> List<Line> {
   claim fits(result, games)
 
-  // A sheet reads back as it was saved, and nobody is given a pick that they didn't make.
-  claim if fits(saved, games) { result == saved }
-  claim every line in result { line.side is none or saved.has(line) }
+  // Lines that already fit are left alone, and nobody is given a pick that they didn't make.
+  claim if fits(prior, games) { result == prior }
+  claim every line in result { line.side is none or prior.has(line) }
 
-  // A saved sheet keeps its picks, and its order owes nothing to the kickoffs.
-  claim has_saved_picks(result, saved)
-  claim if not saved.is_empty() { is_in_order(result, saved) }
-  claim if saved.is_empty() and has_distinct_ids(games) { is_blank_for(result, games) }
+  // Each line keeps its pick, and their order owes nothing to the kickoffs.
+  claim has_prior_picks(result, prior)
+  claim is_in_order(result, prior)
 
   var lines = List<Line>()
-  for done, line in saved {
+  for done, line in prior {
     invariant has_no_strays(lines, games)
-    invariant if fits(saved, games) { lines == saved[..done] }
-    invariant has_saved_picks(lines, saved) and is_in_order(lines, saved)
-    invariant every kept in lines { saved_place(saved, kept.game_id) < done }
+    invariant if fits(prior, games) { lines == prior[..done] }
+    invariant has_prior_picks(lines, prior) and is_in_order(lines, prior)
+    invariant every kept in lines { place_in(prior, kept.game_id) < done }
     invariant every game in games {
-      saved_place(saved, game.id) >= done or count_for(lines, game.id) == 1
+      place_in(prior, game.id) >= done or count_for(lines, game.id) == 1
     }
 
-    prove count_for(saved[..done], line.game_id) < count_for(saved, line.game_id)
+    prove count_for(prior[..done], line.game_id) < count_for(prior, line.game_id)
 
     if has_game(games, line.game_id) { add_once(edit lines, line) }
   }
 
   // Ids sort in the order that their games were added, which no change to a kickoff can alter.
   var added = games.filter(game => lines.all(line => line.game_id != game.id)).map(game => game.id)
-  if not saved.is_empty() { added.sort() }
-  prove every game_id in added { saved_place(saved, game_id) == saved.size }
+  added.sort()
+  prove every game_id in added { place_in(prior, game_id) == prior.size }
 
   for done, game_id in added {
     invariant has_no_strays(lines, games)
     invariant every game in games { count_for(lines, game.id) == 1 or added[done..].has(game.id) }
-    invariant if fits(saved, games) { lines == saved }
-    invariant has_saved_picks(lines, saved)
-    invariant if saved.is_empty() and has_distinct_ids(games) { is_blank_for(lines, games[..done]) }
-    invariant if not saved.is_empty() {
-      is_in_order(lines, saved) and every line in lines {
-        saved_place(saved, line.game_id) < saved.size
-          or (done > 0 and line.game_id <= added[done - 1])
-      }
+    invariant if fits(prior, games) { lines == prior }
+    invariant has_prior_picks(lines, prior)
+    invariant is_in_order(lines, prior) and every line in lines {
+      place_in(prior, line.game_id) < prior.size or (done > 0 and line.game_id <= added[done - 1])
     }
 
     add_once(edit lines, Line { game_id })
@@ -109,33 +112,27 @@ pub spec fn has_distinct_ids(games: [Game]) -> Bool {
   }
 }
 
-spec fn is_blank_for(lines: [Line], games: [Game]) -> Bool {
-  lines.size == games.size and every place, game in games { lines[place].game_id == game.id }
-}
-
-spec fn has_saved_picks(lines: [Line], saved: [Line]) -> Bool {
+spec fn has_prior_picks(lines: [Line], prior: [Line]) -> Bool {
   opaque
-  every line in lines {
-    line.side == saved.get(saved_place(saved, line.game_id))?.side
-  }
+  every line in lines { line.side == prior.get(place_in(prior, line.game_id))?.side }
 }
 
-// The saved lines come first, in the order that they were saved, and the rest go by their ids.
-spec fn is_in_order(lines: [Line], saved: [Line]) -> Bool {
+// The prior lines come first, in the order that they had, and the rest go by their ids.
+spec fn is_in_order(lines: [Line], prior: [Line]) -> Bool {
   opaque
   every high in 0..lines.size {
-    every low in 0..high { goes_below(saved, lines[low].game_id, lines[high].game_id) }
+    every low in 0..high { goes_below(prior, lines[low].game_id, lines[high].game_id) }
   }
 }
 
-spec fn goes_below(saved: [Line], low_id: Str, high_id: Str) -> Bool {
-  (low, high) = (saved_place(saved, low_id), saved_place(saved, high_id))
+spec fn goes_below(prior: [Line], low_id: Str, high_id: Str) -> Bool {
+  (low, high) = (place_in(prior, low_id), place_in(prior, high_id))
   low < high or (low == high and low_id < high_id)
 }
 
 // Where a game's line is, or else the end.
-spec fn saved_place(saved: [Line], game_id: Str) -> Int {
-  saved.find_where(line => line.game_id == game_id) else saved.size
+spec fn place_in(prior: [Line], game_id: Str) -> Int {
+  prior.find_where(line => line.game_id == game_id) else prior.size
 }
 
 // Every line is for one of the games, and no two are for the same one.

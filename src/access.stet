@@ -6,7 +6,7 @@ import calls
 import server/backend { Staff, User }
 import ../share/schedule { Game, Week }
 import ../share/scoring { Entry }
-import ../share/sheet { Line }
+import ../share/sheet
 import ../share/tiebreaker { Tiebreaker }
 import ./account
 import ./state { SavedGame, SavedSheet, State }
@@ -37,21 +37,13 @@ pub fn game(db: State, week_id: Str, id: Str) -> SavedGame {
 
 // A player sees all of their own sheet. If they haven't begun one, it's blank.
 pub fn own_sheet(db: State, user: User, week_id: Str) -> SavedSheet {
-  state.sheet_in(db.sheets.get((week_id, user.id)), user.id)
-}
-
-pub fn own_lines(db: State, user: User, week_id: Str, games: [Game]) -> List<Line> {
-  claim db.shows_picks_of(week_id, own_sheet(db, user, week_id), result)
-
-  saved = own_sheet(db, user, week_id)
-  proof state.fitting_keeps_picks(db, week_id, saved, games)
-  sheet.fitted(db.lines_of(week_id, saved), games)
+  state.unsealed(db.sheets.get((week_id, user.id)), user.id)
 }
 
 // An organizer sees whether a pick has been made, and nothing else about it. That includes a pick
 // whose team is out of the game, or they could take a team out to see who had picked it.
 pub fn has_picked(_: Staff, db: State, week_id: Str, player_id: Str, game_id: Str) -> Bool {
-  state.sheet_in(db.sheets.get((week_id, player_id)), player_id).pick_in(game_id) is not none
+  state.unsealed(db.sheets.get((week_id, player_id)), player_id).pick_in(game_id) is not none
 }
 
 // Everyone sees each sheet's lines for the games that have kicked off, and its guess once the
@@ -95,7 +87,7 @@ pub fn entries(db: State, week_id: Str, now: Moment) -> List<Entry> {
     every player: User {
       if player.id == entry.player_id
           and db.schedule(week_id, now) returns week
-          and own_lines(db, player, week_id, week) returns own {
+          and db.lines_shown(week_id, own_sheet(db, player, week_id), week) returns own {
         entry.shown == sheet.revealed(own, week)
       }
     }
@@ -122,12 +114,11 @@ fn entry_of(db: State, week_id: Str, player_id: Str, games: [Game], decider: Tie
     }
   }
 
-  saved = state.sheet_in(db.sheets.get((week_id, player_id)), player_id)
-  proof state.fitting_keeps_picks(db, week_id, saved, games)
+  saved = state.unsealed(db.sheets.get((week_id, player_id)), player_id)
   Entry {
     player_id,
     name: account.name_of(db, player_id),
-    shown: sheet.revealed(sheet.fitted(db.lines_of(week_id, saved), games), games),
+    shown: sheet.revealed(db.lines_shown(week_id, saved, games), games),
     guess: if decider?.is_open == false { saved.guess_for(decider) } else { none },
   }
 }

@@ -15,9 +15,10 @@ pub fn State.hold_numbers(edit self, week_id: Str, now: Moment) {
   })
 }
 
-fn State.blank_lines(self, week_id: Str) -> List<Line> {
-  week = @weeks.get(week_id) else return []
-  week.blank_order.map(game_id => Line { game_id })
+// The order that `hold_numbers` saved, if it has.
+fn State.held_order(self, week_id: Str) -> List<Text>? {
+  week = try @weeks.get(week_id)
+  if week.blank_order.is_empty() { none } else { week.blank_order }
 }
 
 // ## The claim
@@ -45,13 +46,12 @@ spec fn lines_stay(
   now: Moment,
   later: Moment,
 ) -> Bool {
-  if before.lines_in(after.sheets.row(key), key) returns saved
-      and after.lines_in(after.sheets.row(key), key) returns reread
-      and is_in_use(before, after, key.0)
+  if is_in_use(before, after, key.0)
+      and unsealed(after.sheets.row(key), key.1) returns saved
       and before.schedule(key.0, now) returns old_games
       and after.schedule(key.0, later) returns new_games
-      and sheet.fitted(saved, old_games) returns was
-      and sheet.fitted(reread, new_games) returns lines {
+      and before.lines_shown(key.0, saved, old_games) returns was
+      and after.lines_shown(key.0, saved, new_games) returns lines {
     every place, line in was {
       lines.get(place)?.game_id == line.game_id
         and if has_same_teams(before, after, key.0, line.game_id) { lines.get(place) == line }
@@ -94,7 +94,7 @@ spec fn sorts_last(before: State, after: State, week_id: Str, id: Str) -> Bool {
     and every key: (Text, Text) {
       if key.0 == week_id {
         (before.games.row(key) is none or key.1 < id)
-          and every line in sheet_in(after.sheets.row(key), key.1).lines { line.game_id < id }
+          and every line in unsealed(after.sheets.row(key), key.1).lines { line.game_id < id }
       }
     }
 }
@@ -191,29 +191,27 @@ proof fn sheet_reads_alike(
 
   claim lines_stay(before, after, key, now, later)
 
-  stored = sheet_in(after.sheets.row(key), key.1)
-  if before.lines_in(after.sheets.row(key), key) returns saved
-      and after.lines_in(after.sheets.row(key), key) returns reread
-      and is_in_use(before, after, key.0)
+  if is_in_use(before, after, key.0)
+      and unsealed(after.sheets.row(key), key.1) returns saved
       and before.schedule(key.0, now) returns old_games
       and after.schedule(key.0, later) returns new_games
-      and sheet.fitted(saved, old_games) returns was
-      and sheet.fitted(reread, new_games) returns lines {
+      and before.lines_shown(key.0, saved, old_games) returns was
+      and after.lines_shown(key.0, saved, new_games) returns lines {
     old_ids = old_games.map(game => game.id)
-    if not saved.is_empty() {
-      sheet.numbers_stay(saved, reread, old_games, new_games)
-    } else if not reread.is_empty() {
-      one_order_by_kickoff(before, key.0, old_ids, after.weeks.row(key.0)?.blank_order else [])
-      prove reread == was
-      sheet.held_numbers_stay(reread, old_games, new_games)
+    if saved.is_begun() {
+      (left, reread) = (before.lines_as_left(key.0, saved), after.lines_as_left(key.0, saved))
+      sheet.numbers_stay(left, reread, old_games, new_games)
+    } else if before.held_order(key.0) is some(held) {
+      sheet.numbers_stay(sheet.blank(held), sheet.blank(held), old_games, new_games)
+    } else if after.held_order(key.0) is some(held) {
+      one_order_by_kickoff(before, key.0, old_ids, held)
+      prove sheet.blank(held) == was
+      sheet.held_numbers_stay(sheet.blank(held), old_games, new_games)
     } else if not old_games.is_empty() {
       prove has_same_kickoffs(before, after, key.0)
       one_order_by_kickoff(before, key.0, old_ids, new_games.map(game => game.id))
     }
 
     prove every place, line in was { lines.get(place)?.game_id == line.game_id }
-
-    fitting_keeps_picks(before, key.0, stored, old_games)
-    fitting_keeps_picks(after, key.0, stored, new_games)
   }
 }

@@ -106,9 +106,9 @@ fn two_worlds(db: State, viewer: User, now: Now, secret: Secret) -> (State, Stat
 
   Secret { week_id, player_id, .. } = secret
   games = db.schedule(week_id, now)
-  shown = sheet.revealed(sheet.fitted(db.lines_of(week_id, secret.one), games), games)
+  shown = sheet.revealed(db.lines_shown(week_id, secret.one, games), games)
   if viewer.id == player_id
-      or sheet.revealed(sheet.fitted(db.lines_of(week_id, secret.other), games), games) != shown {
+      or sheet.revealed(db.lines_shown(week_id, secret.other, games), games) != shown {
     return none
   }
 

@@ -34,8 +34,8 @@ spec fn keeps_locked_guesses(before: State, after: State, now: Moment) -> Bool {
         and was.has_kicked_off(now) {
       after.weeks.row(key.0)?.tiebreaker_id == id
         and after.games.row((key.0, id))?.matchup == was.matchup
-        and sheet_in(after.sheets.row(key), key.1).guess
-          == sheet_in(before.sheets.row(key), key.1).guess
+        and unsealed(after.sheets.row(key), key.1).guess
+          == unsealed(before.sheets.row(key), key.1).guess
     }
   }
 }
@@ -43,7 +43,7 @@ spec fn keeps_locked_guesses(before: State, after: State, now: Moment) -> Bool {
 // Every guess, whoever made it, counts afterwards just as it did before.
 pub spec fn keeps_guesses(before: State, after: State, now: Moment) -> Bool {
   every key: (Text, Text) {
-    sheet_in(after.sheets.row(key), key.1).guess_for(after.tiebreaker(key.0, now))
-      == sheet_in(before.sheets.row(key), key.1).guess_for(before.tiebreaker(key.0, now))
+    unsealed(after.sheets.row(key), key.1).guess_for(after.tiebreaker(key.0, now))
+      == unsealed(before.sheets.row(key), key.1).guess_for(before.tiebreaker(key.0, now))
   }
 }

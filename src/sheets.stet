@@ -38,11 +38,12 @@ export query mine(user: User, db: State, now: Now, week_id: Text) -> OwnSheet {
 
   week = access.week(db, week_id)
   (games, tiebreaker) = (db.schedule(week_id, now), db.tiebreaker(week_id, now))
+  saved = access.own_sheet(db, user, week_id)
   OwnSheet {
     week,
-    lines: access.own_lines(db, user, week_id, games),
+    lines: db.lines_shown(week_id, saved, games),
     games,
-    guess: access.own_sheet(db, user, week_id).guess_for(tiebreaker),
+    guess: saved.guess_for(tiebreaker),
     tiebreaker,
     as_of: now,
   }
@@ -54,15 +55,15 @@ pub data WeekSummary { week: Week, begins: Moment?, stage: Stage, points: Int, n
 export query summaries(user: User, db: State, now: Now) -> List<WeekSummary> {
   access.weeks(db).map(week => {
     games = db.schedule(week.id, now)
-    lines = access.own_lines(db, user, week.id, games)
+    saved = access.own_sheet(db, user, week.id)
+    lines = db.lines_shown(week.id, saved, games)
     tiebreaker = db.tiebreaker(week.id, now)
     WeekSummary {
       week,
       begins: games.first()?.matchup.kickoff,
       stage: stage_of(lines, games),
       points: scoring.score(sheet.revealed(lines, games), games).earned,
-      needs_guess: tiebreaker?.is_open == true
-        and access.own_sheet(db, user, week.id).guess_for(tiebreaker) is none,
+      needs_guess: tiebreaker?.is_open == true and saved.guess_for(tiebreaker) is none,
     }
   })
 }
@@ -120,24 +121,7 @@ export mutation pick(
   claim access.own_sheet(db, user, week_id).guess == access.own_sheet(old db, user, week_id).guess
 
   _ = access.week(db, week_id)
-  games = db.schedule(week_id, tx.now)
-  lines = sheet.with_pick(
-    access.own_lines(db, user, week_id, games),
-    games,
-    game_id,
-    team,
-  ) catch refusal {
-    fail explained(refusal, "that pick wasn't saved")
-  }
-
-  numbered = access.own_sheet(db, user, week_id).numbered_as(lines)
-  prove every game in games {
-    any line in numbered.lines { line.game_id == game.id }
-  }
-
-  picked = numbered.with_pick(game_id, team)
-  prove if db.lines_of(week_id, picked) returns reread { reread == lines }
-  save(user, edit db, tx, week_id, picked)
+  change_sheet(user, edit db, tx, week_id, :pick(game_id, team))
 }
 
 export mutation swap(user: User, edit db: State, edit tx: Tx, week_id: Text, swaps: List<Swap>) {
@@ -163,14 +147,7 @@ export mutation swap(user: User, edit db: State, edit tx: Tx, week_id: Text, swa
 
   _ = access.week(db, week_id)
   if swaps.is_empty() { return }
-  games = db.schedule(week_id, tx.now)
-  lines = sheet.with_swaps(access.own_lines(db, user, week_id, games), games, swaps) catch refusal {
-    fail explained(refusal, "none of your numbers were changed")
-  }
-
-  swapped = access.own_sheet(db, user, week_id).numbered_as(lines)
-  prove if db.lines_of(week_id, swapped) returns reread { reread == lines }
-  save(user, edit db, tx, week_id, swapped)
+  change_sheet(user, edit db, tx, week_id, :swaps(swaps))
 }
 
 // `game_id` and `shown` are the tiebreaker that was on the player's screen.
@@ -214,34 +191,58 @@ export mutation guess(
     fail explained(:kicked_off(matchup), "that guess wasn't saved")
   }
 
+  made = SavedGuess { game_id, teams: (matchup.away, matchup.home), points }
+  change_sheet(user, edit db, tx, week_id, :guess(made))
+}
+
+type Change = pick(game_id: Str, team: Str) | swaps([Swap]) | guess(SavedGuess)
+
+// Makes the change to the sheet as it's now shown, and saves all of that sheet's numbers with it.
+fn change_sheet(user: User, edit db: State, tx: Tx, week_id: Str, change: Change) {
+  // Only a pick changes a choice, and then just its own. The rest stay, even those that don't count
+  // just now.
+  claim every game in (old db).schedule(week_id, tx.now) {
+    (change is :pick(game_id, _) and game_id == game.id)
+      or access.own_sheet(db, user, week_id).pick_in(game.id)
+        == access.own_sheet(old db, user, week_id).pick_in(game.id)
+  }
+
   games = db.schedule(week_id, tx.now)
-  lines = access.own_lines(db, user, week_id, games)
-  guessed = SavedSheet {
-    ..access.own_sheet(db, user, week_id).numbered_as(lines),
-    guess: SavedGuess { game_id, teams: (matchup.away, matchup.home), points },
+  saved = access.own_sheet(db, user, week_id)
+  shown = db.lines_shown(week_id, saved, games)
+  lines = match change {
+    :pick(game_id, team) => sheet.with_pick(shown, games, game_id, team) catch refusal {
+      fail explained(refusal, "that pick wasn't saved")
+    }
+    :swaps(swaps) => sheet.with_swaps(shown, games, swaps) catch refusal {
+      fail explained(refusal, "none of your numbers were changed")
+    }
+    :guess(_) => shown
   }
 
   prove every game in games {
     any line in lines { line.game_id == game.id }
   }
 
-  prove if db.lines_of(week_id, guessed) returns reread { reread == lines }
-  save(user, edit db, tx, week_id, guessed)
-}
+  numbered = saved.numbered_as(lines)
+  prove every game in games {
+    any line in numbered.lines { line.game_id == game.id }
+  }
 
-spec fn guess_of(user: User, db: State, week_id: Str, now: Moment) -> GamePoints? {
-  access.own_sheet(db, user, week_id).guess_for(db.tiebreaker(week_id, now))
-}
+  changed = match change {
+    :pick(game_id, team) => numbered.with_pick(game_id, team)
+    :swaps(_) => numbered
+    :guess(made) => SavedSheet { ..numbered, guess: made }
+  }
 
-// A player's sheet as they'd be shown it.
-spec fn sheet_of(user: User, db: State, week_id: Str, now: Moment) -> [Line] {
-  access.own_lines(db, user, week_id, db.schedule(week_id, now))
+  prove if db.lines_as_left(week_id, changed) returns reread { reread == lines }
+  save(user, edit db, tx, week_id, changed)
 }
 
 fn save(user: User, edit db: State, tx: Tx, week_id: Str, saved: SavedSheet) {
   require user.id == tx.user_id  // That's always so, but the rules' proofs have to be told.
   claim access.own_sheet(db, user, week_id) == saved
-  claim if (old db).lines_of(week_id, saved) returns lines
+  claim if (old db).lines_as_left(week_id, saved) returns lines
       and sheet.fits(lines, (old db).schedule(week_id, tx.now)) {
     sheet_of(user, db, week_id, tx.now) == lines
   }
@@ -255,4 +256,15 @@ fn explained(refusal: Refusal, effect: Str) -> CallError {
     :kicked_off(matchup) => "{matchup.title()} has kicked off, so {effect}."
     :out_of_date => "Your sheet has changed since you saw it, so {effect}. Check it and try again."
   })
+}
+
+// ## For the claims
+
+spec fn guess_of(user: User, db: State, week_id: Str, now: Moment) -> GamePoints? {
+  access.own_sheet(db, user, week_id).guess_for(db.tiebreaker(week_id, now))
+}
+
+// A player's sheet as they'd be shown it.
+spec fn sheet_of(user: User, db: State, week_id: Str, now: Moment) -> [Line] {
+  db.lines_shown(week_id, access.own_sheet(db, user, week_id), db.schedule(week_id, now))
 }

@@ -1,8 +1,8 @@
 // What the server saves, and the rules that it follows. Rows are held in memory, and each change is
 // synced to a log on disk before the reply is sent.
 part numbering
-part picks
 part saved_guess
+part saved_sheet
 part upgrades
 
 import unicode
@@ -27,8 +27,8 @@ pub NameIndexes is store.Indexes<Text, UserName> {
   fn add_keys(edit self, _id: Text, name: UserName) { @name_key.add(unicode.name_key(name)) }
 }
 
-// `blank_order` has the games' ids as they're numbered on a sheet that isn't begun. While it's
-// empty, such a sheet follows the kickoffs (numbering.stet).
+// `blank_order` has the games' ids as they're numbered on a sheet that isn't begun. It's saved as
+// empty until they're held, so read it through `State.held_order` (numbering.stet).
 pub data SavedWeek { name: WeekName, tiebreaker_id: Text? = none, blank_order: List<Text> = [] }
 
 // `is_locked` is set once an organizer has locked the game, or entered or taken back a result or
@@ -177,7 +177,9 @@ pub State is saved_state.Stored {
     proved require kept_only_own_sheet
 
     numbers_each_game = sheets.all_changes(before.sheets, (key, _, stored) => {
-      stored is none or sheet.fits(before.lines_in(stored, key), before.schedule(key.0, tx.now))
+      if stored is none { return true }
+      lines = before.lines_as_left(key.0, unsealed(stored, key.1))
+      sheet.fits(lines, before.schedule(key.0, tx.now))
     })
 
     kept_numbers_each_game =
@@ -188,8 +190,8 @@ pub State is saved_state.Stored {
       week = before.schedule(key.0, tx.now)
       stored is none
         or sheet.keeps_locked_lines(
-          sheet.fitted(before.lines_in(previous, key), week),
-          before.lines_in(stored, key),
+          before.lines_shown(key.0, unsealed(previous, key.1), week),
+          before.lines_as_left(key.0, unsealed(stored, key.1)),
           week,
         )
     })
@@ -200,7 +202,7 @@ pub State is saved_state.Stored {
 
     guessed_in_time = sheets.all_changes(before.sheets, (key, previous, stored) => {
       stored is none
-        or sheet_in(stored, key.1).guess == sheet_in(previous, key.1).guess
+        or unsealed(stored, key.1).guess == unsealed(previous, key.1).guess
         or before.tiebreaker(key.0, tx.now)?.is_open == true
     })
 
@@ -261,10 +263,6 @@ pub State is saved_state.Stored {
   }
 }
 
-fn State.lines_in(self, stored: Private<SavedSheet>?, key: (Text, Text)) -> List<Line> {
-  @lines_of(key.0, sheet_in(stored, key.1))
-}
-
 // This walks the games, since a proof learns nothing from a call in the closure of `all_changes`.
 fn adds_only_newest_ids(before: State, after: State) -> Bool {
   claim if result { added_ids_sort_last(before, after) }
@@ -281,9 +279,9 @@ fn is_newest_id(before: State, after: State, week_id: Str, id: Str) -> Bool {
   claim if result { sorts_last(before, after, week_id, id) }
 
   before.games.keys_in(:under(week_id)).all(key => key.1 < id)
-    and before.blank_lines(week_id).all(line => line.game_id < id)
+    and (before.held_order(week_id) else []).all(held => held < id)
     and after.sheets.keys_in(:under(week_id)).all(key => {
-      sheet_in(after.sheets.get(key), key.1).lines.all(line => line.game_id < id)
+      unsealed(after.sheets.get(key), key.1).lines.all(line => line.game_id < id)
     })
 }
 

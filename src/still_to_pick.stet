@@ -97,7 +97,7 @@ spec fn open_until(db: State, week_id: Str, game_id: Str, now: Moment) -> Moment
 }
 
 spec fn has_to_pick(db: State, week_id: Str, member: Member, kickoff: Moment, now: Moment) -> Bool {
-  saved = state.sheet_in(db.sheets.row((week_id, member.id)), member.id)
+  saved = state.unsealed(db.sheets.row((week_id, member.id)), member.id)
   not (member.invited or member.disabled) and any id: Text {
     open_until(db, week_id, id, now) == kickoff and saved.pick_in(id) is none
   }

@@ -9,7 +9,7 @@ test "a dragged row lands where it's dropped, and the locked games stay put" {
     game("e", status: :playing),
     game("f"),
   ]
-  lines = sheet.fitted([], games)
+  lines = sheet.blank(games.map(it => it.id))
   open_rows = rows_of(lines, games).filter(row => row.game.is_open())
   (from, to) = (each(0..4), each(0..4))
   moved = rows_of(sheet.with_swaps(lines, games, swaps_for_move(open_rows, from, to)), games)
@@ -28,7 +28,7 @@ test "any drag is a fair run of swaps, whichever games have locked" {
       6,
       i => game("{i}", status: if ((locks >> i) & 1) == 1 { :playing } else { :open }),
     )
-    lines = sheet.fitted([], games)
+    lines = sheet.blank(games.map(it => it.id))
     open_rows = rows_of(lines, games).filter(row => row.game.is_open())
     for from in 0..open_rows.size {
       for to in 0..open_rows.size {

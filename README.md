@@ -29,7 +29,7 @@ Open http://127.0.0.1:8081, sign in with those details, and add a week and its g
 ## What's proved
 The proofs are about what the server saves and sends, and the functions that score it. What the page does with those is only tested, and that includes ranking the week's table and adding up the season's.
 
-For every change to the saved data, including any kind that's added later (src/state.stet). The server also checks these on each write.
+For every change to the saved data, including any kind that's added later (src/rules.stet). The server also checks these on each write.
 - A sheet is saved with exactly one number for each of the week's games. A number is a place in a list, so none can be used twice.
 - Saving a sheet never changes the pick or the number of a game that has kicked off.
 - Only its player can change a sheet, though it goes when an emptied week is deleted. Only an organizer can change weeks, games, results, tiebreakers and totals.

@@ -21,6 +21,32 @@ fn State.held_order(self, week_id: Str) -> List<Text>? {
   if week.blank_order.is_empty() { none } else { week.blank_order }
 }
 
+// ## New ids
+// `sheet.fitted` numbers a sheet's new games by their ids. So one whose id didn't sort last could
+// take the number of a game that was added before it.
+
+// This walks the games, since a proof learns nothing from a call in the closure of `all_changes`.
+fn adds_only_newest_ids(before: State, after: State) -> Bool {
+  claim if result { added_ids_sort_last(before, after) }
+
+  for key in after.games.keys_in(:all) {
+    if not (before.games.has(key) or is_newest_id(before, after, key.0, key.1)) { return false }
+  }
+
+  true
+}
+
+// A sheet, even a blank one, may still have a line for a game that has been removed.
+fn is_newest_id(before: State, after: State, week_id: Str, id: Str) -> Bool {
+  claim if result { sorts_last(before, after, week_id, id) }
+
+  before.games.keys_in(:under(week_id)).all(key => key.1 < id)
+    and (before.held_order(week_id) else []).all(held => held < id)
+    and after.sheets.keys_in(:under(week_id)).all(key => {
+      unsealed(after.sheets.get(key), key.1).lines.all(line => line.game_id < id)
+    })
+}
+
 // ## The claim
 
 // Once anyone has begun a sheet in a week, no change moves a number on any of its sheets, begun or

@@ -1,5 +1,7 @@
 // Points, and the order of a week's table. All of it is worked out from what everyone may see, so
 // no total can give a sealed pick away.
+part scoring_proofs
+
 import ./schedule { Game, Side, Status }
 import ./sheet { Line }
 import ./tiebreaker { GamePoints, Tiebreaker, Total }
@@ -123,10 +125,10 @@ pub type Outlook = winner | alive | out
 pub data Standing { entry: Entry, score: Score, off_by: Int?, rank: Int, outlook: Outlook }
 
 // Gives the leader first. Among those who share a rank, whoever can reach more comes first.
-pub fn standings(entries: [Entry], games: [Game], decider: Tiebreaker?) -> List<Standing> {
+pub fn standings(entries: [Entry], games: [Game], tiebreaker: Tiebreaker?) -> List<Standing> {
   claim is_permutation(result.map(row => row.entry), entries)
   claim every row in result { row.score == score(row.entry.shown, games) }
-  claim every row in result { row.off_by == off_by(row.entry.guess, decider?.total) }
+  claim every row in result { row.off_by == off_by(row.entry.guess, tiebreaker?.total) }
   claim every row in result { row.rank == 1 + result.count(other => is_ahead(other, row)) }
 
   // No guess ranks a player above, or even level with, someone who has more points.
@@ -147,21 +149,19 @@ pub fn standings(entries: [Entry], games: [Game], decider: Tiebreaker?) -> List<
       == (row.rank == 1
         and are_all_final(games)
         and row.score.earned > 0
-        and (decider is none
-          or decider?.total is not none
+        and (tiebreaker is none
+          or tiebreaker?.total is not none
           or result.count(other => other.score.earned == row.score.earned) == 1))
   }
 
   scores = entries.map(entry => score(entry.shown, games))
   merits = List.filled_by(entries.size, i => Merit {
     points: scores[i].earned,
-    off_by: off_by(entries[i].guess, decider?.total),
+    off_by: off_by(entries[i].guess, tiebreaker?.total),
   })
 
-  best = merits.map(it => it.points).max() else 0
-  is_waiting =
-    decider is not none and decider?.total is none and merits.count(it => it.points == best) > 1
-  is_settled = is_played_out(games, best) and not is_waiting
+  best = best_of(scores)
+  is_won = progress(scores, games, tiebreaker) is :won
   var rows = List.filled_by(entries.size, i => {
     rank = merits.count(other => other.beats(merits[i])) + 1
     Standing {
@@ -169,29 +169,14 @@ pub fn standings(entries: [Entry], games: [Game], decider: Tiebreaker?) -> List<
       score: scores[i],
       off_by: merits[i].off_by,
       rank,
-      outlook: outlook(scores[i], rank, best, is_settled),
+      outlook: outlook(scores[i], rank, best, is_won),
     }
   })
 
   prove merits == rows.map(row => Merit { points: row.score.earned, off_by: row.off_by })
-  prove every row in rows { row.rank == 1 + rows.count(other => is_ahead(other, row)) }
-  prove every row in rows { row.score.earned <= best }
-  prove rows.is_empty() or any row in rows { row.score.earned == best }
-  prove every row in rows {
-    row.outlook == outlook(row.score, row.rank, best, is_settled)
-  }
-
-  prove merits.count(it => it.points == best) == rows.count(row => row.score.earned == best)
+  spec unsorted = rows
   rows.sort_by(row => (row.rank, -row.score.reachable, row.entry.name[..]))
-  prove every row in rows { row.rank == 1 + rows.count(other => is_ahead(other, row)) }
-  prove every row in rows { row.score.earned <= best }
-  prove rows.is_empty() or any row in rows { row.score.earned == best }
-  prove every row in rows {
-    row.outlook == outlook(row.score, row.rank, best, is_settled)
-  }
-
-  prove merits.count(it => it.points == best) == rows.count(row => row.score.earned == best)
-  prove every row in rows { row.rank != 1 or row.score.earned == best }
+  proof holds_in_any_order(unsorted, rows, scores, is_won)
   rows
 }
 
@@ -229,26 +214,24 @@ fn Merit.beats(self, other: Merit) -> Bool {
 // Players who are level share a rank, and the next is skipped, as in 1, 1, 3.
 pub fn rank_among(all_points: [Int], points: Int) -> Int { all_points.count(it => it > points) + 1 }
 
-// Whether every result is in, and someone has scored.
-fn is_played_out(games: [Game], best: Int) -> Bool {
-  games.all(game => game.status is :final(_)) and best > 0
+fn outlook(own: Score, rank: Int, best: Int, is_won: Bool) -> Outlook {
+  if own.reachable < best { :out } else if is_won and rank == 1 { :winner } else { :alive }
 }
 
-fn outlook(own: Score, rank: Int, best: Int, is_settled: Bool) -> Outlook {
-  if own.reachable < best { :out } else if is_settled and rank == 1 { :winner } else { :alive }
+fn best_of(scores: [Score]) -> Int { scores.map(it => it.earned).max() else 0 }
+
+// A week is `not_won` while it lacks a result, and for good if nobody scored.
+pub type Progress = not_won | waiting_for_total | won
+
+pub fn progress(scores: [Score], games: [Game], tiebreaker: Tiebreaker?) -> Progress {
+  best = best_of(scores)
+  if not (games.all(game => game.status is :final(_)) and best > 0) { return :not_won }
+  needs_total = tiebreaker is not none and tiebreaker?.total is none
+  if needs_total and scores.count(it => it.earned == best) > 1 { :waiting_for_total } else { :won }
 }
 
-// The part that the tiebreaker has in who wins the week.
-pub type Tiebreak = not_needed | waiting_for_total | decided_the_week
-
-pub fn tiebreak(rows: [Standing], games: [Game]) -> Tiebreak {
-  best = rows.map(row => row.score.earned).max() else 0
-  winners = rows.count(row => row.outlook is :winner)
-  if not is_played_out(games, best) { return :not_needed }
-  if winners == 0 { return :waiting_for_total }
-  if winners < rows.count(row => row.score.earned == best) {
-    :decided_the_week
-  } else {
-    :not_needed
-  }
+// Whether the week is won, and the guesses left out any of those who have the most points.
+pub fn is_won_on_guesses(rows: [Standing]) -> Bool {
+  winner = rows.first_where(row => row.outlook is :winner) else return false
+  rows.any(row => row.score.earned == winner.score.earned and row.outlook is not :winner)
 }

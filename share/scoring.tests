@@ -156,13 +156,14 @@ test "ranks and winners are those that an organizer would work out by hand" (
     total: none,
   }
 
-  rows = standings(entries, games, match ending {
+  tiebreaker: Tiebreaker? = match ending {
     :no_tiebreaker => none
     :not_entered => unentered
     :called_off => Tiebreaker { ..unentered, total: some(:no_total) }
     :total(points) => Tiebreaker { ..unentered, total: some(:scored(points)) }
-  })
+  }
 
+  rows = standings(entries, games, tiebreaker)
   (ranks, best) = (ranks_by_hand(players, ending), players.map(it => it.points()).max() else 0)
   leaders = players.count(it => it.points() == best)
   is_waiting = is_over and best > 0 and leaders > 1 and ending is :not_entered
@@ -174,7 +175,7 @@ test "ranks and winners are those that an organizer would work out by hand" (
     expect (row.outlook is :out) == (is_over and players[i].points() < best)
   }
 
-  expect (tiebreak(rows, games) is :waiting_for_total) == is_waiting
-  expect (tiebreak(rows, games) is :decided_the_week)
-    == (is_won and ranks.count(it => it == 1) < leaders)
+  found = progress(rows.map(row => row.score), games, tiebreaker)
+  expect (found is :waiting_for_total) == is_waiting and (found is :won) == is_won
+  expect is_won_on_guesses(rows) == (is_won and ranks.count(it => it == 1) < leaders)
 }

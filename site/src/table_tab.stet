@@ -33,7 +33,7 @@ view Pool(pool: WeekTable) {
   }
 
   if @tried is some(decider) and not decider.is_open {
-    <TotalLine decider={decider} tiebreak={scoring.tiebreak(@standings, @games)}>
+    <TotalLine decider={decider} standings={@standings} games={@games}>
       if pool.tiebreaker?.total is none { <TrialField text={edit @trial_total}/> }
     </TotalLine>
   }

@@ -1,8 +1,16 @@
 // What the week's table says about the tiebreaker, once its game has kicked off.
-import ../../share/scoring { Tiebreak }
+import ../../share/schedule { Game }
+import ../../share/scoring { Standing }
 import ../../share/tiebreaker { Tiebreaker }
 
-pub view TotalLine(decider: Tiebreaker, tiebreak: Tiebreak, children: view()) {
+pub view TotalLine(
+  decider: Tiebreaker,
+  standings: List<Standing>,
+  games: List<Game>,
+  children: view(),
+) {
+  live progress = scoring.progress(standings.map(row => row.score), games, decider)
+
   <div class="row total-line">
     <p>
       "Tiebreaker: {decider.matchup.title()} · "
@@ -14,12 +22,10 @@ pub view TotalLine(decider: Tiebreaker, tiebreak: Tiebreak, children: view()) {
         }
       </b>
     </p>
-    match tiebreak {
-      :waiting_for_total => <p class="badge warning">
-        "Level at the top, and waiting for the total"
-      </p>
-      :decided_the_week => <p class="badge success">"The tiebreaker decided the week"</p>
-      :not_needed => {}
+    if @progress is :waiting_for_total {
+      <p class="badge warning">"Level at the top, and waiting for the total"</p>
+    } else if scoring.is_won_on_guesses(standings) {
+      <p class="badge success">"The tiebreaker decided the week"</p>
     }
     children()
   </div>

@@ -118,9 +118,7 @@ fn two_worlds(db: State, viewer: User, now: Now, secret: Secret) -> (State, Stat
     return none
   }
 
-  var one = copy db, other = copy db
-  one.sheets.put((week_id, player_id), Private(player_id, secret.one))
-  other.sheets.put((week_id, player_id), Private(player_id, secret.other))
+  (one, other) = with_each_sheet(db, secret)
   prove access.reveal_alike(one, other, week_id, player_id, now)
   prove every id: Text { access.have_same_entries(one, other, id, now) } by {
     access.entries_agree(one, other, id, now)

@@ -36,6 +36,10 @@ pub fn week_as_of(user: User, db: State, now: Moment, week_id: Str) -> WeekTable
   }
 
   _ = access.week(db, week_id)
+  gathered(user, db, now, week_id)
+}
+
+fn gathered(user: User, db: State, now: Moment, week_id: Str) -> WeekTable {
   WeekTable {
     games: db.schedule(week_id, now),
     tiebreaker: db.tiebreaker(week_id, now),
@@ -64,12 +68,12 @@ pub fn season_as_of(user: User, db: State, now: Moment, year: Int?) -> SeasonTab
   // It has just the points and the wins that are in each week's own table.
   claim every player in result.entries {
     every own in player.results {
-      is_result_in(sent_for(db, own.week_id, now), player.player_id, own)
+      is_result_in(sent_for(user, db, own.week_id, now), player.player_id, own)
     }
   }
 
   claim every listed in result.weeks {
-    every row in table_of(sent_for(db, listed.id, now)) {
+    every row in table_of(sent_for(user, db, listed.id, now)) {
       any player in result.entries {
         player.player_id == row.entry.player_id and player.results.has(result_of(listed.id, row))
       }
@@ -79,35 +83,28 @@ pub fn season_as_of(user: User, db: State, now: Moment, year: Int?) -> SeasonTab
   all_weeks = access.weeks(db)
   chosen: Int? = if year is none { all_weeks.map(it => Int(it.name.season)).max() } else { year }
   weeks = all_weeks.filter(it => chosen == it.name.season)
-  played = weeks.map(it => PlayedWeek {
-    id: it.id,
-    games: db.schedule(it.id, now),
-    tiebreaker: db.tiebreaker(it.id, now),
-    entries: access.entries(db, it.id, now),
-  })
-
+  played = weeks.map(it => (it.id, gathered(user, db, now, it.id)))
   SeasonTable { weeks, entries: results_by_player(played), viewer_id: user.id }
 }
 
-data PlayedWeek { id: Text, games: List<Game>, tiebreaker: Tiebreaker?, entries: List<Entry> }
-
-fn results_by_player(weeks: [PlayedWeek]) -> List<SeasonEntry> {
+// Each week is given with its id.
+fn results_by_player(weeks: [(Text, WeekTable)]) -> List<SeasonEntry> {
   claim every player in result { has_only_results_from(weeks, player) }
   claim every source in weeks {
-    every row in table_of(source) {
+    every row in table_of(source.1) {
       any player in result {
-        player.player_id == row.entry.player_id and player.results.has(result_of(source.id, row))
+        player.player_id == row.entry.player_id and player.results.has(result_of(source.0, row))
       }
     }
   }
 
   var players = Map<Text, SeasonEntry>()
-  for weeks_done, played in weeks {
+  for weeks_done, (week_id, played) in weeks {
     invariant every id, known in players {
       known.player_id == id and has_only_results_from(weeks, known)
     }
 
-    invariant every i in 0..weeks_done { has_results_of(players, weeks[i].id, table_of(weeks[i])) }
+    invariant every i in 0..weeks_done { has_results_of(players, weeks[i].0, table_of(weeks[i].1)) }
 
     rows = scoring.standings(played.entries, played.games, played.tiebreaker)
     for rows_done, standing in rows {
@@ -116,15 +113,15 @@ fn results_by_player(weeks: [PlayedWeek]) -> List<SeasonEntry> {
       }
 
       invariant every i in 0..weeks_done {
-        has_results_of(players, weeks[i].id, table_of(weeks[i]))
+        has_results_of(players, weeks[i].0, table_of(weeks[i].1))
       }
 
-      invariant has_results_of(players, played.id, rows[..rows_done])
+      invariant has_results_of(players, week_id, rows[..rows_done])
 
       Entry { player_id, name, .. } = standing.entry
       edit player = players.get_or_insert(player_id, SeasonEntry { player_id, name })
       player.results.push(WeekResult {
-        week_id: played.id,
+        week_id,
         points: standing.score.earned,
         is_win: standing.outlook is :winner,
       })
@@ -137,16 +134,16 @@ fn results_by_player(weeks: [PlayedWeek]) -> List<SeasonEntry> {
 // ## For the claims
 
 // A week as `week_as_of` sends it.
-spec fn sent_for(db: State, week_id: Str, now: Moment) -> PlayedWeek {
-  PlayedWeek {
-    id: week_id,
+spec fn sent_for(user: User, db: State, week_id: Str, now: Moment) -> WeekTable {
+  WeekTable {
     games: db.schedule(week_id, now),
     tiebreaker: db.tiebreaker(week_id, now),
     entries: access.entries(db, week_id, now),
+    viewer_id: user.id,
   }
 }
 
-spec fn table_of(played: PlayedWeek) -> [Standing] {
+spec fn table_of(played: WeekTable) -> [Standing] {
   scoring.standings(played.entries, played.games, played.tiebreaker)
 }
 
@@ -154,15 +151,17 @@ spec fn result_of(week_id: Str, row: Standing) -> WeekResult {
   WeekResult { week_id, points: row.score.earned, is_win: row.outlook is :winner }
 }
 
-spec fn is_result_in(played: PlayedWeek, player_id: Str, own: WeekResult) -> Bool {
+spec fn is_result_in(played: WeekTable, player_id: Str, own: WeekResult) -> Bool {
   any row in table_of(played) {
-    row.entry.player_id == player_id and own == result_of(played.id, row)
+    row.entry.player_id == player_id and own == result_of(own.week_id, row)
   }
 }
 
-spec fn has_only_results_from(weeks: [PlayedWeek], player: SeasonEntry) -> Bool {
+spec fn has_only_results_from(weeks: [(Text, WeekTable)], player: SeasonEntry) -> Bool {
   every own in player.results {
-    any source in weeks { is_result_in(source, player.player_id, own) }
+    any source in weeks {
+      source.0 == own.week_id and is_result_in(source.1, player.player_id, own)
+    }
   }
 }
 

@@ -20,8 +20,16 @@ pub data AgreedRemoval { was_warned: Bool }
 // This is none if they decline.
 pub fn ask_to_remove(title: Text, is_tiebreaker: Bool) -> AgreedRemoval? {
   var detail = "Its picks go too, and the numbers above it move down by one."
-  if is_tiebreaker { detail.add(" So do any guesses, and the week will have no tiebreaker.") }
-  is_agreed = await dialog.confirm("Remove {title}?", detail: detail, accept: "Remove it", is_destructive: true)
+  if is_tiebreaker {
+    detail.add(" So do any guesses, and the week will have no tiebreaker.")
+  }
+
+  is_agreed = await dialog.confirm(
+    "Remove {title}?",
+    detail: detail,
+    accept: "Remove it",
+    is_destructive: true,
+  )
   if is_agreed { AgreedRemoval { was_warned: is_tiebreaker } } else { none }
 }
 
@@ -41,7 +49,8 @@ pub fn ask_to_choose(title: Text, tiebreaker: Tiebreaker?, has_begun: Bool) -> A
     none => return AgreedChoice {}
   }
 
-  is_agreed = await dialog.confirm("Make {title} the tiebreaker?", detail: warning, accept: "Choose it")
+  is_agreed =
+    await dialog.confirm("Make {title} the tiebreaker?", detail: warning, accept: "Choose it")
   if is_agreed { choice } else { none }
 }
 

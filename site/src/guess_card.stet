@@ -1,5 +1,5 @@
 // A player's own guess at the tiebreaker's total.
-import ../../share/tiebreaker { GamePoints, Tiebreaker }
+import ../../share/tiebreaker { GamePoints, Tiebreaker, mistake_in, read_points }
 import ../../src/sheets
 import ./kickoffs { kickoff_text }
 
@@ -29,8 +29,7 @@ pub view GuessCard(decider: Tiebreaker, guess: GamePoints?) {
 // This doesn't save at each key, which would make 20 of 201.
 view GuessField(decider: Tiebreaker, saved: GamePoints?) {
   var typed: Text? = none  // until it's sent
-  live is_invalid =
-    @typed is some(text) and not text.is_blank() and tiebreaker.read_points(text) is none
+  live mistake = mistake_in(@typed else "")
   live sending =
     Server.sheets.guess.pending.last_where(call => call.args.game_id == decider.game_id)
   live hoped: GamePoints? = if @sending is some(call) { call.args.points } else { saved }
@@ -38,16 +37,16 @@ view GuessField(decider: Tiebreaker, saved: GamePoints?) {
   // A guess can't be withdrawn, so a blank goes back to it.
   fn save() {
     text = @typed else return
-    if @is_invalid { return }
+    if @mistake is not none { return }
     @typed = none
-    points = tiebreaker.read_points(text) else return
+    points = read_points(text) else return
     Server.sheets.guess(decider.week_id, decider.game_id, decider.matchup, points)
   }
 
   <div class="row guess-field">
     <input
       aria-label="Your guess"
-      aria-invalid={@is_invalid}
+      aria-invalid={@mistake is not none}
       inputmode="numeric"
       placeholder="0–200"
       data-never-store=""
@@ -68,7 +67,7 @@ view GuessField(decider: Tiebreaker, saved: GamePoints?) {
       }
     </span>
   </div>
-  if @is_invalid {
-    <small class="field-error" role="alert">"Enter a whole number from 0 to 200."</small>
+  if @mistake is some(message) {
+    <small class="field-error" role="alert">{message}</small>
   }
 }

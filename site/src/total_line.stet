@@ -1,7 +1,7 @@
 // What the week's table says about the tiebreaker, once its game has kicked off.
 import ../../share/schedule { Game }
 import ../../share/scoring { Standing }
-import ../../share/tiebreaker { Tiebreaker }
+import ../../share/tiebreaker { Tiebreaker, mistake_in }
 
 pub view TotalLine(
   decider: Tiebreaker,
@@ -32,7 +32,7 @@ pub view TotalLine(
 }
 
 pub view TrialField(edit text: Text) {
-  live is_invalid = not @text.is_blank() and tiebreaker.read_points(@text) is none
+  live mistake = mistake_in(@text)
 
   <label class="trial end">
     "Try a total"
@@ -40,13 +40,11 @@ pub view TrialField(edit text: Text) {
       inputmode="numeric"
       placeholder="0–200"
       data-never-store=""
-      aria-invalid={@is_invalid}
+      aria-invalid={@mistake is not none}
       value={edit @text}
     />
   </label>
-  if @is_invalid {
-    <small class="field-error trial-error" role="alert">
-      "Enter a whole number from 0 to 200."
-    </small>
+  if @mistake is some(message) {
+    <small class="field-error trial-error" role="alert">{message}</small>
   }
 }

@@ -60,10 +60,10 @@ pub fn entries(db: State, week_id: Str, now: Moment) -> List<Entry> {
 
   // A guess is shown from the tiebreaker's kickoff, as its player sees it, and never before.
   claim every entry in result {
-    if db.tiebreaker(week_id, now) is some(decider) and not decider.is_open {
+    if db.tiebreaker(week_id, now) is some(tiebreaker) and not tiebreaker.is_open {
       every player: User {
         player.id != entry.player_id
-          or entry.guess == own_sheet(db, player, week_id).guess_for(decider)
+          or entry.guess == own_sheet(db, player, week_id).guess_for(tiebreaker)
       }
     } else {
       entry.guess is none
@@ -96,18 +96,18 @@ pub fn entries(db: State, week_id: Str, now: Moment) -> List<Entry> {
   // There's nothing else in an entry, and their order gives nothing away.
   claim db.schedule(week_id, now) returns _
   claim every entry in result {
-    (week, decider) = (db.schedule(week_id, now), db.tiebreaker(week_id, now))
-    entry_of(db, week_id, entry.player_id, week, decider) returns _
-      and entry == entry_of(db, week_id, entry.player_id, week, decider)
+    (week, tiebreaker) = (db.schedule(week_id, now), db.tiebreaker(week_id, now))
+    entry_of(db, week_id, entry.player_id, week, tiebreaker) returns _
+      and entry == entry_of(db, week_id, entry.player_id, week, tiebreaker)
   }
 
   claim every i in 1..result.size { result[i - 1].player_id < result[i].player_id }
 
-  (games, current) = (db.schedule(week_id, now), db.tiebreaker(week_id, now))
-  db.sheets.keys_in(:under(week_id)).map(key => entry_of(db, week_id, key.1, games, current))
+  (games, tiebreaker) = (db.schedule(week_id, now), db.tiebreaker(week_id, now))
+  db.sheets.keys_in(:under(week_id)).map(key => entry_of(db, week_id, key.1, games, tiebreaker))
 }
 
-fn entry_of(db: State, week_id: Str, player_id: Str, games: [Game], decider: Tiebreaker?) -> Entry {
+fn entry_of(db: State, week_id: Str, player_id: Str, games: [Game], tiebreaker: Tiebreaker?) -> Entry {
   claim every shown in result.shown {
     if shown is some(line) and db.games.row((week_id, line.game_id)) is not none {
       db.is_as_chosen(week_id, player_id, line)
@@ -119,6 +119,6 @@ fn entry_of(db: State, week_id: Str, player_id: Str, games: [Game], decider: Tie
     player_id,
     name: account.name_of(db, player_id),
     shown: sheet.revealed(db.lines_shown(week_id, saved, games), games),
-    guess: if decider?.is_open == false { saved.guess_for(decider) } else { none },
+    guess: if tiebreaker?.is_open == false { saved.guess_for(tiebreaker) } else { none },
   }
 }

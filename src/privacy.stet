@@ -112,9 +112,9 @@ fn two_worlds(db: State, viewer: User, now: Now, secret: Secret) -> (State, Stat
     return none
   }
 
-  if db.tiebreaker(week_id, now) is some(decider)
-      and not decider.is_open
-      and secret.one.guess_for(decider) != secret.other.guess_for(decider) {
+  if db.tiebreaker(week_id, now) is some(tiebreaker)
+      and not tiebreaker.is_open
+      and secret.one.guess_for(tiebreaker) != secret.other.guess_for(tiebreaker) {
     return none
   }
 

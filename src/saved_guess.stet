@@ -5,10 +5,10 @@ part of state
 pub data SavedGuess { game_id: Text, teams: (Text, Text), points: GamePoints }
 
 // The sheet's guess, if it counts for this tiebreaker.
-pub fn SavedSheet.guess_for(self, current: Tiebreaker?) -> GamePoints? {
+pub fn SavedSheet.guess_for(self, tiebreaker: Tiebreaker?) -> GamePoints? {
   // It counts exactly when it's for that game, between those two teams.
   claim if @guess is some(made)
-      and current is some(game)
+      and tiebreaker is some(game)
       and made.game_id == game.game_id
       and game.matchup.is_between(made.teams.0, made.teams.1) {
     result == made.points
@@ -16,9 +16,9 @@ pub fn SavedSheet.guess_for(self, current: Tiebreaker?) -> GamePoints? {
     result is none
   }
 
-  (guess, decider) = (try @guess, try current)
+  (guess, matchup) = (try @guess, try tiebreaker?.matchup)
   (one, other) = guess.teams
-  if guess.game_id == decider.game_id and decider.matchup.is_between(one, other) {
+  if tiebreaker?.game_id == guess.game_id and matchup.is_between(one, other) {
     guess.points
   } else {
     none

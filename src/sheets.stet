@@ -150,7 +150,8 @@ export mutation swap(user: User, edit db: State, edit tx: Tx, week_id: Text, swa
   change_sheet(user, edit db, tx, week_id, :swaps(swaps))
 }
 
-// `game_id` and `shown` are the tiebreaker that was on the player's screen.
+// `game_id` is the tiebreaker that was on the player's screen, and `shown` is its matchup there.
+// Pages that are already open send these by name.
 export mutation guess(
   user: User,
   edit db: State,
@@ -181,13 +182,13 @@ export mutation guess(
 
   _ = access.week(db, week_id)
   out_of_date = explained(:out_of_date, "that guess wasn't saved")
-  current = db.tiebreaker(week_id, tx.now) else fail out_of_date
-  matchup = current.matchup
-  if current.game_id != game_id or not matchup.is_between(shown.away, shown.home) {
+  tiebreaker = db.tiebreaker(week_id, tx.now) else fail out_of_date
+  matchup = tiebreaker.matchup
+  if tiebreaker.game_id != game_id or not matchup.is_between(shown.away, shown.home) {
     fail out_of_date
   }
 
-  if not current.is_open {
+  if not tiebreaker.is_open {
     fail explained(:kicked_off(matchup), "that guess wasn't saved")
   }
 

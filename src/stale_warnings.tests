@@ -35,8 +35,8 @@ fn reconnect(tab: BrowserTab) {
 // The tiebreaker, and the player's guess if it counts.
 fn standing(player: TestClient, week: Str) -> Text {
   own = player.send(Server.sheets.mine(week))
-  decider = own.tiebreaker else return "no tiebreaker"
-  "{decider.matchup.title()}: {own.guess.map(points => "{points}") else "no guess"}"
+  tiebreaker = own.tiebreaker else return "no tiebreaker"
+  "{tiebreaker.matchup.title()}: {own.guess.map(points => "{points}") else "no guess"}"
 }
 
 test "a removal is refused if its game became the tiebreaker while the question was open" {

@@ -75,12 +75,14 @@ export mutation set_total(
     db.games.row(key)?.outcome == (old db.games.row(key))?.outcome
   }
 
-  current = as_seen(db, seen, tx.now)
-  if current.is_open {
-    fail calls.invalid("{current.matchup.title()} hasn't kicked off, so it can't have a total yet.")
+  tiebreaker = as_seen(db, seen, tx.now)
+  if tiebreaker.is_open {
+    fail calls.invalid(
+      "{tiebreaker.matchup.title()} hasn't kicked off, so it can't have a total yet."
+    )
   }
 
-  _ = db.games.update((current.week_id, current.game_id), saved => {
+  _ = db.games.update((tiebreaker.week_id, tiebreaker.game_id), saved => {
     saved.total = total
     saved.is_locked = true
   })
@@ -88,9 +90,9 @@ export mutation set_total(
 
 // Returns the saved tiebreaker, provided that it's still what the organizer was looking at.
 fn as_seen(db: State, seen: Seen<Tiebreaker>, now: Moment) -> Tiebreaker {
-  current = db.tiebreaker(seen.value.week_id, now) else fail calls.invalid(changed)
-  seen.check_unchanged(current)
-  current
+  tiebreaker = db.tiebreaker(seen.value.week_id, now) else fail calls.invalid(changed)
+  seen.check_unchanged(tiebreaker)
+  tiebreaker
 }
 
 fn check_not_begun(db: State, week_id: Str, now: Moment) {

@@ -48,7 +48,7 @@ pub view GamesTab(week: Week, slate: List<Game>, tiebreaker: Tiebreaker?) {
       }
     </ul>
   }
-  if tiebreaker is some(decider) and not decider.is_open { <TotalForm decider={decider}/> }
+  if tiebreaker is some(week_tiebreaker) and not week_tiebreaker.is_open { <TotalForm tiebreaker={week_tiebreaker}/> }
   if not @is_form_first { <NewGameForm week_id={week.id} has_begun={@has_begun}/> }
   <WeekSettings week={week} may_delete={slate.is_empty()}/>
 }

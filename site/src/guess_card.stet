@@ -3,15 +3,15 @@ import ../../share/tiebreaker { GamePoints, Tiebreaker, mistake_in, read_points 
 import ../../src/sheets
 import ./kickoffs { kickoff_text }
 
-pub view GuessCard(decider: Tiebreaker, guess: GamePoints?) {
-  live title = decider.matchup.title()
+pub view GuessCard(tiebreaker: Tiebreaker, guess: GamePoints?) {
+  live title = tiebreaker.matchup.title()
 
   <div class="card row guess-card">
     <hgroup>
       <h2>"Tiebreaker: {@title}"</h2>
       <p>
-        if decider.is_open {
-          "Guess both teams' points added together, by {kickoff_text(decider.matchup.kickoff)}."
+        if tiebreaker.is_open {
+          "Guess both teams' points added together, by {kickoff_text(tiebreaker.matchup.kickoff)}."
         } else if guess is some(points) {
           "You guessed {points}."
         } else {
@@ -20,18 +20,18 @@ pub view GuessCard(decider: Tiebreaker, guess: GamePoints?) {
       </p>
     </hgroup>
     // What's half typed for one game is never sent for another.
-    if decider.is_open {
-      <GuessField key={(decider.game_id, @title)} decider={decider} saved={guess}/>
+    if tiebreaker.is_open {
+      <GuessField key={(tiebreaker.game_id, @title)} tiebreaker={tiebreaker} saved={guess}/>
     }
   </div>
 }
 
 // This doesn't save at each key, which would make 20 of 201.
-view GuessField(decider: Tiebreaker, saved: GamePoints?) {
+view GuessField(tiebreaker: Tiebreaker, saved: GamePoints?) {
   var typed: Text? = none  // until it's sent
   live mistake = mistake_in(@typed else "")
   live sending =
-    Server.sheets.guess.pending.last_where(call => call.args.game_id == decider.game_id)
+    Server.sheets.guess.pending.last_where(call => call.args.game_id == tiebreaker.game_id)
   live hoped: GamePoints? = if @sending is some(call) { call.args.points } else { saved }
 
   // A guess can't be withdrawn, so a blank goes back to it.
@@ -40,7 +40,7 @@ view GuessField(decider: Tiebreaker, saved: GamePoints?) {
     if @mistake is not none { return }
     @typed = none
     points = read_points(text) else return
-    Server.sheets.guess(decider.week_id, decider.game_id, decider.matchup, points)
+    Server.sheets.guess(tiebreaker.week_id, tiebreaker.game_id, tiebreaker.matchup, points)
   }
 
   <div class="row guess-field">

@@ -38,7 +38,7 @@ pub view SheetTab(own: OwnSheet) {
     <div><dt>"Points"</dt><dd>"{@score.earned}"</dd></div>
     <div><dt>"Can reach"</dt><dd>"{@score.reachable}"</dd></div>
   </dl>
-  if own.tiebreaker is some(decider) { <GuessCard decider={decider} guess={own.guess}/> }
+  if own.tiebreaker is some(tiebreaker) { <GuessCard tiebreaker={tiebreaker} guess={own.guess}/> }
   <div class="sheet">
     if not @open_rows.is_empty() { <OpenPicks week_id={own.week.id} rows={@open_rows}/> }
     if not @locked_rows.is_empty() {

@@ -1,7 +1,7 @@
 // How everyone is doing this week.
 import ../../share/schedule { Game, Side }
 import ../../share/scoring
-import ../../share/tiebreaker { Tiebreaker }
+import ../../share/tiebreaker { Tiebreaker, read_points }
 import ../../src/tables { WeekTable }
 import ./game_card { GameCard }
 import ./total_line { TotalLine, TrialField }
@@ -32,8 +32,8 @@ view Pool(pool: WeekTable) {
     if @supposed.swap_remove(game_id) != side { @supposed[game_id] = side }
   }
 
-  if @tried is some(decider) and not decider.is_open {
-    <TotalLine decider={decider} standings={@standings} games={@games}>
+  if @tried is some(tiebreaker) and not tiebreaker.is_open {
+    <TotalLine tiebreaker={tiebreaker} standings={@standings} games={@games}>
       if pool.tiebreaker?.total is none { <TrialField text={edit @trial_total}/> }
     </TotalLine>
   }
@@ -89,12 +89,12 @@ fn supposing(game: Game, winner: Side?) -> Game {
 }
 
 // So does a real total, or "No total".
-fn supposing_total(decider: Tiebreaker, typed: Str) -> Tiebreaker {
-  if not decider.is_open
-      and decider.total is none
-      and tiebreaker.read_points(typed) is some(points) {
-    Tiebreaker { ..decider, total: some(:scored(points)) }
+fn supposing_total(tiebreaker: Tiebreaker, typed: Str) -> Tiebreaker {
+  if not tiebreaker.is_open
+      and tiebreaker.total is none
+      and read_points(typed) is some(points) {
+    Tiebreaker { ..tiebreaker, total: some(:scored(points)) }
   } else {
-    decider
+    tiebreaker
   }
 }

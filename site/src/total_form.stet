@@ -4,9 +4,9 @@ import ../../share/tiebreaker { GamePoints, Tiebreaker, Total }
 import ../../src/tiebreakers
 import ./layout { Field }
 
-pub view TotalForm(decider: Tiebreaker) {
-  live decision = calls.deciding_on(decider)
-  live entered: Text = if decider.total is some(:scored(points)) { "{points}" } else { "" }
+pub view TotalForm(tiebreaker: Tiebreaker) {
+  live decision = calls.deciding_on(tiebreaker)
+  live entered: Text = if tiebreaker.total is some(:scored(points)) { "{points}" } else { "" }
 
   fn save(total: Total?) { await Server.tiebreakers.set_total(@decision.seen, total) }
   fn save_points(points: GamePoints) { await save(some(:scored(points))) }
@@ -14,14 +14,14 @@ pub view TotalForm(decider: Tiebreaker) {
   // allow(unchecked-edit): The decision refuses a save over a total that wasn't seen.
   <form
     class="card fields-in-a-row total-form"
-    key={decider.game_id}
+    key={tiebreaker.game_id}
     on.submit={
       await save_points(form)
       form.reset()
     }
   >
     <Field
-      label="Total points in {decider.matchup.title()}"
+      label="Total points in {tiebreaker.matchup.title()}"
       name="points"
       value={@entered}
       inputmode="numeric"
@@ -30,13 +30,13 @@ pub view TotalForm(decider: Tiebreaker) {
     <button>"Save total"</button>
     <p class="row">
       <span role="status">
-        match decider.total {
+        match tiebreaker.total {
           none => <span class="badge warning">"What's the total?"</span>
           some(:scored(points)) => <span class="badge success">"Saved: {points}"</span>
           some(:no_total) => <span class="badge success">"Saved: no total"</span>
         }
       </span>
-      if decider.total is not none {
+      if tiebreaker.total is not none {
         <button
           type="button"
           class="small"
@@ -48,7 +48,7 @@ pub view TotalForm(decider: Tiebreaker) {
           "Take back"
         </button>
       }
-      if decider.total is not some(:no_total) {
+      if tiebreaker.total is not some(:no_total) {
         <button
           type="button"
           class="small"

@@ -4,18 +4,18 @@ import ../../share/scoring { Standing }
 import ../../share/tiebreaker { Tiebreaker, mistake_in }
 
 pub view TotalLine(
-  decider: Tiebreaker,
+  tiebreaker: Tiebreaker,
   standings: List<Standing>,
   games: List<Game>,
   children: view(),
 ) {
-  live progress = scoring.progress(standings.map(row => row.score), games, decider)
+  live progress = scoring.progress(standings.map(row => row.score), games, tiebreaker)
 
   <div class="row total-line">
     <p>
-      "Tiebreaker: {decider.matchup.title()} · "
+      "Tiebreaker: {tiebreaker.matchup.title()} · "
       <b>
-        match decider.total {
+        match tiebreaker.total {
           some(:scored(points)) => "Total {points}"
           some(:no_total) => "No total"
           none => "Total to come"

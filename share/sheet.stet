@@ -211,16 +211,8 @@ pub fn with_swaps(lines: [Line], games: [Game], swaps: [Swap]) -> List<Line> {
   // The others can't tell that anything has changed.
   claim if succeeds { revealed(result, games) == revealed(lines, games) }
 
-  // Refusing everything would satisfy all of those, so this says that a fair swap is made.
-  claim if swaps is [only]
-      and is_movable(only.first, lines, games)
-      and is_movable(only.second, lines, games) {
-    succeeds
-      and result[only.first.number - 1] == lines[only.second.number - 1]
-      and result[only.second.number - 1] == lines[only.first.number - 1]
-  }
-
-  // So is a fair run of any length. One swap from numbers that have since moved refuses it all.
+  // Refusing everything would satisfy all of those, so this says that a fair run is made. One swap
+  // from numbers that have since moved refuses it all.
   claim if after_fair_run(lines, games, swaps) is some(expected) {
     succeeds and result == expected
   } else {

@@ -1,5 +1,5 @@
-// Who may see what. Queries and mutations get their rows from these functions, and don't test the
-// user themselves.
+// Who may see what. Sheets are private, so queries and mutations only get them from here. The
+// schedule is open to everyone who is signed in, and is often read straight from the store.
 part access_proofs
 
 import calls
@@ -12,7 +12,7 @@ import ./account
 import ./state { SavedGame, SavedSheet, State }
 
 // ## The schedule
-// Everyone who is signed in may see all of it.
+// These put the weeks in order, and refuse a week or a game that's gone.
 
 // Each season's weeks go by their first kickoffs, and those with no games yet come last.
 pub fn weeks(db: State) -> List<Week> {
@@ -35,7 +35,7 @@ pub fn game(db: State, week_id: Str, id: Str) -> SavedGame {
 
 // ## Sheets
 
-// A player sees all of their own sheet. If they haven't begun one, it's blank.
+// A player sees all of their own sheet, through `State.lines_shown`.
 pub fn own_sheet(db: State, user: User, week_id: Str) -> SavedSheet {
   state.unsealed(db.sheets.get((week_id, user.id)), user.id)
 }

@@ -4,7 +4,7 @@ import calls
 
 pub type Role = player | organizer | admin
 
-// The gap is for roles that you add later, since a saved rank can't change its meaning.
+// These are saved, so they can't change. The gap leaves room for more roles.
 pub table Role.rank(self) -> Int {
   :player    => 0
   :organizer => 1

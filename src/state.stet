@@ -44,7 +44,7 @@ pub data SavedGame {
 }
 
 pub type State {
-  // By user id. Show these to others, and not email addresses.
+  // By user id. Other players are shown these, and never an email address.
   pub names: store.Table<Text, UserName, store.InMemory, NameIndexes> = store.Table(),
   pub weeks: store.Table<Text, SavedWeek> = store.Table(),                     // by id
   pub games: store.Table<(Text, Text), SavedGame> = store.Table(),             // by week and id
@@ -60,8 +60,7 @@ pub const store_options: saved_state.Options = saved_state.Options {
   members: members.Options {
     token_transport: :cookie,
     names: :confirmed_emails,
-    // So that an admin who leaves can be removed by another. Any admin can then demote or disable
-    // the rest, so say that in your README.
+    // Any admin can demote or disable the rest, so that one who leaves can be removed.
     top_role: Role.admin.rank(),
   },
 }

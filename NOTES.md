@@ -66,7 +66,7 @@ The tables:
 - A disabled player's sheets still count, and can win a week.
 
 Still to pick:
-- It's above the games on "Games and winners", and keeps up without a reload. It gives the time of the next lock, how many have yet to pick, and their names in alphabetical order, whatever the case or accents. With nobody to name, it says "Everyone has picked".
+- It's above the games on "Games and winners", and keeps up without a reload. It gives the time of the next lock, how many have yet to pick, and their names in alphabetical order, whatever the case or accents. With nobody to name, it says "Everyone has picked". A week with no open game has no list.
 - Organizers count too, and so does someone with no sheet. A swap or a guess isn't a pick.
 
 Names:
